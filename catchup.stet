@@ -1,0 +1,3 @@
+// Merges two branches of migrations to one record schema.
+
+pub module
