@@ -1,0 +1,40 @@
+// Paths name the fields of a record, and the groups that hold them.
+
+// Names joined by dots, as in "address.city". Inside a name, a dot is written "~1" and a tilde
+// "~0".
+pub type Path = Text
+
+// Whether `path` is `root` itself, or something inside it.
+pub fn is_within(path: Str, root: Str) -> Bool {
+  path.starts_with(root) and (path.size == root.size or path[root.size] == '.')
+}
+
+pub fn overlap(a: Str, b: Str) -> Bool { is_within(a, b) or is_within(b, a) }
+
+// Where `path` is once `from` has been moved to `to`.
+pub fn after_move(path: Str, from: Str, to: Str) -> Path {
+  if is_within(path, from) { to + path[from.size..] } else { path }
+}
+
+// The group that holds `path`, or none at the top of the record.
+pub fn parent(path: Str) -> Str? {
+  (group, name) = path.cut_last('.')
+  if name is none { none } else { group }
+}
+
+// The path of a JSON member called `name`, in a group or at the top of the record.
+pub fn child(group: Str?, name: Str) -> Path {
+  escaped = name.replace("~", "~0").replace(".", "~1")
+  if group is some(path) { "{path}.{escaped}" } else { escaped }
+}
+
+// The names of the JSON members that lead to `path`.
+pub fn names(path: Str) -> List<Text> { path.split('.').map(name => unescape(name)) }
+
+// Paths are compared by their spelling, so a stray tilde, which would give a name a second one, is
+// refused. So is an empty name, which is how a doubled or trailing dot would be read.
+pub fn is_valid(path: Str) -> Bool {
+  path.split('.').all(name => not name.is_empty() and child(none, unescape(name)) == name)
+}
+
+fn unescape(name: Str) -> Text { name.replace("~1", ".").replace("~0", "~") }
