@@ -1,6 +1,6 @@
 // The types of fields, and the JSON values that they hold.
 
-import json
+import json { Json }
 
 pub type Type =
   | bool
@@ -10,6 +10,8 @@ pub type Type =
   | json  // Any value, even null.
   | list(Type)
   | optional(Type)  // The value may be null.
+
+pub Type is Json
 
 Type is Shown {
   fn text(self) -> Text {

@@ -1,0 +1,108 @@
+// The steps of a migration, and the paths that each one reads, writes and removes.
+
+import json { Json }
+import ./paths { Path }
+import ./types { Type }
+
+// Where a field's new value comes from.
+pub type Source =
+  | constant(json.Tree)
+  | field(Path)
+  | call(Text, List<Path>)  // One of the program's functions, by name, and the fields to pass it.
+
+pub type Action =
+  | add(Path, Type, Source)
+  | set(Path, Type, Source)  // Replaces an existing field's values, and perhaps its type.
+  | add_group(Path)
+  | move(Path, Path)  // Moves or renames a field, or a group with all that it holds.
+  | drop(Path)
+
+// A step keeps its id when it's copied to another branch, or adjusted to follow a move.
+pub data Step { id: Text, action: Action }
+
+pub Source is Json
+pub Action is Json
+pub Step is Json
+
+// The move that gives a field or a group a new name, and leaves it where it is.
+pub fn rename(path: Str, name: Str) -> Action { :move(path, paths.child(paths.parent(path), name)) }
+
+pub fn Source.reads(self) -> List<Path> {
+  match self {
+    :constant(_) => []
+    :field(path) => [path]
+    :call(_, arguments) => arguments
+  }
+}
+
+// The paths that this action takes its data from.
+pub fn Action.reads(self) -> List<Path> {
+  match self {
+    :add(_, _, source) | :set(_, _, source) => source.reads()
+    :move(from, _) => [from]
+    :add_group(_) | :drop(_) => []
+  }
+}
+
+// The path that this action creates or overwrites.
+pub fn Action.writes(self) -> Str? {
+  match self {
+    :add(path, _, _) | :set(path, _, _) | :add_group(path) | :move(_, path) => path
+    :drop(_) => none
+  }
+}
+
+// The path that's gone after this action, along with all that it held.
+pub fn Action.removes(self) -> Str? {
+  match self {
+    :move(path, _) | :drop(path) => path
+    :add(_, _, _) | :set(_, _, _) | :add_group(_) => none
+  }
+}
+
+// The same action, for a record in which `from` has been moved to `to`.
+pub fn Action.after_move(self, from: Str, to: Str) -> Action {
+  match self {
+    :add(path, type, source) =>
+      :add(paths.after_move(path, from, to), type, source.after_move(from, to))
+    :set(path, type, source) =>
+      :set(paths.after_move(path, from, to), type, source.after_move(from, to))
+    :add_group(path) => :add_group(paths.after_move(path, from, to))
+    :move(start, end) => :move(paths.after_move(start, from, to), paths.after_move(end, from, to))
+    :drop(path) => :drop(paths.after_move(path, from, to))
+  }
+}
+
+fn Source.after_move(self, from: Str, to: Str) -> Source {
+  match self {
+    :constant(_) => self
+    :field(path) => :field(paths.after_move(path, from, to))
+    :call(name, arguments) => :call(name, arguments.map(path => paths.after_move(path, from, to)))
+  }
+}
+
+Source is Shown {
+  fn text(self) -> Text {
+    match self {
+      :constant(value) => value.json()
+      :field(path) => path
+      :call(name, arguments) => "{name}({arguments.join(", ")})"
+    }
+  }
+}
+
+Action is Shown {
+  fn text(self) -> Text {
+    match self {
+      :add(path, type, source) => "add {path}: {type} = {source}"
+      :set(path, type, source) => "set {path}: {type} = {source}"
+      :add_group(path) => "add group {path}"
+      :move(from, to) => "move {from} to {to}"
+      :drop(path) => "drop {path}"
+    }
+  }
+}
+
+Step is Shown {
+  fn text(self) -> Text { "{@id} ({@action})" }
+}
