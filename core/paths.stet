@@ -16,6 +16,22 @@ pub fn after_move(path: Str, from: Str, to: Str) -> Path {
   if is_within(path, from) { to + path[from.size..] } else { path }
 }
 
+// Gives the entries at or inside `from` the keys that they have once it's moved to `to`.
+pub fn move_keys<T: Owned + Copy>(edit entries: Map<Path, T>, from: Str, to: Str) {
+  for path, value in drop_keys(edit entries, from) { entries[after_move(path, from, to)] = value }
+}
+
+// Removes the entries at or inside `root`, and returns them.
+pub fn drop_keys<T: Owned + Copy>(edit entries: Map<Path, T>, root: Str) -> Map<Path, T> {
+  var dropped = Map<Path, T>()
+  for path, value in entries {
+    if is_within(path, root) { dropped[path] = value }
+  }
+
+  for path, _ in dropped { _ = entries.swap_remove(path) }
+  dropped
+}
+
 // The group that holds `path`, or none at the top of the record.
 pub fn parent(path: Str) -> Str? {
   (group, name) = path.cut_last('.')

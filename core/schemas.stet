@@ -1,0 +1,144 @@
+// A record's schema, and how each step changes it.
+
+import ./paths { Path }
+import ./steps { Action, Source, Step }
+import ./types { Type }
+
+pub type Entry = group | field(Type)
+
+// Whatever holds an entry is a group, and is an entry too.
+pub type Schema { entries: Map<Path, Entry> }
+
+pub Schema is Equal
+
+// Why a schema or a step is refused.
+pub type Problem =
+  | bad_path(Path)
+  | missing(Path)
+  | taken(Path)
+  | not_a_field(Path)
+  | not_a_group(Path)
+  | moved_into_itself(Path)
+  | wrong_type(Type)
+  | repeated_id
+
+pub data BadStep { step: Step, problem: Problem }
+
+// Makes a schema of these fields, and of the groups that their paths imply.
+pub fn Schema.new(fields: [(Str, Type)]) -> Schema fails Problem {
+  var schema = Schema { entries: Map() }
+  for (path, type) in fields {
+    if not paths.is_valid(path) { fail Problem.bad_path(path) }
+    for at, byte in path.bytes {
+      if byte == '.' and not schema.entries.has(path[..at]) { schema.entries[path[..at]] = :group }
+    }
+
+    schema.check_free(path)
+    schema.entries[path] = :field(type)
+  }
+
+  schema
+}
+
+pub fn Schema.get(self, path: Str) -> read Entry? { @entries.get(path) }
+
+// The path of every field and group, sorted, so that each group comes before what it holds.
+pub fn Schema.paths(self) -> List<Path> { @entries.keys().sorted() }
+
+// The schema that these steps lead to.
+pub fn Schema.after(self, steps: [Step]) -> Schema fails BadStep {
+  var schema = self, ids = Set<Text>()
+  for step in steps {
+    if ids.has(step.id) { fail BadStep { step, problem: :repeated_id } }
+    ids.add(step.id)
+    schema.apply(step.action) catch problem { fail BadStep { step, problem } }
+  }
+
+  schema
+}
+
+fn Schema.apply(edit self, action: Action) fails Problem {
+  match action {
+    :add(path, type, source) => {
+      @check_free(path)
+      @check_source(source, type)
+      @entries[path] = :field(type)
+    }
+    :set(path, type, source) => {
+      _ = @type_of(path)
+      @check_source(source, type)
+      @entries[path] = :field(type)
+    }
+    :add_group(path) => {
+      @check_free(path)
+      @entries[path] = :group
+    }
+    :move(from, to) => {
+      if not @entries.has(from) { fail Problem.missing(from) }
+      if paths.is_within(to, from) { fail Problem.moved_into_itself(from) }
+      @check_free(to)
+      paths.move_keys(edit @entries, from, to)
+    }
+    :drop(path) => {
+      if not @entries.has(path) { fail Problem.missing(path) }
+      _ = paths.drop_keys(edit @entries, path)
+    }
+  }
+}
+
+// Checks that something new can be put at `path`.
+fn Schema.check_free(self, path: Str) fails Problem {
+  if not paths.is_valid(path) { fail Problem.bad_path(path) }
+  if @entries.has(path) { fail Problem.taken(path) }
+
+  parent = paths.parent(path) else return
+  entry = @entries.get(parent) else fail Problem.missing(parent)
+  if entry is not :group { fail Problem.not_a_group(parent) }
+}
+
+// What a function returns isn't known until a record is converted, so it's checked then.
+fn Schema.check_source(self, source: Source, type: Type) fails Problem {
+  match source {
+    :constant(value) => if not type.holds(value) { fail Problem.wrong_type(type) }
+    :field(path) => if not type.includes(@type_of(path)) { fail Problem.wrong_type(type) }
+    :call(_, arguments) => for path in arguments { _ = @type_of(path) }
+  }
+}
+
+fn Schema.type_of(self, path: Str) -> Type fails Problem {
+  entry = @entries.get(path) else fail Problem.missing(path)
+  :field(type) = entry else fail Problem.not_a_field(path)
+  type
+}
+
+Schema is Shown {
+  fn text(self) -> Text { @paths().map(path => "{path}: {@entries[path]}").join("\n") }
+}
+
+Entry is Shown {
+  fn text(self) -> Text {
+    match self {
+      :group => "group"
+      :field(type) => "{type}"
+    }
+  }
+}
+
+Problem is Shown {
+  fn text(self) -> Text {
+    match self {
+      :bad_path(path) => "\"{path}\" has an empty name, or a ~ that isn't part of ~0 or ~1"
+      :missing(path) => "{path} doesn't exist"
+      :taken(path) => "{path} already exists"
+      :not_a_field(path) => "{path} is a group, not a field"
+      :not_a_group(path) => "{path} is a field, not a group"
+      :moved_into_itself(path) => "{path} can't be moved into itself"
+      :wrong_type(type) => "the value doesn't fit the type {type}"
+      :repeated_id => "an earlier step has the same id"
+    }
+  }
+}
+
+BadStep is Shown {
+  fn text(self) -> Text { "step {@step}: {@problem}" }
+}
