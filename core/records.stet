@@ -1,0 +1,155 @@
+// Converts records by running a list of steps on them.
+//
+// Each value that a record holds along the way gets a numbered slot: first its fields as they come
+// in, and then each value that a step writes. Moves and drops only change which path names which
+// slot, so they're worked out once, and cost nothing for each record.
+
+import json { Tree }
+import ./paths { Path }
+import ./schemas { BadStep, Schema }
+import ./steps { Source, Step }
+import ./types { Type }
+
+pub type Converter {
+  schema: Schema,
+  inputs: List<Input>,
+  writes: List<Write>,
+  outputs: List<Output>,
+}
+
+type Input { path: Path, names: List<Text>, type: Type }
+type Write { step_id: Text, type: Type, formula: Formula }
+type Formula = constant(Tree) | slot(Size) | call(Text, List<Size>)
+
+// A field of the converted record, or a group if it has no slot.
+type Output { names: List<Text>, slot: Size? }
+
+pub type BadRecord =
+  | not_an_object
+  | unknown_field(Path)
+  | wrong_value(Path)
+  | no_result(step_id: Text, function: Text)
+  | wrong_result(step_id: Text, function: Text)
+  | too_deep
+
+// Prepares to run these steps on records that have this schema.
+pub fn Converter.new(schema: Schema, steps: [Step]) -> Converter fails BadStep {
+  final = schema.after(steps)
+
+  var inputs = List<Input>(), writes = List<Write>(), slots = Map<Path, Size>()
+  for path in schema.paths() {
+    if schema.get(path) is some(:field(type)) {
+      slots[path] = inputs.size
+      inputs.push(Input { path, names: paths.names(path), type })
+    }
+  }
+
+  for step in steps {
+    match step.action {
+      :add(path, type, source) | :set(path, type, source) => {
+        formula = formula_for(source, slots)
+        slots[path] = inputs.size + writes.size
+        writes.push(Write { step_id: step.id, type, formula })
+      }
+      :add_group(_) => {}
+      :move(from, to) => paths.move_keys(edit slots, from, to)
+      :drop(path) => _ = paths.drop_keys(edit slots, path)
+    }
+  }
+
+  outputs = final.paths().map(path => Output { names: paths.names(path), slot: slots.get(path) })
+  Converter { schema, inputs, writes, outputs }
+}
+
+fn formula_for(source: Source, slots: Map<Path, Size>) -> Formula {
+  match source {
+    :constant(value) => :constant(value)
+    :field(path) => :slot(slots[path])
+    :call(name, arguments) => :call(name, arguments.map(path => slots[path]))
+  }
+}
+
+// Returns the converted record. A step that calls a function passes its name and arguments to
+// `functions`, which returns none if it has no answer. It has to be pure, since two installations
+// may call it in different orders, and years apart.
+pub fn Converter.convert(
+  self,
+  record: Tree,
+  functions: pure fn(Str, [Tree]) -> Tree? = no_functions,
+) -> Tree fails BadRecord {
+  check_members(record, none, @schema)
+
+  var slots = List<Tree>()
+  for input in @inputs {
+    value = find(record, input.names) else Tree.null
+    if not input.type.holds(value) { fail BadRecord.wrong_value(input.path) }
+    slots.push(value)
+  }
+
+  for write in @writes { slots.push(write.value(slots, functions)) }
+
+  var converted = json.from_members([])
+  for output in @outputs {
+    value = if output.slot is some(slot) {
+      replace(edit slots[slot], :null)
+    } else {
+      json.from_members([])
+    }
+
+    // Only groups lead to this path, so only its depth can stop it from being written.
+    if not converted.put_at(output.names.map(name => name[..]), value) { fail BadRecord.too_deep }
+  }
+
+  converted
+}
+
+pub fn no_functions(_name: Str, _arguments: [Tree]) -> Tree? { none }
+
+// A member that the schema doesn't have is refused, since the converted record would lose it.
+fn check_members(object: Tree, group: Str?, schema: Schema) fails BadRecord {
+  :object(members) = object else {
+    fail if group is some(path) { BadRecord.wrong_value(path) } else { BadRecord.not_an_object }
+  }
+
+  for i, name in members.names {
+    path = paths.child(group, name)
+    entry = schema.get(path) else fail BadRecord.unknown_field(path)
+    if entry is :group { check_members(members.values[i], path, schema) }
+  }
+}
+
+fn find(tree: Tree, names: [Text]) -> read Tree? {
+  [name, ..] = names else return tree
+  find(try tree.get(name), names[1..])
+}
+
+fn Write.value(self, slots: [Tree], functions: pure fn(Str, [Tree]) -> Tree?) -> Tree
+    fails BadRecord {
+  match @formula {
+    :constant(value) => value
+    :slot(slot) => slots[slot]
+    :call(name, arguments) => {
+      value = functions(name, arguments.map(slot => slots[slot]))
+        else fail BadRecord.no_result(step_id: @step_id, function: name)
+      if not @type.holds(value) {
+        fail BadRecord.wrong_result(step_id: @step_id, function: name)
+      }
+
+      value
+    }
+  }
+}
+
+BadRecord is Shown {
+  fn text(self) -> Text {
+    match self {
+      :not_an_object => "the record isn't a JSON object"
+      :unknown_field(path) => "{path} isn't in the schema"
+      :wrong_value(path) => "{path} is missing, or doesn't fit its type"
+      :no_result(step_id, function) => "step {step_id}: {function} gave no result"
+      :wrong_result(step_id, function) =>
+        "step {step_id}: the result of {function} doesn't fit the field's type"
+      :too_deep => "the converted record would nest deeper than JSON readers accept"
+    }
+  }
+}
