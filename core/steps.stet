@@ -60,6 +60,23 @@ pub fn Action.removes(self) -> Str? {
   }
 }
 
+// Whether any path that this action reads, writes or removes passes the test.
+pub fn Action.any_path(self, passes: fn(Str) -> Bool) -> Bool {
+  match self {
+    :add(path, _, source) | :set(path, _, source) => passes(path) or source.any_path(passes)
+    :add_group(path) | :drop(path) => passes(path)
+    :move(from, to) => passes(from) or passes(to)
+  }
+}
+
+fn Source.any_path(self, passes: fn(Str) -> Bool) -> Bool {
+  match self {
+    :constant(_) => false
+    :field(path) => passes(path)
+    :call(_, arguments) => arguments.any(path => passes(path))
+  }
+}
+
 // The same action, for a record in which `from` has been moved to `to`.
 pub fn Action.after_move(self, from: Str, to: Str) -> Action {
   match self {

@@ -1,0 +1,102 @@
+// Decides whether two steps that start from the same schema can run in either order.
+
+import ./paths
+import ./steps { Action, Step }
+
+// Why two steps conflict.
+pub table Reason | explanation: Str {
+  dropped        | "one drops what the other uses"
+  stale_read     | "one changes a field that the other reads"
+  both_write     | "both write to the same path"
+  both_move      | "they move the same thing to different places"
+  cycle          | "each moves a group into the other"
+  same_id        | "they have the same id, but not the same effect"
+}
+
+pub type Relation =
+  | independent
+  | left_leads  // The left step is a move, and the right one follows it.
+  | right_leads
+  | same         // Whoever has run one of them has no need of the other.
+  | left_covers  // The left step drops a group, and the right one drops something inside it.
+  | right_covers
+  | conflict(Reason)
+
+// Adjusts each step so that it can run after the other, and sets it to none if the other has done
+// its work. Steps that conflict are left as they are.
+pub fn adjust(edit left: Step?, edit right: Step?) -> Relation {
+  left_step = left else return :independent
+  right_step = right else return :independent
+
+  relation = relate(left_step, right_step)
+  match relation {
+    :independent | :conflict(_) => {}
+    :left_leads => right = following(right_step, left_step.action)
+    :right_leads => left = following(left_step, right_step.action)
+    :same => {
+      left = none
+      right = none
+    }
+    :left_covers => right = none
+    :right_covers => left = none
+  }
+
+  relation
+}
+
+fn relate(left: Step, right: Step) -> Relation {
+  a = left.action
+  b = right.action
+  if left.id == right.id {
+    return if a == b { :same } else { :conflict(:same_id) }
+  }
+
+  if a == b and not feeds_on_itself(a) { return :same }
+  if not disturbs(a, b) and not disturbs(b, a) { return :independent }
+
+  if covers(a, b) { return :left_covers }
+  if covers(b, a) { return :right_covers }
+  if leads(a, b) { return :left_leads }
+  if leads(b, a) { return :right_leads }
+  :conflict(reason(a, b))
+}
+
+// Two such steps, as in `price = double(price)`, might be meant as one change or as two.
+fn feeds_on_itself(action: Action) -> Bool {
+  action.writes() is some(path) and action.reads().any(each => each == path)
+}
+
+// Whether `action` writes or removes anything that `other` uses.
+fn disturbs(action: Action, other: Action) -> Bool {
+  (action.writes() is some(written) and touches(other, written))
+    or (action.removes() is some(removed) and touches(other, removed))
+}
+
+fn touches(action: Action, path: Str) -> Bool { action.any_path(each => paths.overlap(each, path)) }
+
+fn covers(action: Action, other: Action) -> Bool {
+  action is :drop(outer) and other is :drop(inner) and paths.is_within(inner, outer)
+}
+
+// Whether `action` is a move that `other` can follow, and that `other` leaves as it is. So `other`
+// has to keep clear of the destination, and leave what's moved where the move will look for it.
+fn leads(action: Action, other: Action) -> Bool {
+  :move(from, to) = action else return false
+  if other.removes() is some(removed) and paths.is_within(from, removed) { return false }
+  not touches(other, to)
+}
+
+fn following(step: Step, leader: Action) -> Step {
+  :move(from, to) = leader else panic("only a move leads")
+  Step { id: step.id, action: step.action.after_move(from, to) }
+}
+
+fn reason(a: Action, b: Action) -> Reason {
+  if a is :drop(_) or b is :drop(_) { return :dropped }
+  if a.writes() == b.writes() { return :both_write }
+  if a is :move(a_from, _) and b is :move(b_from, _) {
+    return if a_from == b_from { :both_move } else { :cycle }
+  }
+
+  :stale_read
+}
