@@ -1,3 +1,114 @@
 // Merges two branches of migrations to one record schema.
+//
+// Give `merge` the common schema and both lists of steps. It returns a catch-up list for the
+// installations that ran each branch, or the pairs of steps that conflict.
 
 pub module
+
+import ./core/crossing { Clash }
+import ./core/pairs
+import ./core/paths
+import ./core/records
+import ./core/schemas
+import ./core/steps
+import ./core/types
+
+pub type Path = paths.Path
+pub type Type = types.Type
+pub type Schema = schemas.Schema
+pub type Entry = schemas.Entry
+pub type Problem = schemas.Problem
+pub type BadStep = schemas.BadStep
+pub type Source = steps.Source
+pub type Action = steps.Action
+pub type Step = steps.Step
+pub type Reason = pairs.Reason
+pub type Converter = records.Converter
+pub type BadRecord = records.BadRecord
+
+pub type Outcome = merged(Plan) | conflicts(List<Conflict>)
+
+// `schema` is where both catch-up lists lead. `left` is for an installation that ran the left
+// branch.
+pub data Plan { schema: Schema, left: CatchUp, right: CatchUp }
+
+pub data CatchUp {
+  from: Schema,  // The schema that the installation has now.
+  steps: List<Step>,  // The other branch's steps that it has to run, adjusted, in their own order.
+  already_done: List<Text>,  // The ids of others, whose work it did under another id.
+}
+
+// The steps are as their authors wrote them.
+pub data Conflict { left: Step, right: Step, reason: Reason }
+
+pub type Side = left | right
+
+// A branch whose steps can't run on the common schema, even by themselves.
+pub data BadBranch { side: Side, cause: BadStep }
+
+// The move that gives a field or a group a new name, and leaves it where it is.
+pub fn rename(path: Str, name: Str) -> Action { steps.rename(path, name) }
+
+// Conflicts are listed in the order of their left steps, and then of their right ones.
+pub fn merge(common: Schema, left: [Step], right: [Step]) -> Outcome fails BadBranch {
+  left_schema = common.after(left) catch cause { fail BadBranch { side: :left, cause } }
+  right_schema = common.after(right) catch cause { fail BadBranch { side: :right, cause } }
+
+  crossed = crossing.cross(left, right)
+  clashes = crossed.clashes + repeats(left, right, crossed)
+  if not clashes.is_empty() { return :conflicts(conflicts(clashes, left, right)) }
+
+  for_left = catch_up(left_schema, left, right, crossed.right)
+  for_right = catch_up(right_schema, right, left, crossed.left)
+  schema = for_left.result()
+  if schema != for_right.result() { panic("both catch-up lists lead to the same schema") }
+  :merged(Plan { schema, left: for_left, right: for_right })
+}
+
+// A step that's in both branches has to cancel out, or someone would run it a second time.
+fn repeats(left: [Step], right: [Step], crossed: crossing.Crossing) -> List<Clash> {
+  var clashes = List<Clash>()
+  for i, step in left {
+    j = right.find_where(other => other.id == step.id) else continue
+    if crossed.left[i] is not none or crossed.right[j] is not none {
+      clashes.push(Clash { left: i, right: j, reason: :same_id })
+    }
+  }
+
+  clashes
+}
+
+fn conflicts(clashes: [Clash], left: [Step], right: [Step]) -> List<Conflict> {
+  var distinct = clashes.sorted_by(clash => (clash.left, clash.right))
+  distinct.dedup_by(clash => (clash.left, clash.right))
+  distinct.map(clash => Conflict {
+    left: left[clash.left],
+    right: right[clash.right],
+    reason: clash.reason,
+  })
+}
+
+fn catch_up(take from: Schema, own: [Step], other: [Step], adjusted: [Step?]) -> CatchUp {
+  own_ids = Set.of(own.map(step => step.id))
+  var already_done = List<Text>()
+  for i, step in other {
+    if adjusted[i] is none and not own_ids.has(step.id) { already_done.push(step.id) }
+  }
+
+  CatchUp { from, steps: adjusted.filter_map(step => step), already_done }
+}
+
+fn CatchUp.result(self) -> Schema {
+  @from.after(@steps) catch _ { panic("a catch-up list fits the schema that it's for") }
+}
+
+// Prepares to convert the installation's records.
+pub fn CatchUp.converter(self) -> Converter fails BadStep { Converter(@from, @steps) }
+
+Conflict is Shown {
+  fn text(self) -> Text { "{@left} conflicts with {@right}: {@reason.explanation}" }
+}
+
+BadBranch is Shown {
+  fn text(self) -> Text { "{@side.name} branch, {@cause}" }
+}

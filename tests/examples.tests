@@ -1,0 +1,101 @@
+import catchup { Action, BadBranch, Plan, Schema, Step }
+import json
+
+fn common() -> Schema {
+  Schema([("a", :int), ("b", :int), ("g.x", :int), ("g.y", :int)])
+}
+
+fn step(id: Str, take action: Action) -> Step { Step { id, action } }
+fn double(path: Str) -> Action { :set(path, :int, :call("double", [path])) }
+fn copied(from: Str, to: Str) -> Action { :add(to, :int, :field(from)) }
+
+fn functions(_name: Str, arguments: [json.Tree]) -> json.Tree? {
+  json.from_int(try arguments[0].as_int() * 2)
+}
+
+// Merges two branches, and expects a record that went down either one to end up as `expected`.
+fn merged(left: [Step], right: [Step], expected: Str) -> Plan {
+  :merged(plan) = catchup.merge(common(), left, right) else panic("the branches conflict")
+  record = json.parse(`{"a":1,"b":10,"g":{"x":100,"y":1000}}`).tree()
+  on_left = catchup.Converter(common(), left).convert(record, functions)
+  on_right = catchup.Converter(common(), right).convert(record, functions)
+  expect plan.left.converter().convert(on_left, functions).json() == expected
+  expect plan.right.converter().convert(on_right, functions).json() == expected
+  plan
+}
+
+fn conflicts(left: [Step], right: [Step]) -> List<Text> {
+  :conflicts(found) = catchup.merge(common(), left, right) else return []
+  found.map(each => "{each.left.id} {each.right.id} {each.reason.name}")
+}
+
+test "later steps follow the other branch's renames" {
+  left = [step("l1", catchup.rename("g", "h")), step("l2", double("a"))]
+  right = [step("r1", catchup.rename("a", "c")), step("r2", copied("g.x", "g.z"))]
+  plan = merged(left, right, `{"b":10,"c":2,"h":{"x":100,"y":1000,"z":100}}`)
+  expect plan.left.steps == [right[0], step("r2", copied("h.x", "h.z"))]
+  expect plan.right.steps == [left[0], step("l2", double("c"))]
+  expect plan.schema.paths() == ["b", "c", "h", "h.x", "h.y", "h.z"]
+}
+
+test "a step follows its field when two fields trade names" {
+  left = [step("l1", :move("a", "t")), step("l2", :move("b", "a")), step("l3", :move("t", "b"))]
+  plan = merged(left, [step("r1", double("a"))], `{"a":10,"b":2,"g":{"x":100,"y":1000}}`)
+  expect plan.left.steps == [step("r1", double("b"))]
+}
+
+test "a step that was copied to the other branch runs once, even under a new name" {
+  left = [step("l1", :move("a", "c")), step("fix", double("c"))]
+  right = [step("fix", double("a")), step("r1", :drop("g"))]
+  plan = merged(left, right, `{"b":10,"c":2}`)
+  expect plan.left.steps == [right[1]] and plan.right.steps == [left[0]]
+  expect plan.left.already_done.is_empty() and plan.right.already_done.is_empty()
+}
+
+test "work that both branches did under different ids is marked as done" {
+  left = [step("l1", :add_group("h")), step("l2", :move("a", "h.a")), step("l3", :drop("g.x"))]
+  right = [step("r1", :drop("g")), step("r2", :add_group("h")), step("r3", :move("b", "h.b"))]
+  plan = merged(left, right, `{"h":{"a":1,"b":10}}`)
+  expect plan.left.already_done == ["r2"] and plan.right.already_done == ["l1", "l3"]
+}
+
+test "an empty branch catches up by running the other" {
+  left = [step("l1", :drop("g"))]
+  plan = merged(left, [], `{"a":1,"b":10}`)
+  expect plan.left.steps.is_empty() and plan.right.steps == left
+}
+
+test "a drop of a field that the other branch reads names both steps, as they were written" {
+  left = [step("l1", :move("g", "h")), step("l2", :drop("h.x"))]
+  :conflicts(found) =
+    catchup.merge(common(), left, [step("r1", copied("g.x", "c"))]) else panic("they merged")
+  expect found.map(conflict => "{conflict}")
+    == ["l2 (drop h.x) conflicts with r1 (add c: int = g.x): one drops what the other uses"]
+}
+
+test "each conflict is listed" {
+  left = [step("l1", double("a")), step("l2", :drop("b"))]
+  right = [step("r1", copied("b", "c")), step("r2", copied("a", "d")), step("r3", double("b"))]
+  expect conflicts(left, right) == ["l1 r2 stale_read", "l2 r1 dropped", "l2 r3 dropped"]
+}
+
+test "a shared step conflicts with one that only one branch ran before it" {
+  shared = step("fix", double("a"))
+  expect conflicts([step("l1", copied("a", "c")), shared], [shared]) == ["l1 fix stale_read"]
+  expect conflicts([shared, step("l1", copied("a", "c"))], [shared]).is_empty()
+}
+
+test "an id is never run again, even if its work cancels out against another step's" {
+  left = [step("s", copied("a", "c"))]
+  right = [step("r1", copied("a", "c")), step("r2", :drop("c")), left[0]]
+  expect conflicts(left, right) == ["s s same_id"]
+}
+
+test "a branch that can't run by itself is refused" {
+  _ = catchup.merge(common(), [], [step("r1", :drop("a")), step("r2", double("a"))]) catch bad {
+    expect "{bad}" == "right branch, step r2 (set a: int = double(a)): a doesn't exist"
+    return
+  }
+
+  expect false
+}
