@@ -6,6 +6,7 @@
 pub module
 
 import ./core/crossing { Clash }
+import ./core/losses
 import ./core/pairs
 import ./core/paths
 import ./core/records
@@ -55,7 +56,8 @@ pub fn merge(common: Schema, left: [Step], right: [Step]) -> Outcome fails BadBr
   right_schema = common.after(right) catch cause { fail BadBranch { side: :right, cause } }
 
   crossed = crossing.cross(left, right)
-  clashes = crossed.clashes + repeats(left, right, crossed)
+  lost = losses.find(common, left, right, crossed.left_ids)
+  clashes = lost + crossed.clashes + repeats(left, right, crossed)
   if not clashes.is_empty() { return :conflicts(conflicts(clashes, left, right)) }
 
   for_left = catch_up(left_schema, left, right, crossed.right)

@@ -16,20 +16,24 @@ pub data Crossing {
   left: List<Step?>,
   right: List<Step?>,
   clashes: List<Clash>,
+  left_ids: Map<Text, Text>,  // For each right step that's the same as a left one, that one's id.
 }
 
 pub fn cross(left: [Step], right: [Step]) -> Crossing {
-  var rows = List<Step?>(), columns = right.map(step => some(step)), clashes = List<Clash>()
+  var rows = List<Step?>(), columns = right.map(step => some(step))
+  var clashes = List<Clash>(), left_ids = Map<Text, Text>()
   for i, step in left {
     var row: Step? = step
     for j in 0..columns.size {
-      if pairs.adjust(edit row, edit columns[j]) is :conflict(reason) {
-        clashes.push(Clash { left: i, right: j, reason })
+      match pairs.adjust(edit row, edit columns[j]) {
+        :conflict(reason) => clashes.push(Clash { left: i, right: j, reason })
+        :same => left_ids[right[j].id] = step.id
+        :independent | :left_leads | :right_leads | :left_covers | :right_covers => {}
       }
     }
 
     rows.push(row)
   }
 
-  Crossing { left: rows, right: columns, clashes }
+  Crossing { left: rows, right: columns, clashes, left_ids }
 }

@@ -73,6 +73,23 @@ test "a drop of a field that the other branch reads names both steps, as they we
     == ["l2 (drop h.x) conflicts with r1 (add c: int = g.x): one drops what the other uses"]
 }
 
+test "an earlier conflict over a field's name doesn't hide that it's dropped" {
+  left = [step("l1", :move("a", "c")), step("l2", :drop("c"))]
+  right = [step("r1", :move("a", "d")), step("r2", copied("d", "e"))]
+  expect conflicts(left, right) == ["l1 r1 both_move", "l2 r1 dropped", "l2 r2 dropped"]
+}
+
+test "nor does it for a field that both branches added" {
+  left = [step("l0", copied("b", "n")), step("l1", :move("n", "c")), step("l2", :drop("c"))]
+  right = [step("r0", copied("b", "n")), step("r1", :move("n", "d")), step("r2", double("d"))]
+  expect conflicts(left, right) == ["l1 r1 both_move", "l2 r1 dropped", "l2 r2 dropped"]
+}
+
+test "a field can be dropped after a read that both branches made" {
+  left = [step("l1", copied("a", "c")), step("l2", :drop("a"))]
+  _ = merged(left, [step("r1", copied("a", "c"))], `{"b":10,"c":1,"g":{"x":100,"y":1000}}`)
+}
+
 test "each conflict is listed" {
   left = [step("l1", double("a")), step("l2", :drop("b"))]
   right = [step("r1", copied("b", "c")), step("r2", copied("a", "d")), step("r3", double("b"))]

@@ -123,6 +123,29 @@ fn subjects(effect: Effect) -> List<Text> {
   ids
 }
 
+test "each read of a field that the other branch drops is named with the drop" (seed: u32) {
+  for_random_branches(seed, (left, right, outcome) => {
+    found: List<Conflict> = if outcome is :conflicts(conflicts) { conflicts } else { [] }
+    for i, a in left.effects {
+      for j, b in right.effects {
+        if loses(a, b, right) or loses(b, a, left) {
+          expect found.any(each => each.left == left.steps[i] and each.right == right.steps[j])
+        }
+      }
+    }
+  })
+}
+
+// A read that the dropping branch made too is left out, since it may be the same step.
+fn loses(reader: Effect, dropper: Effect, dropping: Branch) -> Bool {
+  reader.reads.any(
+    id => dropper.drops.has(id) and not dropping.effects.any(each => each.reads == reader.reads)
+  )
+    or (reader.moved is some(id)
+      and dropper.drops.has(id)
+      and not dropping.effects.any(each => each.moved == id and each.placed?.1 == reader.placed?.1))
+}
+
 test "branches that keep out of each other's way merge" (seed: u32) {
   for_random_branches(seed, (left, right, outcome) => {
     if left.steps.any(step => right.has(step.id)) { return }
