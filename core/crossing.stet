@@ -4,6 +4,9 @@
 // meet in a cell have each been adjusted for all that the other's branch did earlier, so they start
 // from the same schema, and can be compared as a pair.
 
+part proofs/crossing
+
+import ./meaning { Past, alike, interchangeable, keeps_id, run, run_all }
 import ./pairs { Reason }
 import ./steps { Step }
 
@@ -20,16 +23,50 @@ pub data Crossing {
 }
 
 pub fn cross(left: [Step], right: [Step]) -> Crossing {
+  claim result.left.size == left.size and result.right.size == right.size
+  claim every i, step in left { keeps_id(step, result.left[i]) }
+  claim every j, step in right { keeps_id(step, result.right[j]) }
+  claim if result.clashes.is_empty() {
+    alike(left + run_all(result.right), right + run_all(result.left))
+  }
+
   var rows = List<Step?>(), columns = right.map(step => some(step))
   var clashes = List<Clash>(), left_ids = Map<Text, Text>()
+  proof none_canceled(right, columns)
   for i, step in left {
+    invariant rows.size == i and columns.size == right.size
+    invariant every k in 0..i { keeps_id(left[k], rows[k]) }
+    invariant every k, each in right { keeps_id(each, columns[k]) }
+    invariant if clashes.is_empty() { alike(left[..i] + run_all(columns), right + run_all(rows)) }
+
     var row: Step? = step
+    spec above = columns
+    spec was_clean = clashes.is_empty()
     for j in 0..columns.size {
+      invariant columns.size == above.size and keeps_id(step, row)
+      invariant every k, each in right { keeps_id(each, columns[k]) }
+      invariant every k in j..columns.size { identical(columns[k], above[k]) }
+      invariant if clashes.is_empty() {
+        was_clean and is_crossed(left[..i], step, row, above, columns, j)
+      }
+
+      spec old_row = row
+      spec old_columns = columns
       match pairs.adjust(edit row, edit columns[j]) {
         :conflict(reason) => clashes.push(Clash { left: i, right: j, reason })
         :same => left_ids[right[j].id] = step.id
         :independent | :left_leads | :right_leads | :left_covers | :right_covers => {}
       }
+
+      prove if clashes.is_empty() { is_crossed(left[..i], step, row, above, columns, j + 1) } by {
+        next_cell(left[..i], step, old_row, row, above, old_columns, columns, j)
+      }
+    }
+
+    prove if clashes.is_empty() {
+      alike(left[..i + 1] + run_all(columns), right + run_all(rows + [row]))
+    } by {
+      next_row(left, i, right, rows, row, above, columns)
     }
 
     rows.push(row)

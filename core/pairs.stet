@@ -1,6 +1,9 @@
 // Decides whether two steps that start from the same schema can run in either order.
 
-import ./paths
+part proofs/pairs
+
+import ./meaning { Past, Place, alike, content, interchangeable, keeps_id, run }
+import ./paths { moved, within }
 import ./steps { Action, Step }
 
 // Why two steps conflict.
@@ -25,9 +28,15 @@ pub type Relation =
 // Adjusts each step so that it can run after the other, and sets it to none if the other has done
 // its work. Steps that conflict are left as they are.
 pub fn adjust(edit left: Step?, edit right: Step?) -> Relation {
+  claim result is :conflict(_)
+    or interchangeable(run(old left) + run(right), run(old right) + run(left))
+  claim keeps_id(old left, left) and keeps_id(old right, right)
+
   left_step = left else return :independent
   right_step = right else return :independent
 
+  spec a = left_step
+  spec b = right_step
   relation = relate(left_step, right_step)
   match relation {
     :independent | :conflict(_) => {}
@@ -41,6 +50,7 @@ pub fn adjust(edit left: Step?, edit right: Step?) -> Relation {
     :right_covers => left = none
   }
 
+  proof either_order(a, b, relation, left, right)
   relation
 }
 
@@ -83,6 +93,7 @@ fn covers(action: Action, other: Action) -> Bool {
 fn leads(action: Action, other: Action) -> Bool {
   :move(from, to) = action else return false
   if other.removes() is some(removed) and paths.is_within(from, removed) { return false }
+  if other is :move(_, end) and paths.is_within(from, end) { return false }
   not touches(other, to)
 }
 

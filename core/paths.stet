@@ -6,6 +6,8 @@ pub type Path = Text
 
 // Whether `path` is `root` itself, or something inside it.
 pub fn is_within(path: Str, root: Str) -> Bool {
+  claim result == within(path, root)
+
   path.starts_with(root) and (path.size == root.size or path[root.size] == '.')
 }
 
@@ -13,6 +15,8 @@ pub fn overlap(a: Str, b: Str) -> Bool { is_within(a, b) or is_within(b, a) }
 
 // Where `path` is once `from` has been moved to `to`.
 pub fn after_move(path: Str, from: Str, to: Str) -> Path {
+  claim result == moved(path, from, to)
+
   if is_within(path, from) { to + path[from.size..] } else { path }
 }
 
@@ -54,3 +58,15 @@ pub fn is_valid(path: Str) -> Bool {
 }
 
 fn unescape(name: Str) -> Text { name.replace("~1", ".").replace("~0", "~") }
+
+// The claims speak of paths as bytes, of any length.
+
+pub spec fn within(path: [u8], root: [u8]) -> Bool {
+  path.size >= root.size
+    and (every i in 0..root.size { path[i] == root[i] })
+    and (path.size == root.size or path[root.size] == '.')
+}
+
+pub spec fn moved(path: [u8], from: [u8], to: [u8]) -> [u8] {
+  if within(path, from) { to + path[from.size..] } else { path }
+}

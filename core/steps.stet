@@ -1,7 +1,7 @@
 // The steps of a migration, and the paths that each one reads, writes and removes.
 
 import json { Json }
-import ./paths { Path }
+import ./paths { Path, moved }
 import ./types { Type }
 
 // Where a field's new value comes from.
@@ -79,6 +79,8 @@ fn Source.any_path(self, passes: fn(Str) -> Bool) -> Bool {
 
 // The same action, for a record in which `from` has been moved to `to`.
 pub fn Action.after_move(self, from: Str, to: Str) -> Action {
+  claim result.is_moved(self, from, to)
+
   match self {
     :add(path, type, source) =>
       :add(paths.after_move(path, from, to), type, source.after_move(from, to))
@@ -91,10 +93,39 @@ pub fn Action.after_move(self, from: Str, to: Str) -> Action {
 }
 
 fn Source.after_move(self, from: Str, to: Str) -> Source {
+  claim result.is_moved(self, from, to)
+
   match self {
     :constant(_) => self
     :field(path) => :field(paths.after_move(path, from, to))
     :call(name, arguments) => :call(name, arguments.map(path => paths.after_move(path, from, to)))
+  }
+}
+
+// Whether this is `original`, with each of its paths moved and nothing else changed.
+pub spec fn Action.is_moved(self, original: Action, from: [u8], to: [u8]) -> Bool {
+  match (self, original) {
+    (:add(path, type, source), :add(old_path, old_type, old_source))
+      | (:set(path, type, source), :set(old_path, old_type, old_source)) => path
+          == moved(old_path, from, to)
+        and type == old_type
+        and source.is_moved(old_source, from, to)
+    (:add_group(path), :add_group(old_path)) | (:drop(path), :drop(old_path)) =>
+      path == moved(old_path, from, to)
+    (:move(start, end), :move(old_start, old_end)) =>
+      start == moved(old_start, from, to) and end == moved(old_end, from, to)
+    else => false
+  }
+}
+
+pub spec fn Source.is_moved(self, original: Source, from: [u8], to: [u8]) -> Bool {
+  match (self, original) {
+    (:constant(_), :constant(_)) => identical(self, original)
+    (:field(path), :field(old_path)) => path == moved(old_path, from, to)
+    (:call(name, arguments), :call(old_name, old_arguments)) => name == old_name
+      and arguments.size == old_arguments.size
+      and every i, path in arguments { path == moved(old_arguments[i], from, to) }
+    else => false
   }
 }
 

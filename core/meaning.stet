@@ -1,0 +1,103 @@
+// What a history of steps does to a record, for the claims to speak of. None of this is compiled.
+
+import json
+import ./paths { moved, within }
+import ./steps { Source, Step }
+import ./types { Type }
+
+// What's at a path, in terms of the record that the history began with. Equal contents have the
+// same type and the same value, whatever that record held and whatever the functions compute.
+pub spec type Content =
+  | nothing
+  | original(List<u8>)  // Whatever was at that path to begin with.
+  | group
+  | constant(Type, json.Tree)
+  | copied(Type, Content)
+  | computed(Type, Text, List<Content>)
+
+pub spec fn content(history: [Step], path: [u8]) -> Content {
+  last = history.last() else return :original(path)
+  earlier = history[..history.size - 1]
+  match last.action {
+    :add(target, type, source) | :set(target, type, source) => if path == target {
+      return match source {
+        :constant(value) => :constant(type, value)
+        :field(from) => :copied(type, content(earlier, from))
+        :call(name, arguments) =>
+          :computed(type, name, arguments.map(from => content(earlier, from)))
+      }
+    }
+    :add_group(target) => if path == target { return :group }
+    :move(from, to) => {
+      if within(path, to) { return content(earlier, moved(path, to, from)) }
+      if within(path, from) { return :nothing }
+    }
+    :drop(root) => if within(path, root) { return :nothing }
+  }
+
+  content(earlier, path)
+}
+
+// These let a claim range over paths and histories of any length.
+pub spec data Place { path: List<u8> }
+pub spec data Past { steps: List<Step> }
+
+// Whether two histories leave the same content at every path.
+pub spec fn alike(a: [Step], b: [Step]) -> Bool {
+  every place: Place { content(a, place.path) == content(b, place.path) }
+}
+
+// Whether two lists of steps can stand in for each other, whatever has run before.
+pub spec fn interchangeable(a: [Step], b: [Step]) -> Bool {
+  every past: Past { alike(past.steps + a, past.steps + b) }
+}
+
+// The steps to run for one that may have been canceled.
+pub spec fn run(step: Step?) -> [Step] {
+  if step is some(kept) { [kept] } else { [] }
+}
+
+pub spec fn run_all(steps: [Step?]) -> [Step] { steps.flat_map(step => run(step)) }
+
+// Whether an adjusted step, unless it was canceled, still has its id.
+pub spec fn keeps_id(before: Step?, after: Step?) -> Bool {
+  if after is some(kept) { before is some(step) and kept.id == step.id } else { true }
+}
+
+pub proof fn alike_at(a: [Step], b: [Step], path: [u8]) {
+  require alike(a, b)
+  claim content(a, path) == content(b, path)
+
+  spec place = Place { path }
+  prove content(a, place.path) == content(b, place.path)
+}
+
+pub proof fn stays_alike(a: [Step], b: [Step], step: Step) {
+  require alike(a, b)
+  claim alike(a + [step], b + [step])
+  prove every place: Place {
+    content(a + [step], place.path) == content(b + [step], place.path)
+  } by {
+    stays_alike_at(a, b, step, place.path)
+  }
+}
+
+proof fn stays_alike_at(a: [Step], b: [Step], step: Step, path: [u8]) {
+  require alike(a, b)
+  claim content(a + [step], path) == content(b + [step], path)
+
+  alike_at(a, b, path)
+  match step.action {
+    :add(_, _, source) | :set(_, _, source) => match source {
+      :constant(_) => {}
+      :field(from) => alike_at(a, b, from)
+      :call(_, arguments) => prove every from in arguments {
+        content(a, from) == content(b, from)
+      } by {
+        alike_at(a, b, from)
+      }
+    }
+    :move(from, to) => alike_at(a, b, moved(path, to, from))
+    :add_group(_) | :drop(_) => {}
+  }
+}

@@ -1,0 +1,96 @@
+// If each cell of the grid can be crossed either way, then so can the whole grid.
+
+part of crossing
+
+// After `past`, running `step` and then the first `count` of `below` is like running those of
+// `above` and then `row`.
+spec fn is_crossed(
+  past: [Step],
+  step: Step,
+  row: Step?,
+  above: [Step?],
+  below: [Step?],
+  count: Int,
+) -> Bool {
+  0 <= count <= above.size
+    and above.size == below.size
+    and alike(past + [step] + run_all(below[..count]), past + run_all(above[..count]) + run(row))
+}
+
+proof fn none_canceled(steps: [Step], columns: [Step?]) {
+  require columns.size == steps.size, every i, step in steps { identical(columns[i], some(step)) }
+  claim identical(run_all(columns), steps)
+}
+
+proof fn one_more(steps: [Step?], at: Int) {
+  require 0 <= at < steps.size
+  claim identical(run_all(steps[..at + 1]), run_all(steps[..at]) + run(steps[at]))
+}
+
+proof fn close_square(
+  a: [Step],
+  b: [Step],
+  row: Step?,
+  column: Step?,
+  new_row: Step?,
+  new_column: Step?,
+) {
+  require alike(a, b + run(row))
+  require interchangeable(run(row) + run(new_column), run(column) + run(new_row))
+  claim alike(a + run(new_column), b + run(column) + run(new_row))
+
+  if new_column is some(step) { meaning.stays_alike(a, b + run(row), step) }
+  spec past = Past { steps: b }
+  prove alike(past.steps + (run(row) + run(new_column)), past.steps + (run(column) + run(new_row)))
+  prove identical(b + (run(row) + run(new_column)), b + run(row) + run(new_column))
+  prove identical(b + (run(column) + run(new_row)), b + run(column) + run(new_row))
+  prove alike(a + run(new_column), b + run(row) + run(new_column))
+}
+
+proof fn next_cell(
+  past: [Step],
+  step: Step,
+  row: Step?,
+  new_row: Step?,
+  above: [Step?],
+  below: [Step?],
+  new_below: [Step?],
+  at: Int,
+) {
+  require is_crossed(past, step, row, above, below, at), at < above.size
+  require new_below.size == below.size, identical(new_below[..at], below[..at])
+  require interchangeable(run(row) + run(new_below[at]), run(above[at]) + run(new_row))
+  claim is_crossed(past, step, new_row, above, new_below, at + 1)
+
+  one_more(above, at)
+  one_more(new_below, at)
+  spec a = past + [step] + run_all(below[..at])
+  spec b = past + run_all(above[..at])
+  close_square(a, b, row, above[at], new_row, new_below[at])
+  prove identical(past + [step] + run_all(new_below[..at + 1]), a + run(new_below[at]))
+  prove identical(past + run_all(above[..at + 1]) + run(new_row), b + run(above[at]) + run(new_row))
+}
+
+proof fn next_row(
+  left: [Step],
+  at: Int,
+  right: [Step],
+  rows: [Step?],
+  row: Step?,
+  above: [Step?],
+  below: [Step?],
+) {
+  require 0 <= at < left.size
+  require alike(left[..at] + run_all(above), right + run_all(rows))
+  require is_crossed(left[..at], left[at], row, above, below, above.size)
+  claim alike(left[..at + 1] + run_all(below), right + run_all(rows + [row]))
+
+  if row is some(step) {
+    meaning.stays_alike(left[..at] + run_all(above), right + run_all(rows), step)
+  }
+
+  prove identical(left[..at + 1], left[..at] + [left[at]])
+  prove identical(right + run_all(rows + [row]), right + run_all(rows) + run(row))
+  prove alike(left[..at] + run_all(above) + run(row), right + run_all(rows) + run(row))
+  prove alike(left[..at + 1] + run_all(below), left[..at] + run_all(above) + run(row))
+}

@@ -1,0 +1,238 @@
+// Why two steps that don't conflict can run in either order. There's a lemma for each relation.
+
+part of pairs
+
+proof fn independent_at(past: [Step], a: Step, b: Step, path: [u8]) {
+  require not disturbs(a.action, b.action), not disturbs(b.action, a.action)
+  claim content(past + [a] + [b], path) == content(past + [b] + [a], path)
+}
+
+proof fn same_at(past: [Step], a: Step, b: Step, path: [u8]) {
+  require a.action == b.action
+  claim content(past + [a], path) == content(past + [b], path)
+}
+
+proof fn covered_at(past: [Step], a: Step, b: Step, path: [u8]) {
+  require covers(a.action, b.action)
+  claim content(past + [a], path) == content(past + [b] + [a], path)
+}
+
+// A move carries each content with it.
+proof fn carried(past: [Step], a: Step, from: [u8], to: [u8], path: [u8]) {
+  require a.action is :move(start, end) and start == from and end == to
+  require not within(path, to)
+  claim content(past + [a], moved(path, from, to)) == content(past, path)
+
+  if within(path, from) { round_trip(path, from, to) }
+}
+
+proof fn round_trip(path: [u8], from: [u8], to: [u8]) {
+  require within(path, from)
+  claim within(moved(path, from, to), to) and moved(moved(path, from, to), to, from) == path
+}
+
+// A path is inside a moved root just if it was inside that root before the move.
+proof fn moved_root(path: [u8], root: [u8], from: [u8], to: [u8]) {
+  require not within(root, to), not within(to, root)
+  claim if within(path, to) {
+    if within(root, from) {
+      within(path, moved(root, from, to)) == within(moved(path, to, from), root)
+    } else {
+      not within(path, root)
+    }
+  }
+
+  claim if not within(path, to) and within(root, from) { not within(path, moved(root, from, to)) }
+}
+
+proof fn led_at(past: [Step], a: Step, b: Step, follower: Step, path: [u8]) {
+  require leads(a.action, b.action)
+  require a.action is :move(from, to) and follower.action.is_moved(b.action, from, to)
+  claim content(past + [a] + [follower], path) == content(past + [b] + [a], path)
+
+  :move(from, to) = a.action else return
+  match b.action {
+    :add(_, _, _) | :set(_, _, _) | :add_group(_) =>
+      write_follows(past, a, b, follower, from, to, path)
+    :drop(_) => drop_follows(past, a, b, follower, from, to, path)
+    :move(_, _) => move_follows(past, a, b, follower, from, to, path)
+  }
+}
+
+proof fn write_follows(
+  past: [Step],
+  a: Step,
+  b: Step,
+  follower: Step,
+  from: Str,
+  to: Str,
+  path: [u8],
+) {
+  require a.action == :move(from, to), follower.action.is_moved(b.action, from, to)
+  require leads(a.action, b.action), b.action.removes() is none
+  claim content(past + [a] + [follower], path) == content(past + [b] + [a], path)
+
+  target = b.action.writes() else return
+  if within(path, to) { round_trip(path, to, from) }
+  if within(target, from) { round_trip(target, from, to) }
+  if b.action is :add(_, _, source) | :set(_, _, source) {
+    match source {
+      :constant(_) => {}
+      :field(each) => carried(past, a, from, to, each)
+      :call(_, arguments) => {
+        prove every each in arguments {
+          content(past + [a], moved(each, from, to)) == content(past, each)
+        } by {
+          carried(past, a, from, to, each)
+        }
+
+        if follower.action is :add(_, _, :call(_, followed)) | :set(_, _, :call(_, followed)) {
+          prove followed.map(each => content(past + [a], each))
+            == arguments.map(each => content(past, each))
+        }
+      }
+    }
+  }
+}
+
+proof fn drop_follows(
+  past: [Step],
+  a: Step,
+  b: Step,
+  follower: Step,
+  from: Str,
+  to: Str,
+  path: [u8],
+) {
+  require a.action == :move(from, to), follower.action.is_moved(b.action, from, to)
+  require leads(a.action, b.action), b.action is :drop(_)
+  claim content(past + [a] + [follower], path) == content(past + [b] + [a], path)
+
+  :drop(root) = b.action else return
+  moved_root(path, root, from, to)
+  if within(path, to) { round_trip(path, to, from) }
+}
+
+proof fn move_follows(
+  past: [Step],
+  a: Step,
+  b: Step,
+  follower: Step,
+  from: Str,
+  to: Str,
+  path: [u8],
+) {
+  require a.action == :move(from, to), follower.action.is_moved(b.action, from, to)
+  require leads(a.action, b.action), b.action is :move(_, _)
+  claim content(past + [a] + [follower], path) == content(past + [b] + [a], path)
+
+  :move(start, end) = b.action else return
+  spec new_start = moved(start, from, to)
+  spec new_end = moved(end, from, to)
+  if within(path, new_end) {
+    spec source = moved(path, new_end, start)
+    spec target = moved(path, new_end, end)
+    same_tail(path, new_end, start, from, to)
+    same_tail(path, new_end, end, from, to)
+    carried(past, a, from, to, source)
+    carried(past + [b], a, from, to, target)
+    prove moved(target, from, to) == path
+    prove moved(target, end, start) == source
+    prove content(past + [a] + [follower], path) == content(past, source)
+    prove content(past + [b] + [a], path) == content(past, source)
+  } else if within(path, new_start) {
+    spec source = moved(path, new_start, start)
+    same_tail(path, new_start, start, from, to)
+    carried(past + [b], a, from, to, source)
+    prove moved(source, from, to) == path
+    if within(source, end) { same_tail(source, end, end, from, to) }
+    prove not within(source, end)
+    prove content(past + [b] + [a], path) is :nothing
+  } else {
+    moved_root(path, start, from, to)
+    moved_root(path, end, from, to)
+    prove content(past + [a] + [follower], path) == content(past + [a], path)
+    if within(path, to) {
+      round_trip(path, to, from)
+      prove not within(moved(path, to, from), start) and not within(moved(path, to, from), end)
+    } else if not within(path, from) {
+      prove not within(path, start) and not within(path, end)
+    }
+  }
+}
+
+// A path's tail, put under a root that's clear of a move, goes wherever that root goes.
+proof fn same_tail(path: [u8], head: [u8], root: [u8], from: [u8], to: [u8]) {
+  require within(path, head)
+  require not within(from, root), not within(root, to), not within(to, root)
+
+  spec joined = moved(path, head, root)
+  claim within(joined, root) and not within(joined, to)
+  claim moved(joined, from, to) == moved(path, head, moved(root, from, to))
+  claim within(moved(joined, from, to), moved(root, from, to))
+
+  round_trip(path, head, root)
+  round_trip(path, head, moved(root, from, to))
+  prove within(joined, from) == within(root, from)
+}
+
+// What `adjust` leaves of two steps that are related in this way.
+spec fn is_adjusted(a: Step, b: Step, relation: Relation, new_a: Step?, new_b: Step?) -> Bool {
+  match relation {
+    :independent => not disturbs(a.action, b.action)
+      and not disturbs(b.action, a.action)
+      and identical(new_a, some(a))
+      and identical(new_b, some(b))
+    :left_leads => identical(new_a, some(a)) and is_led(a, b, new_b)
+    :right_leads => identical(new_b, some(b)) and is_led(b, a, new_a)
+    :same => a.action == b.action and new_a is none and new_b is none
+    :left_covers => covers(a.action, b.action) and identical(new_a, some(a)) and new_b is none
+    :right_covers => covers(b.action, a.action) and identical(new_b, some(b)) and new_a is none
+    :conflict(_) => true
+  }
+}
+
+spec fn is_led(leader: Step, step: Step, follower: Step?) -> Bool {
+  leads(leader.action, step.action)
+    and leader.action is :move(from, to)
+    and follower is some(kept)
+    and kept.action.is_moved(step.action, from, to)
+}
+
+proof fn either_order(a: Step, b: Step, relation: Relation, new_a: Step?, new_b: Step?) {
+  require is_adjusted(a, b, relation, new_a, new_b)
+  claim relation is :conflict(_) or interchangeable([a] + run(new_b), [b] + run(new_a))
+
+  if relation is :conflict(_) { return }
+  prove every past: Past {
+    every place: Place {
+      content(past.steps + ([a] + run(new_b)), place.path)
+        == content(past.steps + ([b] + run(new_a)), place.path)
+    }
+  } by {
+    either_order_at(past.steps, a, b, relation, new_a, new_b, place.path)
+  }
+}
+
+proof fn either_order_at(
+  past: [Step],
+  a: Step,
+  b: Step,
+  relation: Relation,
+  new_a: Step?,
+  new_b: Step?,
+  path: [u8],
+) {
+  require is_adjusted(a, b, relation, new_a, new_b), relation is not :conflict(_)
+  claim content(past + ([a] + run(new_b)), path) == content(past + ([b] + run(new_a)), path)
+
+  match relation {
+    :independent => independent_at(past, a, b, path)
+    :left_leads => if new_b is some(follower) { led_at(past, a, b, follower, path) }
+    :right_leads => if new_a is some(follower) { led_at(past, b, a, follower, path) }
+    :same => same_at(past, a, b, path)
+    :left_covers => covered_at(past, a, b, path)
+    :right_covers => covered_at(past, b, a, path)
+    :conflict(_) => {}
+  }
+}
