@@ -7,6 +7,7 @@ pub module
 
 import ./core/crossing { Clash }
 import ./core/losses
+import ./core/meaning { alike, has_id, has_no_repeats, keeps_id, run_all }
 import ./core/pairs
 import ./core/paths
 import ./core/records
@@ -52,6 +53,21 @@ pub fn rename(path: Str, name: Str) -> Action { steps.rename(path, name) }
 
 // Conflicts are listed in the order of their left steps, and then of their right ones.
 pub fn merge(common: Schema, left: [Step], right: [Step]) -> Outcome fails BadBranch {
+  // Both installations end up with the same types and values at the same paths.
+  claim if succeeds and result is :merged(plan) {
+    alike(left + plan.left.steps, right + plan.right.steps)
+  }
+
+  // No step is applied twice.
+  claim if succeeds and result is :merged(plan) {
+    has_no_repeats(left + plan.left.steps) and has_no_repeats(right + plan.right.steps)
+  }
+
+  // No step is left out without a word.
+  claim if succeeds and result is :merged(plan) {
+    plan.left.accounts_for(right, left) and plan.right.accounts_for(left, right)
+  }
+
   left_schema = common.after(left) catch cause { fail BadBranch { side: :left, cause } }
   right_schema = common.after(right) catch cause { fail BadBranch { side: :right, cause } }
 
@@ -69,8 +85,25 @@ pub fn merge(common: Schema, left: [Step], right: [Step]) -> Outcome fails BadBr
 
 // A step that's in both branches has to cancel out, or someone would run it a second time.
 fn repeats(left: [Step], right: [Step], crossed: crossing.Crossing) -> List<Clash> {
+  require crossed.left.size == left.size, crossed.right.size == right.size
+  claim if result.is_empty() and has_no_repeats(right) {
+    every i, step in left {
+      every j, other in right {
+        if step.id == other.id { crossed.left[i] is none and crossed.right[j] is none }
+      }
+    }
+  }
+
   var clashes = List<Clash>()
   for i, step in left {
+    invariant if clashes.is_empty() and has_no_repeats(right) {
+      every k in 0..i {
+        every j, other in right {
+          if left[k].id == other.id { crossed.left[k] is none and crossed.right[j] is none }
+        }
+      }
+    }
+
     j = right.find_where(other => other.id == step.id) else continue
     if crossed.left[i] is not none or crossed.right[j] is not none {
       clashes.push(Clash { left: i, right: j, reason: :same_id })
@@ -91,6 +124,12 @@ fn conflicts(clashes: [Clash], left: [Step], right: [Step]) -> List<Conflict> {
 }
 
 fn catch_up(take from: Schema, own: [Step], other: [Step], adjusted: [Step?]) -> CatchUp {
+  require adjusted.size == other.size
+  claim identical(result.steps, run_all(adjusted))
+  claim if every i, step in other { keeps_id(step, adjusted[i]) } {
+    result.accounts_for(other, own)
+  }
+
   own_ids = Set.of(own.map(step => step.id))
   var already_done = List<Text>()
   for i, step in other {
@@ -113,4 +152,11 @@ Conflict is Shown {
 
 BadBranch is Shown {
   fn text(self) -> Text { "{@side.name} branch, {@cause}" }
+}
+
+// Whether each of the other branch's steps has been run, will be, or is listed as done.
+pub spec fn CatchUp.accounts_for(self, other: [Step], own: [Step]) -> Bool {
+  every step in other {
+    has_id(own, step.id) or has_id(@steps, step.id) or @already_done.has(step.id)
+  }
 }

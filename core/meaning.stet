@@ -59,6 +59,16 @@ pub spec fn run(step: Step?) -> [Step] {
 
 pub spec fn run_all(steps: [Step?]) -> [Step] { steps.flat_map(step => run(step)) }
 
+pub spec fn has_id(steps: [Step], id: [u8]) -> Bool {
+  any step in steps { step.id == id }
+}
+
+pub spec fn has_no_repeats(steps: [Step]) -> Bool {
+  every i in 0..steps.size {
+    every j in 0..i { steps[i].id != steps[j].id }
+  }
+}
+
 // Whether an adjusted step, unless it was canceled, still has its id.
 pub spec fn keeps_id(before: Step?, after: Step?) -> Bool {
   if after is some(kept) { before is some(step) and kept.id == step.id } else { true }

@@ -55,6 +55,10 @@ pub fn adjust(edit left: Step?, edit right: Step?) -> Relation {
 }
 
 fn relate(left: Step, right: Step) -> Relation {
+  claim if drops_a_read(left.action, right.action) or drops_a_read(right.action, left.action) {
+    result is :conflict(_)
+  }
+
   a = left.action
   b = right.action
   if left.id == right.id {
@@ -110,4 +114,16 @@ fn reason(a: Action, b: Action) -> Reason {
   }
 
   :stale_read
+}
+
+spec fn drops_a_read(dropper: Action, reader: Action) -> Bool {
+  dropper is :drop(root) and match reader {
+    :add(_, _, source) | :set(_, _, source) => match source {
+      :constant(_) => false
+      :field(path) => within(path, root)
+      :call(_, arguments) => any path in arguments { within(path, root) }
+    }
+    :move(from, _) => within(from, root)
+    :add_group(_) | :drop(_) => false
+  }
 }

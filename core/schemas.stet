@@ -1,5 +1,6 @@
 // A record's schema, and how each step changes it.
 
+import ./meaning { has_no_repeats }
 import ./paths { Path }
 import ./steps { Action, Source, Step }
 import ./types { Type }
@@ -47,8 +48,12 @@ pub fn Schema.paths(self) -> List<Path> { @entries.keys().sorted() }
 
 // The schema that these steps lead to.
 pub fn Schema.after(self, steps: [Step]) -> Schema fails BadStep {
+  claim if succeeds { has_no_repeats(steps) }
+
   var schema = self, ids = Set<Text>()
-  for step in steps {
+  for at, step in steps {
+    invariant has_no_repeats(steps[..at]) and every earlier in steps[..at] { ids.has(earlier.id) }
+
     if ids.has(step.id) { fail BadStep { step, problem: :repeated_id } }
     ids.add(step.id)
     schema.apply(step.action) catch problem { fail BadStep { step, problem } }
