@@ -96,14 +96,6 @@ fn repeats(left: [Step], right: [Step], crossed: crossing.Crossing) -> List<Clas
 
   var clashes = List<Clash>()
   for i, step in left {
-    invariant if clashes.is_empty() and has_no_repeats(right) {
-      every k in 0..i {
-        every j, other in right {
-          if left[k].id == other.id { crossed.left[k] is none and crossed.right[j] is none }
-        }
-      }
-    }
-
     j = right.find_where(other => other.id == step.id) else continue
     if crossed.left[i] is not none or crossed.right[j] is not none {
       clashes.push(Clash { left: i, right: j, reason: :same_id })

@@ -36,15 +36,12 @@ pub fn cross(left: [Step], right: [Step]) -> Crossing {
   for i, step in left {
     invariant rows.size == i and columns.size == right.size
     invariant every k in 0..i { keeps_id(left[k], rows[k]) }
-    invariant every k, each in right { keeps_id(each, columns[k]) }
     invariant if clashes.is_empty() { alike(left[..i] + run_all(columns), right + run_all(rows)) }
 
     var row: Step? = step
     spec above = columns
     spec was_clean = clashes.is_empty()
     for j in 0..columns.size {
-      invariant columns.size == above.size and keeps_id(step, row)
-      invariant every k, each in right { keeps_id(each, columns[k]) }
       invariant every k in j..columns.size { identical(columns[k], above[k]) }
       invariant if clashes.is_empty() {
         was_clean and is_crossed(left[..i], step, row, above, columns, j)

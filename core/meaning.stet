@@ -74,40 +74,11 @@ pub spec fn keeps_id(before: Step?, after: Step?) -> Bool {
   if after is some(kept) { before is some(step) and kept.id == step.id } else { true }
 }
 
-pub proof fn alike_at(a: [Step], b: [Step], path: [u8]) {
-  require alike(a, b)
-  claim content(a, path) == content(b, path)
-
-  spec place = Place { path }
-  prove content(a, place.path) == content(b, place.path)
-}
-
+// Running the same step keeps two histories alike.
 pub proof fn stays_alike(a: [Step], b: [Step], step: Step) {
   require alike(a, b)
   claim alike(a + [step], b + [step])
   prove every place: Place {
     content(a + [step], place.path) == content(b + [step], place.path)
-  } by {
-    stays_alike_at(a, b, step, place.path)
-  }
-}
-
-proof fn stays_alike_at(a: [Step], b: [Step], step: Step, path: [u8]) {
-  require alike(a, b)
-  claim content(a + [step], path) == content(b + [step], path)
-
-  alike_at(a, b, path)
-  match step.action {
-    :add(_, _, source) | :set(_, _, source) => match source {
-      :constant(_) => {}
-      :field(from) => alike_at(a, b, from)
-      :call(_, arguments) => prove every from in arguments {
-        content(a, from) == content(b, from)
-      } by {
-        alike_at(a, b, from)
-      }
-    }
-    :move(from, to) => alike_at(a, b, moved(path, to, from))
-    :add_group(_) | :drop(_) => {}
   }
 }

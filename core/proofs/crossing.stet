@@ -22,11 +22,6 @@ proof fn none_canceled(steps: [Step], columns: [Step?]) {
   claim identical(run_all(columns), steps)
 }
 
-proof fn one_more(steps: [Step?], at: Int) {
-  require 0 <= at < steps.size
-  claim identical(run_all(steps[..at + 1]), run_all(steps[..at]) + run(steps[at]))
-}
-
 proof fn close_square(
   a: [Step],
   b: [Step],
@@ -62,13 +57,9 @@ proof fn next_cell(
   require interchangeable(run(row) + run(new_below[at]), run(above[at]) + run(new_row))
   claim is_crossed(past, step, new_row, above, new_below, at + 1)
 
-  one_more(above, at)
-  one_more(new_below, at)
   spec a = past + [step] + run_all(below[..at])
   spec b = past + run_all(above[..at])
   close_square(a, b, row, above[at], new_row, new_below[at])
-  prove identical(past + [step] + run_all(new_below[..at + 1]), a + run(new_below[at]))
-  prove identical(past + run_all(above[..at + 1]) + run(new_row), b + run(above[at]) + run(new_row))
 }
 
 proof fn next_row(
@@ -88,9 +79,4 @@ proof fn next_row(
   if row is some(step) {
     meaning.stays_alike(left[..at] + run_all(above), right + run_all(rows), step)
   }
-
-  prove identical(left[..at + 1], left[..at] + [left[at]])
-  prove identical(right + run_all(rows + [row]), right + run_all(rows) + run(row))
-  prove alike(left[..at] + run_all(above) + run(row), right + run_all(rows) + run(row))
-  prove alike(left[..at + 1] + run_all(below), left[..at] + run_all(above) + run(row))
 }

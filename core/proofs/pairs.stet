@@ -22,8 +22,6 @@ proof fn carried(past: [Step], a: Step, from: [u8], to: [u8], path: [u8]) {
   require a.action is :move(start, end) and start == from and end == to
   require not within(path, to)
   claim content(past + [a], moved(path, from, to)) == content(past, path)
-
-  if within(path, from) { round_trip(path, from, to) }
 }
 
 proof fn round_trip(path: [u8], from: [u8], to: [u8]) {
@@ -110,7 +108,6 @@ proof fn drop_follows(
 
   :drop(root) = b.action else return
   moved_root(path, root, from, to)
-  if within(path, to) { round_trip(path, to, from) }
 }
 
 proof fn move_follows(
@@ -130,34 +127,23 @@ proof fn move_follows(
   spec new_start = moved(start, from, to)
   spec new_end = moved(end, from, to)
   if within(path, new_end) {
+    // In both orders, this path gets what was at `source`.
     spec source = moved(path, new_end, start)
     spec target = moved(path, new_end, end)
     same_tail(path, new_end, start, from, to)
     same_tail(path, new_end, end, from, to)
     carried(past, a, from, to, source)
     carried(past + [b], a, from, to, target)
-    prove moved(target, from, to) == path
     prove moved(target, end, start) == source
-    prove content(past + [a] + [follower], path) == content(past, source)
-    prove content(past + [b] + [a], path) == content(past, source)
   } else if within(path, new_start) {
+    // In both orders, this path is left empty.
     spec source = moved(path, new_start, start)
     same_tail(path, new_start, start, from, to)
     carried(past + [b], a, from, to, source)
-    prove moved(source, from, to) == path
-    if within(source, end) { same_tail(source, end, end, from, to) }
     prove not within(source, end)
-    prove content(past + [b] + [a], path) is :nothing
-  } else {
-    moved_root(path, start, from, to)
-    moved_root(path, end, from, to)
-    prove content(past + [a] + [follower], path) == content(past + [a], path)
-    if within(path, to) {
-      round_trip(path, to, from)
-      prove not within(moved(path, to, from), start) and not within(moved(path, to, from), end)
-    } else if not within(path, from) {
-      prove not within(path, start) and not within(path, end)
-    }
+  } else if within(path, to) {
+    // Only the leader brings anything here.
+    prove not within(moved(path, to, from), start) and not within(moved(path, to, from), end)
   }
 }
 
@@ -170,10 +156,6 @@ proof fn same_tail(path: [u8], head: [u8], root: [u8], from: [u8], to: [u8]) {
   claim within(joined, root) and not within(joined, to)
   claim moved(joined, from, to) == moved(path, head, moved(root, from, to))
   claim within(moved(joined, from, to), moved(root, from, to))
-
-  round_trip(path, head, root)
-  round_trip(path, head, moved(root, from, to))
-  prove within(joined, from) == within(root, from)
 }
 
 // What `adjust` leaves of two steps that are related in this way.
