@@ -15,3 +15,12 @@
 7. Swapping the two branches only swaps the answer.
 
 ## Other rules
+- A name that a branch uses only for a while, as in a swap through `tmp`, still conflicts with the other branch's adding that name. Steps are never reordered or given made-up names.
+- Renaming a field on one branch and moving it on the other is a conflict, and the two aren't combined.
+- Dropping a group does the work of dropping anything inside it, so those two don't conflict.
+- A step adds or moves something only into a group that exists, and never over something else. A source reads fields, and not whole groups.
+- A field can be copied to a type that holds all of its values, such as int to number, or text to optional text. Any other change of type needs a function, whose result is checked for each record.
+- A record with a member that the schema doesn't have is refused. A member that's left out counts as null, and is written as null.
+- A converted record has its members sorted by path, so both routes give the same bytes. Values that no step changes are kept as they were written.
+- A name can't be empty.
+- A pair of steps is listed as a conflict once, with one reason, in the order of the left branch and then of the right.
