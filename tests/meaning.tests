@@ -6,11 +6,21 @@ import random
 import ../core/meaning { Content, content }
 import ./model
 
-fn text_at(record: Tree, path: Str) -> Text? {
-  (name, rest) = path.cut('.')
-  member = try record.get(name)
-  if rest is some(inner) { text_at(member, inner) } else { member.as_text() else "group" }
+// The text at each of a record's paths.
+fn texts(record: Tree, prefix: Str = "") -> Map<List<u8>, Text> {
+  var found = Map<List<u8>, Text>()
+  :object(members) = record else return found
+  for i, name in members.names {
+    path = prefix + name.replace("~", "~0").replace(".", "~1")
+    value = members.values[i]
+    found[path.bytes] = if value is :object(_) { "group" } else { value.as_text() else "?" }
+    for inner, text in texts(value, "{path}.") { found[inner] = text }
+  }
+
+  found
 }
+
+fn text_at(record: Tree, path: Str) -> Text { texts(record).get(path.bytes) else "nothing" }
 
 // What `text_at` should find, with the model's functions.
 spec fn spelled(held: Content, start: Map<List<u8>, Text>) -> [u8] {
@@ -27,19 +37,13 @@ spec fn spelled(held: Content, start: Map<List<u8>, Text>) -> [u8] {
   }
 }
 
-fn starting_texts() -> Map<List<u8>, Text> {
-  record = model.common().record()
-  Map.of(
-    model.common_schema().paths(),
-    path => (copy path.bytes, text_at(record, path) else "nothing"),
-  )
-}
-
 fn converted_at(steps: [Step], path: Str) -> Text {
-  tested claim if succeeds { result == spelled(content(steps, path), starting_texts()) }
+  tested claim if succeeds {
+    result == spelled(content(steps, path), texts(model.common().record()))
+  }
 
   record = Converter(model.common_schema(), steps).convert(model.common().record(), model.functions)
-  text_at(record, path) else "nothing"
+  text_at(record, path)
 }
 
 test "the claims' account of each step agrees with the converter" (seed: u32) {
@@ -56,6 +60,10 @@ test "the claims' account of each step agrees with the converter" (seed: u32) {
   }
 
   for path in seen {
-    expect converted_at(steps, path) == (text_at(state.record(), path) else "nothing")
+    expect converted_at(steps, path) == text_at(state.record(), path)
   }
+}
+
+test "the account holds for a name with a dot in it" {
+  expect converted_at([Step { id: "", action: :add("~1", :json, :call("f", [])) }], "~1") == "f()"
 }
