@@ -53,7 +53,7 @@ A record is a JSON object, and a nested object is a *group*. A path joins names 
 | `:move(from, to)` or `rename(from, name)`, for a field or a group | from | to | from |
 | `:drop(path)`, for a field or a group | | | path |
 
-A source is `:constant(value)`, `:field(path)` or `:call(name, paths)`, which calls a pure function of yours. An action's `reads()`, `writes()` and `removes()` give those columns. Steps can be saved and read as JSON.
+A source is `:constant(value)`, `:field(path)` or `:call(name, paths)`, which calls a pure function of yours. An action's `reads()`, `writes()` and `removes()` give those columns. Save steps with `json.encode_deep`, and read them with `json.decode_strict<List<Step>>`.
 
 Each step has an id. Keep it when you copy a step to the other branch, and give different steps different ids.
 
