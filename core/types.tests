@@ -4,6 +4,8 @@ test holds {
   :int, "5"                               => true
   :int, "5.5"                             => false
   :int, "9223372036854775808"             => false
+  :int, "9007199254740993"                => true
+  :int, `"9007199254740993"`              => false
   :number, "9223372036854775808"          => true
   :text, "null"                           => false
   :optional(:text), "null"                => true
