@@ -77,6 +77,9 @@ pub fn Converter.convert(
   record: Tree,
   functions: pure fn(Str, [Tree]) -> Tree? = no_functions,
 ) -> Tree fails BadRecord {
+  // A member that the schema doesn't have is never lost without a word, however deep it is.
+  claim if succeeds { has_only_known(record, none, @schema) }
+
   check_members(record, none, @schema)
 
   var slots = List<Tree>()
@@ -107,6 +110,8 @@ pub fn no_functions(_name: Str, _arguments: [Tree]) -> Tree? { none }
 
 // A member that the schema doesn't have is refused, since the converted record would lose it.
 fn check_members(object: Tree, group: Str?, schema: Schema) fails BadRecord {
+  claim succeeds == has_only_known(object, group, schema)
+
   :object(members) = object else {
     fail if group is some(path) { BadRecord.wrong_value(path) } else { BadRecord.not_an_object }
   }
@@ -150,6 +155,16 @@ BadRecord is Shown {
       :wrong_result(step_id, function) =>
         "step {step_id}: the result of {function} doesn't fit the field's type"
       :too_deep => "the converted record would nest deeper than JSON readers accept"
+    }
+  }
+}
+
+// Whether this is an object whose members are all in the schema, as are those of each group in it.
+spec fn has_only_known(object: Tree, group: Str?, schema: Schema) -> Bool {
+  object is :object(members) and every i, name in members.names {
+    if paths.child(group, name) returns path {
+      schema.get(path) is some(entry)
+        and (entry is :field(_) or has_only_known(members.values[i], path, schema))
     }
   }
 }

@@ -83,3 +83,56 @@ test "a record too deep for JSON is refused" {
 
   expect converter.convert(json.from_members([])) fails BadRecord.too_deep
 }
+
+// Some of these need escaping, look like a list's index, or sort between a group and its members.
+table Name | spelling: Str | in_path: Str {
+  plain    | "a"           | "a"
+  dashed   | "a-"          | "a-"
+  dotted   | "a.a"         | "a~1a"
+  tilde    | "~1"          | "~01"
+  digit    | "0"           | "0"
+  accented | "é"           | "é"
+}
+
+type Names = List<Name> where 1 <= it.size <= 6
+
+fn path_of(names: [Name]) -> Text { names.map(name => name.in_path).join(".") }
+
+// Puts a value in a record, with any groups that lead to it.
+fn put(edit record: Tree, names: [Name], take value: Tree) {
+  expect record.put_at(names.map(name => name.spelling), value)
+}
+
+test "a member that the schema doesn't have is refused at any depth" (names: Names, stray: Name) {
+  converter = Converter(Schema([(path_of(names), :bool)]), [])
+  var record = json.from_members([])
+  put(edit record, names, :bool(true))
+  expect converter.convert(record) == record
+
+  for depth, name in names {
+    if name == stray { continue }
+    var with_stray = copy record
+    put(edit with_stray, names[..depth] + [stray], :null)
+    expect converter.convert(with_stray) fails BadRecord.unknown_field(path)
+      and path == path_of(names[..depth] + [stray])
+  }
+}
+
+test "no value is lost or changed, whatever its field is called" (fields: [(Names, json.Sample)]) {
+  var kept = List<Names>(), record = json.from_members([])
+  for (names, sample) in fields {
+    if kept.any(other => names.first_items(other.size) == other.first_items(names.size)) {
+      continue
+    }
+
+    kept.push(names)
+    put(edit record, names, sample.tree())
+  }
+
+  field_paths = kept.map(names => path_of(names))
+  var converted =
+    Converter(Schema(field_paths.map(path => (path[..], Type.json))), []).convert(record)
+  converted.sort()
+  record.sort()
+  expect converted == record
+}
