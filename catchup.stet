@@ -7,7 +7,7 @@ pub module
 
 import ./core/crossing { Clash }
 import ./core/losses
-import ./core/meaning { alike, has_id, has_no_repeats, keeps_id, run_all }
+import ./core/meaning { alike, builds_on_itself, has_id, has_no_repeats, keeps_id, run_all }
 import ./core/pairs
 import ./core/paths
 import ./core/records
@@ -68,6 +68,11 @@ pub fn merge(common: Schema, left: [Step], right: [Step]) -> Outcome fails BadBr
     plan.left.accounts_for(right, left) and plan.right.accounts_for(left, right)
   }
 
+  // A step that builds on its field's old value is never taken for another step, and skipped.
+  claim if succeeds and result is :merged(plan) {
+    plan.left.runs_each_builder(right, left) and plan.right.runs_each_builder(left, right)
+  }
+
   left_schema = common.after(left) catch cause { fail BadBranch { side: :left, cause } }
   right_schema = common.after(right) catch cause { fail BadBranch { side: :right, cause } }
 
@@ -122,6 +127,10 @@ fn catch_up(take from: Schema, own: [Step], other: [Step], adjusted: [Step?]) ->
     result.accounts_for(other, own)
   }
 
+  claim every step in adjusted {
+    if step is some(kept) { has_id(result.steps, kept.id) }
+  }
+
   own_ids = Set.of(own.map(step => step.id))
   var already_done = List<Text>()
   for i, step in other {
@@ -150,5 +159,12 @@ BadBranch is Shown {
 pub spec fn CatchUp.accounts_for(self, other: [Step], own: [Step]) -> Bool {
   every step in other {
     has_id(own, step.id) or has_id(@steps, step.id) or @already_done.has(step.id)
+  }
+}
+
+// Whether each of the other branch's steps that builds on its field has been run, or will be.
+pub spec fn CatchUp.runs_each_builder(self, other: [Step], own: [Step]) -> Bool {
+  every step in other {
+    if builds_on_itself(step.action) { has_id(own, step.id) or has_id(@steps, step.id) }
   }
 }

@@ -6,7 +6,7 @@
 
 part proofs/crossing
 
-import ./meaning { Past, alike, interchangeable, keeps_id, run, run_all }
+import ./meaning { Past, alike, interchangeable, keeps_id, run, run_all, still_builds }
 import ./pairs { Reason }
 import ./steps { Step }
 
@@ -26,6 +26,8 @@ pub fn cross(left: [Step], right: [Step]) -> Crossing {
   claim result.left.size == left.size and result.right.size == right.size
   claim every i, step in left { keeps_id(step, result.left[i]) }
   claim every j, step in right { keeps_id(step, result.right[j]) }
+  claim every i, step in left { still_builds(step, result.left[i], right) }
+  claim every j, step in right { still_builds(step, result.right[j], left) }
   claim if result.clashes.is_empty() {
     alike(left + run_all(result.right), right + run_all(result.left))
   }
@@ -36,6 +38,11 @@ pub fn cross(left: [Step], right: [Step]) -> Crossing {
   for i, step in left {
     invariant rows.size == i and columns.size == right.size
     invariant every k in 0..i { keeps_id(left[k], rows[k]) }
+    invariant every k in 0..i { still_builds(left[k], rows[k], right) }
+    invariant every k, other in right {
+      keeps_id(other, columns[k]) and still_builds(other, columns[k], left)
+    }
+
     invariant if clashes.is_empty() { alike(left[..i] + run_all(columns), right + run_all(rows)) }
 
     var row: Step? = step
@@ -43,6 +50,11 @@ pub fn cross(left: [Step], right: [Step]) -> Crossing {
     spec was_clean = clashes.is_empty()
     for j in 0..columns.size {
       invariant every k in j..columns.size { identical(columns[k], above[k]) }
+      invariant keeps_id(step, row) and still_builds(step, row, right)
+      invariant every k, other in right {
+        keeps_id(other, columns[k]) and still_builds(other, columns[k], left)
+      }
+
       invariant if clashes.is_empty() {
         was_clean and is_crossed(left[..i], step, row, above, columns, j)
       }

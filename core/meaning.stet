@@ -2,7 +2,7 @@
 
 import json
 import ./paths { moved, within }
-import ./steps { Source, Step }
+import ./steps { Action, Source, Step }
 import ./types { Type }
 
 // What's at a path, in terms of the record that the history began with. Equal contents have the
@@ -72,6 +72,24 @@ pub spec fn has_no_repeats(steps: [Step]) -> Bool {
 // Whether an adjusted step, unless it was canceled, still has its id.
 pub spec fn keeps_id(before: Step?, after: Step?) -> Bool {
   if after is some(kept) { before is some(step) and kept.id == step.id } else { true }
+}
+
+// Whether a field's new value is made from its old one, as in `total = add(tax, total)`.
+pub spec fn builds_on_itself(action: Action) -> Bool {
+  action is :add(target, _, source) | :set(target, _, source) and match source {
+    :constant(_) => false
+    :field(path) => path == target
+    :call(_, arguments) => any path in arguments { path == target }
+  }
+}
+
+// Whether a step that builds on its field still does once it's adjusted, or is one of `others`.
+pub spec fn still_builds(before: Step?, after: Step?, others: [Step]) -> Bool {
+  if before is some(step) and builds_on_itself(step.action) {
+    if after is some(kept) { builds_on_itself(kept.action) } else { has_id(others, step.id) }
+  } else {
+    true
+  }
 }
 
 // Running the same step keeps two histories alike.

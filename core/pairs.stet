@@ -2,7 +2,9 @@
 
 part proofs/pairs
 
-import ./meaning { Past, Place, alike, content, interchangeable, keeps_id, run }
+import ./meaning {
+  Past, Place, alike, builds_on_itself, content, interchangeable, keeps_id, run, still_builds,
+}
 import ./paths { moved, within }
 import ./steps { Action, Step }
 
@@ -31,6 +33,18 @@ pub fn adjust(edit left: Step?, edit right: Step?) -> Relation {
   claim result is :conflict(_)
     or interchangeable(run(old left) + run(right), run(old right) + run(left))
   claim keeps_id(old left, left) and keeps_id(old right, right)
+  claim still_builds(old left, left, run(old right))
+    and still_builds(old right, right, run(old left))
+
+  // A step is only skipped in favor of one with another id if running both would change nothing.
+  claim if old left is some(a) and old right is some(b) and a.id != b.id {
+    (right is not none or is_needless_after(b, a)) and (left is not none or is_needless_after(a, b))
+  }
+
+  // Two ids that build on a field in the same way could mean one change or two.
+  claim if old left is some(a) and old right is some(b) and a.id != b.id {
+    if a.action == b.action and builds_on_itself(a.action) { result is :conflict(_) }
+  }
 
   left_step = left else return :independent
   right_step = right else return :independent
@@ -51,6 +65,8 @@ pub fn adjust(edit left: Step?, edit right: Step?) -> Relation {
   }
 
   proof either_order(a, b, relation, left, right)
+  prove if a.id != b.id and right is none { is_needless_after(b, a) } by { needless(a, b) }
+  prove if a.id != b.id and left is none { is_needless_after(a, b) } by { needless(b, a) }
   relation
 }
 
@@ -77,6 +93,8 @@ fn relate(left: Step, right: Step) -> Relation {
 
 // Two such steps, as in `price = double(price)`, might be meant as one change or as two.
 fn feeds_on_itself(action: Action) -> Bool {
+  claim if builds_on_itself(action) { result }
+
   action.writes() is some(path) and action.reads().any(each => each == path)
 }
 
@@ -114,6 +132,12 @@ fn reason(a: Action, b: Action) -> Reason {
   }
 
   :stale_read
+}
+
+// A move can't be made a second time, since nothing is left to move.
+spec fn is_needless_after(step: Step, done: Step) -> Bool {
+  (step.action is :move(_, _) and step.action == done.action)
+    or interchangeable([done] + [step], [done])
 }
 
 spec fn drops_a_read(dropper: Action, reader: Action) -> Bool {

@@ -1,5 +1,8 @@
+import ./paths { Path }
+
 fn zero(path: Str) -> Action { :set(path, :json, :constant(:null)) }
 fn double(path: Str) -> Action { :set(path, :int, :call("double", [path])) }
+fn add_tax(arguments: [Path]) -> Action { :set("total", :int, :call("add", arguments)) }
 fn copied(from: Str, to: Str) -> Action { :add(to, :int, :field(from)) }
 
 // What's left of each step once the other has run, or why they conflict.
@@ -51,6 +54,17 @@ test conflict {
   :move("a", "c"), :add_group("c")     => "both_write"
   :move("a", "b"), :move("a", "c")     => "both_move"
   :move("g", "h.g"), :move("h", "g.h") => "cycle"
+}
+
+test "two ids that build on a field conflict, wherever it comes among the arguments" (
+  others: [Text],
+) {
+  arguments = others.filter(path => path != "total")
+  expect conflict(add_tax(arguments), add_tax(arguments)) == "-; -"
+  for at in 0..=arguments.size {
+    action = add_tax(arguments[..at] + ["total"] + arguments[at..])
+    expect conflict(action, action) == "both_write"
+  }
 }
 
 expect outcome(:drop("a"), :drop("b"), b_id: "a") == "same_id"

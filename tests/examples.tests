@@ -108,6 +108,15 @@ test "an id is never run again, even if its work cancels out against another ste
   expect conflicts(left, right) == ["s s same_id"]
 }
 
+test "two ids that both add the tax conflict, even across a rename" {
+  left = [
+    step("l1", :move("a", "total")),
+    step("l2", :set("total", :int, :call("add", ["b", "total"]))),
+  ]
+  right = [step("r1", :set("a", :int, :call("add", ["b", "a"])))]
+  expect conflicts(left, right) == ["l2 r1 both_write"]
+}
+
 test "a branch that can't run by itself is refused" {
   _ = catchup.merge(common(), [], [step("r1", :drop("a")), step("r2", double("a"))]) catch bad {
     expect "{bad}" == "right branch, step r2 (set a: int = double(a)): a doesn't exist"
