@@ -73,6 +73,11 @@ pub fn merge(common: Schema, left: [Step], right: [Step]) -> Outcome fails BadBr
     plan.left.runs_each_builder(right, left) and plan.right.runs_each_builder(left, right)
   }
 
+  // Each conflict has a step of each branch, as its author wrote it, and no pair is listed twice.
+  claim if succeeds and result is :conflicts(found) {
+    not found.is_empty() and is_listing(found, left, right)
+  }
+
   left_schema = common.after(left) catch cause { fail BadBranch { side: :left, cause } }
   right_schema = common.after(right) catch cause { fail BadBranch { side: :right, cause } }
 
@@ -111,9 +116,10 @@ fn repeats(left: [Step], right: [Step], crossed: crossing.Crossing) -> List<Clas
 }
 
 fn conflicts(clashes: [Clash], left: [Step], right: [Step]) -> List<Conflict> {
-  var distinct = clashes.sorted_by(clash => (clash.left, clash.right))
-  distinct.dedup_by(clash => (clash.left, clash.right))
-  distinct.map(clash => Conflict {
+  proved require has_no_repeats(left), has_no_repeats(right)
+  claim result.is_empty() == clashes.is_empty() and is_listing(result, left, right)
+
+  crossing.distinct(clashes).map(clash => Conflict {
     left: left[clash.left],
     right: right[clash.right],
     reason: clash.reason,
@@ -167,4 +173,21 @@ pub spec fn CatchUp.runs_each_builder(self, other: [Step], own: [Step]) -> Bool 
   every step in other {
     if builds_on_itself(step.action) { has_id(own, step.id) or has_id(@steps, step.id) }
   }
+}
+
+// Whether these are pairs of the two branches' steps, in order, with no pair there twice.
+pub spec fn is_listing(found: [Conflict], left: [Step], right: [Step]) -> Bool {
+  (every each in found { left.has(each.left) and right.has(each.right) })
+    and every later in 0..found.size {
+      every earlier in 0..later {
+        spec a = found[earlier]
+        spec b = found[later]
+        position(left, a.left) < position(left, b.left)
+          or (a.left == b.left and position(right, a.right) < position(right, b.right))
+      }
+    }
+}
+
+spec fn position(steps: [Step], step: Step) -> Int {
+  steps.find_where(each => each.id == step.id) else -1
 }

@@ -83,3 +83,29 @@ pub fn cross(left: [Step], right: [Step]) -> Crossing {
 
   Crossing { left: rows, right: columns, clashes, left_ids }
 }
+
+// Sorts clashes by their steps, and keeps the first that was given for each pair.
+pub fn distinct(clashes: [Clash]) -> List<Clash> {
+  claim every clash in result { clashes.has(clash) }
+  claim every clash in clashes {
+    any kept in result { kept.has_steps_of(clash) }
+  }
+
+  claim every later in 0..result.size {
+    every earlier in 0..later { result[earlier].is_before(result[later]) }
+  }
+
+  var kept = clashes.sorted_by(clash => (clash.left, clash.right))
+  spec sorted = kept
+  proof deduped(sorted)
+  kept.dedup_by(clash => (clash.left, clash.right))
+  kept
+}
+
+pub spec fn Clash.has_steps_of(self, other: Clash) -> Bool {
+  @left == other.left and @right == other.right
+}
+
+pub spec fn Clash.is_before(self, other: Clash) -> Bool {
+  @left < other.left or (@left == other.left and @right < other.right)
+}

@@ -96,6 +96,10 @@ test "each conflict is listed" {
   expect conflicts(left, right) == ["l1 r2 stale_read", "l2 r1 dropped", "l2 r3 dropped"]
 }
 
+test "a pair that conflicts for two reasons is listed once" {
+  expect conflicts([step("s", :drop("a"))], [step("s", copied("a", "c"))]) == ["s s dropped"]
+}
+
 test "a shared step conflicts with one that only one branch ran before it" {
   shared = step("fix", double("a"))
   expect conflicts([step("l1", copied("a", "c")), shared], [shared]) == ["l1 fix stale_read"]

@@ -146,6 +146,15 @@ fn loses(reader: Effect, dropper: Effect, dropping: Branch) -> Bool {
       and not dropping.effects.any(each => each.moved == id and each.placed?.1 == reader.placed?.1))
 }
 
+test "each pair is listed once, in the order of the left branch and then the right" (seed: u32) {
+  for_random_branches(seed, (left, right, outcome) => {
+    :conflicts(found) = outcome else return
+    listed = found.map(each => (each.left, each.right))
+    all_pairs = left.steps.flat_map(a => right.steps.map(b => (a, b)))
+    expect not listed.is_empty() and listed == all_pairs.filter(pair => listed.has(pair))
+  })
+}
+
 test "branches that keep out of each other's way merge" (seed: u32) {
   for_random_branches(seed, (left, right, outcome) => {
     if left.steps.any(step => right.has(step.id)) { return }

@@ -80,3 +80,21 @@ proof fn next_row(
     meaning.stays_alike(left[..at] + run_all(above), right + run_all(rows), step)
   }
 }
+
+proof fn deduped(sorted: [Clash]) {
+  require every later in 0..sorted.size {
+    every earlier in 0..later { not sorted[later].is_before(sorted[earlier]) }
+  }
+
+  spec kept = sorted.deduped_by(clash => (clash.left, clash.right))
+  claim every clash in kept { sorted.has(clash) }
+  claim every clash in sorted {
+    any each in kept { each.has_steps_of(clash) }
+  }
+
+  claim every later in 0..kept.size {
+    every earlier in 0..later { kept[earlier].is_before(kept[later]) }
+  }
+
+  if not sorted.is_empty() { deduped(sorted[..sorted.size - 1]) }
+}
