@@ -22,5 +22,7 @@
 - A field can be copied to a type that holds all of its values, such as int to number, or text to optional text. Any other change of type needs a function, whose result is checked for each record.
 - A record with a member that the schema doesn't have is refused. A member that's left out counts as null, and is written as null.
 - A converted record has its members sorted by path, so both routes give the same bytes. Values that no step changes are kept as they were written.
+- An int is a JSON number with no point or exponent. One in quotes is refused, however large it is.
+- A field may be dropped after a read that both branches made, as the same step on the same fields.
 - A name can't be empty.
 - A pair of steps is listed as a conflict once, with one reason, in the order of the left branch and then of the right.

@@ -42,6 +42,9 @@ pub fn parent(path: Str) -> Str? {
   if name is none { none } else { group }
 }
 
+// The name that `path` has in its group, still escaped.
+pub fn last_name(path: Str) -> Str { path.cut_last('.').1 else path }
+
 // The path of a JSON member called `name`, in a group or at the top of the record.
 pub fn child(group: Str?, name: Str) -> Path {
   escaped = name.replace("~", "~0").replace(".", "~1")

@@ -23,6 +23,7 @@ test is_valid {
 }
 
 expect parent("a.b.c") == "a.b" and parent("a") is none
+expect last_name("a.b.c") == "c" and last_name("a") == "a"
 
 test "any member's name can be put in a path, and read back" (name: Text) {
   path = child("group", name)

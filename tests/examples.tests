@@ -85,6 +85,30 @@ test "nor does it for a field that both branches added" {
   expect conflicts(left, right) == ["l1 r1 both_move", "l2 r1 dropped", "l2 r2 dropped"]
 }
 
+test "nor do two steps that only look the same, after a conflict over a name" {
+  for look_alike in [
+    Action.add("n", :int, :call("f", ["c", "g.x"])),
+    :set("c", :int, :field("g.x")),
+  ] {
+    left = [step("l1", :move("a", "c")), step("l2", look_alike), step("l3", :drop("g.x"))]
+    right = [step("r1", :move("b", "c")), step("r2", look_alike)]
+    expect conflicts(left, right).has("l3 r2 dropped")
+    expect conflicts(right, left).has("r2 l3 dropped")
+  }
+}
+
+test "nor two that put a copy in different groups of one name" {
+  left = [step("l1", :add_group("h")), step("l2", copied("a", "h.n")), step("l3", :drop("a"))]
+  right = [step("r1", :move("g", "h")), step("r2", copied("a", "h.n"))]
+  expect conflicts(left, right).has("l3 r2 dropped")
+}
+
+test "each argument of a function counts as a read" {
+  left = [step("l1", :move("a", "c")), step("l2", :drop("c"))]
+  right = [step("r1", :move("a", "d")), step("r2", :add("n", :int, :call("f", ["b", "d"])))]
+  expect conflicts(left, right).has("l2 r2 dropped")
+}
+
 test "a field can be dropped after a read that both branches made" {
   left = [step("l1", copied("a", "c")), step("l2", :drop("a"))]
   _ = merged(left, [step("r1", copied("a", "c"))], `{"b":10,"c":1,"g":{"x":100,"y":1000}}`)
