@@ -1,53 +1,9 @@
 // Checks the rules in NOTES.md on random pairs of branches, against the model.
 
-import catchup { CatchUp, Conflict, Converter, Outcome, Step }
+import catchup { CatchUp, Conflict, Converter, Step }
 import random
+import ./branches { Branch, for_random_branches, merge, subjects }
 import ./model { Effect, Model }
-
-// A branch's steps, what each one did, and the record that they left.
-data Branch { steps: List<Step> = [], effects: List<Effect> = [], state: Model }
-
-fn Branch.has(self, id: Str) -> Bool { @steps.any(step => step.id == id) }
-
-fn Branch.try_step(edit self, take step: Step) {
-  if @has(step.id) { return }
-  @effects.push(@state.run(step) else return)
-  @steps.push(step)
-}
-
-// Adds up to five steps. Some are the other branch's, with or without their ids.
-fn Branch.grow(edit self, prefix: Str, other: [Step], edit rng: random.Rng) {
-  target = @steps.size + rng.below(6)
-  while @steps.size < target {
-    var step = Step { id: "{prefix}{@steps.size}", action: @state.random_action(edit rng) }
-    if rng.below(5) == 0 and rng.choice(other) is some(picked) {
-      step = if rng.below(2) == 0 { picked } else { Step { ..step, action: picked.action } }
-    }
-
-    @try_step(step)
-  }
-}
-
-fn for_random_branches(seed: u32, check: fn(Branch, Branch, Outcome)) {
-  var rng = random.new(seed)
-  for _ in 0..20 {
-    var left = Branch { state: model.common() }, right = Branch { state: model.common() }
-    left.grow("l", [], edit rng)
-    right.grow("r", left.steps, edit rng)
-    check(left, right, merge(left.steps, right.steps))
-  }
-}
-
-fn merge(left: [Step], right: [Step]) -> Outcome {
-  catchup.merge(model.common_schema(), left, right) catch bad { panic("{bad}") }
-}
-
-fn Branch.caught_up(self, catch_up: CatchUp) -> Branch {
-  var branch = self
-  for step in catch_up.steps { branch.try_step(step) }
-  expect branch.steps == @steps + catch_up.steps  // Each made sense, and had a new id.
-  branch
-}
 
 test "schemas and converters agree with the model, on good steps and bad" (seed: u32) {
   var rng = random.new(seed), state = model.common(), steps = List<Step>()
@@ -114,46 +70,6 @@ fn expect_faithful(own: Branch, catch_up: CatchUp, other: Branch) {
 }
 
 fn kind(step: Step) -> Text { "{step.action}".first_bytes(3) }
-
-// The fields that a step reads, writes or moves, and the group in which it puts one.
-fn subjects(effect: Effect) -> List<Text> {
-  var ids = effect.reads + effect.writes
-  if effect.moved is some(id) { ids.push(id) }
-  if effect.placed is some((parent, _)) { ids.push(parent) }
-  ids
-}
-
-test "each read of a field that the other branch drops is named with the drop" (seed: u32) {
-  for_random_branches(seed, (left, right, outcome) => {
-    found: List<Conflict> = if outcome is :conflicts(conflicts) { conflicts } else { [] }
-    for i, a in left.effects {
-      for j, b in right.effects {
-        if loses(a, b, right) or loses(b, a, left) {
-          expect found.any(each => each.left == left.steps[i] and each.right == right.steps[j])
-        }
-      }
-    }
-  })
-}
-
-// A read that the dropping branch made too is left out, since it may be the same step.
-fn loses(reader: Effect, dropper: Effect, dropping: Branch) -> Bool {
-  reader.reads.any(
-    id => dropper.drops.has(id) and not dropping.effects.any(each => each.reads == reader.reads)
-  )
-    or (reader.moved is some(id)
-      and dropper.drops.has(id)
-      and not dropping.effects.any(each => each.moved == id and each.placed?.1 == reader.placed?.1))
-}
-
-test "each pair is listed once, in the order of the left branch and then the right" (seed: u32) {
-  for_random_branches(seed, (left, right, outcome) => {
-    :conflicts(found) = outcome else return
-    listed = found.map(each => (each.left, each.right))
-    all_pairs = left.steps.flat_map(a => right.steps.map(b => (a, b)))
-    expect not listed.is_empty() and listed == all_pairs.filter(pair => listed.has(pair))
-  })
-}
 
 test "branches that keep out of each other's way merge" (seed: u32) {
   for_random_branches(seed, (left, right, outcome) => {

@@ -1,0 +1,58 @@
+// Random branches, each with the model's account of what its steps did.
+
+import catchup { CatchUp, Outcome, Step }
+import random
+import ./model { Effect, Model }
+
+// A branch's steps, what each one did, and the record that they left.
+pub data Branch { steps: List<Step> = [], effects: List<Effect> = [], state: Model }
+
+pub fn Branch.has(self, id: Str) -> Bool { @steps.any(step => step.id == id) }
+
+pub fn Branch.try_step(edit self, take step: Step) {
+  if @has(step.id) { return }
+  @effects.push(@state.run(step) else return)
+  @steps.push(step)
+}
+
+// Adds up to five steps. Some are the other branch's, with or without their ids.
+pub fn Branch.grow(edit self, prefix: Str, other: [Step], edit rng: random.Rng) {
+  target = @steps.size + rng.below(6)
+  while @steps.size < target {
+    var step = Step { id: "{prefix}{@steps.size}", action: @state.random_action(edit rng) }
+    if rng.below(5) == 0 and rng.choice(other) is some(picked) {
+      step = if rng.below(2) == 0 { picked } else { Step { ..step, action: picked.action } }
+    }
+
+    @try_step(step)
+  }
+}
+
+pub fn for_random_branches(seed: u32, check: fn(Branch, Branch, Outcome)) {
+  var rng = random.new(seed)
+  for _ in 0..20 {
+    var left = Branch { state: model.common() }, right = Branch { state: model.common() }
+    left.grow("l", [], edit rng)
+    right.grow("r", left.steps, edit rng)
+    check(left, right, merge(left.steps, right.steps))
+  }
+}
+
+pub fn merge(left: [Step], right: [Step]) -> Outcome {
+  catchup.merge(model.common_schema(), left, right) catch bad { panic("{bad}") }
+}
+
+pub fn Branch.caught_up(self, catch_up: CatchUp) -> Branch {
+  var branch = self
+  for step in catch_up.steps { branch.try_step(step) }
+  expect branch.steps == @steps + catch_up.steps  // Each made sense, and had a new id.
+  branch
+}
+
+// The fields that a step reads, writes or moves, and the group in which it puts one.
+pub fn subjects(effect: Effect) -> List<Text> {
+  var ids = effect.reads + effect.writes
+  if effect.moved is some(id) { ids.push(id) }
+  if effect.placed is some((parent, _)) { ids.push(parent) }
+  ids
+}

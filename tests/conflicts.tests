@@ -1,0 +1,121 @@
+// Checks the conflicts of random branches against what the model says that their steps did.
+
+import catchup { Conflict, Reason }
+import ../core/crossing
+import ../core/losses
+import ./branches { Branch, for_random_branches, subjects }
+import ./model { Effect }
+
+test "each read of a field that the other branch drops is named with the drop" (seed: u32) {
+  for_random_branches(seed, (left, right, outcome) => {
+    found: List<Conflict> = if outcome is :conflicts(conflicts) { conflicts } else { [] }
+    for i, a in left.effects {
+      for j, b in right.effects {
+        if loses(left, i, right, b) or loses(right, j, left, a) {
+          expect found.has(Conflict {
+            left: left.steps[i],
+            right: right.steps[j],
+            reason: :dropped,
+          })
+        }
+      }
+    }
+  })
+}
+
+// A read that the dropping branch made too is left out, since it may be the same step.
+fn loses(reading: Branch, at: Size, dropping: Branch, dropper: Effect) -> Bool {
+  reader = reading.effects[at]
+  work = by_birth(reading, reader)
+  dropper.drops.any(id => reader.reads.has(id) or reader.moved == id)
+    and not dropping.effects.any(each => by_birth(dropping, each) == work)
+}
+
+// The model knows an added field by its step's id, so one that both branches added has two
+// identities. Here it's known by where it was first put.
+fn birth(branch: Branch, id: Str) -> Text {
+  at = branch.steps.find_where(step => step.id == id) else return id
+  (parent, name) = branch.effects[at].placed else panic("that step added nothing")
+  "{birth(branch, parent)}/{name}"
+}
+
+fn by_birth(branch: Branch, effect: Effect) -> Effect {
+  Effect {
+    reads: effect.reads.map(id => birth(branch, id)),
+    writes: effect.writes.map(id => birth(branch, id)),
+    drops: effect.drops.map(id => birth(branch, id)),
+    moved: effect.moved.map(id => birth(branch, id)),
+    placed: effect.placed.map(((parent, name)) => (birth(branch, parent), name)),
+  }
+}
+
+test "the search for dropped reads never stops branches that could be crossed" (seed: u32) {
+  for_random_branches(seed, (left, right, _) => {
+    crossed = crossing.cross(left.steps, right.steps)
+    if not crossed.clashes.is_empty() { return }
+    expect losses.find(model.common_schema(), left.steps, right.steps, crossed.left_ids).is_empty()
+  })
+}
+
+test "each pair is listed once, in the order of the left branch and then the right" (seed: u32) {
+  for_random_branches(seed, (left, right, outcome) => {
+    :conflicts(found) = outcome else return
+    listed = found.map(each => (each.left, each.right))
+    all_pairs = left.steps.flat_map(a => right.steps.map(b => (a, b)))
+    expect not listed.is_empty() and listed == all_pairs.filter(pair => listed.has(pair))
+  })
+}
+
+test "the first conflict's reason is true of its two steps" (seed: u32) {
+  for_random_branches(seed, (left, right, outcome) => {
+    :conflicts(found) = outcome else return
+    i = left.steps.find(found[0].left) else panic("that isn't a left step")
+    j = right.steps.find(found[0].right) else panic("that isn't a right step")
+    expect is_true(found[0].reason, left, i, right, j)
+  })
+}
+
+// The reasons, as the README's table gives them.
+fn is_true(reason: Reason, left: Branch, i: Size, right: Branch, j: Size) -> Bool {
+  on_left = left.effects[..=i].map(effect => by_birth(left, effect))
+  on_right = right.effects[..=j].map(effect => by_birth(right, effect))
+  a = on_left[i]
+  b = on_right[j]
+  match reason {
+    :dropped => share(a.drops, subjects(b)) or share(b.drops, subjects(a))
+    :stale_read => share(a.writes, b.reads) or share(b.writes, a.reads)
+    :both_write => share(a.writes, b.writes) or (a.placed is not none and a.placed == b.placed)
+    :both_move => a.moved is not none and a.moved == b.moved and a.placed != b.placed
+    :cycle => a.moved is some(one)
+      and b.moved is some(other)
+      and one != other
+      and holders(one, on_left, on_right).has(other)
+      and holders(other, on_left, on_right).has(one)
+    :same_id => left.steps[i].id == right.steps[j].id and left.steps[..=i] != right.steps[..=j]
+  }
+}
+
+fn share(ids: [Text], others: [Text]) -> Bool { ids.any(id => others.has(id)) }
+
+// The groups that would hold something if both branches' moves were made.
+fn holders(id: Str, left: [Effect], right: [Effect]) -> List<Text> {
+  var found = List<Text>(), inner: Text = id
+  while inner != "" {
+    // The branch that has moved it more often has made the other's moves too.
+    on_left = groups_of(inner, left)
+    on_right = groups_of(inner, right)
+    groups = if on_left.size > on_right.size { on_left } else { on_right }
+    inner = groups[groups.size - 1]
+    if found.has(inner) { break }
+    found.push(inner)
+  }
+
+  found
+}
+
+// Each group that something has been in, in order.
+fn groups_of(id: Str, effects: [Effect]) -> List<Text> {
+  first: Text =
+    model.common().nodes.first_where(node => node.id == id)?.parent else id.cut_last('/').0
+  [first] + effects.filter(effect => effect.moved == id).filter_map(effect => effect.placed?.0)
+}
