@@ -1,49 +1,59 @@
 // The proofs are about `content`, so this checks that it says what a converter really does.
 
-import catchup { Converter, Step }
+import catchup { Converter, Entry, Schema, Step }
 import json { Tree }
 import random
 import ../core/meaning { Content, content }
 import ./model
 
-// The text at each of a record's paths.
-fn texts(record: Tree, prefix: Str = "") -> Map<List<u8>, Text> {
-  var found = Map<List<u8>, Text>()
-  :object(members) = record else return found
+// The type and the value at a path. A group's value is left out.
+type Found = nothing | group | field(catchup.Type, Tree)
+
+fn contents(schema: Schema, record: Tree, prefix: Str = "") -> Map<List<u8>, Found> {
+  var found = Map<List<u8>, Found>()
+  :object(members) = record else panic("a group is an object")
   for i, name in members.names {
     path = prefix + name.replace("~", "~0").replace(".", "~1")
-    value = members.values[i]
-    found[path.bytes] = if value is :object(_) { "group" } else { value.as_text() else "?" }
-    for inner, text in texts(value, "{path}.") { found[inner] = text }
+    match schema.get(path) else panic("the schema doesn't have that member") {
+      :field(type) => found[path.bytes] = :field(type, members.values[i])
+      :group => {
+        found[path.bytes] = :group
+        for inner, each in contents(schema, members.values[i], "{path}.") { found[inner] = each }
+      }
+    }
   }
 
   found
 }
 
-fn text_at(record: Tree, path: Str) -> Text { texts(record).get(path.bytes) else "nothing" }
-
-// What `text_at` should find, with the model's functions.
-spec fn spelled(held: Content, start: Map<List<u8>, Text>) -> [u8] {
+// What should be found, with the model's functions.
+spec fn expected(held: Content, start: Map<List<u8>, Found>) -> Found {
   match held {
-    :nothing => "nothing"
-    :original(path) => start.get(path) else "nothing"
-    :group => "group"
-    :constant(_, value) => value.as_text() else "?"
-    :copied(_, inner) => spelled(inner, start)
-    :computed(_, name, arguments) => {
-      spec all = arguments.flat_map(each => spelled(each, start) + ",")
-      name + "(" + all[..max(all.size - 1, 0)] + ")"
-    }
+    :nothing => :nothing
+    :original(path) => start.get(path) else :nothing
+    :group => :group
+    :constant(type, value) => :field(type, value)
+    :copied(type, inner) => :field(type, value_of(expected(inner, start)))
+    :computed(type, name, arguments) => :field(
+      type,
+      model.functions(name, arguments.map(each => value_of(expected(each, start)))) else :null,
+    )
   }
 }
 
-fn converted_at(steps: [Step], path: Str) -> Text {
+fn value_of(found: Found) -> Tree {
+  :field(_, value) = found else panic("a step only reads fields")
+  value
+}
+
+fn converted_at(steps: [Step], path: Str) -> Found {
   tested claim if succeeds {
-    result == spelled(content(steps, path), texts(model.common().record()))
+    result
+      == expected(content(steps, path), contents(model.common_schema(), model.common().record()))
   }
 
   record = Converter(model.common_schema(), steps).convert(model.common().record(), model.functions)
-  text_at(record, path)
+  contents(model.common_schema().after(steps), record).get(path.bytes) else :nothing
 }
 
 test "the claims' account of each step agrees with the converter" (seed: u32) {
@@ -59,11 +69,13 @@ test "the claims' account of each step agrees with the converter" (seed: u32) {
     seen.extend(common.after(steps).paths())
   }
 
+  in_model = contents(common.after(steps), state.record())
   for path in seen {
-    expect converted_at(steps, path) == text_at(state.record(), path)
+    expect converted_at(steps, path) == (in_model.get(path.bytes) else :nothing)
   }
 }
 
 test "the account holds for a name with a dot in it" {
-  expect converted_at([Step { id: "", action: :add("~1", :json, :call("f", [])) }], "~1") == "f()"
+  expect converted_at([Step { id: "", action: :add("~1", :json, :call("f", [])) }], "~1")
+    == :field(:json, :text("f()"))
 }

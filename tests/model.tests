@@ -1,12 +1,12 @@
 // A plain model of one record, which shares no code with the package. Each field has an identity
-// that stays with it wherever it goes, and a value that spells out how it was computed.
+// that stays with it wherever it goes, and a value that depends on how it was computed.
 
 import catchup { Action, Schema, Step, Type }
 import json { Tree }
 import random
 
 // A node with no value is a group. The top of the record is the parent "".
-pub data Node { id: Text, parent: Text, name: Text, type: Type = :json, value: Text? = none }
+pub data Node { id: Text, parent: Text, name: Text, type: Type = :json, value: Tree? = none }
 pub data Model { nodes: List<Node> }
 
 // What a step did, in identities.
@@ -21,20 +21,69 @@ pub data Effect {
 pub fn common() -> Model {
   Model {
     nodes: [
-      Node { id: "A", parent: "", name: "a", type: :text, value: "A" },
-      Node { id: "B", parent: "", name: "ab", type: :text, value: "B" },
+      Node { id: "A", parent: "", name: "a", type: :text, value: parsed(`"A"`) },
+      Node { id: "B", parent: "", name: "ab", type: :int, value: parsed("9007199254740993") },
       Node { id: "G", parent: "", name: "g" },
-      Node { id: "C", parent: "G", name: "a", type: :text, value: "C" },
+      Node { id: "C", parent: "G", name: "a", type: :optional(:text), value: parsed("null") },
       Node { id: "K", parent: "G", name: "k" },
-      Node { id: "D", parent: "K", name: "d", type: :text, value: "D" },
+      Node { id: "D", parent: "K", name: "d", type: :list(:number), value: parsed("[1.50,2]") },
       Node { id: "H", parent: "", name: "h" },
-      Node { id: "E", parent: "H", name: "e", type: :text, value: "E" },
+      Node { id: "E", parent: "H", name: "e", type: :json, value: parsed(`{"z":true,"a":{}}`) },
     ],
   }
 }
 
+fn parsed(source: Str) -> Tree {
+  json.parse(source).tree() catch e { panic("{e}") }
+}
+
+// Each type, with which of `samples` it holds. Each sample tells some two types apart.
+const samples: List<Text> = [
+  "null",
+  "true",
+  "-7",
+  "1.50",
+  `"0"`,
+  `"9007199254740993"`,
+  "[]",
+  "[3]",
+  "[1e400]",
+  `{"b":1,"a":[]}`,
+]
+
+table Kind      | type: Type       | holds: Str {
+  text          | :text            | "....xx...."
+  json          | :json            | "xxxxxxxxxx"
+  bool          | :bool            | ".x........"
+  int           | :int             | "..x......."
+  number        | :number          | "..xx......"
+  optional_text | :optional(:text) | "x...xx...."
+  optional_int  | :optional(:int)  | "x.x......."
+  ints          | :list(:int)      | "......xx.."
+  numbers       | :list(:number)   | "......xxx."
+}
+
+fn values_of(type: Type) -> List<Text> {
+  kind = Kind.all.first_where(each => each.type == type) else panic("the model has no such type")
+  samples.filter(sample => kind.holds[samples.find(sample) else panic("not a sample")] == 'x')
+}
+
+// A function whose name ends with a kind, as in "f int", returns one of those. Others return a text
+// that spells out the call.
 pub fn functions(name: Str, arguments: [Tree]) -> Tree? {
-  json.from_text("{name}({arguments.map(value => "{value.as_text() else "?"}").join(",")})")
+  call = "{name}({arguments.map(value => "{value.as_text() else "#{value.json()}"}").join(",")})"
+  var hash = 0
+  for byte in call.bytes { hash = (hash * 31 + byte) % 1_000_003 }
+  match Kind.from_name(name.cut(' ').1 else "") else :text {
+    :text | :json => json.from_text(call)
+    :bool => :bool(hash % 2 == 0)
+    :int => parsed("{hash}")
+    :number => parsed("{hash}.50")
+    :optional_text => if hash % 4 == 0 { :null } else { json.from_text(call) }
+    :optional_int => if hash % 4 == 0 { :null } else { parsed("{hash}") }
+    :ints => parsed("[{hash}]")
+    :numbers => parsed("[0.5,{hash}]")
+  }
 }
 
 fn Model.node(self, id: Str) -> read Node {
@@ -62,22 +111,27 @@ fn Model.free_place(self, path: Str) -> (Text, Text)? {
   if parent.value is none { (parent.id, name) } else { none }
 }
 
-// The value that a source gives, and the fields that it reads.
-fn Model.evaluate(self, source: catchup.Source) -> (Text, List<Text>)? {
-  var values = List<Text>(), ids = List<Text>()
+// The value that a source gives a field of this type, and the fields that it reads.
+fn Model.evaluate(self, source: catchup.Source, type: Type) -> (Tree, List<Text>)? {
+  allowed = values_of(type)
+  var values = List<Tree>(), ids = List<Text>()
   arguments: List<Text> = match source {
-    :constant(value) => return (try value.as_text(), [])
+    :constant(value) => return if allowed.has(value.json()) { (value, []) } else { none }
     :field(path) => [path]
     :call(_, paths) => paths
   }
 
   for path in arguments {
     node = @nodes[try @find(path)]
+    if source is :field(_) and not values_of(node.type).all(each => allowed.has(each)) {
+      return none
+    }
+
     values.push(try node.value)
     ids.push(node.id)
   }
 
-  (if source is :call(name, _) { "{name}({values.join(",")})" } else { values[0] }, ids)
+  (if source is :call(name, _) { try functions(name, values) } else { values[0] }, ids)
 }
 
 // Runs a step, or returns none and changes nothing if it makes no sense here.
@@ -85,13 +139,13 @@ pub fn Model.run(edit self, step: Step) -> Effect? {
   match step.action {
     :add(path, type, source) => {
       (parent, name) = try @free_place(path)
-      (value, reads) = try @evaluate(source)
+      (value, reads) = try @evaluate(source, type)
       @nodes.push(Node { id: step.id, parent, name, type, value })
       Effect { reads, writes: [step.id], placed: (parent, name) }
     }
     :set(path, type, source) => {
       at = try @find(path)
-      (value, reads) = try @evaluate(source)
+      (value, reads) = try @evaluate(source, type)
       if @nodes[at].value is none { return none }
       @nodes[at].type = type
       @nodes[at].value = value
@@ -122,10 +176,7 @@ pub fn Model.run(edit self, step: Step) -> Effect? {
 pub fn Model.record(self, group: Str = "") -> Tree {
   var object = json.from_members([])
   for node in @nodes.filter(each => each.parent == group).sorted_by(each => each.name) {
-    _ = object.put(
-      node.name,
-      if node.value is some(value) { json.from_text(value) } else { @record(node.id) },
-    )
+    _ = object.put(node.name, if node.value is some(value) { value } else { @record(node.id) })
   }
 
   object
@@ -144,7 +195,13 @@ pub fn Model.description(self) -> Text {
 }
 
 pub fn common_schema() -> Schema {
-  Schema([("a", :text), ("ab", :text), ("g.a", :text), ("g.k.d", :text), ("h.e", :text)])
+  Schema([
+    ("a", :text),
+    ("ab", :int),
+    ("g.a", :optional(:text)),
+    ("g.k.d", :list(:number)),
+    ("h.e", :json),
+  ])
 }
 
 // An action on this model's own paths and a few new names. It may make no sense.
@@ -155,14 +212,18 @@ pub fn Model.random_action(self, edit rng: random.Rng) -> Action {
 
   groups = @nodes.filter(node => node.value is none).map(node => node.id) + [""]
   fresh = @path_in(groups[rng.below(groups.size)], ["a", "g", "n", "m"][rng.below(4)])
+
+  // Half are text or JSON, whose values show exactly how they were computed.
+  kind = Kind.all[rng.below(if rng.below(2) == 0 { 2 } else { Kind.all.size })]
+  type = kind.type
+  constants = if rng.below(4) == 0 { samples } else { values_of(type) }
   source: catchup.Source = match rng.below(4) {
-    0 => :constant(json.from_text("{rng.below(2)}"))
+    0 => :constant(parsed(constants[rng.below(constants.size)]))
     1 => :field(existing[1])
-    2 => :call("f", [existing[0]])
-    else => :call("g", [existing[1], existing[2]])
+    2 => :call("f {kind.name}", [existing[0]])
+    else => :call("g {kind.name}", [existing[1], existing[2]])
   }
 
-  type: Type = if source is :field(_) or rng.below(2) == 0 { :json } else { :text }
   match rng.below(8) {
     0 => :add(fresh, type, source)
     1 | 2 => :set(existing[0], type, source)
