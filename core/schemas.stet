@@ -31,7 +31,7 @@ pub fn Schema.new(fields: [(Str, Type)]) -> Schema fails Problem {
   for (path, type) in fields {
     if not paths.is_valid(path) { fail Problem.bad_path(path) }
     for at, byte in path.bytes {
-      if byte == '.' and not schema.entries.has(path[..at]) { schema.entries[path[..at]] = :group }
+      if byte == '.' and not schema.entries.has(path[..at]) { schema.apply(:add_group(path[..at])) }
     }
 
     schema.check_free(path)

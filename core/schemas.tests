@@ -24,6 +24,7 @@ test "a schema can't give one path two meanings" {
   expect Schema([("a", :int), ("a", :int)]) fails :taken("a")
   expect Schema([("a.b", :int), ("a", :int)]) fails :taken("a")
   expect Schema([("a", :int), ("a.b", :int)]) fails :not_a_group("a")
+  expect Schema([("a", :int), ("a.b.c", :int)]) fails :not_a_group("a")
   expect Schema([("a..b", :int)]) fails :bad_path("a..b")
 }
 
