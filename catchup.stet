@@ -58,6 +58,14 @@ pub fn merge(common: Schema, left: [Step], right: [Step]) -> Outcome fails BadBr
     alike(left + plan.left.steps, right + plan.right.steps)
   }
 
+  // Each catch-up list starts from its own branch's schema, and both lead to the plan's.
+  claim if succeeds and result is :merged(plan) {
+    common.leads_to(left, plan.left.from)
+      and common.leads_to(left + plan.left.steps, plan.schema)
+      and common.leads_to(right, plan.right.from)
+      and common.leads_to(right + plan.right.steps, plan.schema)
+  }
+
   // No step is applied twice.
   claim if succeeds and result is :merged(plan) {
     has_no_repeats(left + plan.left.steps) and has_no_repeats(right + plan.right.steps)
@@ -88,7 +96,10 @@ pub fn merge(common: Schema, left: [Step], right: [Step]) -> Outcome fails BadBr
 
   for_left = catch_up(left_schema, left, right, crossed.right)
   for_right = catch_up(right_schema, right, left, crossed.left)
+  proof meaning.runs_once(left, right, crossed.right)
+  proof meaning.runs_once(right, left, crossed.left)
   schema = for_left.result()
+  proof schemas.leads_on(common, left, for_left.from, for_left.steps, schema)
   if schema != for_right.result() { panic("both catch-up lists lead to the same schema") }
   :merged(Plan { schema, left: for_left, right: for_right })
 }

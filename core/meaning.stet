@@ -1,7 +1,7 @@
 // What a history of steps does to a record, for the claims to speak of. None of this is compiled.
 
 import json
-import ./paths { moved, within }
+import ./paths { Place, moved, within }
 import ./steps { Action, Source, Step }
 import ./types { Type }
 
@@ -38,8 +38,7 @@ pub spec fn content(history: [Step], path: [u8]) -> Content {
   content(earlier, path)
 }
 
-// These let a claim range over paths and histories of any length.
-pub spec data Place { path: List<u8> }
+// This lets a claim range over histories of any length.
 pub spec data Past { steps: List<Step> }
 
 // Whether two histories leave the same content at every path.
@@ -99,4 +98,22 @@ pub proof fn stays_alike(a: [Step], b: [Step], step: Step) {
   prove every place: Place {
     content(a + [step], place.path) == content(b + [step], place.path)
   }
+}
+
+// A branch can run the other's adjusted steps with no repeats, if each shared one was canceled.
+pub proof fn runs_once(own: [Step], other: [Step], adjusted: [Step?]) {
+  require has_no_repeats(own), has_no_repeats(other), adjusted.size == other.size
+  require every i, step in other {
+    keeps_id(step, adjusted[i]) and (adjusted[i] is none or not has_id(own, step.id))
+  }
+
+  claim has_no_repeats(own + run_all(adjusted))
+  claim every step in run_all(adjusted) { has_id(other, step.id) }
+
+  last = adjusted.last() else return
+  spec count = adjusted.size - 1
+  runs_once(own, other[..count], adjusted[..count])
+  spec earlier = own + run_all(adjusted[..count])
+  prove identical(own + run_all(adjusted), earlier + run(last))
+  if last is some(step) { prove not has_id(earlier, step.id) }
 }

@@ -3,9 +3,9 @@
 part proofs/pairs
 
 import ./meaning {
-  Past, Place, alike, builds_on_itself, content, interchangeable, keeps_id, run, still_builds,
+  Past, alike, builds_on_itself, content, interchangeable, keeps_id, run, still_builds,
 }
-import ./paths { moved, within }
+import ./paths { Place, moved, within }
 import ./steps { Action, Step }
 
 // Why two steps conflict.

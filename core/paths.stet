@@ -22,17 +22,77 @@ pub fn after_move(path: Str, from: Str, to: Str) -> Path {
 
 // Gives the entries at or inside `from` the keys that they have once it's moved to `to`.
 pub fn move_keys<T: Owned + Copy>(edit entries: Map<Path, T>, from: Str, to: Str) {
-  for path, value in drop_keys(edit entries, from) { entries[after_move(path, from, to)] = value }
+  claim every place: Place {
+    spec arriving = if within(place.path, to) {
+      lookup(old entries, moved(place.path, to, from))
+    } else {
+      none
+    }
+
+    spec staying = if within(place.path, from) { none } else { lookup(old entries, place.path) }
+    identical(lookup(entries, place.path), arriving else staying)
+  }
+
+  moving = drop_keys(edit entries, from)
+  spec others = entries
+  for path, value in moving {
+    invariant every place: Place {
+      spec source = moved(place.path, to, from)
+      spec has_arrived = within(place.path, to)
+        and lookup(moving, source) is not none
+        and not (is_path(source) and _rest.has(source))
+      identical(
+        lookup(entries, place.path),
+        if has_arrived { lookup(moving, source) } else { lookup(others, place.path) },
+      )
+    }
+
+    prove within(path, from)
+    prove every place: Place {
+      (place.path == moved(path, from, to))
+        == (within(place.path, to) and moved(place.path, to, from) == path)
+    } by {
+      round_trip(path, from, to)
+      if within(place.path, to) { round_trip(place.path, to, from) }
+    }
+
+    entries[after_move(path, from, to)] = value
+  }
 }
 
 // Removes the entries at or inside `root`, and returns them.
 pub fn drop_keys<T: Owned + Copy>(edit entries: Map<Path, T>, root: Str) -> Map<Path, T> {
+  claim every path: Path {
+    identical(result.get(path), if within(path, root) { (old entries).get(path) } else { none })
+  }
+
+  claim every path: Path {
+    identical(entries.get(path), if within(path, root) { none } else { (old entries).get(path) })
+  }
+
   var dropped = Map<Path, T>()
   for path, value in entries {
+    invariant every key: Path {
+      identical(
+        dropped.get(key),
+        if within(key, root) and not _rest.has(key) { entries.get(key) } else { none },
+      )
+    }
+
     if is_within(path, root) { dropped[path] = value }
   }
 
-  for path, _ in dropped { _ = entries.swap_remove(path) }
+  for path, _ in dropped {
+    invariant every key: Path {
+      identical(
+        entries.get(key),
+        if dropped.has(key) and not _rest.has(key) { none } else { (old entries).get(key) },
+      )
+    }
+
+    _ = entries.swap_remove(path)
+  }
+
   dropped
 }
 
@@ -64,6 +124,12 @@ fn unescape(name: Str) -> Text { name.replace("~1", ".").replace("~0", "~") }
 
 // The claims speak of paths as bytes, of any length.
 
+pub spec data Place { path: List<u8> }
+
+pub spec fn lookup<T: Owned + Copy>(entries: Map<Path, T>, path: [u8]) -> T? {
+  if is_path(path) { entries.get(path) } else { none }
+}
+
 pub spec fn within(path: [u8], root: [u8]) -> Bool {
   path.size >= root.size
     and (every i in 0..root.size { path[i] == root[i] })
@@ -72,4 +138,12 @@ pub spec fn within(path: [u8], root: [u8]) -> Bool {
 
 pub spec fn moved(path: [u8], from: [u8], to: [u8]) -> [u8] {
   if within(path, from) { to + path[from.size..] } else { path }
+}
+
+// Whether these bytes could be a Path in a running program.
+pub spec fn is_path(path: [u8]) -> Bool { is_utf8(path) and path.size <= 1 << 48 }
+
+pub proof fn round_trip(path: [u8], from: [u8], to: [u8]) {
+  require within(path, from)
+  claim within(moved(path, from, to), to) and moved(moved(path, from, to), to, from) == path
 }

@@ -1,14 +1,17 @@
 // A record's schema, and how each step changes it.
 
-import ./meaning { has_no_repeats }
-import ./paths { Path }
+part proofs/schemas
+
+import ./meaning { Content, content, has_no_repeats }
+import ./paths { Path, Place, lookup, moved, within }
 import ./steps { Action, Source, Step }
 import ./types { Type }
 
 pub type Entry = group | field(Type)
 
-// Whatever holds an entry is a group, and is an entry too.
 pub type Schema { entries: Map<Path, Entry> }
+  // Whatever holds an entry is a group, and is an entry too.
+  claim is_nested(@entries)
 
 pub Schema is Equal
 
@@ -35,7 +38,9 @@ pub fn Schema.new(fields: [(Str, Type)]) -> Schema fails Problem {
     }
 
     schema.check_free(path)
+    spec before = schema.entries
     schema.entries[path] = :field(type)
+    proof stays_nested(before, schema.entries, path)
   }
 
   schema
@@ -50,19 +55,28 @@ pub fn Schema.paths(self) -> List<Path> { @entries.keys().sorted() }
 pub fn Schema.after(self, steps: [Step]) -> Schema fails BadStep {
   claim if succeeds { has_no_repeats(steps) }
 
+  // It has just what the proofs' account of the steps says, and nothing was put over anything else.
+  claim if succeeds { @leads_to(steps, result) and @has_room_for(steps) }
+
   var schema = self, ids = Set<Text>()
   for at, step in steps {
     invariant has_no_repeats(steps[..at]) and every earlier in steps[..at] { ids.has(earlier.id) }
+    invariant @leads_to(steps[..at], schema) and @has_room_for(steps[..at])
 
     if ids.has(step.id) { fail BadStep { step, problem: :repeated_id } }
     ids.add(step.id)
+    spec before = schema
     schema.apply(step.action) catch problem { fail BadStep { step, problem } }
+    proof next_step(self, steps, at, before, schema)
   }
 
   schema
 }
 
 fn Schema.apply(edit self, action: Action) fails Problem {
+  claim if succeeds { is_applied(old @entries, action, @entries) }
+
+  spec before = @entries
   match action {
     :add(path, type, source) => {
       @check_free(path)
@@ -89,16 +103,24 @@ fn Schema.apply(edit self, action: Action) fails Problem {
       _ = paths.drop_keys(edit @entries, path)
     }
   }
+
+  prove is_applied(before, action, @entries)
+  proof keeps_nesting(before, action, @entries)
 }
 
 // Checks that something new can be put at `path`.
 fn Schema.check_free(self, path: Str) fails Problem {
+  claim if succeeds { is_free(@entries, path) }
+
   if not paths.is_valid(path) { fail Problem.bad_path(path) }
   if @entries.has(path) { fail Problem.taken(path) }
 
   parent = paths.parent(path) else return
   entry = @entries.get(parent) else fail Problem.missing(parent)
   if entry is not :group { fail Problem.not_a_group(parent) }
+  prove every root: Place {
+    if within(path, root.path) and root.path != path { within(parent, root.path) }
+  }
 }
 
 // What a function returns isn't known until a record is converted, so it's checked then.
@@ -146,4 +168,62 @@ Problem is Shown {
 
 BadStep is Shown {
   fn text(self) -> Text { "step {@step}: {@problem}" }
+}
+
+// The entry at a path of any length.
+pub spec fn Schema.at(self, path: [u8]) -> Entry? { lookup(@entries, path) }
+
+// The entry for something that a history left, if it began with this schema.
+pub spec fn entry_for(start: Schema, held: Content) -> Entry? {
+  match held {
+    :nothing => none
+    :original(path) => start.at(path)
+    :group => :group
+    :constant(type, _) | :copied(type, _) | :computed(type, _, _) => :field(type)
+  }
+}
+
+pub spec fn Schema.leads_to(self, steps: [Step], after: Schema) -> Bool {
+  opaque
+  every place: Place {
+    after.at(place.path) == entry_for(self, content(steps, place.path))
+  }
+}
+
+// Whether there's nothing at or inside each path where a step puts something new.
+pub spec fn Schema.has_room_for(self, steps: [Step]) -> Bool {
+  opaque
+  every at, step in steps {
+    if step.action is :add(new, _, _) | :add_group(new) | :move(_, new) {
+      every place: Place {
+        if within(place.path, new) { entry_for(self, content(steps[..at], place.path)) is none }
+      }
+    }
+  }
+}
+
+spec fn is_nested(entries: Map<Path, Entry>) -> Bool {
+  every place: Place {
+    if lookup(entries, place.path) is not none { is_held(entries, place.path) }
+  }
+}
+
+// Whether each path that would hold this one is a group.
+spec fn is_held(entries: Map<Path, Entry>, path: [u8]) -> Bool {
+  every root: Place {
+    if within(path, root.path) and root.path != path { lookup(entries, root.path) is some(:group) }
+  }
+}
+
+// Running one list of steps and then another leads where running them together does.
+pub proof fn leads_on(start: Schema, first: [Step], middle: Schema, second: [Step], end: Schema) {
+  require start.leads_to(first, middle), middle.leads_to(second, end)
+  claim start.leads_to(first + second, end)
+
+  prove every place: Place {
+    entry_for(middle, content(second, place.path))
+      == entry_for(start, content(first + second, place.path))
+  } by {
+    leads_on_at(start, first, middle, second, place.path)
+  }
 }

@@ -24,11 +24,6 @@ proof fn carried(past: [Step], a: Step, from: [u8], to: [u8], path: [u8]) {
   claim content(past + [a], moved(path, from, to)) == content(past, path)
 }
 
-proof fn round_trip(path: [u8], from: [u8], to: [u8]) {
-  require within(path, from)
-  claim within(moved(path, from, to), to) and moved(moved(path, from, to), to, from) == path
-}
-
 // A path is inside a moved root just if it was inside that root before the move.
 proof fn moved_root(path: [u8], root: [u8], from: [u8], to: [u8]) {
   require not within(root, to), not within(to, root)
@@ -71,8 +66,8 @@ proof fn write_follows(
   claim content(past + [a] + [follower], path) == content(past + [b] + [a], path)
 
   target = b.action.writes() else return
-  if within(path, to) { round_trip(path, to, from) }
-  if within(target, from) { round_trip(target, from, to) }
+  if within(path, to) { paths.round_trip(path, to, from) }
+  if within(target, from) { paths.round_trip(target, from, to) }
   if b.action is :add(_, _, source) | :set(_, _, source) {
     match source {
       :constant(_) => {}
