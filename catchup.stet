@@ -81,6 +81,20 @@ pub fn merge(common: Schema, left: [Step], right: [Step]) -> Outcome fails BadBr
     plan.left.runs_each_builder(right, left) and plan.right.runs_each_builder(left, right)
   }
 
+  // A drop of something that the other branch reads is a conflict that names both steps.
+  // - Which steps with different ids count as one is left to `cross`, and is only tested.
+  claim if succeeds {
+    spec left_ids = crossing.cross(left, right).left_ids
+    every i, a in left {
+      every j, b in right {
+        if losses.is_loss(common, left, right, left_ids, i, j) {
+          result is :conflicts(found)
+            and found.has(Conflict { left: a, right: b, reason: :dropped })
+        }
+      }
+    }
+  }
+
   // Each conflict has a step of each branch, as its author wrote it, and no pair is listed twice.
   claim if succeeds and result is :conflicts(found) {
     not found.is_empty() and is_listing(found, left, right)
@@ -129,6 +143,13 @@ fn repeats(left: [Step], right: [Step], crossed: crossing.Crossing) -> List<Clas
 fn conflicts(clashes: [Clash], left: [Step], right: [Step]) -> List<Conflict> {
   proved require has_no_repeats(left), has_no_repeats(right)
   claim result.is_empty() == clashes.is_empty() and is_listing(result, left, right)
+  claim every clash in clashes {
+    if clash.reason is :dropped {
+      left.get(clash.left) is some(a)
+        and right.get(clash.right) is some(b)
+        and result.has(Conflict { left: a, right: b, reason: :dropped })
+    }
+  }
 
   crossing.distinct(clashes).map(clash => Conflict {
     left: left[clash.left],

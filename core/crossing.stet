@@ -84,18 +84,20 @@ pub fn cross(left: [Step], right: [Step]) -> Crossing {
   Crossing { left: rows, right: columns, clashes, left_ids }
 }
 
-// Sorts clashes by their steps, and keeps the first that was given for each pair.
+// Sorts clashes by their steps, and keeps one for each pair. A drop is the first choice of reason.
 pub fn distinct(clashes: [Clash]) -> List<Clash> {
   claim every clash in result { clashes.has(clash) }
   claim every clash in clashes {
-    any kept in result { kept.has_steps_of(clash) }
+    any kept in result {
+      kept.has_steps_of(clash) and Int(kept.reason) <= Int(clash.reason)
+    }
   }
 
   claim every later in 0..result.size {
     every earlier in 0..later { result[earlier].is_before(result[later]) }
   }
 
-  var kept = clashes.sorted_by(clash => (clash.left, clash.right))
+  var kept = clashes.sorted_by(clash => (clash.left, clash.right, Int(clash.reason)))
   spec sorted = kept
   proof deduped(sorted)
   kept.dedup_by(clash => (clash.left, clash.right))

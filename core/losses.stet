@@ -4,10 +4,13 @@
 // paths name the same field. So this follows each branch by itself, and knows a field by its
 // origin.
 
+part proofs/losses
+
 import ./crossing { Clash }
-import ./paths { Path }
-import ./schemas { Schema }
-import ./steps { Action, Step }
+import ./meaning { content }
+import ./paths { Path, Place, is_path, lookup, moved, within }
+import ./schemas { Schema, entry_for }
+import ./steps { Action, Source, Step }
 import ./types { Type }
 
 type Origin = common(Path) | added_by(Text)
@@ -23,8 +26,31 @@ type Usage { works: List<Work>, drops: Map<Origin, List<Size>> }
 // `left_ids` gives the left branch's id for each right step that's the same as one of its own. Both
 // branches have to fit the schema.
 pub fn find(common: Schema, left: [Step], right: [Step], left_ids: Map<Text, Text>) -> List<Clash> {
+  proved require common.has_room_for(left), common.has_room_for(right)
+  claim every i in 0..left.size {
+    every j in 0..right.size {
+      if is_loss(common, left, right, left_ids, i, j) {
+        any clash in result {
+          clash.left == i and clash.right == j and clash.reason is :dropped
+        }
+      }
+    }
+  }
+
   on_left = usage(common, left, Map())
   on_right = usage(common, right, left_ids)
+  spec a = Trail { common, steps: left, aliases: Map() }
+  spec b = Trail { common, steps: right, aliases: left_ids }
+  prove every i in 0..left.size {
+    every j in 0..right.size {
+      (not a.loses_read(i, b, j) or is_found(on_left, i, on_right, j))
+        and (not b.loses_read(j, a, i) or is_found(on_right, j, on_left, i))
+    }
+  } by {
+    finds_loss(a, on_left, i, b, on_right, j)
+    finds_loss(b, on_right, j, a, on_left, i)
+  }
+
   lost(on_left, on_right)
       .map(((reader, dropper)) => Clash { left: reader, right: dropper, reason: :dropped })
     + lost(on_right, on_left)
@@ -33,22 +59,61 @@ pub fn find(common: Schema, left: [Step], right: [Step], left_ids: Map<Text, Tex
 
 // A read that the dropping branch made too has been done in time.
 fn lost(reading: Usage, dropping: Usage) -> List<(Size, Size)> {
+  claim every reader in 0..reading.works.size {
+    every dropper: Size {
+      if is_found(reading, reader, dropping, dropper) { result.has((reader, dropper)) }
+    }
+  }
+
   var found = List<(Size, Size)>()
   for reader, work in reading.works {
-    for origin in work.reads {
-      droppers = dropping.drops.get(origin) else continue
-      if dropping.works.has(work) { break }
-      for dropper in droppers { found.push((reader, dropper)) }
+    invariant every earlier in 0..reader {
+      every dropper: Size {
+        if is_found(reading, earlier, dropping, dropper) { found.has((earlier, dropper)) }
+      }
     }
+
+    droppers = dropping.droppers_of(work.reads)
+    if droppers.is_empty() or dropping.works.has(work) { continue }
+    found += droppers.map(dropper => (reader, dropper))
   }
 
   found
 }
 
+fn Usage.droppers_of(self, origins: [Origin]) -> List<Size> {
+  claim every origin in origins {
+    every at: Size {
+      if has_drop(@drops, origin, at) { result.has(at) }
+    }
+  }
+
+  var droppers = List<Size>()
+  for done, origin in origins {
+    invariant every earlier in origins[..done] {
+      every at: Size {
+        if has_drop(@drops, earlier, at) { droppers.has(at) }
+      }
+    }
+
+    if @drops.get(origin) is some(more) { droppers.extend(more) }
+  }
+
+  droppers
+}
+
 fn usage(common: Schema, steps: [Step], aliases: Map<Text, Text>) -> Usage {
+  proved require common.has_room_for(steps)
+  spec trail = Trail { common, steps, aliases }
+  claim is_usage(result, trail, steps.size)
+
   var origins = Map.of(common.paths(), path => (path, Origin.common(path)))
   var found = Usage { works: [], drops: Map() }
   for at, step in steps {
+    invariant is_followed(origins, trail, at) and is_usage(found, trail, at)
+
+    spec old_origins = origins
+    spec old_found = found
     id = aliases.get(step.id) else step.id
     found.works.push(work_of(id, step.action, origins))
 
@@ -56,16 +121,35 @@ fn usage(common: Schema, steps: [Step], aliases: Map<Text, Text>) -> Usage {
       :add(path, _, _) | :add_group(path) => origins[path] = :added_by(id)
       :set(_, _, _) => {}
       :move(from, to) => paths.move_keys(edit origins, from, to)
-      :drop(path) => for _, origin in paths.drop_keys(edit origins, path) {
-        found.drops.get_or_insert(origin, []).push(at)
-      }
+      :drop(path) => note_drops(edit found.drops, paths.drop_keys(edit origins, path), at)
     }
+
+    prove is_followed(origins, trail, at + 1) by { has_room(trail, at) }
+    prove every origin: Origin {
+      if trail.drops(at, origin) { has_drop(found.drops, origin, at) }
+    }
+
+    proof notes_step(trail, at, old_origins, old_found, found)
   }
 
   found
 }
 
+fn note_drops(edit drops: Map<Origin, List<Size>>, dropped: Map<Path, Origin>, at: Size) {
+  claim every _, origin in dropped { has_drop(drops, origin, at) }
+  claim keeps_drops(old drops, drops)
+
+  for _, origin in dropped {
+    invariant keeps_drops(old drops, drops)
+    invariant every path, each in dropped { _rest.has(path) or has_drop(drops, each, at) }
+
+    drops.get_or_insert(origin, []).push(at)
+  }
+}
+
 fn work_of(id: Str, action: Action, origins: Map<Path, Origin>) -> Work {
+  claim result.id == id and is_work(result, action, origins)
+
   target: Target = match action {
     :set(path, _, _) | :drop(path) => :existing(origins[path])
     :add(path, _, _) | :add_group(path) | :move(_, path) =>
@@ -83,4 +167,112 @@ fn work_of(id: Str, action: Action, origins: Map<Path, Origin>) -> Work {
       none
     },
   }
+}
+
+// Whether one of these two steps reads something that the other drops, under any name.
+pub spec fn is_loss(
+  common: Schema,
+  left: [Step],
+  right: [Step],
+  left_ids: Map<Text, Text>,
+  i: Int,
+  j: Int,
+) -> Bool {
+  spec on_left = Trail { common, steps: left, aliases: Map() }
+  spec on_right = Trail { common, steps: right, aliases: left_ids }
+  on_left.loses_read(i, on_right, j) or on_right.loses_read(j, on_left, i)
+}
+
+// A branch, for the claims to trace each of its paths back through.
+spec data Trail { common: Schema, steps: List<Step>, aliases: Map<Text, Text> }
+
+// Whether step `at` reads what the other branch's `dropper` drops, and that branch has no such
+// step.
+spec fn Trail.loses_read(self, at: Int, other: Trail, dropper: Int) -> Bool {
+  @steps.get(at) is some(step)
+    and (any path in paths_read(step.action) {
+      @origin(at, path) is some(origin) and other.drops(dropper, origin)
+    })
+    and not any twin in 0..other.steps.size { @is_same_step(at, other, twin) }
+}
+
+spec fn Trail.drops(self, at: Int, origin: Origin) -> Bool {
+  @steps.get(at) is some(step) and step.action is :drop(root) and any place: Place {
+    within(place.path, root) and @origin(at, place.path) == origin
+  }
+}
+
+// Where the field or group that's at `path` after `count` steps came from.
+spec fn Trail.origin(self, count: Int, path: [u8]) -> Origin? {
+  decreases count
+
+  last = @steps.get(count - 1) else {
+    return if is_path(path) and @common.at(path) is not none { :common(path) } else { none }
+  }
+
+  match last.action {
+    :add(target, _, _) | :add_group(target) => if path == target { return :added_by(@id_of(last)) }
+    :set(_, _, _) => {}
+    :move(from, to) => {
+      if within(path, to) { return @origin(count - 1, moved(path, to, from)) }
+      if within(path, from) { return none }
+    }
+    :drop(root) => if within(path, root) { return none }
+  }
+
+  @origin(count - 1, path)
+}
+
+spec fn Trail.id_of(self, step: Step) -> Text { @aliases.get(step.id) else step.id }
+
+// Whether two steps count as having one id, and do the same thing to the same fields.
+spec fn Trail.is_same_step(self, at: Int, other: Trail, other_at: Int) -> Bool {
+  a = @steps.get(at) else return false
+  b = other.steps.get(other_at) else return false
+  @id_of(a) == other.id_of(b)
+    and paths_read(a.action).map(path => @origin(at, path))
+      == paths_read(b.action).map(path => other.origin(other_at, path))
+    and match (a.action, b.action) {
+      (:set(path, type, source), :set(other_path, other_type, other_source)) => @origin(at, path)
+          == other.origin(other_at, other_path)
+        and type == other_type
+        and function_of(source) == function_of(other_source)
+      (:add(path, type, source), :add(other_path, other_type, other_source)) => @is_same_place(
+        at, path, other, other_at, other_path,
+      )
+        and type == other_type
+        and function_of(source) == function_of(other_source)
+      (:move(_, path), :move(_, other_path)) =>
+        @is_same_place(at, path, other, other_at, other_path)
+      else => false
+    }
+}
+
+// Whether two new paths have the same name, in the same group.
+spec fn Trail.is_same_place(
+  self,
+  at: Int,
+  path: Path,
+  other: Trail,
+  other_at: Int,
+  other_path: Path,
+) -> Bool {
+  paths.last_name(path) == paths.last_name(other_path)
+    and match (paths.parent(path), paths.parent(other_path)) {
+      (some(group), some(other_group)) => @origin(at, group) == other.origin(other_at, other_group)
+      (none, none) => true
+      else => false
+    }
+}
+
+spec fn paths_read(action: Action) -> [Path] {
+  match action {
+    :add(_, _, :field(path)) | :set(_, _, :field(path)) | :move(path, _) => [path]
+    :add(_, _, :call(_, arguments)) | :set(_, _, :call(_, arguments)) => arguments
+    else => []
+  }
+}
+
+spec fn function_of(source: Source) -> Text? {
+  if source is :call(name, _) { name } else { none }
 }

@@ -49,7 +49,11 @@ pub fn Schema.new(fields: [(Str, Type)]) -> Schema fails Problem {
 pub fn Schema.get(self, path: Str) -> read Entry? { @entries.get(path) }
 
 // The path of every field and group, sorted, so that each group comes before what it holds.
-pub fn Schema.paths(self) -> List<Path> { @entries.keys().sorted() }
+pub fn Schema.paths(self) -> List<Path> {
+  claim every path: Path { result.has(path) == (@at(path) is not none) }
+
+  @entries.keys().sorted()
+}
 
 // The schema that these steps lead to.
 pub fn Schema.after(self, steps: [Step]) -> Schema fails BadStep {

@@ -83,13 +83,19 @@ proof fn next_row(
 
 proof fn deduped(sorted: [Clash]) {
   require every later in 0..sorted.size {
-    every earlier in 0..later { not sorted[later].is_before(sorted[earlier]) }
+    every earlier in 0..later {
+      sorted[earlier].is_before(sorted[later])
+        or (sorted[earlier].has_steps_of(sorted[later])
+          and Int(sorted[earlier].reason) <= Int(sorted[later].reason))
+    }
   }
 
   spec kept = sorted.deduped_by(clash => (clash.left, clash.right))
   claim every clash in kept { sorted.has(clash) }
   claim every clash in sorted {
-    any each in kept { each.has_steps_of(clash) }
+    any each in kept {
+      each.has_steps_of(clash) and Int(each.reason) <= Int(clash.reason)
+    }
   }
 
   claim every later in 0..kept.size {
