@@ -4,10 +4,13 @@
 // in, and then each value that a step writes. Moves and drops only change which path names which
 // slot, so they're worked out once, and cost nothing for each record.
 
+part proofs/records
+
 import json { Tree }
-import ./paths { Path }
-import ./schemas { BadStep, Schema }
-import ./steps { Source, Step }
+import ./meaning { Content, content }
+import ./paths { Path, Place, lookup, moved, within }
+import ./schemas { BadStep, Schema, entry_for }
+import ./steps { Action, Source, Step }
 import ./types { Type }
 
 pub type Converter {
@@ -15,14 +18,16 @@ pub type Converter {
   inputs: List<Input>,
   writes: List<Write>,
   outputs: List<Output>,
+  contents: ProofOnly<List<Content>>,  // What each slot holds, in the terms of the proofs.
 }
+  claim describes(@contents, @inputs, @writes)
 
 type Input { path: Path, names: List<Text>, type: Type }
 type Write { step_id: Text, type: Type, formula: Formula }
 type Formula = constant(Tree) | slot(Size) | call(Text, List<Size>)
 
 // A field of the converted record, or a group if it has no slot.
-type Output { names: List<Text>, slot: Size? }
+type Output { path: Path, names: List<Text>, slot: Size? }
 
 pub type BadRecord =
   | not_an_object
@@ -34,34 +39,67 @@ pub type BadRecord =
 
 // Prepares to run these steps on records that have this schema.
 pub fn Converter.new(schema: Schema, steps: [Step]) -> Converter fails BadStep {
+  // It writes each path that the steps leave, from the slot that has that path's content.
+  claim if succeeds { result.follows(schema, steps) }
+
   final = schema.after(steps)
 
   var inputs = List<Input>(), writes = List<Write>(), slots = Map<Path, Size>()
-  for path in schema.paths() {
+  all_paths = schema.paths()
+  for at, path in all_paths {
+    invariant every key, slot in slots {
+      slot < inputs.size and inputs[slot].path == key and schema.at(key) is some(:field(_))
+    }
+
+    invariant every key in all_paths[..at] {
+      if schema.at(key) is some(:field(_)) { slots.has(key) }
+    }
+
     if schema.get(path) is some(:field(type)) {
       slots[path] = inputs.size
       inputs.push(Input { path, names: paths.names(path), type })
     }
   }
 
-  for step in steps {
+  spec var contents = inputs.map(input => Content.original(input.path))
+  for at, step in steps {
+    invariant describes(contents, inputs, writes)
+      and is_placed(slots, contents, schema, steps[..at])
+
+    spec old_slots = slots
+    spec old_contents = contents
+    spec old_writes = writes
     match step.action {
       :add(path, type, source) | :set(path, type, source) => {
         formula = formula_for(source, slots)
         slots[path] = inputs.size + writes.size
         writes.push(Write { step_id: step.id, type, formula })
+        spec contents = contents + [content(steps[..at + 1], path)]
+        proof wrote(schema, steps, at, old_slots, old_contents, writes[writes.size - 1])
+        proof one_more_write(
+          old_contents,
+          inputs,
+          old_writes,
+          writes[writes.size - 1],
+          contents[contents.size - 1],
+        )
       }
       :add_group(_) => {}
       :move(from, to) => paths.move_keys(edit slots, from, to)
       :drop(path) => _ = paths.drop_keys(edit slots, path)
     }
+
+    proof stays_placed(schema, steps, at, old_slots, old_contents, slots, contents)
   }
 
-  outputs = final.paths().map(path => Output { names: paths.names(path), slot: slots.get(path) })
-  Converter { schema, inputs, writes, outputs }
+  outputs =
+    final.paths().map(path => Output { path, names: paths.names(path), slot: slots.get(path) })
+  Converter { schema, inputs, writes, outputs, contents: proof_only(contents) }
 }
 
 fn formula_for(source: Source, slots: Map<Path, Size>) -> Formula {
+  claim is_formula(result, source, slots)
+
   match source {
     :constant(value) => :constant(value)
     :field(path) => :slot(slots[path])
@@ -166,5 +204,42 @@ spec fn has_only_known(object: Tree, group: Str?, schema: Schema) -> Bool {
       schema.get(path) is some(entry)
         and (entry is :field(_) or has_only_known(members.values[i], path, schema))
     }
+  }
+}
+
+// Whether the outputs are just the fields and groups that these steps leave, each with its content.
+pub spec fn Converter.follows(self, start: Schema, steps: [Step]) -> Bool {
+  (every path: Path {
+    (any output in @outputs { output.path == path })
+      == (entry_for(start, content(steps, path)) is not none)
+  })
+    and every output in @outputs {
+      spec held = content(steps, output.path)
+      if output.slot is some(slot) {
+        @contents.get(slot) == held
+      } else {
+        entry_for(start, held) is some(:group)
+      }
+    }
+}
+
+// Whether `contents` has an item for each slot, which says where its value comes from.
+spec fn describes(contents: [Content], inputs: [Input], writes: [Write]) -> Bool {
+  contents.size == inputs.size + writes.size
+    and (every at, input in inputs { contents[at] == :original(input.path) })
+    and every at, write in writes {
+      write.makes(contents[inputs.size + at], contents[..inputs.size + at])
+    }
+}
+
+spec fn Write.makes(self, held: Content, earlier: [Content]) -> Bool {
+  match @formula {
+    :constant(value) => held == :constant(@type, value)
+    :slot(slot) => slot < earlier.size and held == :copied(@type, earlier[slot])
+    :call(name, slots) => held is :computed(type, function, arguments)
+      and type == @type
+      and function == name
+      and arguments.size == slots.size
+      and every k, slot in slots { slot < earlier.size and arguments[k] == earlier[slot] }
   }
 }

@@ -1,5 +1,3 @@
-import ./steps { Action }
-
 fn orders() -> Schema {
   Schema([("price", :number), ("note", :optional(:text)), ("to.city", :text), ("v1~12", :json)])
 }
@@ -78,7 +76,7 @@ test "steps that don't fit the schema are refused before any record is read" {
 test "a record too deep for JSON is refused" {
   converter = Converter {
     ..Converter(Schema([]), []),
-    outputs: [Output { names: List.filled(10_001, "a"), slot: none }],
+    outputs: [Output { path: "a", names: List.filled(10_001, "a"), slot: none }],
   }
 
   expect converter.convert(json.from_members([])) fails BadRecord.too_deep

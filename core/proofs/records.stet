@@ -1,0 +1,144 @@
+// Why a converter's slots keep up with the account of each step.
+
+part of records
+
+// Whether just the fields have slots, and each has the one with its content.
+spec fn is_placed(
+  slots: Map<Path, Size>,
+  contents: [Content],
+  start: Schema,
+  steps: [Step],
+) -> Bool {
+  every place: Place {
+    holds(lookup(slots, place.path), contents, start, content(steps, place.path))
+  }
+}
+
+spec fn holds(slot: Size?, contents: [Content], start: Schema, held: Content) -> Bool {
+  if entry_for(start, held) is some(:field(_)) {
+    slot is some(at) and at < contents.size and contents[at] == held
+  } else {
+    slot is none
+  }
+}
+
+spec fn is_formula(formula: Formula, source: Source, slots: Map<Path, Size>) -> Bool {
+  match (formula, source) {
+    (:constant(value), :constant(given)) => value == given
+    (:slot(slot), :field(path)) => lookup(slots, path) == slot
+    (:call(name, arguments), :call(given, fields)) => name == given
+      and arguments.size == fields.size
+      and every k, path in fields { lookup(slots, path) == arguments[k] }
+    else => false
+  }
+}
+
+proof fn wrote(
+  start: Schema,
+  steps: [Step],
+  at: Size,
+  slots: Map<Path, Size>,
+  contents: [Content],
+  write: Write,
+) {
+  require at < steps.size, is_placed(slots, contents, start, steps[..at])
+  require steps[at].action is :add(_, type, source) | :set(_, type, source)
+    and write.type == type
+    and is_formula(write.formula, source, slots)
+  claim steps[at].action is :add(path, _, _) | :set(path, _, _)
+    and write.makes(content(steps[..at + 1], path), contents)
+
+  prove every path: Path {
+    holds(lookup(slots, path), contents, start, content(steps[..at], path))
+  } by {
+    placed_at(slots, contents, start, steps[..at], path)
+  }
+}
+
+proof fn placed_at(
+  slots: Map<Path, Size>,
+  contents: [Content],
+  start: Schema,
+  steps: [Step],
+  path: [u8],
+) {
+  require is_placed(slots, contents, start, steps)
+  claim holds(lookup(slots, path), contents, start, content(steps, path))
+}
+
+proof fn one_more_write(
+  contents: [Content],
+  inputs: [Input],
+  writes: [Write],
+  write: Write,
+  held: Content,
+) {
+  require describes(contents, inputs, writes), write.makes(held, contents)
+  claim describes(contents + [held], inputs, writes + [write])
+}
+
+spec fn slot_after(
+  before: Map<Path, Size>,
+  action: Action,
+  next: Int,
+  path: [u8],
+  slot: Size?,
+) -> Bool {
+  match action {
+    :add(target, _, _) | :set(target, _, _) => if path == target {
+      return slot is some(at) and at == next
+    }
+    :add_group(_) => {}
+    :move(from, to) => {
+      if within(path, to) and lookup(before, moved(path, to, from)) is some(arriving) {
+        return slot == arriving
+      }
+
+      if within(path, from) { return slot is none }
+    }
+    :drop(root) => if within(path, root) { return slot is none }
+  }
+
+  slot == lookup(before, path)
+}
+
+spec fn contents_after(contents: [Content], steps: [Step], at: Int) -> [Content] {
+  if steps.get(at)?.action is some(:add(path, _, _) | :set(path, _, _)) {
+    contents + [content(steps[..at + 1], path)]
+  } else {
+    contents
+  }
+}
+
+proof fn stays_placed(
+  start: Schema,
+  steps: [Step],
+  at: Size,
+  before: Map<Path, Size>,
+  contents: [Content],
+  after: Map<Path, Size>,
+  new_contents: [Content],
+) {
+  require at < steps.size,
+    start.has_room_for(steps),
+    is_placed(before, contents, start, steps[..at])
+  require identical(new_contents, contents_after(contents, steps, at))
+  require every place: Place {
+    slot_after(before, steps[at].action, contents.size, place.path, lookup(after, place.path))
+  }
+
+  claim is_placed(after, new_contents, start, steps[..at + 1])
+
+  prove every place: Place {
+    holds(lookup(after, place.path), new_contents, start, content(steps[..at + 1], place.path))
+  } by {
+    placed_at(before, contents, start, steps[..at], place.path)
+    if steps[at].action is :move(from, to) {
+      placed_at(before, contents, start, steps[..at], moved(place.path, to, from))
+    }
+
+    if steps[at].action is :add_group(new) | :move(_, new) and within(place.path, new) {
+      prove entry_for(start, content(steps[..at], place.path)) is none
+    }
+  }
+}
