@@ -8,7 +8,7 @@ part proofs/losses
 
 import ./crossing { Clash }
 import ./meaning { content }
-import ./paths { Path, Place, is_path, lookup, moved, within }
+import ./paths { Path, Place, is_text, lookup, moved, within }
 import ./schemas { Schema, entry_for }
 import ./steps { Action, Source, Step }
 import ./types { Type }
@@ -207,7 +207,7 @@ spec fn Trail.origin(self, count: Int, path: [u8]) -> Origin? {
   decreases count
 
   last = @steps.get(count - 1) else {
-    return if is_path(path) and @common.at(path) is not none { :common(path) } else { none }
+    return if is_text(path) and @common.at(path) is not none { :common(path) } else { none }
   }
 
   match last.action {

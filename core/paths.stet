@@ -40,7 +40,7 @@ pub fn move_keys<T: Owned + Copy>(edit entries: Map<Path, T>, from: Str, to: Str
       spec source = moved(place.path, to, from)
       spec has_arrived = within(place.path, to)
         and lookup(moving, source) is not none
-        and not (is_path(source) and _rest.has(source))
+        and not (is_text(source) and _rest.has(source))
       identical(
         lookup(entries, place.path),
         if has_arrived { lookup(moving, source) } else { lookup(others, place.path) },
@@ -127,7 +127,7 @@ fn unescape(name: Str) -> Text { name.replace("~1", ".").replace("~0", "~") }
 pub spec data Place { path: List<u8> }
 
 pub spec fn lookup<T: Owned + Copy>(entries: Map<Path, T>, path: [u8]) -> T? {
-  if is_path(path) { entries.get(path) } else { none }
+  if is_text(path) { entries.get(path) } else { none }
 }
 
 pub spec fn within(path: [u8], root: [u8]) -> Bool {
@@ -140,8 +140,8 @@ pub spec fn moved(path: [u8], from: [u8], to: [u8]) -> [u8] {
   if within(path, from) { to + path[from.size..] } else { path }
 }
 
-// Whether these bytes could be a Path in a running program.
-pub spec fn is_path(path: [u8]) -> Bool { is_utf8(path) and path.size <= 1 << 48 }
+// Whether these bytes could be a Text in a running program.
+pub spec fn is_text(path: [u8]) -> Bool { is_utf8(path) and path.size <= 1 << 48 }
 
 pub proof fn round_trip(path: [u8], from: [u8], to: [u8]) {
   require within(path, from)

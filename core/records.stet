@@ -8,7 +8,7 @@ part proofs/records
 
 import json { Tree }
 import ./meaning { Content, content }
-import ./paths { Path, Place, lookup, moved, within }
+import ./paths { Path, Place, is_text, lookup, moved, within }
 import ./schemas { BadStep, Schema, entry_for }
 import ./steps { Action, Source, Step }
 import ./types { Type }
@@ -127,7 +127,7 @@ pub fn Converter.convert(
     slots.push(value)
   }
 
-  for write in @writes { slots.push(write.value(slots, functions)) }
+  @run_writes(edit slots, functions)
 
   var converted = json.from_members([])
   for output in @outputs {
@@ -142,6 +142,38 @@ pub fn Converter.convert(
   }
 
   converted
+}
+
+// Given the values of the record's fields, adds the value that each step writes.
+fn Converter.run_writes(self, edit slots: List<Tree>, functions: pure fn(Str, [Tree]) -> Tree?)
+    fails BadRecord {
+  proved require slots.size == @inputs.size
+
+  // Each slot ends up with the value that its content stands for.
+  claim if succeeds { slots.size == @contents.size }
+  claim every fields: Map<Path, Tree> {
+    if succeeds and are_inputs(old slots, @inputs, fields) {
+      are_values(slots, @contents, fields, functions)
+    }
+  }
+
+  for at, write in @writes {
+    invariant slots.size == @inputs.size + at
+    invariant every fields: Map<Path, Tree> {
+      if are_inputs(old slots, @inputs, fields) { are_values(slots, @contents, fields, functions) }
+    }
+
+    value = write.value(slots, functions)
+    prove every fields: Map<Path, Tree> {
+      if are_values(slots, @contents, fields, functions) {
+        value_of(@contents[slots.size], fields, functions) == value
+      }
+    } by {
+      gives_value(write, value, slots, @contents, fields, functions)
+    }
+
+    slots.push(value)
+  }
 }
 
 pub fn no_functions(_name: Str, _arguments: [Tree]) -> Tree? { none }
@@ -168,6 +200,8 @@ fn find(tree: Tree, names: [Text]) -> read Tree? {
 
 fn Write.value(self, slots: [Tree], functions: pure fn(Str, [Tree]) -> Tree?) -> Tree
     fails BadRecord {
+  claim if succeeds { @gives(result, slots, functions) }
+
   match @formula {
     :constant(value) => value
     :slot(slot) => slots[slot]
@@ -241,5 +275,39 @@ spec fn Write.makes(self, held: Content, earlier: [Content]) -> Bool {
       and function == name
       and arguments.size == slots.size
       and every k, slot in slots { slot < earlier.size and arguments[k] == earlier[slot] }
+  }
+}
+
+spec fn are_inputs(slots: [Tree], inputs: [Input], fields: Map<Path, Tree>) -> Bool {
+  every at, input in inputs {
+    slots.get(at) is some(value) and lookup(fields, input.path) == value
+  }
+}
+
+spec fn are_values(
+  slots: [Tree],
+  contents: [Content],
+  fields: Map<Path, Tree>,
+  functions: pure fn(Str, [Tree]) -> Tree?,
+) -> Bool {
+  slots.size <= contents.size
+    and every at, value in slots { value_of(contents[at], fields, functions) == value }
+}
+
+// The value that a content stands for, if the record began with these fields.
+spec fn value_of(
+  held: Content,
+  fields: Map<Path, Tree>,
+  functions: pure fn(Str, [Tree]) -> Tree?,
+) -> Tree? {
+  match held {
+    :nothing | :group => none
+    :original(path) => lookup(fields, path)
+    :constant(_, value) => value
+    :copied(_, inner) => value_of(inner, fields, functions)
+    :computed(_, name, arguments) => {
+      spec values = arguments.map(each => value_of(each, fields, functions) else Tree.null)
+      if is_text(name) and values.size <= 1 << 48 { functions(name, values) } else { none }
+    }
   }
 }

@@ -142,3 +142,37 @@ proof fn stays_placed(
     }
   }
 }
+
+spec fn Write.gives(
+  self,
+  value: Tree,
+  slots: [Tree],
+  functions: pure fn(Str, [Tree]) -> Tree?,
+) -> Bool {
+  match @formula {
+    :constant(given) => identical(value, given)
+    :slot(slot) => identical(slots.get(slot), some(value))
+    :call(name, arguments) =>
+      identical(functions(name, arguments.map(slot => slots.get(slot) else Tree.null)), some(value))
+  }
+}
+
+proof fn gives_value(
+  write: Write,
+  value: Tree,
+  slots: [Tree],
+  contents: [Content],
+  fields: Map<Path, Tree>,
+  functions: pure fn(Str, [Tree]) -> Tree?,
+) {
+  require slots.size < contents.size, write.makes(contents[slots.size], contents[..slots.size])
+  require are_values(slots, contents, fields, functions), write.gives(value, slots, functions)
+  claim value_of(contents[slots.size], fields, functions) == value
+
+  if write.formula is :call(_, arguments) and contents[slots.size] is :computed(_, _, held) {
+    prove identical(
+      held.map(each => value_of(each, fields, functions) else Tree.null),
+      arguments.map(slot => slots.get(slot) else Tree.null),
+    )
+  }
+}
