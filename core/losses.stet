@@ -67,12 +67,6 @@ fn lost(reading: Usage, dropping: Usage) -> List<(Size, Size)> {
 
   var found = List<(Size, Size)>()
   for reader, work in reading.works {
-    invariant every earlier in 0..reader {
-      every dropper: Size {
-        if is_found(reading, earlier, dropping, dropper) { found.has((earlier, dropper)) }
-      }
-    }
-
     droppers = dropping.droppers_of(work.reads)
     if droppers.is_empty() or dropping.works.has(work) { continue }
     found += droppers.map(dropper => (reader, dropper))
@@ -89,13 +83,7 @@ fn Usage.droppers_of(self, origins: [Origin]) -> List<Size> {
   }
 
   var droppers = List<Size>()
-  for done, origin in origins {
-    invariant every earlier in origins[..done] {
-      every at: Size {
-        if has_drop(@drops, earlier, at) { droppers.has(at) }
-      }
-    }
-
+  for origin in origins {
     if @drops.get(origin) is some(more) { droppers.extend(more) }
   }
 

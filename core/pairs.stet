@@ -65,7 +65,11 @@ pub fn adjust(edit left: Step?, edit right: Step?) -> Relation {
   }
 
   proof either_order(a, b, relation, left, right)
+
+  // Either step may be the one that's skipped.
   prove if a.id != b.id and right is none { is_needless_after(b, a) } by { needless(a, b) }
+
+  // The same, the other way round.
   prove if a.id != b.id and left is none { is_needless_after(a, b) } by { needless(b, a) }
   relation
 }

@@ -53,7 +53,6 @@ pub fn move_keys<T: Owned + Copy>(edit entries: Map<Path, T>, from: Str, to: Str
         == (within(place.path, to) and moved(place.path, to, from) == path)
     } by {
       round_trip(path, from, to)
-      if within(place.path, to) { round_trip(place.path, to, from) }
     }
 
     entries[after_move(path, from, to)] = value

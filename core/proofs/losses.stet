@@ -129,12 +129,7 @@ proof fn notes_step(
 
   claim is_usage(after, trail, at + 1)
 
-  prove every path: Path { origins.get(path) == trail.origin(at, path) } by {
-    spec place = Place { path }
-    prove lookup(origins, place.path) == trail.origin(at, place.path)
-  }
-
-  prove is_work_at(after.works[at], trail, at)
+  prove every path: Path { origins.get(path) == trail.origin(at, path) }
 }
 
 proof fn same_work(work: Work, a: Trail, at: Int, other_work: Work, b: Trail, other_at: Int) {
@@ -158,8 +153,6 @@ proof fn finds_loss(
 
   if not a.loses_read(reader, b, dropper) { return }
   spec work = reading.works[reader]
-  prove is_work_at(work, a, reader)
-  prove any origin in work.reads { has_drop(dropping.drops, origin, dropper) }
   prove every twin, each in dropping.works { each != work } by {
     if each == work { same_work(work, a, reader, each, b, twin) }
   }

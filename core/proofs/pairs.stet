@@ -214,25 +214,8 @@ proof fn either_order_at(
   }
 }
 
-proof fn needless_at(past: [Step], done: Step, step: Step, path: [u8]) {
-  require covers(done.action, step.action)
-    or (done.action == step.action and not builds_on_itself(step.action))
-  require step.action is not :move(_, _)
-  claim content(past + [done] + [step], path) == content(past + [done], path)
-}
-
 proof fn needless(done: Step, step: Step) {
   require covers(done.action, step.action)
     or (done.action == step.action and not builds_on_itself(step.action))
   claim is_needless_after(step, done)
-
-  if step.action is :move(_, _) { return }
-  prove every past: Past {
-    every place: Place {
-      content(past.steps + ([done] + [step]), place.path)
-        == content(past.steps + [done], place.path)
-    }
-  } by {
-    needless_at(past.steps, done, step, place.path)
-  }
 }

@@ -47,23 +47,6 @@ proof fn wrote(
     and is_formula(write.formula, source, slots)
   claim steps[at].action is :add(path, _, _) | :set(path, _, _)
     and write.makes(content(steps[..at + 1], path), contents)
-
-  prove every path: Path {
-    holds(lookup(slots, path), contents, start, content(steps[..at], path))
-  } by {
-    placed_at(slots, contents, start, steps[..at], path)
-  }
-}
-
-proof fn placed_at(
-  slots: Map<Path, Size>,
-  contents: [Content],
-  start: Schema,
-  steps: [Step],
-  path: [u8],
-) {
-  require is_placed(slots, contents, start, steps)
-  claim holds(lookup(slots, path), contents, start, content(steps, path))
 }
 
 proof fn one_more_write(
@@ -128,19 +111,6 @@ proof fn stays_placed(
   }
 
   claim is_placed(after, new_contents, start, steps[..at + 1])
-
-  prove every place: Place {
-    holds(lookup(after, place.path), new_contents, start, content(steps[..at + 1], place.path))
-  } by {
-    placed_at(before, contents, start, steps[..at], place.path)
-    if steps[at].action is :move(from, to) {
-      placed_at(before, contents, start, steps[..at], moved(place.path, to, from))
-    }
-
-    if steps[at].action is :add_group(new) | :move(_, new) and within(place.path, new) {
-      prove entry_for(start, content(steps[..at], place.path)) is none
-    }
-  }
 }
 
 spec fn Write.gives(
@@ -168,11 +138,4 @@ proof fn gives_value(
   require slots.size < contents.size, write.makes(contents[slots.size], contents[..slots.size])
   require are_values(slots, contents, fields, functions), write.gives(value, slots, functions)
   claim value_of(contents[slots.size], fields, functions) == value
-
-  if write.formula is :call(_, arguments) and contents[slots.size] is :computed(_, _, held) {
-    prove identical(
-      held.map(each => value_of(each, fields, functions) else Tree.null),
-      arguments.map(slot => slots.get(slot) else Tree.null),
-    )
-  }
 }

@@ -67,29 +67,6 @@ proof fn stays_in_group(before: Map<Path, Entry>, action: Action, path: [u8], ro
   require is_nested(before), is_allowed(before, action)
   require entry_after(before, action, path) is not none, within(path, root), root != path
   claim entry_after(before, action, root) is some(:group)
-
-  if action is :move(from, to) and within(path, to) {
-    if within(root, to) {
-      prove within(moved(path, to, from), moved(root, to, from))
-      in_group(before, moved(path, to, from), moved(root, to, from))
-    } else {
-      prove within(to, root)
-      spec place = Place { path: root }
-      prove lookup(before, place.path) is some(:group)
-    }
-  } else if lookup(before, path) is not none {
-    in_group(before, path, root)
-    spec place = Place { path: root }
-    prove lookup(before, place.path) is some(:group)
-  } else {
-    spec place = Place { path: root }
-    prove lookup(before, place.path) is some(:group)
-  }
-}
-
-proof fn in_group(entries: Map<Path, Entry>, path: [u8], root: [u8]) {
-  require is_nested(entries), lookup(entries, path) is not none, within(path, root), root != path
-  claim lookup(entries, root) is some(:group)
 }
 
 proof fn next_step(start: Schema, steps: [Step], at: Int, before: Schema, after: Schema) {
@@ -105,7 +82,6 @@ proof fn leads_on_at(start: Schema, first: [Step], middle: Schema, second: [Step
 
   last = second.last() else return
   spec earlier = second[..second.size - 1]
-  prove identical(first + second, (first + earlier) + [last])
   leads_on_at(start, first, middle, earlier, path)
   if last.action is :move(from, to) {
     leads_on_at(start, first, middle, earlier, moved(path, to, from))
