@@ -201,6 +201,7 @@ fn find(tree: Tree, names: [Text]) -> read Tree? {
 fn Write.value(self, slots: [Tree], functions: pure fn(Str, [Tree]) -> Tree?) -> Tree
     fails BadRecord {
   claim if succeeds { @gives(result, slots, functions) }
+  claim if succeeds and @formula is :call(_, _) { @type.admits(result) }
 
   match @formula {
     :constant(value) => value

@@ -134,3 +134,27 @@ test "no value is lost or changed, whatever its field is called" (fields: [(Name
   record.sort()
   expect converted == record
 }
+
+test "a value has to fit its type at any depth" (names: Names, type: Type, sample: json.Sample) {
+  converter = Converter(Schema([(path_of(names), type)]), [])
+  var record = json.from_members([])
+  put(edit record, names, sample.tree())
+  if type.holds(sample.tree()) {
+    expect converter.convert(record) == record
+  } else {
+    expect converter.convert(record) fails BadRecord.wrong_value(path) and path == path_of(names)
+  }
+}
+
+fn first_argument(_name: Str, arguments: [Tree]) -> Tree? { arguments[0] }
+
+test "so does a function's result" (type: Type, sample: json.Sample) {
+  steps = [Step { id: "1", action: :set("a", type, :call("first", ["a"])) }]
+  converter = Converter(Schema([("a", :json)]), steps)
+  record = json.from_members([("a", sample.tree())])
+  if type.holds(sample.tree()) {
+    expect converter.convert(record, first_argument) == record
+  } else {
+    expect converter.convert(record, first_argument) fails BadRecord.wrong_result("1", "first")
+  }
+}

@@ -103,6 +103,18 @@ test "nor two that put a copy in different groups of one name" {
   expect conflicts(left, right).has("l3 r2 dropped")
 }
 
+test "nor one id for two different reads" {
+  for (ours, theirs) in [
+    (copied("a", "c"), copied("a", "d")),
+    (copied("a", "c"), Action.add("c", :number, :field("a"))),
+    (copied("a", "c"), Action.add("c", :int, :call("f", ["a"]))),
+  ] {
+    left = [step("s", ours), step("l1", :move("a", "p")), step("l2", :drop("p"))]
+    right = [step("r1", :move("a", "q")), step("s", theirs.after_move("a", "q"))]
+    expect conflicts(left, right).has("l2 s dropped")
+  }
+}
+
 test "each argument of a function counts as a read" {
   left = [step("l1", :move("a", "c")), step("l2", :drop("c"))]
   right = [step("r1", :move("a", "d")), step("r2", :add("n", :int, :call("f", ["b", "d"])))]
