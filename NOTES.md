@@ -3,6 +3,8 @@
 ## Open questions about the spec
 - **Does a rename or a move read its field?** We say yes, so renaming a field that the other branch drops is a conflict: one developer meant to keep the data. Moving a group reads the group but not its fields, so a drop of one of those follows the move.
 - **When are two steps the same step?** When they have the same id, or when they do the same thing and doing it again would change nothing. Two steps with different ids that both do `price = double(price)` conflict, since they could mean one doubling or two.
+- **May a branch drop a field after a read that both branches made?** We say yes, if it's the same step on the same fields, since every installation has then made that read in time.
+- **Is a large int in quotes an int?** We say no, though JavaScript programs send them that way. A number field can't hold one, and an int can be copied to a number.
 - **What is a record?** A JSON object, with nested objects as groups of fields. A list is one value: no path leads into it, and a step changes its items by calling a function.
 
 ## Rules that must always hold
@@ -22,7 +24,6 @@
 - A field can be copied to a type that holds all of its values, such as int to number, or text to optional text. Any other change of type needs a function, whose result is checked for each record.
 - A record with a member that the schema doesn't have is refused. A member that's left out counts as null, and is written as null.
 - A converted record has its members sorted by path, so both routes give the same bytes. Values that no step changes are kept as they were written.
-- An int is a JSON number with no point or exponent. One in quotes is refused, however large it is.
-- A field may be dropped after a read that both branches made, as the same step on the same fields.
+- An int is a JSON number with no point or exponent.
 - A name can't be empty.
-- A pair of steps is listed as a conflict once, with one reason, in the order of the left branch and then of the right.
+- A pair of steps is listed as a conflict once, with one reason, in the order of the left branch and then of the right. If `:dropped` applies, that's the reason.

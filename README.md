@@ -61,7 +61,7 @@ Each step has an id. Keep it when you copy a step to the other branch, and give 
 
 ## Catching up
 
-A catch-up list is for an installation that has run all of the list that you passed. It has the `steps` to run, and the ids of the other branch's steps that are `already_done` under another id, as when both branches dropped the same field. Record both as applied. To merge again later, pass each branch's whole history, including its catch-up steps.
+A catch-up list is for an installation that has run all of the list that you passed. It has the `steps` to run, and the ids of the other branch's steps that are `already_done` under another id, as when both branches dropped the same field. Record both as applied. To merge again later, pass each branch's whole history, including its catch-up steps. An id that was `already_done` is then listed there again.
 
 ## Conflicts
 
@@ -76,25 +76,42 @@ A conflict has both steps, as their authors wrote them, and a reason.
 | `:cycle` | Each moves a group into the other's. |
 | `:same_id` | They have one id, but don't do the same thing at the same point. |
 
-Mend the first conflict first. Later ones may follow from it, and it can hide others, though not the drop of a field that's read.
+Mend the first conflict first. Later ones may follow from it, and it can hide others. It can't hide the drop of a field that's read, unless it also keeps the two steps that added that field from being recognized as the same.
 
 Each step is compared with each of the other branch's. Two branches of 2,000 steps merge in about a quarter of a second, and two of 20,000 in about 25 seconds.
 
 ## What's proved and what's tested
 
+The proofs speak of a path's *content*, by the account of each action in core/meaning.stet: which original field or constant it holds, or which function of which arguments, and with what type. They cover the calls that return.
+
 Whenever `merge` returns catch-up lists, it's proved that:
-- Both routes leave the same content at every path: the same original field or constant, or the same function of the same arguments, with the same type. That's by the account of each action in core/meaning.stet. That a Converter follows that account is only tested.
+- Both routes leave the same content at every path, and lead to the plan's schema.
 - No id appears twice in a branch followed by its catch-up list.
 - Each of the other branch's ids is in the installation's own list, in its catch-up list or in `already_done`.
+- A step that builds on its own field, as `total = add(tax, total)` does, is always in the installation's own list or its catch-up list.
 
-It's also proved that when a drop is compared with a step that reads the dropped path, or anything inside it, they conflict.
+Of conflicts, it's proved that:
+- If one branch drops something that the other reads, `merge` lists both steps as `:dropped`, whatever either has renamed it to, and whatever else conflicts. The exception is a read that the dropping branch made too, by the same step on the same fields. Working out which steps with different ids are the same is only tested, and that decides both this exception and whether a field that both branches added is one field.
+- The list isn't empty, has the steps as they were written, is in order, and has no pair twice.
+- When two steps with different ids are compared, one is only skipped if it's the same move as the other, or if running it too would change nothing. Two that build on a field in the same way conflict.
+
+Of schemas and records, it's proved that:
+- `schema.after(steps)` has just the fields, groups and types that the account gives, and nothing is ever inside a field.
+- A Converter is set up to write just those fields and groups, each field with the content that the account gives.
+- Given the values of a record's fields, it works out the value that each content stands for, and refuses a function's result that doesn't fit its type. That's proved with the functions that this package's demo and script pass, and not with yours.
+- A member that the schema doesn't have is refused, however deep its group is.
+- A type that's said to include another holds all of its values.
+
+The proofs stop at the JSON itself. Joining names into paths and splitting them again, finding a field's value in the record, checking it against its type and putting it in the converted record are only tested, with each kind of type and with awkward names.
 
 Every merge checks, as it runs, that each catch-up list is valid for its schema, and that both lead to the same one.
 
 These are only tested, by examples and on random branches against a separate model:
-- Each drop of a field that the other branch reads is named with its reader, across any renames.
+- Branches that keep out of each other's way do merge. A `merge` that found a conflict in every pair would pass the proofs.
 - An adjusted step acts on the fields that its author meant.
-- Branches that keep out of each other's way do merge.
-- Swapping the branches swaps the answer, and merging again after catching up leaves nothing to run.
+- The first conflict's reason is true of its two steps.
+- Swapping the branches swaps the answer.
+- Merging again with whole histories gives the answer for the new work, whether one side has caught up or both have.
+- Three installations that catch up with each other in any order run no id twice, and agree once they've applied the same steps.
 
-Refusing bad schemas, steps and records is only tested too.
+Building a schema from its fields, accepting good steps and records, and the other reasons to refuse bad ones are only tested too.
