@@ -47,7 +47,6 @@ pub fn move_keys<T: Owned + Copy>(edit entries: Map<Path, T>, from: Str, to: Str
       )
     }
 
-    prove within(path, from)
     prove every place: Place {
       (place.path == moved(path, from, to))
         == (within(place.path, to) and moved(place.path, to, from) == path)
