@@ -85,6 +85,16 @@ test "nor does it for a field that both branches added" {
   expect conflicts(left, right) == ["l1 r1 both_move", "l2 r1 dropped", "l2 r2 dropped"]
 }
 
+test "nor for one that both added to a group whose name they disagree on" {
+  left = [step("l1", :move("g", "c")), step("l2", copied("a", "c.n")), step("l3", :drop("c.n"))]
+  right = [
+    step("r1", :move("g", "d")),
+    step("r2", copied("a", "d.n")),
+    step("r3", copied("d.n", "e")),
+  ]
+  expect conflicts(left, right) == ["l1 r1 both_move", "l3 r3 dropped"]
+}
+
 test "nor do two steps that only look the same, after a conflict over a name" {
   for look_alike in [
     Action.add("n", :int, :call("f", ["c", "g.x"])),
