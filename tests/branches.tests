@@ -1,6 +1,6 @@
 // Random branches, each with the model's account of what its steps did.
 
-import catchup { CatchUp, Outcome, Step }
+import catchup { Action, CatchUp, Outcome, Step }
 import random
 import ./model { Effect, Model }
 
@@ -36,6 +36,42 @@ pub fn for_random_branches(seed: u32, check: fn(Branch, Branch, Outcome)) {
     right.grow("r", left.steps, edit rng)
     check(left, right, merge(left.steps, right.steps))
   }
+}
+
+const few_actions: List<Action> = [
+  :add("n", :json, :field("a")),
+  :add("n", :json, :constant(:null)),
+  :add("m", :json, :field("n")),
+  :add("m", :json, :field("a")),
+  :set("n", :json, :call("f", ["n"])),
+  :add_group("m"),
+  :move("n", "m"),
+  :move("n", "m.n"),
+  :move("m", "n"),
+  :drop("n"),
+  :drop("m"),
+  :drop("a"),
+]
+
+// With so few actions to choose from, both branches often add a field that one then drops or reads.
+// A step's id is its branch's prefix and its position.
+pub fn for_close_branches(seed: u32, prefixes: (Str, Str), check: fn(Branch, Branch, Outcome)) {
+  var rng = random.new(seed)
+  for _ in 0..20 {
+    left = close_branch(prefixes.0, edit rng)
+    right = close_branch(prefixes.1, edit rng)
+    check(left, right, merge(left.steps, right.steps))
+  }
+}
+
+fn close_branch(prefix: Str, edit rng: random.Rng) -> Branch {
+  var branch = Branch { state: model.common() }
+  for _ in 0..rng.below(16) {
+    action = few_actions[rng.below(few_actions.size)]
+    branch.try_step(Step { id: "{prefix}{branch.steps.size}", action })
+  }
+
+  branch
 }
 
 pub fn merge(left: [Step], right: [Step]) -> Outcome {

@@ -1,9 +1,9 @@
 // Checks the conflicts of random branches against what the model says that their steps did.
 
-import catchup { Conflict, Reason }
+import catchup { Conflict, Reason, Step }
 import ../core/crossing
 import ../core/losses
-import ./branches { Branch, for_random_branches, subjects }
+import ./branches { Branch, for_close_branches, for_random_branches, subjects }
 import ./model { Effect }
 
 test "each read of a field that the other branch drops is named with the drop" (seed: u32) {
@@ -47,6 +47,62 @@ fn by_birth(branch: Branch, effect: Effect) -> Effect {
     moved: effect.moved.map(id => birth(branch, id)),
     placed: effect.placed.map(((parent, name)) => (birth(branch, parent), name)),
   }
+}
+
+test "a conflict over a group's name doesn't hide a dropped read inside it" (seed: u32) {
+  for_close_branches(seed, ("l", "r"), (left, right, outcome) => {
+    :conflicts(found) = outcome else return
+    first = found[0]
+    a = by_birth(left, left.effects[left.steps.find(first.left) else panic("not a left step")])
+    b = by_birth(right, right.effects[right.steps.find(first.right) else panic("not a right step")])
+    if first.reason is :dropped and (drops_only_a_read(a, b) or drops_only_a_read(b, a)) {
+      expect after_rival_renames(left, right).has((first.left.id, first.right.id, :dropped))
+    }
+  })
+}
+
+test "nor does it make one up" (seed: u32) {
+  for_close_branches(seed, ("l", "r"), (left, right, outcome) => {
+    if outcome is :merged(_) {
+      expect after_rival_renames(left, right) == [("ours", "theirs", :both_move)]
+    }
+  })
+}
+
+// Given that the two conflict, whether it's over what `other` reads, and not where it writes.
+fn drops_only_a_read(dropper: Effect, other: Effect) -> Bool {
+  not dropper.drops.is_empty()
+    and not share(dropper.drops, subjects(Effect { writes: other.writes, placed: other.placed }))
+}
+
+// The conflicts if the whole record were a group, which each branch first gave a name of its own.
+fn after_rival_renames(left: Branch, right: Branch) -> List<(Text, Text, Reason)> {
+  common = model.common_schema()
+  to_top = common.paths()
+    .filter(path => not path.has('.'))
+    .map(path => Step { id: path, action: :move(path, "top.{path}") })
+  nested = common.after([Step { id: "top", action: :add_group("top") }] + to_top) catch bad {
+    panic("{bad}")
+  }
+
+  outcome = catchup.merge(
+    nested,
+    inside("ours", left.steps),
+    inside("theirs", right.steps),
+  ) catch bad {
+    panic("{bad}")
+  }
+
+  :conflicts(found) = outcome else panic("the renames don't conflict")
+  found.map(each => (each.left.id, each.right.id, each.reason))
+}
+
+fn inside(group: Str, steps: [Step]) -> List<Step> {
+  [Step { id: group, action: :move("top", group) }] + steps.map(step => {
+    var action = copy step.action
+    for name in ["a", "n", "m"] { action = action.after_move(name, "{group}.{name}") }
+    Step { id: step.id, action }
+  })
 }
 
 test "the search for dropped reads never stops branches that could be crossed" (seed: u32) {
