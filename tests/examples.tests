@@ -125,6 +125,13 @@ test "nor one id for two different reads" {
   }
 }
 
+test "an id that the branches use for different fields doesn't make those one field" {
+  left = [step("2", copied("a", "n")), step("l1", :drop("n"))]
+  right = [step("1", copied("a", "n")), step("2", copied("b", "m")), step("r1", copied("m", "e"))]
+  expect conflicts(left, right) == ["2 2 same_id"]
+  expect conflicts(right, left) == ["2 2 same_id"]
+}
+
 test "each argument of a function counts as a read" {
   left = [step("l1", :move("a", "c")), step("l2", :drop("c"))]
   right = [step("r1", :move("a", "d")), step("r2", :add("n", :int, :call("f", ["b", "d"])))]
