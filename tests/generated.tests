@@ -1,8 +1,8 @@
 // Checks the rules in NOTES.md on random pairs of branches, against the model.
 
-import catchup { CatchUp, Conflict, Converter, Step }
+import catchup { CatchUp, Conflict, Converter, Outcome, Step }
 import random
-import ./branches { Branch, for_random_branches, merge, subjects }
+import ./branches { Branch, for_close_branches, for_random_branches, merge, subjects }
 import ./model { Effect, Model }
 
 test "schemas and converters agree with the model, on good steps and bad" (seed: u32) {
@@ -99,22 +99,25 @@ fn may_move_group(effect: Effect) -> Bool {
 }
 
 test "swapping the branches swaps the answer" (seed: u32) {
-  for_random_branches(seed, (left, right, outcome) => {
-    swapped = merge(right.steps, left.steps)
-    match outcome {
-      :merged(plan) =>
-        expect swapped == :merged(catchup.Plan { ..plan, left: plan.right, right: plan.left })
-      :conflicts(found) => {
-        :conflicts(others) = swapped else panic("only one order conflicts")
-        expect others.size == found.size
-        expect found.all(each => others.has(Conflict {
-          ..each,
-          left: each.right,
-          right: each.left,
-        }))
-      }
+  for_random_branches(seed, expect_swapped)
+}
+
+test "it does so when they do much the same, and number their steps alike" (seed: u32) {
+  for_close_branches(seed, ("l", "r"), expect_swapped)
+  for_close_branches(seed, ("", ""), expect_swapped)
+}
+
+fn expect_swapped(left: Branch, right: Branch, outcome: Outcome) {
+  swapped = merge(right.steps, left.steps)
+  match outcome {
+    :merged(plan) =>
+      expect swapped == :merged(catchup.Plan { ..plan, left: plan.right, right: plan.left })
+    :conflicts(found) => {
+      :conflicts(others) = swapped else panic("only one order conflicts")
+      expect others.size == found.size
+      expect found.all(each => others.has(Conflict { ..each, left: each.right, right: each.left }))
     }
-  })
+  }
 }
 
 test "branches that have caught up have nothing more to run" (seed: u32) {
