@@ -18,6 +18,7 @@
 
 ## Other rules
 - A name that a branch uses only for a while, as in a swap through `tmp`, still conflicts with the other branch's adding that name. Steps are never reordered or given made-up names.
+- A field that both branches added is one field if they gave it the same name, group, type and source. If a branch adds it more than once, the first matches the other's first, and so on. Two adds with no such match are one field if they have the same id and name.
 - Renaming a field on one branch and moving it on the other is a conflict, and the two aren't combined.
 - Dropping a group does the work of dropping anything inside it, so those two don't conflict.
 - A step adds or moves something only into a group that exists, and never over something else. A source reads fields, and not whole groups.

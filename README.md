@@ -76,7 +76,7 @@ A conflict has both steps, as their authors wrote them, and a reason.
 | `:cycle` | Each moves a group into the other's. |
 | `:same_id` | They have one id, but don't do the same thing at the same point. |
 
-Mend the first conflict first. Later ones may follow from it, and it can hide others. It can't hide the drop of a field that's read, unless it also keeps the two steps that added that field from being recognized as the same.
+Mend the first conflict first. Later ones may follow from it, and it can hide others. It can't hide the drop of a field that's read.
 
 Each step is compared with each of the other branch's. Two branches of 2,000 steps merge in about a quarter of a second, and two of 20,000 in about 25 seconds.
 

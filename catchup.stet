@@ -82,12 +82,12 @@ pub fn merge(common: Schema, left: [Step], right: [Step]) -> Outcome fails BadBr
   }
 
   // A drop of something that the other branch reads is a conflict that names both steps.
-  // - Which steps with different ids count as one is left to `cross`, and is only tested.
+  // - Which steps with different ids count as one is left to `find_twins`, and is only tested.
   claim if succeeds {
-    spec left_ids = crossing.cross(left, right).left_ids
+    spec twins = losses.find_twins(common, left, right)
     every i, a in left {
       every j, b in right {
-        if losses.is_loss(common, left, right, left_ids, i, j) {
+        if losses.is_loss(common, left, right, twins, i, j) {
           result is :conflicts(found)
             and found.has(Conflict { left: a, right: b, reason: :dropped })
         }
@@ -104,7 +104,7 @@ pub fn merge(common: Schema, left: [Step], right: [Step]) -> Outcome fails BadBr
   right_schema = common.after(right) catch cause { fail BadBranch { side: :right, cause } }
 
   crossed = crossing.cross(left, right)
-  lost = losses.find(common, left, right, crossed.left_ids)
+  lost = losses.find(common, left, right, losses.find_twins(common, left, right))
   clashes = lost + crossed.clashes + repeats(left, right, crossed)
   if not clashes.is_empty() { return :conflicts(conflicts(clashes, left, right)) }
 

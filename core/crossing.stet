@@ -19,7 +19,6 @@ pub data Crossing {
   left: List<Step?>,
   right: List<Step?>,
   clashes: List<Clash>,
-  left_ids: Map<Text, Text>,  // For each right step that's the same as a left one, that one's id.
 }
 
 pub fn cross(left: [Step], right: [Step]) -> Crossing {
@@ -33,7 +32,7 @@ pub fn cross(left: [Step], right: [Step]) -> Crossing {
   }
 
   var rows = List<Step?>(), columns = right.map(step => some(step))
-  var clashes = List<Clash>(), left_ids = Map<Text, Text>()
+  var clashes = List<Clash>()
   proof none_canceled(right, columns)
   for i, step in left {
     invariant rows.size == i and columns.size == right.size
@@ -61,10 +60,8 @@ pub fn cross(left: [Step], right: [Step]) -> Crossing {
 
       spec old_row = row
       spec old_columns = columns
-      match pairs.adjust(edit row, edit columns[j]) {
-        :conflict(reason) => clashes.push(Clash { left: i, right: j, reason })
-        :same => left_ids[right[j].id] = step.id
-        :independent | :left_leads | :right_leads | :left_covers | :right_covers => {}
+      if pairs.adjust(edit row, edit columns[j]) is :conflict(reason) {
+        clashes.push(Clash { left: i, right: j, reason })
       }
 
       prove if clashes.is_empty() { is_crossed(left[..i], step, row, above, columns, j + 1) } by {
@@ -81,7 +78,7 @@ pub fn cross(left: [Step], right: [Step]) -> Crossing {
     rows.push(row)
   }
 
-  Crossing { left: rows, right: columns, clashes, left_ids }
+  Crossing { left: rows, right: columns, clashes }
 }
 
 // Sorts clashes by their steps, and keeps one for each pair. A drop is the first choice of reason.

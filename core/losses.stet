@@ -4,32 +4,39 @@
 // paths name the same field. So this follows each branch by itself, and knows a field by its
 // origin.
 
-part proofs/losses
+part twins, proofs/losses
 
 import ./crossing { Clash }
 import ./meaning { content }
+import ./pairs
 import ./paths { Path, Place, is_text, lookup, moved, within }
 import ./schemas { Schema, entry_for }
 import ./steps { Action, Source, Step }
 import ./types { Type }
 
-type Origin = common(Path) | added_by(Text)
+// An added field keeps its first name here, since the branches may use one id for unrelated steps.
+type Origin = common(Path) | added_by(Identity, name: Text)
 
-// What a step does, whatever its fields are called at the time. Two steps can have the same paths
-// and mean different fields, so a matching id isn't enough to make them one.
-type Work { id: Text, reads: List<Origin>, target: Target, type: Type?, function: Text? }
+// A step is known by the number that it shares with its twin, or else by its id.
+type Identity = twin(Size) | id(Text)
+
+// Two steps can have the same paths and mean different fields, so a matching id isn't enough to
+// make them one.
+type Work { identity: Identity, effect: Effect }
+
+// What a step does, whatever its fields are called at the time. A constant is kept as its JSON.
+type Effect { reads: List<Origin>, target: Target, type: Type?, function: Text?, constant: Text? }
 type Target = existing(Origin) | new(group: Origin?, name: Text)
 
 // Each step's work, and the positions of the steps that drop each field or group.
 type Usage { works: List<Work>, drops: Map<Origin, List<Size>> }
 
-// `left_ids` gives the left branch's id for each right step that's the same as one of its own. Both
-// branches have to fit the schema.
-pub fn find(common: Schema, left: [Step], right: [Step], left_ids: Map<Text, Text>) -> List<Clash> {
+// Both branches have to fit the schema.
+pub fn find(common: Schema, left: [Step], right: [Step], twins: Twins) -> List<Clash> {
   proved require common.has_room_for(left), common.has_room_for(right)
   claim every i in 0..left.size {
     every j in 0..right.size {
-      if is_loss(common, left, right, left_ids, i, j) {
+      if is_loss(common, left, right, twins, i, j) {
         any clash in result {
           clash.left == i and clash.right == j and clash.reason is :dropped
         }
@@ -37,10 +44,10 @@ pub fn find(common: Schema, left: [Step], right: [Step], left_ids: Map<Text, Tex
     }
   }
 
-  on_left = usage(common, left, Map())
-  on_right = usage(common, right, left_ids)
-  spec a = Trail { common, steps: left, aliases: Map() }
-  spec b = Trail { common, steps: right, aliases: left_ids }
+  on_left = usage(common, left, twins.left)
+  on_right = usage(common, right, twins.right)
+  spec a = Trail { common, steps: left, twins: twins.left }
+  spec b = Trail { common, steps: right, twins: twins.right }
   prove every i in 0..left.size {
     every j in 0..right.size {
       (not a.loses_read(i, b, j) or is_found(on_left, i, on_right, j))
@@ -67,7 +74,7 @@ fn lost(reading: Usage, dropping: Usage) -> List<(Size, Size)> {
 
   var found = List<(Size, Size)>()
   for reader, work in reading.works {
-    droppers = dropping.droppers_of(work.reads)
+    droppers = dropping.droppers_of(work.effect.reads)
     if droppers.is_empty() or dropping.works.has(work) { continue }
     found += droppers.map(dropper => (reader, dropper))
   }
@@ -90,27 +97,27 @@ fn Usage.droppers_of(self, origins: [Origin]) -> List<Size> {
   droppers
 }
 
-fn usage(common: Schema, steps: [Step], aliases: Map<Text, Text>) -> Usage {
+fn usage(common: Schema, steps: [Step], twins: Map<Text, Size>) -> Usage {
   proved require common.has_room_for(steps)
-  spec trail = Trail { common, steps, aliases }
+  spec trail = Trail { common, steps, twins }
   claim is_usage(result, trail, steps.size)
 
-  var origins = Map.of(common.paths(), path => (path, Origin.common(path)))
+  var origins = common_origins(common)
   var found = Usage { works: [], drops: Map() }
   for at, step in steps {
     invariant is_followed(origins, trail, at) and is_usage(found, trail, at)
 
     spec old_origins = origins
     spec old_found = found
-    id = aliases.get(step.id) else step.id
-    found.works.push(work_of(id, step.action, origins))
-
-    match step.action {
-      :add(path, _, _) | :add_group(path) => origins[path] = :added_by(id)
-      :set(_, _, _) => {}
-      :move(from, to) => paths.move_keys(edit origins, from, to)
-      :drop(path) => note_drops(edit found.drops, paths.drop_keys(edit origins, path), at)
+    identity: Identity = if twins.get(step.id) is some(number) {
+      :twin(number)
+    } else {
+      :id(step.id)
     }
+
+    found.works.push(Work { identity, effect: effect_of(step.action, origins) })
+
+    note_drops(edit found.drops, follow(edit origins, step.action, identity), at)
 
     prove is_followed(origins, trail, at + 1) by { has_room(trail, at) }
     prove every origin: Origin {
@@ -121,6 +128,27 @@ fn usage(common: Schema, steps: [Step], aliases: Map<Text, Text>) -> Usage {
   }
 
   found
+}
+
+inline fn common_origins(common: Schema) -> Map<Path, Origin> {
+  Map.of(common.paths(), path => (path, Origin.common(path)))
+}
+
+// Brings the origins up to date with a step, and returns those that it drops.
+inline fn follow(
+  edit origins: Map<Path, Origin>,
+  action: Action,
+  identity: Identity,
+) -> Map<Path, Origin> {
+  match action {
+    :add(path, _, _) | :add_group(path) =>
+      origins[path] = :added_by(identity, paths.last_name(path))
+    :set(_, _, _) => {}
+    :move(from, to) => paths.move_keys(edit origins, from, to)
+    :drop(path) => return paths.drop_keys(edit origins, path)
+  }
+
+  Map()
 }
 
 fn note_drops(edit drops: Map<Origin, List<Size>>, dropped: Map<Path, Origin>, at: Size) {
@@ -135,8 +163,8 @@ fn note_drops(edit drops: Map<Origin, List<Size>>, dropped: Map<Path, Origin>, a
   }
 }
 
-fn work_of(id: Str, action: Action, origins: Map<Path, Origin>) -> Work {
-  claim result.id == id and is_work(result, action, origins)
+fn effect_of(action: Action, origins: Map<Path, Origin>) -> Effect {
+  claim is_effect(result, action, origins)
 
   target: Target = match action {
     :set(path, _, _) | :drop(path) => :existing(origins[path])
@@ -144,16 +172,13 @@ fn work_of(id: Str, action: Action, origins: Map<Path, Origin>) -> Work {
       :new(paths.parent(path).map(group => origins[group]), paths.last_name(path))
   }
 
-  Work {
-    id,
+  source: Source? = if action is :add(_, _, given) | :set(_, _, given) { given } else { none }
+  Effect {
     reads: action.reads().map(path => origins[path]),
     target,
     type: if action is :add(_, type, _) | :set(_, type, _) { type } else { none },
-    function: if action is :add(_, _, :call(name, _)) | :set(_, _, :call(name, _)) {
-      name
-    } else {
-      none
-    },
+    function: if source is some(:call(name, _)) { name } else { none },
+    constant: if source is some(:constant(value)) { value.json() } else { none },
   }
 }
 
@@ -162,17 +187,17 @@ pub spec fn is_loss(
   common: Schema,
   left: [Step],
   right: [Step],
-  left_ids: Map<Text, Text>,
+  twins: Twins,
   i: Int,
   j: Int,
 ) -> Bool {
-  spec on_left = Trail { common, steps: left, aliases: Map() }
-  spec on_right = Trail { common, steps: right, aliases: left_ids }
+  spec on_left = Trail { common, steps: left, twins: twins.left }
+  spec on_right = Trail { common, steps: right, twins: twins.right }
   on_left.loses_read(i, on_right, j) or on_right.loses_read(j, on_left, i)
 }
 
 // A branch, for the claims to trace each of its paths back through.
-spec data Trail { common: Schema, steps: List<Step>, aliases: Map<Text, Text> }
+spec data Trail { common: Schema, steps: List<Step>, twins: Map<Text, Size> }
 
 // Whether step `at` reads what the other branch's `dropper` drops, and that branch has no such
 // step.
@@ -199,7 +224,9 @@ spec fn Trail.origin(self, count: Int, path: [u8]) -> Origin? {
   }
 
   match last.action {
-    :add(target, _, _) | :add_group(target) => if path == target { return :added_by(@id_of(last)) }
+    :add(target, _, _) | :add_group(target) => if path == target {
+      return :added_by(@identity(last), paths.last_name(target))
+    }
     :set(_, _, _) => {}
     :move(from, to) => {
       if within(path, to) { return @origin(count - 1, moved(path, to, from)) }
@@ -211,13 +238,15 @@ spec fn Trail.origin(self, count: Int, path: [u8]) -> Origin? {
   @origin(count - 1, path)
 }
 
-spec fn Trail.id_of(self, step: Step) -> Text { @aliases.get(step.id) else step.id }
+spec fn Trail.identity(self, step: Step) -> Identity {
+  if @twins.get(step.id) is some(number) { :twin(number) } else { :id(step.id) }
+}
 
-// Whether two steps count as having one id, and do the same thing to the same fields.
+// Whether two steps are twins or have one id, and do the same thing to the same fields.
 spec fn Trail.is_same_step(self, at: Int, other: Trail, other_at: Int) -> Bool {
   a = @steps.get(at) else return false
   b = other.steps.get(other_at) else return false
-  @id_of(a) == other.id_of(b)
+  @identity(a) == other.identity(b)
     and paths_read(a.action).map(path => @origin(at, path))
       == paths_read(b.action).map(path => other.origin(other_at, path))
     and match (a.action, b.action) {

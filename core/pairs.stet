@@ -96,7 +96,7 @@ fn relate(left: Step, right: Step) -> Relation {
 }
 
 // Two such steps, as in `price = double(price)`, might be meant as one change or as two.
-fn feeds_on_itself(action: Action) -> Bool {
+pub fn feeds_on_itself(action: Action) -> Bool {
   claim if builds_on_itself(action) { result }
 
   action.writes() is some(path) and action.reads().any(each => each == path)

@@ -1,6 +1,6 @@
 // Checks the conflicts of random branches against what the model says that their steps did.
 
-import catchup { Conflict, Reason, Step }
+import catchup { Conflict, Outcome, Reason, Step }
 import ../core/crossing
 import ../core/losses
 import ./branches { Branch, for_close_branches, for_random_branches, subjects }
@@ -106,11 +106,16 @@ fn inside(group: Str, steps: [Step]) -> List<Step> {
 }
 
 test "the search for dropped reads never stops branches that could be crossed" (seed: u32) {
-  for_random_branches(seed, (left, right, _) => {
-    crossed = crossing.cross(left.steps, right.steps)
-    if not crossed.clashes.is_empty() { return }
-    expect losses.find(model.common_schema(), left.steps, right.steps, crossed.left_ids).is_empty()
-  })
+  for_random_branches(seed, expect_no_loss_if_crossed)
+  for_close_branches(seed, ("l", "r"), expect_no_loss_if_crossed)
+  for_close_branches(seed, ("", ""), expect_no_loss_if_crossed)
+}
+
+fn expect_no_loss_if_crossed(left: Branch, right: Branch, _outcome: Outcome) {
+  if not crossing.cross(left.steps, right.steps).clashes.is_empty() { return }
+  common = model.common_schema() catch problem { panic("{problem}") }
+  twins = losses.find_twins(common, left.steps, right.steps)
+  expect losses.find(common, left.steps, right.steps, twins).is_empty()
 }
 
 test "each pair is listed once, in the order of the left branch and then the right" (seed: u32) {

@@ -130,6 +130,31 @@ test "an id that the branches use for different fields doesn't make those one fi
   right = [step("1", copied("a", "n")), step("2", copied("b", "m")), step("r1", copied("m", "e"))]
   expect conflicts(left, right) == ["2 2 same_id"]
   expect conflicts(right, left) == ["2 2 same_id"]
+  expect conflicts(left, right[1..]) == ["2 2 same_id"]
+}
+
+test "a field that one id adds under one name is one field, even if the step was amended" {
+  left = [step("s", copied("a", "n")), step("l1", :move("n", "c")), step("l2", :drop("c"))]
+  right = [step("s", copied("b", "n")), step("r1", :move("n", "d")), step("r2", double("d"))]
+  expect conflicts(left, right).has("l2 r2 dropped")
+}
+
+test "a name that's added twice is two fields" {
+  again = [copied("a", "n"), :move("n", "m"), copied("a", "n")]
+  left = List.filled_by(3, i => step("l{i}", again[i])) + [step("l3", :drop("n"))]
+  right = List.filled_by(3, i => step("r{i}", again[i]))
+  expect conflicts(left, right + [step("r3", double("m"))]).is_empty()
+  expect conflicts(left, right + [step("r3", double("n"))]) == ["l3 r3 dropped"]
+}
+
+test "adds of different constants aren't taken for each other" {
+  (zero, one) = (
+    Action.add("n", :int, :constant(json.from_int(0))),
+    Action.add("n", :int, :constant(json.from_int(1))),
+  )
+  left = [step("l1", zero), step("l2", :move("n", "m")), step("l3", one), step("l4", :drop("n"))]
+  right = [step("r1", one), step("r2", :move("n", "d")), step("r3", double("d"))]
+  expect conflicts(left, right).has("l4 r3 dropped")
 }
 
 test "each argument of a function counts as a read" {

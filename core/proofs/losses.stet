@@ -23,25 +23,25 @@ spec fn keeps_drops(before: Map<Origin, List<Size>>, after: Map<Origin, List<Siz
 spec fn is_found(reading: Usage, reader: Int, dropping: Usage, dropper: Int) -> Bool {
   reading.works.get(reader) is some(work)
     and not dropping.works.has(work)
-    and any origin in work.reads { has_drop(dropping.drops, origin, dropper) }
+    and any origin in work.effect.reads { has_drop(dropping.drops, origin, dropper) }
 }
 
-// The parts of a Work that don't depend on where its fields came from.
-spec fn has_form(work: Work, action: Action) -> Bool {
-  work.reads.size == paths_read(action).size and match action {
+// The parts of an Effect that don't depend on where its fields came from.
+spec fn has_form(effect: Effect, action: Action) -> Bool {
+  effect.reads.size == paths_read(action).size and match action {
     :add(_, type, source) | :set(_, type, source) =>
-      work.type == type and work.function == function_of(source)
-    else => work.type is none
+      effect.type == type and effect.function == function_of(source)
+    else => effect.type is none
   }
 }
 
-spec fn is_work(work: Work, action: Action, origins: Map<Path, Origin>) -> Bool {
-  has_form(work, action)
-    and (every k, path in paths_read(action) { origins.get(path) == work.reads[k] })
+spec fn is_effect(effect: Effect, action: Action, origins: Map<Path, Origin>) -> Bool {
+  has_form(effect, action)
+    and (every k, path in paths_read(action) { origins.get(path) == effect.reads[k] })
     and match action {
       :set(path, _, _) | :drop(path) =>
-        work.target is :existing(origin) and origins.get(path) == origin
-      :add(path, _, _) | :add_group(path) | :move(_, path) => work.target is :new(group, name)
+        effect.target is :existing(origin) and origins.get(path) == origin
+      :add(path, _, _) | :add_group(path) | :move(_, path) => effect.target is :new(group, name)
         and name == paths.last_name(path)
         and if paths.parent(path) is some(parent) {
           group is not none and origins.get(parent) == group
@@ -54,13 +54,16 @@ spec fn is_work(work: Work, action: Action, origins: Map<Path, Origin>) -> Bool 
 spec fn is_work_at(work: Work, trail: Trail, at: Int) -> Bool {
   opaque
   step = trail.steps.get(at) else return false
-  work.id == trail.id_of(step)
-    and has_form(work, step.action)
-    and (every k, path in paths_read(step.action) { trail.origin(at, path) == work.reads[k] })
+  work.identity == trail.identity(step)
+    and has_form(work.effect, step.action)
+    and (every k, path in paths_read(step.action) {
+      trail.origin(at, path) == work.effect.reads[k]
+    })
     and match step.action {
       :set(path, _, _) | :drop(path) =>
-        work.target is :existing(origin) and trail.origin(at, path) == origin
-      :add(path, _, _) | :add_group(path) | :move(_, path) => work.target is :new(group, name)
+        work.effect.target is :existing(origin) and trail.origin(at, path) == origin
+      :add(path, _, _) | :add_group(path) | :move(_, path) => work.effect.target
+          is :new(group, name)
         and name == paths.last_name(path)
         and if paths.parent(path) is some(parent) {
           group is not none and trail.origin(at, parent) == group
@@ -120,8 +123,8 @@ proof fn notes_step(
 ) {
   require at < trail.steps.size, is_followed(origins, trail, at), is_usage(before, trail, at)
   require after.works.size == at + 1, identical(after.works[..at], before.works)
-  require after.works[at].id == trail.id_of(trail.steps[at]),
-    is_work(after.works[at], trail.steps[at].action, origins)
+  require after.works[at].identity == trail.identity(trail.steps[at]),
+    is_effect(after.works[at].effect, trail.steps[at].action, origins)
   require keeps_drops(before.drops, after.drops)
   require every origin: Origin {
     if trail.drops(at, origin) { has_drop(after.drops, origin, at) }
@@ -136,7 +139,7 @@ proof fn same_work(work: Work, a: Trail, at: Int, other_work: Work, b: Trail, ot
   require is_work_at(work, a, at),
     is_work_at(other_work, b, other_at),
     work == other_work,
-    not work.reads.is_empty()
+    not work.effect.reads.is_empty()
   claim a.is_same_step(at, b, other_at)
 }
 
