@@ -1,3 +1,4 @@
+import random
 import ./schemas { Schema }
 import ./steps { Action }
 
@@ -32,4 +33,29 @@ test "conflicting moves of three groups don't pile up into ever longer paths" {
   ]
   right: List<Action> = [:move("c", "b.a"), :move("b", "c"), :move("c.a", "b")]
   expect deepest_move(repeated("l", left, 48), repeated("r", right, 48)) <= 4
+}
+
+// Moves of any field or group, to anywhere that it can go.
+fn random_moves(prefix: Str, count: Size, edit rng: random.Rng) -> List<Step> {
+  var schema = three_groups(), moves = List<Step>()
+  while moves.size < count {
+    existing = schema.paths()
+    group: Text = if rng.below(3) == 0 { "" } else { existing[rng.below(existing.size)] + "." }
+    to = group + ["a", "b", "c"][rng.below(3)]
+    step = Step {
+      id: "{prefix}{moves.size}",
+      action: :move(existing[rng.below(existing.size)], to),
+    }
+
+    schema = (copy schema).after([step]) catch _ { continue }
+    moves.push(step)
+  }
+
+  moves
+}
+
+test "no move is left with a path that has more groups than there are" (seed: u32) {
+  var rng = random.new(seed)
+  left = random_moves("l", 40, edit rng)
+  expect deepest_move(left, random_moves("r", 40, edit rng)) <= 4
 }
