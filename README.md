@@ -78,7 +78,7 @@ A conflict has both steps, as their authors wrote them, and a reason.
 
 Mend the first conflict first. Later ones may follow from it, and it can hide others. It can't hide the drop of a field that's read.
 
-Each step is compared with each of the other branch's. Two branches of 2,000 steps merge in about a quarter of a second, and two of 20,000 in about 25 seconds.
+Each step is compared with each of the other branch's. Two branches of 2,000 steps merge in about a quarter of a second, and two of 20,000 in about 25 seconds. If most of their pairs conflict, the list of conflicts is as large: a million take about 400 MB.
 
 ## What's proved and what's tested
 

@@ -103,7 +103,7 @@ pub fn merge(common: Schema, left: [Step], right: [Step]) -> Outcome fails BadBr
   left_schema = common.after(left) catch cause { fail BadBranch { side: :left, cause } }
   right_schema = common.after(right) catch cause { fail BadBranch { side: :right, cause } }
 
-  crossed = crossing.cross(left, right)
+  crossed = crossing.cross(common, left, right)
   lost = losses.find(common, left, right, losses.find_twins(common, left, right))
   clashes = lost + crossed.clashes + repeats(left, right, crossed)
   if not clashes.is_empty() { return :conflicts(conflicts(clashes, left, right)) }

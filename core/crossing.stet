@@ -8,6 +8,7 @@ part proofs/crossing
 
 import ./meaning { Past, alike, interchangeable, keeps_id, run, run_all, still_builds }
 import ./pairs { Reason }
+import ./schemas { Schema }
 import ./steps { Step }
 
 // Two steps that conflict, by their positions in the two branches.
@@ -21,7 +22,7 @@ pub data Crossing {
   clashes: List<Clash>,
 }
 
-pub fn cross(left: [Step], right: [Step]) -> Crossing {
+pub fn cross(common: Schema, left: [Step], right: [Step]) -> Crossing {
   claim result.left.size == left.size and result.right.size == right.size
   claim every i, step in left { keeps_id(step, result.left[i]) }
   claim every j, step in right { keeps_id(step, result.right[j]) }
@@ -31,6 +32,7 @@ pub fn cross(left: [Step], right: [Step]) -> Crossing {
     alike(left + run_all(result.right), right + run_all(result.left))
   }
 
+  groups = count_groups(common, left + right)
   var rows = List<Step?>(), columns = right.map(step => some(step))
   var clashes = List<Clash>()
   proof none_canceled(right, columns)
@@ -60,8 +62,13 @@ pub fn cross(left: [Step], right: [Step]) -> Crossing {
 
       spec old_row = row
       spec old_columns = columns
-      if pairs.adjust(edit row, edit columns[j]) is :conflict(reason) {
-        clashes.push(Clash { left: i, right: j, reason })
+      match pairs.adjust(edit row, edit columns[j]) {
+        :conflict(reason) => clashes.push(Clash { left: i, right: j, reason })
+        :left_leads => if not clashes.is_empty() and is_tangled(columns[j], groups) {
+          columns[j] = none
+        }
+        :right_leads => if not clashes.is_empty() and is_tangled(row, groups) { row = none }
+        :independent | :same | :left_covers | :right_covers => {}
       }
 
       prove if clashes.is_empty() { is_crossed(left[..i], step, row, above, columns, j + 1) } by {
@@ -79,6 +86,20 @@ pub fn cross(left: [Step], right: [Step]) -> Crossing {
   }
 
   Crossing { left: rows, right: columns, clashes }
+}
+
+// The groups that the schema has, and those that the steps add.
+fn count_groups(common: Schema, steps: [Step]) -> Int {
+  common.paths().count(path => common.get(path) is some(:group))
+    + steps.count(step => step.action is :add_group(_))
+}
+
+// Whether this is a move whose path goes through more groups than exist. After a conflict, two
+// steps may not start from the same schema, and following a move can then put a group inside
+// itself. Such moves are taken out of the grid, or they'd lengthen each other's paths
+// exponentially.
+fn is_tangled(step: Step?, groups: Int) -> Bool {
+  step?.action is some(:move(from, to)) and max(from.count("."), to.count(".")) > groups
 }
 
 // Sorts clashes by their steps, and keeps one for each pair. A drop is the first choice of reason.

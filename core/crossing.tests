@@ -1,5 +1,4 @@
 import random
-import ./schemas { Schema }
 import ./steps { Action }
 
 fn three_groups() -> Schema { Schema([("a.x", :int), ("b.x", :int), ("c.x", :int)]) }
@@ -12,7 +11,7 @@ fn repeated(prefix: Str, actions: [Action], count: Size) -> List<Step> {
 fn deepest_move(left: [Step], right: [Step]) -> Int {
   _ = three_groups().after(left)
   _ = three_groups().after(right)
-  crossed = cross(left, right)
+  crossed = cross(three_groups(), left, right)
   var deepest = 0
   for step in crossed.left + crossed.right {
     if step?.action is some(:move(from, to)) {
@@ -58,4 +57,20 @@ test "no move is left with a path that has more groups than there are" (seed: u3
   var rng = random.new(seed)
   left = random_moves("l", 40, edit rng)
   expect deepest_move(left, random_moves("r", 40, edit rng)) <= 4
+}
+
+test "a move through all of the groups, old and new, is still followed after a conflict" {
+  left = repeated("l", [:drop("a.x"), :move("a", "b.a")], 2)
+  right = repeated(
+    "r",
+    [
+      :move("a.x", "x"),
+      :add_group("d"),
+      :move("c", "a.c"),
+      :move("d", "a.c.d"),
+      :move("b.x", "a.c.d.x"),
+    ],
+    5,
+  )
+  expect cross(three_groups(), left, right).right[4]?.action == Action.move("b.x", "b.a.c.d.x")
 }

@@ -112,8 +112,8 @@ test "the search for dropped reads never stops branches that could be crossed" (
 }
 
 fn expect_no_loss_if_crossed(left: Branch, right: Branch, _outcome: Outcome) {
-  if not crossing.cross(left.steps, right.steps).clashes.is_empty() { return }
   common = model.common_schema() catch problem { panic("{problem}") }
+  if not crossing.cross(common, left.steps, right.steps).clashes.is_empty() { return }
   twins = losses.find_twins(common, left.steps, right.steps)
   expect losses.find(common, left.steps, right.steps, twins).is_empty()
 }
