@@ -110,7 +110,8 @@ These are only tested, by examples and on random branches against a separate mod
 - Branches that keep out of each other's way do merge. A `merge` that found a conflict in every pair would pass the proofs.
 - An adjusted step acts on the fields that its author meant.
 - The first conflict's reason is true of its two steps.
-- Swapping the branches swaps the answer.
+- A field that both branches added in the same way counts as one, even after a conflict over its group's name.
+- Swapping the branches swaps the answer, even if they use the same ids for different steps.
 - Merging again with whole histories gives the answer for the new work, whether one side has caught up or both have.
 - Three installations that catch up with each other in any order run no id twice, and agree once they've applied the same steps.
 

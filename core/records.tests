@@ -43,6 +43,12 @@ test "a member that's left out counts as null" {
   expect convert(`{"price":4}`, []) fails BadRecord.wrong_value("to.city")
 }
 
+test "a group can be left out if its fields can, but it can't be null" {
+  converter = Converter(Schema([("to.city", :optional(:text))]), [])
+  expect converter.convert(json.parse(`{}`).tree()).json() == `{"to":{"city":null}}`
+  expect converter.convert(json.parse(`{"to":null}`).tree()) fails BadRecord.wrong_value("to")
+}
+
 test "a record that doesn't fit the schema is refused" {
   expect convert("[]", []) fails BadRecord.not_an_object
   expect convert(order.replace("4", `"4"`), []) fails BadRecord.wrong_value("price")

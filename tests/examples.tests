@@ -168,6 +168,18 @@ test "a field can be dropped after a read that both branches made" {
   _ = merged(left, [step("r1", copied("a", "c"))], `{"b":10,"c":1,"g":{"x":100,"y":1000}}`)
 }
 
+test "a field that both branches added can be dropped by one" {
+  right = [step("r1", copied("a", "c")), step("r2", :drop("c"))]
+  _ = merged([step("l1", copied("a", "c"))], right, `{"a":1,"b":10,"g":{"x":100,"y":1000}}`)
+}
+
+test "a change that both branches make through a scratch field is made once" {
+  actions = [Action.add("t", :int, :call("double", ["a"])), :drop("a"), :move("t", "a")]
+  left = List.filled_by(3, i => step("l{i}", actions[i]))
+  right = List.filled_by(3, i => step("r{i}", actions[i]))
+  _ = merged(left, right, `{"a":2,"b":10,"g":{"x":100,"y":1000}}`)
+}
+
 test "each conflict is listed" {
   left = [step("l1", double("a")), step("l2", :drop("b"))]
   right = [step("r1", copied("b", "c")), step("r2", copied("a", "d")), step("r3", double("b"))]
