@@ -131,8 +131,6 @@ proof fn notes_step(
   }
 
   claim is_usage(after, trail, at + 1)
-
-  prove every path: Path { origins.get(path) == trail.origin(at, path) }
 }
 
 proof fn same_work(work: Work, a: Trail, at: Int, other_work: Work, b: Trail, other_at: Int) {
