@@ -1,7 +1,7 @@
 # Notes
 
 ## Open questions about the spec
-- **May a branch drop a field that both branches added or renamed in the same way?** We say yes, as if it had dropped the field after they met. So if Ann adds `backup = price` to keep it, and Bo adds the same as a scratch field and then drops it, they merge, and Ann's installations lose `backup`. A conflict would be safer, but would also stop a branch that had copied Ann's step and later retired the field.
+- **May a branch drop a field that both branches added or renamed in the same way?** We say yes, as if it had dropped the field after they met. So if Ann adds `backup = price` to keep it, and Bo adds the same as a scratch field and then drops it, they merge, and Ann's installations lose `backup`. A conflict would be safer, but would also stop Bo from retiring the field after both had caught up, since their histories look the same then.
 - **Is a change that takes several steps one change or two, if both branches make it?** We say one, since steps are compared one at a time. If both add `tmp = double(price)`, drop `price` and rename `tmp` to `price`, under different ids, the price is doubled once, though the same change in a single step would conflict.
 - **Does a rename or a move read its field?** We say yes, so renaming a field that the other branch drops is a conflict: one developer meant to keep the data. Moving a group reads the group but not its fields, so a drop of one of those follows the move.
 - **When are two steps the same step?** When they have the same id, or when they do the same thing and doing it again would change nothing. Two steps with different ids that both do `price = double(price)` conflict, since they could mean one doubling or two.
