@@ -1,25 +1,30 @@
 # Notes
 
 ## Open questions about the spec
-- **May a branch drop a field that both branches added or renamed in the same way?** We say yes, as if it had dropped the field after they met. So if Ann adds `backup = price` to keep it, and Bo adds the same as a scratch field and then drops it, they merge, and Ann's installations lose `backup`. A conflict would be safer, but would also stop Bo from retiring the field after both had caught up, since their histories look the same then.
-- **Is a change that takes several steps one change or two, if both branches make it?** We say one, since steps are compared one at a time. If both add `tmp = double(price)`, drop `price` and rename `tmp` to `price`, under different ids, the price is doubled once, though the same change in a single step would conflict.
-- **Does a rename or a move read its field?** We say yes, so renaming a field that the other branch drops is a conflict: one developer meant to keep the data. Moving a group reads the group but not its fields, so a drop of one of those follows the move.
-- **When are two steps the same step?** When they have the same id, or when they do the same thing and doing it again would change nothing. Two steps with different ids that both do `price = double(price)` conflict, since they could mean one doubling or two.
-- **May a branch drop a field after a read that both branches made?** We say yes, if it's the same step on the same fields, since every installation has then made that read in time.
-- **Is a large int in quotes an int?** We say no, though JavaScript programs send them that way. A number field can't hold one, and an int can be copied to a number.
-- **What is a record?** A JSON object, with nested objects as groups of fields. A list is one value: no path leads into it, and a step changes its items by calling a function.
+- **What does it mean to overrule a step when only a ruling's work clashes?** We say that just the work that clashes is given up. If b1 is recomputed after a1, and b2 then drops b1's field, preferring b2 over a1 cancels the recomputing. a1 still runs, and isn't listed as overruled. Refusing that ruling would leave no way to settle the conflict.
+- **Does a later step that renames or drops what a ruling moved follow it, or clash with it?** We say that it follows, so a scratch name can be settled by keeping both. If the preferred step itself moved the field, the later step conflicts with that step.
+- **Are two rulings for one pair refused even if that pair doesn't conflict?** We say yes, since the list is wrong whoever merges with it. A new name is only checked when its ruling is used.
 
 ## Rules that must always hold
 1. Whichever branch an installation ran, its catch-up list leaves it with the same schema.
 2. Whichever branch an installation ran, its catch-up list leaves it with the same records.
-3. No step is applied twice.
-4. No step is lost: each step of the other branch is in the catch-up list, unless the installation has already done its work.
-5. If one branch drops a field that the other reads, there's a conflict that names both steps, whatever either has renamed the field to.
+3. No step takes effect twice, and no id is run twice.
+4. No step is lost: each step of the other branch is in the catch-up list, unless the installation has already done its work or a ruling overrules it. No step's work is undone unless a ruling overrules that step.
+5. If one branch drops a field that the other reads, there's a conflict that names both steps, whatever either has renamed the field to, until a ruling names the reading step.
 6. Branches that change different fields merge, and a step still acts on the field that its author meant.
 7. Swapping the two branches only swaps the answer.
 
+They hold whatever the rulings are.
+
 ## Other rules
-- A name that a branch uses only for a while, as in a swap through `tmp`, still conflicts with the other branch's putting something else there. Steps are never reordered or given made-up names.
+- A branch may drop a field that both branches added or renamed in the same way, as if it had dropped the field after they met.
+- A change that takes several steps is made once if both branches make it, since steps are compared one at a time.
+- A rename or a move reads its field, so renaming a field that the other branch drops is a conflict. Moving a group reads the group but not its fields, so a drop of one of those follows the move.
+- Two steps are the same step when they have the same id, or when they do the same thing and doing it again would change nothing. Two with different ids that both do `price = double(price)` conflict, until a ruling prefers either.
+- A branch may drop a field after a read that both branches made, if it's the same step on the same fields.
+- A large int in quotes isn't an int.
+- A record is a JSON object, with nested objects as groups of fields. A list is one value: no path leads into it, and a step changes its items by calling a function.
+- A name that a branch uses only for a while, as in a swap through `tmp`, still conflicts with the other branch's putting something else there. Without a ruling, steps are never reordered or given other names.
 - A field that both branches added is one field if they gave it the same name, group, type and source. If a branch adds it more than once, the first matches the other's first, and so on. Two adds with no such match are one field if they have the same id and name.
 - Renaming a field on one branch and moving it on the other is a conflict, and the two aren't combined.
 - Dropping a group does the work of dropping anything inside it, so those two don't conflict.
@@ -30,3 +35,12 @@
 - An int is a JSON number with no point or exponent, which fits in 64 bits.
 - A name can't be empty.
 - A pair of steps is listed as a conflict once, with one reason, in the order of the left branch and then of the right. If `:dropped` applies, that's the reason.
+
+## Other rules about rulings
+- A ruling settles its conflict at the point where the two steps meet, after all that came before them on both branches. A new name is taken if anything has it there, even one of the two fields that are being moved. A later step that wants the name is a conflict.
+- A new name is one name, as for `rename`, so a dot in it is part of the name.
+- A step isn't recomputed from a value that a later step of its own branch wrote. That's refused as needing lost data.
+- An overruled step still conflicts with the other branch's earlier steps.
+- While an earlier conflict has no ruling, a fault in a later ruling may go unnoticed. Of several faulty rulings, the one whose steps come earliest is named.
+- The order of the rulings changes nothing. The unused ones are listed in the order of their ids.
+- A later merge lists an overruled id again. It lists a step that a ruling made for the other installation as already done.
