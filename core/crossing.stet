@@ -6,6 +6,7 @@
 
 part proofs/crossing
 
+import ./lanes { Cell }
 import ./meaning { Past, alike, interchangeable, keeps_id, run, run_all, still_builds }
 import ./pairs { Reason }
 import ./schemas { Schema }
@@ -33,73 +34,25 @@ pub fn cross(common: Schema, left: [Step], right: [Step]) -> Crossing {
   }
 
   groups = count_groups(common, left + right)
-  var rows = List<Step?>(), columns = right.map(step => some(step))
-  var clashes = List<Clash>()
-  proof none_canceled(right, columns)
-  for i, step in left {
-    invariant rows.size == i and columns.size == right.size
-    invariant every k in 0..i { keeps_id(left[k], rows[k]) }
-    invariant every k in 0..i { still_builds(left[k], rows[k], right) }
-    invariant every k, other in right {
-      keeps_id(other, columns[k]) and still_builds(other, columns[k], left)
-    }
-
-    invariant if clashes.is_empty() { alike(left[..i] + run_all(columns), right + run_all(rows)) }
-
-    var row: Step? = step
-    spec above = columns
-    spec was_clean = clashes.is_empty()
+  var rows = lanes.of(left), columns = lanes.of(right)
+  var clashes = List<Clash>(), clean_width = right.size
+  for i in 0..rows.size {
+    edit row = rows[i]
     for j in 0..columns.size {
-      invariant every k in j..columns.size { identical(columns[k], above[k]) }
-      invariant keeps_id(step, row) and still_builds(step, row, right)
-      invariant every k, other in right {
-        keeps_id(other, columns[k]) and still_builds(other, columns[k], left)
-      }
-
-      invariant if clashes.is_empty() {
-        was_clean and is_crossed(left[..i], step, row, above, columns, j)
-      }
-
-      spec old_row = row
-      spec old_columns = columns
-      match pairs.adjust(edit row, edit columns[j]) {
-        :conflict(reason) => clashes.push(Clash { left: i, right: j, reason })
-        :left_leads => if not clashes.is_empty() and is_tangled(columns[j], groups) {
-          columns[j] = none
-        }
-        :right_leads => if not clashes.is_empty() and is_tangled(row, groups) { row = none }
-        :independent | :same | :left_covers | :right_covers => {}
-      }
-
-      prove if clashes.is_empty() { is_crossed(left[..i], step, row, above, columns, j + 1) } by {
-        next_cell(left[..i], step, old_row, row, above, old_columns, columns, j)
-      }
+      cell = Cell { is_clean: j < clean_width, groups }
+      reason = lanes.cross(edit row, edit columns[j], cell) else continue
+      clashes.push(Clash { left: i, right: j, reason })
+      clean_width = min(clean_width, j)
     }
-
-    prove if clashes.is_empty() {
-      alike(left[..i + 1] + run_all(columns), right + run_all(rows + [row]))
-    } by {
-      next_row(left, i, right, rows, row, above, columns)
-    }
-
-    rows.push(row)
   }
 
-  Crossing { left: rows, right: columns, clashes }
+  Crossing { left: lanes.flatten(rows), right: lanes.flatten(columns), clashes }
 }
 
 // The groups that the schema has, and those that the steps add.
 fn count_groups(common: Schema, steps: [Step]) -> Int {
   common.paths().count(path => common.get(path) is some(:group))
     + steps.count(step => step.action is :add_group(_))
-}
-
-// Whether this is a move whose path goes through more groups than exist. After a conflict, two
-// steps may not start from the same schema, and following a move can then put a group inside
-// itself. Such moves are taken out of the grid, or they'd lengthen each other's paths
-// exponentially.
-fn is_tangled(step: Step?, groups: Int) -> Bool {
-  step?.action is some(:move(from, to)) and max(from.count("."), to.count(".")) > groups
 }
 
 // Sorts clashes by their steps, and keeps one for each pair. A drop is the first choice of reason.

@@ -1,0 +1,57 @@
+// What one cell of the grid does to the steps that pass through it.
+
+import ./pairs { Reason }
+import ./steps { Step }
+
+// A step on its way past the other branch, which is none once nobody needs to run it.
+pub data Piece { step: Step? }
+
+// A row or a column of the grid: the steps to run, in order, for one step that an author wrote.
+pub type Lane = List<Piece>
+
+pub data Cell {
+  is_clean: Bool,  // Whether all that came before it, on both branches, is free of conflicts.
+  groups: Int,     // How many groups the schema and the two branches have between them.
+}
+
+pub fn of(steps: [Step]) -> List<Lane> { steps.map(step => [Piece { step }]) }
+
+pub fn flatten(lanes: [Lane]) -> List<Step?> {
+  lanes.flat_map(lane => lane.map(piece => piece.step))
+}
+
+// Takes each piece of one lane past each piece of the other. If any conflict, returns the reason
+// that's the first choice.
+pub inline fn cross(edit row: Lane, edit column: Lane, cell: Cell) -> Reason? {
+  var first: Reason? = none
+  for k in 0..row.size {
+    for l in 0..column.size {
+      reason = meet(edit row[k], edit column[l], cell) else continue
+      if Int(reason) <= Int(first else reason) { first = reason }
+    }
+  }
+
+  first
+}
+
+// Takes two pieces past each other, or leaves them as they are and says why they conflict.
+inline fn meet(edit one: Piece, edit other: Piece, cell: Cell) -> Reason? {
+  match pairs.adjust(edit one.step, edit other.step) {
+    :conflict(reason) => return reason
+    :left_leads => if cell.is_tangled(other.step) { other.step = none }
+    :right_leads => if cell.is_tangled(one.step) { one.step = none }
+    :independent | :same | :left_covers | :right_covers => {}
+  }
+
+  none
+}
+
+// Whether this is a move whose path goes through more groups than exist. After a conflict, two
+// steps may not start from the same schema, and following a move can then put a group inside
+// itself. Such moves are taken out of the grid, or they'd lengthen each other's paths
+// exponentially.
+fn Cell.is_tangled(self, step: Step?) -> Bool {
+  not @is_clean
+    and step?.action is some(:move(from, to))
+    and max(from.count("."), to.count(".")) > @groups
+}
