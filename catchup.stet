@@ -1,16 +1,20 @@
 // Merges two branches of migrations to one record schema.
 //
 // Give `merge` the common schema and both lists of steps. It returns a catch-up list for the
-// installations that ran each branch, or the pairs of steps that conflict.
+// installations that ran each branch, or the pairs of steps that conflict. To settle those, give
+// `merge_with_rulings` a ruling for each.
 
 pub module
 
 import ./core/crossing { Clash }
+import ./core/lanes { End }
+import ./core/leftovers
 import ./core/losses
 import ./core/meaning { alike, builds_on_itself, has_id, has_no_repeats, keeps_id, run_all }
 import ./core/pairs
 import ./core/paths
 import ./core/records
+import ./core/rulings as ruled { Rulings }
 import ./core/schemas
 import ./core/steps
 import ./core/types
@@ -25,19 +29,27 @@ pub type Source = steps.Source
 pub type Action = steps.Action
 pub type Step = steps.Step
 pub type Reason = pairs.Reason
+pub type Ruling = ruled.Ruling
+pub type Objection = ruled.Objection
+pub type BadRuling = ruled.BadRuling
 pub type Converter = records.Converter
 pub type BadRecord = records.BadRecord
 
 pub type Outcome = merged(Plan) | conflicts(List<Conflict>)
 
 // `schema` is where both catch-up lists lead. `left` is for an installation that ran the left
-// branch.
-pub data Plan { schema: Schema, left: CatchUp, right: CatchUp }
+// branch. `unused` has the rulings whose steps don't conflict, or aren't there.
+pub data Plan { schema: Schema, left: CatchUp, right: CatchUp, unused: List<Ruling> = [] }
 
 pub data CatchUp {
   from: Schema,  // The schema that the installation has now.
-  steps: List<Step>,  // The other branch's steps that it has to run, adjusted, in their own order.
-  already_done: List<Text>,  // The ids of others, whose work it did under another id.
+
+  // The other branch's steps that it has to run, adjusted, in their own order, and any steps that
+  // rulings made for it.
+  steps: List<Step>,
+
+  already_done: List<Text>,    // The ids of others, whose work it did under another id.
+  overruled: List<Text> = [],  // The ids of those that rulings overruled.
 }
 
 // The steps are as their authors wrote them.
@@ -100,41 +112,40 @@ pub fn merge(common: Schema, left: [Step], right: [Step]) -> Outcome fails BadBr
     not found.is_empty() and is_listing(found, left, right)
   }
 
+  merge_with_rulings(common, left, right, []) catch BadRuling(_) { panic("there are no rulings") }
+}
+
+// Merges as `merge` does, and settles each conflict that has a ruling. The rulings can be in any
+// order. Keep them, and pass them to every later merge of these branches.
+pub fn merge_with_rulings(common: Schema, left: [Step], right: [Step], rulings: [Ruling]) -> Outcome
+    fails BadBranch | BadRuling {
   left_schema = common.after(left) catch cause { fail BadBranch { side: :left, cause } }
   right_schema = common.after(right) catch cause { fail BadBranch { side: :right, cause } }
+  book = Rulings(rulings)
 
-  crossed = crossing.cross(common, left, right)
+  var crossed = crossing.cross(common, left, right, book)
   lost = losses.find(common, left, right, losses.find_twins(common, left, right))
-  clashes = lost + crossed.clashes + repeats(left, right, crossed)
+  clashes = leftovers.find(left, right, book, lost, repeats(left, right, crossed), edit crossed)
   if not clashes.is_empty() { return :conflicts(conflicts(clashes, left, right)) }
 
-  for_left = catch_up(left_schema, left, right, crossed.right)
-  for_right = catch_up(right_schema, right, left, crossed.left)
-  proof meaning.runs_once(left, right, crossed.right)
-  proof meaning.runs_once(right, left, crossed.left)
+  for_left = catch_up(left_schema, left, right, crossed.right, crossed.right_ends)
+  for_right = catch_up(right_schema, right, left, crossed.left, crossed.left_ends)
   schema = for_left.result()
   proof schemas.leads_on(common, left, for_left.from, for_left.steps, schema)
   if schema != for_right.result() { panic("both catch-up lists lead to the same schema") }
-  :merged(Plan { schema, left: for_left, right: for_right })
+
+  unused = ruled.sorted(rulings.filter(ruling => not crossed.used.has(ruling)))
+  :merged(Plan { schema, left: for_left, right: for_right, unused })
 }
 
 // A step that's in both branches has to cancel out, or someone would run it a second time.
 fn repeats(left: [Step], right: [Step], crossed: crossing.Crossing) -> List<Clash> {
-  require crossed.left.size == left.size, crossed.right.size == right.size
-  claim if result.is_empty() and has_no_repeats(right) {
-    every i, step in left {
-      every j, other in right {
-        if step.id == other.id { crossed.left[i] is none and crossed.right[j] is none }
-      }
-    }
-  }
-
+  to_run = Set.of((crossed.left + crossed.right).filter_map(step => step?.id))
+  positions = steps.positions(right)
   var clashes = List<Clash>()
   for i, step in left {
-    j = right.find_where(other => other.id == step.id) else continue
-    if crossed.left[i] is not none or crossed.right[j] is not none {
-      clashes.push(Clash { left: i, right: j, reason: :same_id })
-    }
+    j = positions.get(step.id) else continue
+    if to_run.has(step.id) { clashes.push(Clash { left: i, right: j, reason: :same_id }) }
   }
 
   clashes
@@ -158,24 +169,32 @@ fn conflicts(clashes: [Clash], left: [Step], right: [Step]) -> List<Conflict> {
   })
 }
 
-fn catch_up(take from: Schema, own: [Step], other: [Step], adjusted: [Step?]) -> CatchUp {
-  require adjusted.size == other.size
+fn catch_up(
+  take from: Schema,
+  own: [Step],
+  other: [Step],
+  adjusted: [Step?],
+  ends: Map<Text, End>,
+) -> CatchUp {
   claim identical(result.steps, run_all(adjusted))
-  claim if every i, step in other { keeps_id(step, adjusted[i]) } {
-    result.accounts_for(other, own)
-  }
-
+  claim result.accounts_for(other, own)
   claim every step in adjusted {
     if step is some(kept) { has_id(result.steps, kept.id) }
   }
 
-  own_ids = Set.of(own.map(step => step.id))
-  var already_done = List<Text>()
-  for i, step in other {
-    if adjusted[i] is none and not own_ids.has(step.id) { already_done.push(step.id) }
+  to_run = adjusted.filter_map(step => step)
+  run_ids = Set.of(own.map(step => step.id) + to_run.map(step => step.id))
+  var already_done = List<Text>(), overruled = List<Text>()
+  for step in other {
+    if run_ids.has(step.id) { continue }
+    if ends.get(step.id) is some(end) and end.is_overruled {
+      overruled.push(step.id)
+    } else {
+      already_done.push(step.id)
+    }
   }
 
-  CatchUp { from, steps: adjusted.filter_map(step => step), already_done }
+  CatchUp { from, steps: to_run, already_done, overruled }
 }
 
 fn CatchUp.result(self) -> Schema {
@@ -193,10 +212,14 @@ BadBranch is Shown {
   fn text(self) -> Text { "{@side.name} branch, {@cause}" }
 }
 
-// Whether each of the other branch's steps has been run, will be, or is listed as done.
+// Whether each of the other branch's steps has been run, will be, or is listed as done or
+// overruled.
 pub spec fn CatchUp.accounts_for(self, other: [Step], own: [Step]) -> Bool {
   every step in other {
-    has_id(own, step.id) or has_id(@steps, step.id) or @already_done.has(step.id)
+    has_id(own, step.id)
+      or has_id(@steps, step.id)
+      or @already_done.has(step.id)
+      or @overruled.has(step.id)
   }
 }
 

@@ -6,10 +6,12 @@
 
 part proofs/crossing
 
-import ./lanes { Cell }
+import ./lanes { Cell, End }
 import ./meaning { Past, alike, interchangeable, keeps_id, run, run_all, still_builds }
 import ./pairs { Reason }
+import ./rulings { BadRuling, Objection, Ruling, Rulings }
 import ./schemas { Schema }
+import ./settling
 import ./steps { Step }
 
 // Two steps that conflict, by their positions in the two branches.
@@ -17,13 +19,35 @@ pub data Clash { left: Size, right: Size, reason: Reason }
 
 pub data Crossing {
   // Each branch's steps, as they'd run after all of the other's, or none where the other has done
-  // their work. They only mean that if there are no clashes.
+  // their work. The steps that rulings made are among them. They only mean that if there are no
+  // clashes or refusals.
   left: List<Step?>,
   right: List<Step?>,
+  left_ends: Map<Text, End>,
+  right_ends: Map<Text, End>,
   clashes: List<Clash>,
+  used: Set<Ruling>,  // The rulings whose steps conflict, even if they were refused.
+  refusals: List<Refusal>,
 }
 
-pub fn cross(common: Schema, left: [Step], right: [Step]) -> Crossing {
+// `distance` is the sum of the two steps' positions. Only a nearer refusal can lead to this one.
+pub data Refusal { distance: Int, bad: BadRuling }
+
+pub fn Refusal.new(
+  left: Size,
+  right: Size,
+  take ruling: Ruling,
+  take objection: Objection,
+) -> Refusal {
+  Refusal { distance: left + right, bad: BadRuling { ruling, objection } }
+}
+
+pub fn cross(
+  common: Schema,
+  left: [Step],
+  right: [Step],
+  book: Rulings = rulings.empty(),
+) -> Crossing {
   claim result.left.size == left.size and result.right.size == right.size
   claim every i, step in left { keeps_id(step, result.left[i]) }
   claim every j, step in right { keeps_id(step, result.right[j]) }
@@ -36,17 +60,42 @@ pub fn cross(common: Schema, left: [Step], right: [Step]) -> Crossing {
   groups = count_groups(common, left + right)
   var rows = lanes.of(left), columns = lanes.of(right)
   var clashes = List<Clash>(), clean_width = right.size
+  var used = Set<Ruling>(), refusals = List<Refusal>()
   for i in 0..rows.size {
     edit row = rows[i]
+    is_named = book.names(left[i].id)
     for j in 0..columns.size {
-      cell = Cell { is_clean: j < clean_width, groups }
-      reason = lanes.cross(edit row, edit columns[j], cell) else continue
-      clashes.push(Clash { left: i, right: j, reason })
-      clean_width = min(clean_width, j)
+      cell = Cell { left: i, right: j, is_clean: j < clean_width, groups }
+      if is_named
+          and book.between(left[i].id, right[j].id) is some(ruling)
+          and left[i].id != right[j].id {
+        is_used = (if ruling.ids().0 == left[i].id {
+          settling.settle(ruling, edit row, edit columns[j], cell)
+        } else {
+          settling.settle(ruling, edit columns[j], edit row, cell)
+        }) catch objection {
+          refusals.push(Refusal(i, j, ruling, objection))
+          clean_width = min(clean_width, j)
+          true
+        }
+
+        if is_used { used.add(ruling) }
+      } else if lanes.cross(edit row, edit columns[j], cell) is some(reason) {
+        clashes.push(Clash { left: i, right: j, reason })
+        clean_width = min(clean_width, j)
+      }
     }
   }
 
-  Crossing { left: lanes.flatten(rows), right: lanes.flatten(columns), clashes }
+  Crossing {
+    left: lanes.flatten(rows),
+    right: lanes.flatten(columns),
+    left_ends: lanes.ends(rows),
+    right_ends: lanes.ends(columns),
+    clashes,
+    used,
+    refusals,
+  }
 }
 
 // The groups that the schema has, and those that the steps add.

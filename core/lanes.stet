@@ -1,23 +1,46 @@
 // What one cell of the grid does to the steps that pass through it.
 
 import ./pairs { Reason }
-import ./steps { Step }
+import ./steps { Action, Step }
 
 // A step on its way past the other branch, which is none once nobody needs to run it.
-pub data Piece { step: Step? }
+pub data Piece { id: Text, step: Step?, end: End? = none }
+
+// Where a ruling took a piece out of the grid.
+pub data End { cell: Cell, is_overruled: Bool = false }
+
+pub fn Piece.new(take step: Step) -> Piece { Piece { id: step.id, step } }
+
+pub fn Piece.action(self) -> Action { @step?.action else panic("only a live piece conflicts") }
+
+pub fn Piece.set_action(edit self, take action: Action) { @step = Step { id: @id, action } }
 
 // A row or a column of the grid: the steps to run, in order, for one step that an author wrote.
+// Those are that step, and any that were made by rulings in which it stands.
 pub type Lane = List<Piece>
 
 pub data Cell {
+  left: Size,
+  right: Size,
   is_clean: Bool,  // Whether all that came before it, on both branches, is free of conflicts.
   groups: Int,     // How many groups the schema and the two branches have between them.
 }
 
-pub fn of(steps: [Step]) -> List<Lane> { steps.map(step => [Piece { step }]) }
+pub fn of(steps: [Step]) -> List<Lane> { steps.map(step => [Piece(step)]) }
 
 pub fn flatten(lanes: [Lane]) -> List<Step?> {
   lanes.flat_map(lane => lane.map(piece => piece.step))
+}
+
+pub fn ends(lanes: [Lane]) -> Map<Text, End> {
+  var found = Map<Text, End>()
+  for lane in lanes {
+    for piece in lane {
+      if piece.end is some(end) { found[piece.id] = end }
+    }
+  }
+
+  found
 }
 
 // Takes each piece of one lane past each piece of the other. If any conflict, returns the reason
@@ -35,7 +58,7 @@ pub inline fn cross(edit row: Lane, edit column: Lane, cell: Cell) -> Reason? {
 }
 
 // Takes two pieces past each other, or leaves them as they are and says why they conflict.
-inline fn meet(edit one: Piece, edit other: Piece, cell: Cell) -> Reason? {
+pub inline fn meet(edit one: Piece, edit other: Piece, cell: Cell) -> Reason? {
   match pairs.adjust(edit one.step, edit other.step) {
     :conflict(reason) => return reason
     :left_leads => if cell.is_tangled(other.step) { other.step = none }
@@ -44,6 +67,12 @@ inline fn meet(edit one: Piece, edit other: Piece, cell: Cell) -> Reason? {
   }
 
   none
+}
+
+// Cancels two pieces, since whoever has run one of them has no need of the other.
+pub fn end_as_one(edit one: Piece, edit other: Piece, cell: Cell) {
+  one = Piece { id: one.id, step: none, end: End { cell } }
+  other = Piece { id: other.id, step: none, end: End { cell } }
 }
 
 // Whether this is a move whose path goes through more groups than exist. After a conflict, two

@@ -2,6 +2,7 @@
 
 import json { Json }
 import ./pairs { Reason }
+import ./paths { Path }
 
 // Each names a conflict's two steps by id, whichever branch each is on.
 pub type Ruling =
@@ -14,21 +15,32 @@ pub Ruling is Json
 // Why a ruling is refused.
 pub type Objection =
   | unfit(Reason)  // It can't settle the conflict that its steps have.
+  | lost(Path)     // It needs data that some installations no longer have.
   | repeated_pair
 
 pub data BadRuling { ruling: Ruling, objection: Objection }
 
 // The step that the ruling leaves as it is, and the one that gives way.
-pub fn Ruling.ids(self) -> (Str, Str) {
+internal fn Ruling.ids(self) -> (Str, Str) {
   match self {
     :prefer(a, b) | :keep_both(a, b, _) | :recompute(b, a) => (a, b)
   }
 }
 
-// An order that depends neither on the list that the ruling came in, nor on which branch is left.
-pub fn Ruling.sort_key(self) -> (Text, Text, Text) {
-  (a, b) = @ids()
-  (min(a, b), max(a, b), json.encode(self))
+// What a step that a ruling makes does to another step's work.
+internal type Task = undone
+
+// The id of such a step, as in "b1/undone-for/a1". The last part has no slash, so no two are alike.
+internal fn Ruling.id_for(self, task: Task, subject: Str) -> Text {
+  "{subject}/{task.name}-for/{@ids().0.percent_encode()}"
+}
+
+// Puts rulings in the order of their ids, whatever order they came in.
+pub fn sorted(rulings: [Ruling]) -> List<Ruling> {
+  rulings.sorted_by(ruling => {
+    (a, b) = ruling.ids()
+    (min(a, b), max(a, b), json.encode(ruling))
+  })
 }
 
 // Each ruling is here twice, under its two ids in either order.
@@ -36,7 +48,7 @@ pub type Rulings { by_ids: Map<Text, Map<Text, Ruling>> = Map() }
 
 pub fn Rulings.new(rulings: [Ruling]) -> Rulings fails BadRuling {
   var found = Rulings {}
-  for ruling in rulings.sorted_by(each => each.sort_key()) {
+  for ruling in sorted(rulings) {
     (a, b) = ruling.ids()
     if found.between(a, b) is not none { fail BadRuling { ruling, objection: :repeated_pair } }
     found.by_ids.get_or_insert(a, Map())[b] = ruling
@@ -70,6 +82,7 @@ Objection is Shown {
   fn text(self) -> Text {
     match self {
       :unfit(reason) => "it doesn't fit their conflict, in which {reason.explanation}"
+      :lost(path) => "it needs the data that was in {path}, which some installations have lost"
       :repeated_pair => "another ruling names the same two steps"
     }
   }

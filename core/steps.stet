@@ -27,6 +27,13 @@ pub Step is Json
 // The move that gives a field or a group a new name, and leaves it where it is.
 pub fn rename(path: Str, name: Str) -> Action { :move(path, paths.child(paths.parent(path), name)) }
 
+// Where each id is in a list that has none twice.
+pub fn positions(steps: [Step]) -> Map<Text, Size> {
+  var found = Map<Text, Size>()
+  for at, step in steps { found[step.id] = at }
+  found
+}
+
 pub fn Source.reads(self) -> List<Path> {
   match self {
     :constant(_) => []
