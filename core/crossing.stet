@@ -6,12 +6,12 @@
 
 part proofs/crossing
 
-import ./lanes { Cell, End }
+import ./lanes { Cell, End, Lane }
 import ./meaning { Past, alike, interchangeable, keeps_id, run, run_all, still_builds }
 import ./pairs { Reason }
 import ./rulings { BadRuling, Objection, Ruling, Rulings }
 import ./schemas { Schema }
-import ./settling
+import ./settling { Site }
 import ./steps { Step }
 
 // Two steps that conflict, by their positions in the two branches.
@@ -64,15 +64,17 @@ pub fn cross(
   for i in 0..rows.size {
     edit row = rows[i]
     is_named = book.names(left[i].id)
+    above: List<Lane> = if is_named { copy columns } else { [] }
     for j in 0..columns.size {
       cell = Cell { left: i, right: j, is_clean: j < clean_width, groups }
       if is_named
           and book.between(left[i].id, right[j].id) is some(ruling)
           and left[i].id != right[j].id {
+        site = Site { cell, common, left: left[..i], right: right[..j], above: above[..j] }
         is_used = (if ruling.ids().0 == left[i].id {
-          settling.settle(ruling, edit row, edit columns[j], cell)
+          settling.settle(ruling, edit row, edit columns[j], site)
         } else {
-          settling.settle(ruling, edit columns[j], edit row, cell)
+          settling.settle(ruling, edit columns[j], edit row, site)
         }) catch objection {
           refusals.push(Refusal(i, j, ruling, objection))
           clean_width = min(clean_width, j)

@@ -4,7 +4,8 @@ import ./pairs { Reason }
 import ./steps { Action, Step }
 
 // A step on its way past the other branch, which is none once nobody needs to run it.
-pub data Piece { id: Text, step: Step?, end: End? = none }
+// `is_made` is for a step that a ruling made, and no author wrote.
+pub data Piece { id: Text, step: Step?, is_made: Bool = false, end: End? = none }
 
 // Where a ruling took a piece out of the grid.
 pub data End { cell: Cell, is_overruled: Bool = false }
@@ -32,6 +33,8 @@ pub fn flatten(lanes: [Lane]) -> List<Step?> {
   lanes.flat_map(lane => lane.map(piece => piece.step))
 }
 
+pub fn to_run(lane: [Piece]) -> List<Step> { lane.filter_map(piece => piece.step) }
+
 pub fn ends(lanes: [Lane]) -> Map<Text, End> {
   var found = Map<Text, End>()
   for lane in lanes {
@@ -43,24 +46,29 @@ pub fn ends(lanes: [Lane]) -> Map<Text, End> {
   found
 }
 
-// Takes each piece of one lane past each piece of the other. If any conflict, returns the reason
-// that's the first choice.
+// Takes each piece of one lane past each piece of the other. If any conflict, returns `:dropped` if
+// that applies, or else the reason of the nearest two, since the others may follow from theirs.
 pub inline fn cross(edit row: Lane, edit column: Lane, cell: Cell) -> Reason? {
-  var first: Reason? = none
+  var nearest: (Int, Reason)? = none
   for k in 0..row.size {
     for l in 0..column.size {
       reason = meet(edit row[k], edit column[l], cell) else continue
-      if Int(reason) <= Int(first else reason) { first = reason }
+      distance = if reason is :dropped { -1 } else { k + l }
+      if nearest is some((least, its)) and (least, Int(its)) < (distance, Int(reason)) { continue }
+      nearest = (distance, reason)
     }
   }
 
-  first
+  nearest?.1
 }
 
 // Takes two pieces past each other, or leaves them as they are and says why they conflict.
 pub inline fn meet(edit one: Piece, edit other: Piece, cell: Cell) -> Reason? {
   match pairs.adjust(edit one.step, edit other.step) {
-    :conflict(reason) => return reason
+    :conflict(reason) => if not follow_ruling(edit one, edit other)
+        and not follow_ruling(edit other, edit one) {
+      return reason
+    }
     :left_leads => if cell.is_tangled(other.step) { other.step = none }
     :right_leads => if cell.is_tangled(one.step) { one.step = none }
     :independent | :same | :left_covers | :right_covers => {}
@@ -69,10 +77,25 @@ pub inline fn meet(edit one: Piece, edit other: Piece, cell: Cell) -> Reason? {
   none
 }
 
+// If a ruling moved something that a later step moves or drops, that step finds it in its new
+// place, and has the last word. Returns whether it was so.
+fn follow_ruling(edit made: Piece, edit later: Piece) -> Bool {
+  if not made.is_made or made.id == later.id { return false }
+  :move(from, to) = made.action() else return false
+  match later.action() {
+    :move(start, end) if start == from and not later.is_made => later.set_action(:move(to, end))
+    :drop(root) if root == from => later.set_action(:drop(to))
+    else => return false
+  }
+
+  made.step = none
+  true
+}
+
 // Cancels two pieces, since whoever has run one of them has no need of the other.
 pub fn end_as_one(edit one: Piece, edit other: Piece, cell: Cell) {
-  one = Piece { id: one.id, step: none, end: End { cell } }
-  other = Piece { id: other.id, step: none, end: End { cell } }
+  one = Piece { ..one, step: none, end: End { cell } }
+  other = Piece { ..other, step: none, end: End { cell } }
 }
 
 // Whether this is a move whose path goes through more groups than exist. After a conflict, two

@@ -16,6 +16,8 @@ pub Ruling is Json
 pub type Objection =
   | unfit(Reason)  // It can't settle the conflict that its steps have.
   | lost(Path)     // It needs data that some installations no longer have.
+  | empty_name
+  | taken_name(Path)
   | repeated_pair
 
 pub data BadRuling { ruling: Ruling, objection: Objection }
@@ -28,7 +30,7 @@ internal fn Ruling.ids(self) -> (Str, Str) {
 }
 
 // What a step that a ruling makes does to another step's work.
-internal type Task = undone
+internal type Task = undone | renamed
 
 // The id of such a step, as in "b1/undone-for/a1". The last part has no slash, so no two are alike.
 internal fn Ruling.id_for(self, task: Task, subject: Str) -> Text {
@@ -83,6 +85,8 @@ Objection is Shown {
     match self {
       :unfit(reason) => "it doesn't fit their conflict, in which {reason.explanation}"
       :lost(path) => "it needs the data that was in {path}, which some installations have lost"
+      :empty_name => "the new name is empty"
+      :taken_name(path) => "the new name is taken, since {path} exists"
       :repeated_pair => "another ruling names the same two steps"
     }
   }

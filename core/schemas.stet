@@ -55,6 +55,22 @@ pub fn Schema.paths(self) -> List<Path> {
   @entries.keys().sorted()
 }
 
+// Whether there's something at `path` after these steps, which aren't checked.
+internal fn Schema.has_after(self, steps: [Step], path: Str) -> Bool {
+  var at: Path = path
+  for step in reverse steps {
+    if step.action is :move(from, to) and paths.is_within(at, to) {
+      at = paths.after_move(at, to, from)
+    } else if step.action.removes() is some(root) and paths.is_within(at, root) {
+      return false
+    } else if step.action.writes() == at {
+      return true
+    }
+  }
+
+  @entries.has(at)
+}
+
 // The schema that these steps lead to.
 pub fn Schema.after(self, steps: [Step]) -> Schema fails BadStep {
   claim if succeeds { has_no_repeats(steps) }

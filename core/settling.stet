@@ -9,11 +9,28 @@ import ./lanes { Cell, End, Lane, Piece }
 import ./pairs { Reason }
 import ./paths { Path }
 import ./rulings { Objection, Ruling, Task }
+import ./schemas { Schema }
 import ./steps { Action, Step }
 
+// A cell, and the steps of each branch that come before it. `above` has those of `right`, as they'd
+// run after those of `left`.
+pub data Site { cell: Cell, common: read Schema, left: [Step], right: [Step], above: [Lane] }
+
+// Whether there's something at `path`, once `has_run` has run in this cell. After a conflict, the
+// cell has no one schema, so only what both branches have there counts.
+fn Site.has(self, has_run: [Step], path: Str) -> Bool {
+  if @cell.is_clean {
+    @common.has_after(@left + @above.flat_map(lane => lanes.to_run(lane)) + has_run, path)
+  } else {
+    @common.has_after(@left, path) and @common.has_after(@right, path)
+  }
+}
+
 // Returns whether there was a conflict to settle.
-pub fn settle(ruling: Ruling, edit first: Lane, edit second: Lane, cell: Cell) -> Bool
+pub fn settle(ruling: Ruling, edit first: Lane, edit second: Lane, site: Site) -> Bool
     fails Objection {
+  cell = site.cell
+  entering = copy second
   var is_used = false
   for l in 0..second.size {
     (k, reason) = next_conflict(edit first, 0, edit second, l, cell) else continue
@@ -22,7 +39,20 @@ pub fn settle(ruling: Ruling, edit first: Lane, edit second: Lane, cell: Cell) -
     is_used = true
     match ruling {
       :prefer(_, _) => overrule(ruling, edit first, k, edit second[l], cell)
-      :keep_both(_, _, _) | :recompute(_, _) => fail Objection.unfit(reason)
+      :keep_both(_, _, name) => {
+        if not collide(first[k].action(), second[l].action()) { fail Objection.unfit(reason) }
+        if name.is_empty() { fail Objection.empty_name }
+
+        has_run = lanes.to_run(entering[..=l]) + lanes.to_run(first[..k])
+        path = rename(ruling, name, edit first, k, edit second[l], path => site.has(has_run, path))
+
+        // The two can pass each other now, unless the rest of the lane wants the new name too.
+        if next_conflict(edit first, k + 1, edit second, l, cell) is some((later, why)) {
+          is_taken = first[later].action().writes() == path
+          fail if is_taken { Objection.taken_name(path) } else { Objection.unfit(why) }
+        }
+      }
+      :recompute(_, _) => fail Objection.unfit(reason)
     }
   }
 
@@ -89,7 +119,34 @@ fn drops(action: Action, path: Str) -> Bool {
   action is :drop(root) and paths.is_within(path, root)
 }
 
+// Whether two actions that conflict each put something new at one path.
+fn collide(a: Action, b: Action) -> Bool {
+  a.writes() is not none and a.writes() == b.writes() and a is not :set(_, _, _)
+}
+
+// Gives a new name to what `piece` puts in place, both in the piece and, by a move that goes into
+// `lane` at `at`, where it has run. Returns the new path.
+fn rename(
+  ruling: Ruling,
+  name: Str,
+  edit lane: Lane,
+  at: Size,
+  edit piece: Piece,
+  exists: fn(Str) -> Bool,
+) -> Path fails Objection {
+  action = piece.action()
+  contested = action.writes() else panic("the piece puts something in place")
+  path = paths.child(paths.parent(contested), name)
+  if path == contested or action.removes() == path or exists(path) {
+    fail Objection.taken_name(path)
+  }
+
+  lane.insert(at, made(ruling, :renamed, piece, :move(contested, path)))
+  piece.set_action(action.after_move(contested, path))
+  path
+}
+
 // A step that neither branch wrote, which does something to the work of `subject`.
 fn made(ruling: Ruling, task: Task, subject: Piece, take action: Action) -> Piece {
-  Piece(Step { id: ruling.id_for(task, subject.id), action })
+  Piece { ..Piece(Step { id: ruling.id_for(task, subject.id), action }), is_made: true }
 }

@@ -128,3 +128,21 @@ test "two rulings for one pair are refused" {
   expect Branches([double_price()], [double_price()]).answer([a1_wins, b1_wins])
     == "can't prefer b1 over a1: another ruling names the same two steps"
 }
+
+test "a later step follows a field back to where it was, to move it or to drop it" {
+  (ann, moved) = ([add("n", text("new"))], rename("name", "n"))
+  expect Branches(ann, [moved, rename("n", "m")]).answer([a1_wins]) == "m=Ada, n=new, no name"
+  expect Branches(ann, [moved, :drop("n")]).answer([a1_wins]) == "n=new, no name"
+}
+
+test "but one that takes the place that it goes back to needs a ruling" {
+  branches = Branches([add("n", text("new"))], [rename("name", "n"), add("name", text("Bo"))])
+  expect branches.answer([a1_wins]) == "a1 b2 both_write"
+  expect branches.answer([a1_wins, :prefer("a1", over: "b2")]) == "n=new"
+  expect branches.answer([a1_wins, :keep_both("a1", "b2", name: "nick")]) == "n=new, nick=Bo"
+}
+
+test "and so does one that would move a field from where the preferred step puts it" {
+  branches = Branches([rename("email", "mail")], [rename("email", "e"), rename("e", "contact")])
+  expect branches.answer([a1_wins]) == "a1 b2 both_move"
+}
