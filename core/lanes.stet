@@ -3,9 +3,14 @@
 import ./pairs { Reason }
 import ./steps { Action, Step }
 
-// A step on its way past the other branch, which is none once nobody needs to run it.
-// `is_made` is for a step that a ruling made, and no author wrote.
-pub data Piece { id: Text, step: Step?, is_made: Bool = false, end: End? = none }
+// A step on its way past the other branch.
+pub data Piece {
+  id: Text,
+  step: Step?,                   // This is none once nobody needs to run it.
+  is_made: Bool = false,         // A ruling made it, and no author wrote it.
+  is_overwritten: Bool = false,  // It sets a field that a later piece of its lane recomputes.
+  end: End? = none,
+}
 
 // Where a ruling took a piece out of the grid.
 pub data End { cell: Cell, is_overruled: Bool = false }
@@ -13,6 +18,11 @@ pub data End { cell: Cell, is_overruled: Bool = false }
 pub fn Piece.new(take step: Step) -> Piece { Piece { id: step.id, step } }
 
 pub fn Piece.action(self) -> Action { @step?.action else panic("only a live piece conflicts") }
+
+// Whether two pieces with different ids have the same action.
+pub fn Piece.is_like(self, other: Piece) -> Bool {
+  @id != other.id and @step is some(step) and other.step?.action == step.action
+}
 
 pub fn Piece.set_action(edit self, take action: Action) { @step = Step { id: @id, action } }
 
@@ -64,6 +74,9 @@ pub inline fn cross(edit row: Lane, edit column: Lane, cell: Cell) -> Reason? {
 
 // Takes two pieces past each other, or leaves them as they are and says why they conflict.
 pub inline fn meet(edit one: Piece, edit other: Piece, cell: Cell) -> Reason? {
+  // A set that comes after the recomputing doesn't do the same work as one that came before it.
+  if (one.is_overwritten or other.is_overwritten) and one.is_like(other) { return :both_write }
+
   match pairs.adjust(edit one.step, edit other.step) {
     :conflict(reason) => if not follow_ruling(edit one, edit other)
         and not follow_ruling(edit other, edit one) {

@@ -14,8 +14,9 @@ pub Ruling is Json
 
 // Why a ruling is refused.
 pub type Objection =
-  | unfit(Reason)  // It can't settle the conflict that its steps have.
-  | lost(Path)     // It needs data that some installations no longer have.
+  | unfit(Reason)     // It can't settle the conflict that its steps have.
+  | wrong_type(Path)  // This field can't hold what it would be copied from.
+  | lost(Path)        // It needs data that some installations no longer have.
   | empty_name
   | taken_name(Path)
   | repeated_pair
@@ -30,7 +31,7 @@ internal fn Ruling.ids(self) -> (Str, Str) {
 }
 
 // What a step that a ruling makes does to another step's work.
-internal type Task = undone | renamed
+internal type Task = undone | renamed | redone
 
 // The id of such a step, as in "b1/undone-for/a1". The last part has no slash, so no two are alike.
 internal fn Ruling.id_for(self, task: Task, subject: Str) -> Text {
@@ -84,6 +85,7 @@ Objection is Shown {
   fn text(self) -> Text {
     match self {
       :unfit(reason) => "it doesn't fit their conflict, in which {reason.explanation}"
+      :wrong_type(path) => "the new value wouldn't fit the type of {path}"
       :lost(path) => "it needs the data that was in {path}, which some installations have lost"
       :empty_name => "the new name is empty"
       :taken_name(path) => "the new name is taken, since {path} exists"

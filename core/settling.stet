@@ -52,7 +52,7 @@ pub fn settle(ruling: Ruling, edit first: Lane, edit second: Lane, site: Site) -
           fail if is_taken { Objection.taken_name(path) } else { Objection.unfit(why) }
         }
       }
-      :recompute(_, _) => fail Objection.unfit(reason)
+      :recompute(_, _) => recompute(ruling, reason, edit first, k, edit second[l], cell)
     }
   }
 
@@ -84,7 +84,10 @@ fn overrule(ruling: Ruling, edit lane: Lane, at: Size, edit loser: Piece, cell: 
       fail Objection.lost(needed.first() else root)
     }
     :set(path, _, _) => {
-      if winner == loser.action() { return lanes.end_as_one(edit lane[at], edit loser, cell) }
+      if loser.is_like(lane[at]) and not loser.is_overwritten and not lane[at].is_overwritten {
+        return lanes.end_as_one(edit lane[at], edit loser, cell)
+      }
+
       if not discards(lane[at..], path) { fail Objection.lost(path) }
     }
     :add(path, _, _) | :add_group(path) => if not drops(winner, path) {
@@ -144,6 +147,51 @@ fn rename(
   lane.insert(at, made(ruling, :renamed, piece, :move(contested, path)))
   piece.set_action(action.after_move(contested, path))
   path
+}
+
+// Takes `piece` past `lane` from `at` on, and has it run again after the lane where it ran before.
+fn recompute(
+  ruling: Ruling,
+  reason: Reason,
+  edit lane: Lane,
+  at: Size,
+  edit piece: Piece,
+  cell: Cell,
+) fails Objection {
+  // Rulings put no move in a lane that has a set, so these paths stay as they are.
+  :add(target, type, source) | :set(target, type, source) =
+    piece.action() else fail Objection.unfit(reason)
+
+  var is_stale = false, is_replaced = false, fits = true
+  var lost: Path? = none
+  for k in at..lane.size {
+    // A piece that has run too early can't stand in for one of the lane's.
+    if lane[k].id == piece.id { fail Objection.unfit(:same_id) }
+    if not piece.is_like(lane[k]) and lanes.meet(edit lane[k], edit piece, cell) is none {
+      continue
+    }
+
+    :set(path, new_type, new_source) = lane[k].action() else fail Objection.unfit(reason)
+    if new_source.reads().has(target) and not is_replaced { lost = target }
+    if source.reads().has(path) {
+      is_stale = true
+      fits = source is not :field(_) or type.includes(new_type)
+
+      // The piece redoes a step that came before this one, on this one's own branch.
+      if piece.is_made and not lane[k].is_made { lost = path }
+    }
+
+    if path == target {
+      is_replaced = true
+      lane[k].is_overwritten = true
+    }
+  }
+
+  if not is_stale { fail Objection.unfit(reason) }
+  if source.reads().has(target) and not is_replaced { lost = target }
+  if lost is some(path) { fail Objection.lost(path) }
+  if not fits { fail Objection.wrong_type(target) }
+  lane.push(made(ruling, :redone, piece, :set(target, type, source)))
 }
 
 // A step that neither branch wrote, which does something to the work of `subject`.
