@@ -124,7 +124,8 @@ pub fn merge_with_rulings(common: Schema, left: [Step], right: [Step], rulings: 
   book = Rulings(rulings)
 
   var crossed = crossing.cross(common, left, right, book)
-  lost = losses.find(common, left, right, losses.find_twins(common, left, right))
+  twins = losses.find_twins(common, left, right, crossed.left_ends, crossed.right_ends)
+  lost = losses.find(common, left, right, twins)
   clashes = leftovers.find(left, right, book, lost, repeats(left, right, crossed), edit crossed)
   if not clashes.is_empty() { return :conflicts(conflicts(clashes, left, right)) }
 

@@ -23,8 +23,11 @@ pub data Crossing {
   // clashes or refusals.
   left: List<Step?>,
   right: List<Step?>,
+
+  // Where each step left the grid, by its id. These are empty if there are no rulings.
   left_ends: Map<Text, End>,
   right_ends: Map<Text, End>,
+
   clashes: List<Clash>,
   used: Set<Ruling>,  // The rulings whose steps conflict, even if they were refused.
   refusals: List<Refusal>,
@@ -58,20 +61,22 @@ pub fn cross(
   }
 
   groups = count_groups(common, left + right)
-  var rows = lanes.of(left), columns = lanes.of(right)
+  (left_authors, right_authors) = (book.authors(left), book.authors(right))
+  var rows = lanes.of(left, book), columns = lanes.of(right, book)
   var clashes = List<Clash>(), clean_width = right.size
   var used = Set<Ruling>(), refusals = List<Refusal>()
   for i in 0..rows.size {
     edit row = rows[i]
-    is_named = book.names(left[i].id)
+    id = left[left_authors[i]].id
+    is_named = book.names(id)
     above: List<Lane> = if is_named { copy columns } else { [] }
     for j in 0..columns.size {
       cell = Cell { left: i, right: j, is_clean: j < clean_width, groups }
       if is_named
-          and book.between(left[i].id, right[j].id) is some(ruling)
-          and left[i].id != right[j].id {
+          and book.between(id, right[right_authors[j]].id) is some(ruling)
+          and ruling.ids().0 != ruling.ids().1 {
         site = Site { cell, common, left: left[..i], right: right[..j], above: above[..j] }
-        is_used = (if ruling.ids().0 == left[i].id {
+        is_used = (if ruling.ids().0 == id {
           settling.settle(ruling, edit row, edit columns[j], site)
         } else {
           settling.settle(ruling, edit columns[j], edit row, site)
@@ -92,8 +97,8 @@ pub fn cross(
   Crossing {
     left: lanes.flatten(rows),
     right: lanes.flatten(columns),
-    left_ends: lanes.ends(rows),
-    right_ends: lanes.ends(columns),
+    left_ends: if book.is_empty() { Map() } else { lanes.ends(rows) },
+    right_ends: if book.is_empty() { Map() } else { lanes.ends(columns) },
     clashes,
     used,
     refusals,

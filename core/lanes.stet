@@ -1,6 +1,7 @@
 // What one cell of the grid does to the steps that pass through it.
 
 import ./pairs { Reason }
+import ./rulings { Rulings }
 import ./steps { Action, Step }
 
 // A step on its way past the other branch.
@@ -12,8 +13,9 @@ pub data Piece {
   end: End? = none,
 }
 
-// Where a ruling took a piece out of the grid.
-pub data End { cell: Cell, is_overruled: Bool = false }
+// Where a piece left the grid, and the id of any piece that did the same work. After a conflict,
+// steps may only look the same, so then a piece only gets an End from a ruling.
+pub data End { cell: Cell, twin: Text? = none, is_overruled: Bool = false }
 
 pub fn Piece.new(take step: Step) -> Piece { Piece { id: step.id, step } }
 
@@ -37,7 +39,19 @@ pub data Cell {
   groups: Int,     // How many groups the schema and the two branches have between them.
 }
 
-pub fn of(steps: [Step]) -> List<Lane> { steps.map(step => [Piece(step)]) }
+// A lane for each step of a history. The steps that rulings made for an earlier catch-up share one
+// with the step that they came with, and the lanes after it are left empty.
+pub fn of(steps: [Step], book: Rulings) -> List<Lane> {
+  authors = book.authors(steps)
+  var lanes = List<Lane>(), start = 0
+  for at, step in steps {
+    if authors[at] != authors[start] { start = at }
+    lanes.push([])
+    lanes[start].push(Piece { ..Piece(step), is_made: book.that_made(step.id) is not none })
+  }
+
+  lanes
+}
 
 pub fn flatten(lanes: [Lane]) -> List<Step?> {
   lanes.flat_map(lane => lane.map(piece => piece.step))
@@ -78,13 +92,14 @@ pub inline fn meet(edit one: Piece, edit other: Piece, cell: Cell) -> Reason? {
   if (one.is_overwritten or other.is_overwritten) and one.is_like(other) { return :both_write }
 
   match pairs.adjust(edit one.step, edit other.step) {
-    :conflict(reason) => if not follow_ruling(edit one, edit other)
-        and not follow_ruling(edit other, edit one) {
+    :conflict(reason) => if not follow_ruling(edit one, edit other, cell)
+        and not follow_ruling(edit other, edit one, cell) {
       return reason
     }
     :left_leads => if cell.is_tangled(other.step) { other.step = none }
     :right_leads => if cell.is_tangled(one.step) { one.step = none }
-    :independent | :same | :left_covers | :right_covers => {}
+    :same => if cell.is_clean { end_as_one(edit one, edit other, cell) }
+    :independent | :left_covers | :right_covers => {}
   }
 
   none
@@ -92,7 +107,7 @@ pub inline fn meet(edit one: Piece, edit other: Piece, cell: Cell) -> Reason? {
 
 // If a ruling moved something that a later step moves or drops, that step finds it in its new
 // place, and has the last word. Returns whether it was so.
-fn follow_ruling(edit made: Piece, edit later: Piece) -> Bool {
+fn follow_ruling(edit made: Piece, edit later: Piece, cell: Cell) -> Bool {
   if not made.is_made or made.id == later.id { return false }
   :move(from, to) = made.action() else return false
   match later.action() {
@@ -102,13 +117,14 @@ fn follow_ruling(edit made: Piece, edit later: Piece) -> Bool {
   }
 
   made.step = none
+  if cell.is_clean { made.end = End { cell } }
   true
 }
 
 // Cancels two pieces, since whoever has run one of them has no need of the other.
 pub fn end_as_one(edit one: Piece, edit other: Piece, cell: Cell) {
-  one = Piece { ..one, step: none, end: End { cell } }
-  other = Piece { ..other, step: none, end: End { cell } }
+  one = Piece { ..one, step: none, end: End { cell, twin: other.id } }
+  other = Piece { ..other, step: none, end: End { cell, twin: one.id } }
 }
 
 // Whether this is a move whose path goes through more groups than exist. After a conflict, two

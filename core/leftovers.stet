@@ -17,8 +17,13 @@ pub fn find(
 ) -> List<Clash> fails BadRuling {
   if book.is_empty() { return lost + crossed.clashes + repeats }
 
+  (left_authors, right_authors) = (book.authors(left), book.authors(right))
+  ruled_ids = Set.of(crossed.used.keys().flat_map(each => [Text(each.ids().0), Text(each.ids().1)]))
+  met = copy crossed.used
+
   var found = List<Clash>()
-  for clash in lost.filter(each => not is_excused(each, left, right, crossed)) {
+  for loss in lost.filter(each => not is_excused(each, left, right, book, ruled_ids, crossed)) {
+    clash = Clash { ..loss, left: left_authors[loss.left], right: right_authors[loss.right] }
     (a, b) = (left[clash.left], right[clash.right])
     ruling = book.between(a.id, b.id) else {
       found.push(clash)
@@ -26,7 +31,7 @@ pub fn find(
     }
 
     // An earlier conflict can keep these two from meeting in the grid until it's settled.
-    if not crossed.used.has(ruling) and objection_to(ruling, a, b) is some(objection) {
+    if not met.has(ruling) and objection_to(ruling, a, b) is some(objection) {
       crossed.refusals.push(Refusal(clash.left, clash.right, ruling, objection))
     }
 
@@ -34,7 +39,8 @@ pub fn find(
   }
 
   // The grid only passes over a ruling if its steps share an id.
-  for clash in crossed.clashes + repeats {
+  for each in crossed.clashes + repeats {
+    clash = Clash { ..each, left: left_authors[each.left], right: right_authors[each.right] }
     if book.between(left[clash.left].id, right[clash.right].id) is some(ruling) {
       crossed.refusals.push(Refusal(clash.left, clash.right, ruling, :unfit(:same_id)))
     }
@@ -42,18 +48,52 @@ pub fn find(
     found.push(clash)
   }
 
+  if found.is_empty() and crossed.refusals.is_empty() {
+    crossed.refusals = taken_ids(left, crossed.right, book) + taken_ids(right, crossed.left, book)
+  }
+
   nearest = crossed.refusals.min_by(each => (each.distance, "{each.bad}"))
   if nearest is some(refusal) { fail refusal.bad }
   found
 }
 
-// Whether a ruling had taken the reading step out of the grid by the time that it came to the drop.
-fn is_excused(loss: Clash, left: [Step], right: [Step], crossed: Crossing) -> Bool {
-  if left[loss.left].action is :drop(_) {
-    crossed.right_ends.get(right[loss.right].id) is some(end) and end.cell.left <= loss.left
+// Whether the rulings leave nothing of a loss. The reading step has to have left the grid by the
+// time that it came to the drop. Even then it takes a ruling that names that step, unless one of
+// the two is from an earlier catch-up.
+fn is_excused(
+  loss: Clash,
+  left: [Step],
+  right: [Step],
+  book: Rulings,
+  ruled_ids: Set<Text>,
+  crossed: Crossing,
+) -> Bool {
+  (a, b) = (left[loss.left], right[loss.right])
+  (reader, drop, reading, is_in_time) = if a.action is :drop(_) {
+    (b, a, right, crossed.right_ends.get(b.id) is some(end) and end.cell.left <= loss.left)
   } else {
-    crossed.left_ends.get(left[loss.left].id) is some(end) and end.cell.right <= loss.right
+    (a, b, left, crossed.left_ends.get(a.id) is some(end) and end.cell.right <= loss.right)
   }
+
+  is_in_time
+    and (ruled_ids.has(reader.id)
+      or book.that_made(reader.id) is not none
+      or book.that_made(drop.id) is not none
+      or reading.any(step => step.id == drop.id))
+}
+
+// Refuses each ruling that made a step whose id the installation would then have run twice.
+fn taken_ids(own: [Step], adjusted: [Step?], book: Rulings) -> List<Refusal> {
+  var ids = Set.of(own.map(step => step.id)), refusals = List<Refusal>()
+  for id in adjusted.filter_map(step => step?.id) {
+    if ids.has(id) and book.that_made(id) is some(ruling) {
+      refusals.push(Refusal(0, 0, ruling, :taken_id(id)))
+    }
+
+    ids.add(id)
+  }
+
+  refusals
 }
 
 // One of these steps drops what the other reads, so only preferring the drop can settle it.

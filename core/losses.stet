@@ -7,6 +7,7 @@
 part twins, proofs/losses
 
 import ./crossing { Clash }
+import ./lanes { End }
 import ./meaning { content }
 import ./pairs
 import ./paths { Path, Place, is_text, lookup, moved, within }
@@ -15,7 +16,8 @@ import ./steps { Action, Source, Step }
 import ./types { Type }
 
 // An added field keeps its first name here, since the branches may use one id for unrelated steps.
-type Origin = common(Path) | added_by(Identity, name: Text)
+// Twins add one field, even if a ruling gave it another name on one branch, so theirs has none.
+type Origin = common(Path) | added_by(Identity, name: Text?)
 
 // A step is known by the number that it shares with its twin, or else by its id.
 type Identity = twin(Size) | id(Text)
@@ -141,8 +143,8 @@ inline fn follow(
   identity: Identity,
 ) -> Map<Path, Origin> {
   match action {
-    :add(path, _, _) | :add_group(path) =>
-      origins[path] = :added_by(identity, paths.last_name(path))
+    :add(path, _, _) | :add_group(path) => origins[path] =
+      :added_by(identity, if identity is :id(_) { paths.last_name(path) } else { none })
     :set(_, _, _) => {}
     :move(from, to) => paths.move_keys(edit origins, from, to)
     :drop(path) => return paths.drop_keys(edit origins, path)
@@ -225,7 +227,8 @@ spec fn Trail.origin(self, count: Int, path: [u8]) -> Origin? {
 
   match last.action {
     :add(target, _, _) | :add_group(target) => if path == target {
-      return :added_by(@identity(last), paths.last_name(target))
+      if @twins.get(last.id) is some(number) { return :added_by(:twin(number), none) }
+      return :added_by(:id(last.id), paths.last_name(target))
     }
     :set(_, _, _) => {}
     :move(from, to) => {

@@ -3,6 +3,7 @@
 import json { Json }
 import ./pairs { Reason }
 import ./paths { Path }
+import ./steps { Step }
 
 // Each names a conflict's two steps by id, whichever branch each is on.
 pub type Ruling =
@@ -19,6 +20,7 @@ pub type Objection =
   | lost(Path)        // It needs data that some installations no longer have.
   | empty_name
   | taken_name(Path)
+  | taken_id(Text)  // It needs this id for a step of its own.
   | repeated_pair
 
 pub data BadRuling { ruling: Ruling, objection: Objection }
@@ -36,6 +38,14 @@ internal type Task = undone | renamed | redone
 // The id of such a step, as in "b1/undone-for/a1". The last part has no slash, so no two are alike.
 internal fn Ruling.id_for(self, task: Task, subject: Str) -> Text {
   "{subject}/{task.name}-for/{@ids().0.percent_encode()}"
+}
+
+// The ids of the subject and of the ruling's first step, if this could be from `id_for`.
+fn split_id(id: Str) -> (Str, Text)? {
+  (front, encoded) = id.cut_last('/')
+  (subject, task) = front.cut_last('/')
+  _ = try Task.from_name(try (try task).strip_suffix("-for"))
+  (subject, try (try encoded).percent_decode())
 }
 
 // Puts rulings in the order of their ids, whatever order they came in.
@@ -71,6 +81,23 @@ pub fn Rulings.between(self, id: Str, other_id: Str) -> read Ruling? {
   (try @by_ids.get(id)).get(other_id)
 }
 
+// The ruling that makes steps with this id, if it's one of these.
+pub fn Rulings.that_made(self, id: Str) -> read Ruling? {
+  (subject, a) = try split_id(id)
+  ruling = @between(a, subject) else try @between(a, (try split_id(subject)).1)
+  if ruling.ids().0 == a { ruling } else { none }
+}
+
+// For each step of a history, the position of the step that it stands for in a conflict. One that
+// a ruling made stands for that ruling's first step, or for its second if the first isn't there.
+pub fn Rulings.authors(self, history: [Step]) -> List<Size> {
+  positions = steps.positions(history)
+  List.filled_by(history.size, at => {
+    (a, b) = (@that_made(history[at].id) else return at).ids()
+    positions.get(a) else positions.get(b) else at
+  })
+}
+
 Ruling is Shown {
   fn text(self) -> Text {
     match self {
@@ -89,6 +116,7 @@ Objection is Shown {
       :lost(path) => "it needs the data that was in {path}, which some installations have lost"
       :empty_name => "the new name is empty"
       :taken_name(path) => "the new name is taken, since {path} exists"
+      :taken_id(id) => "it needs the id {id}, which another step has"
       :repeated_pair => "another ruling names the same two steps"
     }
   }

@@ -22,3 +22,16 @@ test "two rulings for one pair are refused, and the same one is named in either 
     expect Rulings(rulings) fails BadRuling { ruling: :prefer("a", "b"), objection: :repeated_pair }
   }
 }
+
+test "a made step's id leads back to its ruling, whatever the ids are" (a: Text, b: Text) {
+  ruling = Ruling.recompute(b, after: a)
+  id = ruling.id_for(:redone, b)
+  expect Rulings([ruling]).that_made(id) == ruling
+  expect empty().that_made(id) is none
+
+  // A ruling can act on a step that was made for its second step.
+  if a != b {
+    other = Ruling.prefer("c{a}{b}", over: a)
+    expect Rulings([ruling, other]).that_made(other.id_for(:undone, id)) == other
+  }
+}

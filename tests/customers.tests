@@ -45,6 +45,15 @@ pub fn Branches.new(ann: [Action], bo: [Action]) -> Branches {
   }
 }
 
+// The histories once the installations that are named have caught up.
+pub fn Branches.caught_up(self, rulings: [Ruling], ann: Bool = true, bo: Bool = true) -> Branches {
+  plan = @plan(rulings)
+  Branches {
+    ann: if ann { @ann + plan.left.steps } else { @ann },
+    bo: if bo { @bo + plan.right.steps } else { @bo },
+  }
+}
+
 // Expects a plan, and the same one with the branches swapped and the rulings reversed.
 pub fn Branches.plan(self, rulings: [Ruling]) -> Plan {
   :merged(plan) = catchup.merge_with_rulings(common(), @ann, @bo, rulings)
