@@ -64,14 +64,49 @@ pub fn for_close_branches(seed: u32, prefixes: (Str, Str), check: fn(Branch, Bra
   }
 }
 
-fn close_branch(prefix: Str, edit rng: random.Rng) -> Branch {
+fn close_branch(prefix: Str, edit rng: random.Rng, actions: [Action] = few_actions) -> Branch {
   var branch = Branch { state: model.common() }
   for _ in 0..rng.below(16) {
-    action = few_actions[rng.below(few_actions.size)]
+    action = actions[rng.below(actions.size)]
     branch.try_step(Step { id: "{prefix}{branch.steps.size}", action })
   }
 
   branch
+}
+
+// Steps that keep changing and reading the same few fields, under the same few names.
+const busy_actions: List<Action> = [
+  :set("a", :json, :constant(:text("0"))),
+  :set("a", :json, :call("f", ["a"])),
+  :set("a", :json, :call("f", ["ab"])),
+  :set("ab", :json, :call("g", ["h.e"])),
+  :set("ab", :json, :constant(:null)),
+  :set("n", :json, :call("g", ["n", "a"])),
+  :set("n", :json, :call("f", ["a"])),
+  :set("h.e", :json, :field("n")),
+  :add("n", :json, :call("f", ["a"])),
+  :add("n", :text, :field("a")),
+  :add("m", :json, :call("g", ["n", "a"])),
+  :add("m", :json, :call("f", ["ab"])),
+  :add("h.n", :json, :field("m")),
+  :move("a", "h.n"),
+  :move("h.n", "a"),
+  :move("ab", "n"),
+  :move("n", "ab"),
+  :move("h.e", "m"),
+  :move("g", "h.n"),
+  :move("h", "g.n"),
+  :drop("n"),
+  :drop("h"),
+]
+
+pub fn for_busy_branches(seed: u32, check: fn(Branch, Branch, Outcome)) {
+  var rng = random.new(seed)
+  for _ in 0..20 {
+    left = close_branch("l", edit rng, busy_actions)
+    right = close_branch("r", edit rng, busy_actions)
+    check(left, right, merge(left.steps, right.steps))
+  }
 }
 
 pub fn merge(left: [Step], right: [Step]) -> Outcome {

@@ -24,7 +24,7 @@ test "each read of a field that the other branch drops is named with the drop" (
 }
 
 // A read that the dropping branch made too is left out, since it may be the same step.
-fn loses(reading: Branch, at: Size, dropping: Branch, dropper: Effect) -> Bool {
+pub fn loses(reading: Branch, at: Size, dropping: Branch, dropper: Effect) -> Bool {
   reader = reading.effects[at]
   work = by_birth(reading, reader)
   dropper.drops.any(id => reader.reads.has(id) or reader.moved == id)

@@ -14,6 +14,7 @@ pub data Effect {
   reads: List<Text> = [],
   writes: List<Text> = [],
   drops: List<Text> = [],
+  drop_root: Text? = none,  // The one of those that the step named.
   moved: Text? = none,
   placed: (Text, Text)? = none,  // The parent and the name that it gave to something.
 }
@@ -168,9 +169,43 @@ pub fn Model.run(edit self, step: Step) -> Effect? {
       root = @nodes[try @find(path)].id
       drops = @nodes.map(node => node.id).filter(id => @is_under(id, root))
       @nodes.retain(node => not drops.has(node.id))
-      Effect { drops }
+      Effect { drops, drop_root: root }
     }
   }
+}
+
+// Does again what a step did on its own branch, to the same fields, whatever they're called here.
+// Names aren't checked, so two fields may share one for a while.
+pub fn Model.replay(edit self, step: Step, effect: Effect) {
+  if step.action is :add(_, _, _) | :add_group(_) {
+    @nodes.push(Node { id: step.id, parent: "", name: "" })
+  }
+
+  if effect.placed is some((parent, name)) {
+    edit node = @nodes[@position(effect.moved else step.id)]
+    node.parent = parent
+    node.name = name
+  }
+
+  if step.action is :add(_, type, source) | :set(_, type, source) {
+    values = effect.reads.map(id => @node(id).value else panic("a source reads fields"))
+    edit node = @nodes[@position(effect.writes[0])]
+    node.type = type
+    node.value = match source {
+      :constant(value) => value
+      :field(_) => values[0]
+      :call(name, _) => functions(name, values)
+    }
+  }
+
+  // A dropped group takes what it holds here, which needn't be what it held on its own branch.
+  root = effect.drop_root else return
+  gone = @nodes.map(node => node.id).filter(id => @is_under(id, root))
+  @nodes.retain(node => not gone.has(node.id))
+}
+
+fn Model.position(self, id: Str) -> Size {
+  @nodes.find_where(node => node.id == id) else panic("no such node")
 }
 
 pub fn Model.record(self, group: Str = "") -> Tree {
