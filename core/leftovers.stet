@@ -58,8 +58,8 @@ pub fn find(
 }
 
 // Whether the rulings leave nothing of a loss. The reading step has to have left the grid by the
-// time that it came to the drop. Even then it takes a ruling that names that step, unless one of
-// the two is from an earlier catch-up.
+// time that it came to the drop. Even then it takes a ruling that names that step, unless an
+// earlier catch-up has dealt with it.
 fn is_excused(
   loss: Clash,
   left: [Step],
@@ -69,17 +69,23 @@ fn is_excused(
   crossed: Crossing,
 ) -> Bool {
   (a, b) = (left[loss.left], right[loss.right])
-  (reader, drop, reading, is_in_time) = if a.action is :drop(_) {
-    (b, a, right, crossed.right_ends.get(b.id) is some(end) and end.cell.left <= loss.left)
+  (reader, reading, dropping, drop_at, ended_at) = if a.action is :drop(_) {
+    (b, right, left, loss.left, crossed.right_ends.get(b.id)?.cell.left)
   } else {
-    (a, b, left, crossed.left_ends.get(a.id) is some(end) and end.cell.right <= loss.right)
+    (a, left, right, loss.right, crossed.left_ends.get(a.id)?.cell.right)
   }
 
-  is_in_time
+  at = ended_at else return false
+  at <= drop_at
     and (ruled_ids.has(reader.id)
       or book.that_made(reader.id) is not none
-      or book.that_made(drop.id) is not none
-      or reading.any(step => step.id == drop.id))
+      or book.that_made(dropping[drop_at].id) is not none
+      or shares_an_id(reading, dropping[at..]))
+}
+
+fn shares_an_id(history: [Step], others: [Step]) -> Bool {
+  positions = steps.positions(history)
+  others.any(step => positions.has(step.id))
 }
 
 // Refuses each ruling that made a step whose id the installation would then have run twice.

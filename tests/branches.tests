@@ -75,7 +75,7 @@ fn close_branch(prefix: Str, edit rng: random.Rng, actions: [Action] = few_actio
 }
 
 // Steps that keep changing and reading the same few fields, under the same few names.
-const busy_actions: List<Action> = [
+pub const busy_actions: List<Action> = [
   :set("a", :json, :constant(:text("0"))),
   :set("a", :json, :call("f", ["a"])),
   :set("a", :json, :call("f", ["ab"])),

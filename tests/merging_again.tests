@@ -8,7 +8,7 @@ import ./model
 fn ids(steps: [Step]) -> List<Text> { steps.map(step => step.id) }
 
 // Adds new work to both branches, and returns just that work.
-fn work_on(
+pub fn work_on(
   edit left: Branch,
   edit right: Branch,
   edit rng: random.Rng,

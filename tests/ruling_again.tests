@@ -71,6 +71,14 @@ test "a drop stays a conflict until a ruling names the reader, even one whose wo
   expect branches.answer([first, :prefer("a2", over: "b2")]) == "n=new, no fax"
 }
 
+test "but once its branch has caught up, such a reader doesn't stop a new drop" {
+  rulings = [Ruling.prefer("a1", over: "b1")]
+  var branches =
+    Branches([add("n", text("new"))], [rename("fax", "n"), rename("n", "fax")]).caught_up(rulings)
+  branches.ann.push(step("a2", :drop("fax")))
+  expect branches.answer(rulings) == "n=new, no fax"
+}
+
 test "a third branch conflicts with the step that a ruling's step was made for" {
   bo = domains().caught_up(recomputes).bo
   branches = Branches { ann: domains().bo + [step("c1", add("url", :field("site")))], bo }
