@@ -135,6 +135,12 @@ pub fn merge_with_rulings(common: Schema, left: [Step], right: [Step], rulings: 
   proof schemas.leads_on(common, left, for_left.from, for_left.steps, schema)
   if schema != for_right.result() { panic("both catch-up lists lead to the same schema") }
 
+  // Without rulings, this is proved of the grid.
+  if not rulings.is_empty()
+      and not records.routes_agree(common, left + for_left.steps, right + for_right.steps) {
+    panic("both catch-up lists lead to the same records")
+  }
+
   unused = ruled.sorted(rulings.filter(ruling => not crossed.used.has(ruling)))
   :merged(Plan { schema, left: for_left, right: for_right, unused })
 }

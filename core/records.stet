@@ -4,10 +4,10 @@
 // in, and then each value that a step writes. Moves and drops only change which path names which
 // slot, so they're worked out once, and cost nothing for each record.
 
-part proofs/records
+part routes, proofs/records
 
 import json { Tree }
-import ./meaning { Content, content }
+import ./meaning { Content, content, has_no_repeats }
 import ./paths { Path, Place, is_text, lookup, moved, within }
 import ./schemas { BadStep, Schema, entry_for }
 import ./steps { Action, Source, Step }

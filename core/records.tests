@@ -164,3 +164,25 @@ test "so does a function's result" (type: Type, sample: json.Sample) {
     expect converter.convert(record, first_argument) fails BadRecord.wrong_result("1", "first")
   }
 }
+
+fn agree(one: [Action], other: [Action]) -> Bool {
+  routes_agree(Schema([("a", :int), ("b", :int), ("g.c", :int)]), numbered(one), numbered(other))
+}
+
+fn numbered(actions: [Action]) -> List<Step> {
+  List.filled_by(actions.size, i => Step { id: "{i}", action: actions[i] })
+}
+
+test "two routes agree only if each field is made in the same way" {
+  change = Action.set("a", :int, :call("f", ["a", "b"]))
+  (read_it, read_again) = (Action.add("n", :int, :field("a")), Action.set("n", :int, :field("a")))
+  expect agree([change, read_it], [read_it, change, read_again])
+  expect agree([], [read_it, :drop("n")])
+
+  expect not agree([change, read_it], [read_it, change])
+  expect not agree([change], [change, change])
+  expect not agree([change], [:set("a", :int, :call("f", ["b", "a"]))])
+  expect not agree([change], [:set("a", :int, :call("g", ["a", "b"]))])
+  expect not agree([], [:move("a", "t"), :move("b", "a"), :move("t", "b")])
+  expect not agree([], [read_it]) and not agree([:drop("x")], [:drop("x")])
+}

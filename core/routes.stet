@@ -1,0 +1,106 @@
+// Checks that two lists of steps make the same records, without running them on any.
+
+part of records
+
+// Whether both lists are valid, and leave each field computed in the same way from the same
+// original fields.
+pub fn routes_agree(start: Schema, one: [Step], other: [Step]) -> Bool {
+  claim if result {
+    has_no_repeats(one) and has_no_repeats(other) and same_fields(start, one, other)
+  }
+
+  a = Converter(start, one) catch _ { return false }
+  b = Converter(start, other) catch _ { return false }
+  if a.outputs.size != b.outputs.size { return false }
+
+  // A slot only comes from earlier ones, so each pair is looked at after those that it needs.
+  var equal = Set<(Size, Size)>()
+  for (i, j) in pairs_to_compare(a, b).sorted() {
+    invariant are_equal(equal, a, b)
+
+    if is_made_alike(a, i, b, j, equal) { equal.add((i, j)) }
+  }
+
+  for at, output in a.outputs {
+    invariant every k in 0..at { is_same_output(a, b, k) }
+
+    if output.path != b.outputs[at].path { return false }
+    match (output.slot, b.outputs[at].slot) {
+      (some(i), some(j)) => if not equal.has((i, j)) { return false }
+      (none, none) => {}
+      else => return false
+    }
+  }
+
+  true
+}
+
+// The slots of the two converters' outputs, side by side, and of all that those come from.
+fn pairs_to_compare(a: Converter, b: Converter) -> List<(Size, Size)> {
+  var found = Set<(Size, Size)>()
+  var pending =
+    zip(a.outputs.filter_map(each => each.slot), b.outputs.filter_map(each => each.slot))
+  while pending.pop() is some((i, j)) {
+    if found.has((i, j)) { continue }
+    found.add((i, j))
+    pending += zip(a.sources_of(i), b.sources_of(j))
+  }
+
+  found.keys()
+}
+
+fn zip(one: [Size], other: [Size]) -> List<(Size, Size)> {
+  List.filled_by(min(one.size, other.size), at => (one[at], other[at]))
+}
+
+fn Converter.sources_of(self, slot: Size) -> List<Size> {
+  match @writes.get(slot - @inputs.size)?.formula {
+    some(:slot(source)) => [source]
+    some(:call(_, arguments)) => arguments
+    some(:constant(_)) | none => []
+  }
+}
+
+// Whether two slots hold one original field, or are made in one way from slots that are equal.
+fn is_made_alike(a: Converter, i: Size, b: Converter, j: Size, equal: Set<(Size, Size)>) -> Bool {
+  claim if result and are_equal(equal, a, b) { is_same_slot(a, i, b, j) }
+
+  if i < a.inputs.size or j < b.inputs.size {
+    return i < a.inputs.size and j < b.inputs.size and a.inputs[i].path == b.inputs[j].path
+  }
+
+  (one, other) = (a.writes[i - a.inputs.size], b.writes[j - b.inputs.size])
+  one.type == other.type and match (one.formula, other.formula) {
+    (:constant(value), :constant(other_value)) => value == other_value
+    (:slot(slot), :slot(other_slot)) => equal.has((slot, other_slot))
+    (:call(name, slots), :call(other_name, other_slots)) => name == other_name
+      and slots.size == other_slots.size
+      and every k, slot in slots { equal.has((slot, other_slots[k])) }
+    else => false
+  }
+}
+
+// Whether each field that one history leaves has the same content after the other.
+pub spec fn same_fields(start: Schema, one: [Step], other: [Step]) -> Bool {
+  every path: Path {
+    if entry_for(start, content(one, path)) is some(:field(_)) {
+      content(one, path) == content(other, path)
+    }
+  }
+}
+
+spec fn is_same_slot(a: Converter, i: Int, b: Converter, j: Int) -> Bool {
+  a.contents.get(i) is some(held) and b.contents.get(j) == held
+}
+
+spec fn are_equal(slots: Set<(Size, Size)>, a: Converter, b: Converter) -> Bool {
+  every pair in slots { is_same_slot(a, pair.0, b, pair.1) }
+}
+
+spec fn is_same_output(a: Converter, b: Converter, at: Int) -> Bool {
+  a.outputs.get(at) is some(one)
+    and b.outputs.get(at) is some(other)
+    and one.path == other.path
+    and (one.slot is none
+      or (one.slot is some(i) and other.slot is some(j) and is_same_slot(a, i, b, j)))
+}
