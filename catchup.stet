@@ -124,8 +124,7 @@ pub fn merge_with_rulings(common: Schema, left: [Step], right: [Step], rulings: 
   book = Rulings(rulings)
 
   var crossed = crossing.cross(common, left, right, book)
-  twins = losses.find_twins(common, left, right, crossed.left_ends, crossed.right_ends)
-  lost = losses.find(common, left, right, twins)
+  lost = losses.find(common, left, right, leftovers.twins(common, left, right, book, crossed))
   clashes = leftovers.find(left, right, book, lost, repeats(left, right, crossed), edit crossed)
   if not clashes.is_empty() { return :conflicts(conflicts(clashes, left, right)) }
 

@@ -24,7 +24,7 @@ pub data Crossing {
   left: List<Step?>,
   right: List<Step?>,
 
-  // Where each step left the grid, by its id. These are empty if there are no rulings.
+  // Where each step left the grid, by its id.
   left_ends: Map<Text, End>,
   right_ends: Map<Text, End>,
 
@@ -97,8 +97,8 @@ pub fn cross(
   Crossing {
     left: lanes.flatten(rows),
     right: lanes.flatten(columns),
-    left_ends: if book.is_empty() { Map() } else { lanes.ends(rows) },
-    right_ends: if book.is_empty() { Map() } else { lanes.ends(columns) },
+    left_ends: lanes.ends(rows),
+    right_ends: lanes.ends(columns),
     clashes,
     used,
     refusals,

@@ -2,8 +2,35 @@
 
 import ./crossing { Clash, Crossing, Refusal }
 import ./lanes { End }
+import ./losses { Twins }
 import ./rulings { BadRuling, Objection, Ruling, Rulings }
+import ./schemas { Schema }
 import ./steps { Step }
+
+// The steps that both branches made, once the rulings have been carried out.
+pub fn twins(
+  common: Schema,
+  left: [Step],
+  right: [Step],
+  book: Rulings,
+  crossed: Crossing,
+) -> Twins {
+  if book.is_empty() { return losses.find_twins(common, left, right) }
+
+  on_left = decided_twins(crossed.left_ends, crossed.used)
+  losses.find_twins(common, left, right, on_left, decided_twins(crossed.right_ends, crossed.used))
+}
+
+// A step that was given a new name no longer does what one with its old name does.
+fn decided_twins(ends: Map<Text, End>, used: Set<Ruling>) -> Map<Text, Text?> {
+  var decided = Map<Text, Text?>()
+  for ruling in used {
+    if ruling is :keep_both(_, id, _) { decided[id] = none }
+  }
+
+  for id, end in ends { decided[id] = end.twin }
+  decided
+}
 
 // `lost` has the reads of dropped fields, and `repeats` has the ids that would be run twice. Both
 // were found apart from the grid, so this adds what it makes of their rulings to `crossed`.

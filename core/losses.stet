@@ -7,7 +7,6 @@
 part twins, proofs/losses
 
 import ./crossing { Clash }
-import ./lanes { End }
 import ./meaning { content }
 import ./pairs
 import ./paths { Path, Place, is_text, lookup, moved, within }

@@ -13,16 +13,16 @@ pub type Twins { left: Map<Text, Size>, right: Map<Text, Size> }
 type Mark = effect(Effect, Int) | met(left: Text?, right: Text?)
 
 // Both branches have to fit the schema. A ruling can change a step's effect or take it away, so a
-// merge that has rulings passes each step's end in the grid, which decides for those that have one.
+// merge that has rulings passes the steps whose twins, or lack of one, the grid has decided.
 pub fn find_twins(
   common: Schema,
   left: [Step],
   right: [Step],
-  left_ends: Map<Text, End> = Map(),
-  right_ends: Map<Text, End> = Map(),
+  left_decided: Map<Text, Text?> = Map(),
+  right_decided: Map<Text, Text?> = Map(),
 ) -> Twins {
-  left_marks = Map.of_pairs(left_ends.map((id, end) => (id, Mark.met(left: id, right: end.twin))))
-  right_marks = Map.of_pairs(right_ends.map((id, end) => (id, Mark.met(left: end.twin, right: id))))
+  left_marks = Map.of_pairs(left_decided.map((id, twin) => (id, Mark.met(left: id, right: twin))))
+  right_marks = Map.of_pairs(right_decided.map((id, twin) => (id, Mark.met(left: twin, right: id))))
 
   var known = Map<Mark, Size>()
   on_left = number_steps(common, left, left_marks, edit known)

@@ -1,6 +1,6 @@
 // Checks later merges of random branches, which are given the same rulings and some new ones.
 
-import catchup { Conflict, Reason, Step }
+import catchup { Conflict, Reason, Schema, Step }
 import random
 import ./branches { Branch, busy_actions }
 import ./disputes { Answer, Dispute, for_disputes }
@@ -18,7 +18,11 @@ test "once both have caught up, the old rulings leave just the new work to merge
     var left = past.left.caught_up(first.left), right = past.right.caught_up(first.right)
     (new_left, new_right) = work_on(edit left, edit right, edit rng)
     whole = Dispute { left, right, rulings: past.rulings }.answer()
-    recent = catchup.merge(first.schema, new_left, new_right) catch bad { panic("{bad}") }
+    schema = with_groups_of(
+      first.schema,
+      past.left.caught_up(first.left).steps + past.right.caught_up(first.right).steps,
+    )
+    recent = catchup.merge(schema, new_left, new_right) catch bad { panic("{bad}") }
     match whole {
       :answered(:merged(plan)) => {
         :merged(expected) = recent else panic("only the recent work conflicts")
@@ -34,6 +38,20 @@ test "once both have caught up, the old rulings leave just the new work to merge
       :refused(bad) => panic("{bad}")
     }
   })
+}
+
+// After a conflict, how far a move is followed depends on how many groups there have ever been. So
+// this gives the schema spare ones, until it has as many as the common schema and these steps.
+fn with_groups_of(schema: Schema, steps: [Step]) -> Schema {
+  ever = model.common().nodes.count(node => node.value is none)
+    + steps.count(step => step.action is :add_group(_))
+  spare = ever - schema.paths().count(path => schema.get(path) is some(:group))
+  schema.after(List.filled_by(spare, i => Step {
+    id: "{i}",
+    action: :add_group("spare{i}"),
+  })) catch bad {
+    panic("{bad}")
+  }
 }
 
 // If a ruling did a reading step's work, and the ruling's own step was already done too, catching
@@ -59,7 +77,19 @@ test "a branch that hasn't caught up gets the old steps, and then the new ones" 
     var left = past.left.caught_up(first.left)
     size = left.steps.size
     left.grow("new", [], edit rng)
-    :answered(:merged(plan)) = Dispute { ..past, left }.answer() else panic("they no longer merge")
+    whole = Dispute { ..past, left }.answer()
+
+    // A ruling may have done a reading step's work, which doesn't free a drop until a ruling names
+    // that step or its branch catches up.
+    found: List<Conflict> = if whole is :answered(:conflicts(all)) { all } else { [] }
+    expect found.all(
+      each => each.reason is :dropped
+        and each.left.action is :drop(_)
+        and first.left.already_done.has(each.right.id)
+    )
+    if not found.is_empty() { return }
+
+    :answered(:merged(plan)) = whole else panic("an old ruling is refused")
     expect plan.left.steps.is_empty() and plan.right.steps == first.right.steps + left.steps[size..]
   })
 }

@@ -69,6 +69,15 @@ test "a later step that wants the new name needs a ruling of its own" {
     == "label=paid, shout=PAID, status=new"
 }
 
+test "a field with a new name is no longer one with the other branch's field of its old name" {
+  branches = Branches(
+    [:add_group("m"), add("n", text("same")), :drop("n")],
+    [add("m", text("bo")), add("n", text("same")), apply("upper", "n")],
+  )
+  expect branches.answer([keep("n"), keep("p", "a1", "b2"), :prefer("a2", over: "b1")])
+    == "m=group, p=SAME"
+}
+
 test "the new name is one name, in the same group, wherever that has gone" {
   branches = Branches(
     [rename("address", "home"), add("home.zip", text("0150"))],
