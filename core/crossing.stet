@@ -69,13 +69,16 @@ pub fn cross(
     edit row = rows[i]
     id = left[left_authors[i]].id
     is_named = book.names(id)
-    above: List<Lane> = if is_named { copy columns } else { [] }
+
+    // Only a new name has to be looked up in what came before, and this copy is slow to make.
+    has_new_name = book.any_on(id, ruling => ruling is :keep_both(_, _, _))
+    above: List<Lane> = if has_new_name { copy columns } else { [] }
     for j in 0..columns.size {
       cell = Cell { left: i, right: j, is_clean: j < clean_width, groups }
       if is_named
           and book.between(id, right[right_authors[j]].id) is some(ruling)
           and ruling.ids().0 != ruling.ids().1 {
-        site = Site { cell, common, left: left[..i], right: right[..j], above: above[..j] }
+        site = Site { cell, common, left: left[..i], right: right[..j], above }
         is_used = (if ruling.ids().0 == id {
           settling.settle(ruling, edit row, edit columns[j], site)
         } else {

@@ -45,11 +45,10 @@ pub fn find(
   if book.is_empty() { return lost + crossed.clashes + repeats }
 
   (left_authors, right_authors) = (book.authors(left), book.authors(right))
-  ruled_ids = Set.of(crossed.used.keys().flat_map(each => [Text(each.ids().0), Text(each.ids().1)]))
   met = copy crossed.used
 
   var found = List<Clash>()
-  for loss in lost.filter(each => not is_excused(each, left, right, book, ruled_ids, crossed)) {
+  for loss in lost.filter(each => not is_excused(each, left, right, book, crossed)) {
     clash = Clash { ..loss, left: left_authors[loss.left], right: right_authors[loss.right] }
     (a, b) = (left[clash.left], right[clash.right])
     ruling = book.between(a.id, b.id) else {
@@ -87,24 +86,17 @@ pub fn find(
 // Whether the rulings leave nothing of a loss. The reading step has to have left the grid by the
 // time that it came to the drop. Even then it takes a ruling that names that step, unless an
 // earlier catch-up has dealt with it.
-fn is_excused(
-  loss: Clash,
-  left: [Step],
-  right: [Step],
-  book: Rulings,
-  ruled_ids: Set<Text>,
-  crossed: Crossing,
-) -> Bool {
-  (a, b) = (left[loss.left], right[loss.right])
-  (reader, reading, dropping, drop_at, ended_at) = if a.action is :drop(_) {
-    (b, right, left, loss.left, crossed.right_ends.get(b.id)?.cell.left)
+fn is_excused(loss: Clash, left: [Step], right: [Step], book: Rulings, crossed: Crossing) -> Bool {
+  (reading, reader_at, dropping, drop_at, end_at) = if left[loss.left].action is :drop(_) {
+    (right, loss.right, left, loss.left, crossed.right_ends.get(right[loss.right].id)?.cell.left)
   } else {
-    (a, left, right, loss.right, crossed.left_ends.get(a.id)?.cell.right)
+    (left, loss.left, right, loss.right, crossed.left_ends.get(left[loss.left].id)?.cell.right)
   }
 
-  at = ended_at else return false
-  at <= drop_at
-    and (ruled_ids.has(reader.id)
+  reader = reading[reader_at]
+  end_at is some(at)
+    and at <= drop_at
+    and (book.any_on(reader.id, ruling => crossed.used.has(ruling))
       or book.that_made(reader.id) is not none
       or book.that_made(dropping[drop_at].id) is not none
       or shares_an_id(reading, dropping[at..]))

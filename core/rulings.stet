@@ -77,6 +77,11 @@ pub fn Rulings.is_empty(self) -> Bool { @by_ids.is_empty() }
 
 pub fn Rulings.names(self, id: Str) -> Bool { @by_ids.has(id) }
 
+// Whether any ruling that names this id passes the test.
+pub fn Rulings.any_on(self, id: Str, passes: fn(Ruling) -> Bool) -> Bool {
+  @by_ids.get(id) is some(others) and others.any((_, ruling) => passes(ruling))
+}
+
 pub fn Rulings.between(self, id: Str, other_id: Str) -> read Ruling? {
   (try @by_ids.get(id)).get(other_id)
 }

@@ -12,15 +12,18 @@ import ./rulings { Objection, Ruling, Task }
 import ./schemas { Schema }
 import ./steps { Action, Step }
 
-// A cell, and the steps of each branch that come before it. `above` has those of `right`, as they'd
-// run after those of `left`.
+// A cell, and the steps of each branch that come before it. `above` has the columns as they
+// enter the cell's row, if the ruling keeps both.
 pub data Site { cell: Cell, common: read Schema, left: [Step], right: [Step], above: [Lane] }
 
 // Whether there's something at `path`, once `has_run` has run in this cell. After a conflict, the
 // cell has no one schema, so only what both branches have there counts.
 fn Site.has(self, has_run: [Step], path: Str) -> Bool {
   if @cell.is_clean {
-    @common.has_after(@left + @above.flat_map(lane => lanes.to_run(lane)) + has_run, path)
+    @common.has_after(
+      @left + @above[..@right.size].flat_map(lane => lanes.to_run(lane)) + has_run,
+      path,
+    )
   } else {
     @common.has_after(@left, path) and @common.has_after(@right, path)
   }
