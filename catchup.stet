@@ -85,7 +85,10 @@ pub fn merge(common: Schema, left: [Step], right: [Step]) -> Outcome fails BadBr
 
   // No step is left out without a word.
   claim if succeeds and result is :merged(plan) {
-    plan.left.accounts_for(right, left) and plan.right.accounts_for(left, right)
+    plan.left.accounts_for(right, left)
+      and plan.right.accounts_for(left, right)
+      and plan.left.overruled.is_empty()
+      and plan.right.overruled.is_empty()
   }
 
   // A step that builds on its field's old value is never taken for another step, and skipped.
@@ -119,20 +122,87 @@ pub fn merge(common: Schema, left: [Step], right: [Step]) -> Outcome fails BadBr
 // order. Keep them, and pass them to every later merge of these branches.
 pub fn merge_with_rulings(common: Schema, left: [Step], right: [Step], rulings: [Ruling]) -> Outcome
     fails BadBranch | BadRuling {
+  // Both installations end up with the same fields, which hold the same values.
+  claim if succeeds and result is :merged(plan) {
+    common.leads_to(left, plan.left.from)
+      and common.leads_to(left + plan.left.steps, plan.schema)
+      and common.leads_to(right, plan.right.from)
+      and common.leads_to(right + plan.right.steps, plan.schema)
+      and records.same_fields(common, left + plan.left.steps, right + plan.right.steps)
+  }
+
+  // No id is run twice, and no step is left out without a word.
+  claim if succeeds and result is :merged(plan) {
+    has_no_repeats(left + plan.left.steps)
+      and has_no_repeats(right + plan.right.steps)
+      and plan.left.accounts_for(right, left)
+      and plan.right.accounts_for(left, right)
+  }
+
+  // Until the branches have met, a drop of something that the other reads stays a conflict, unless
+  // a ruling names the reading step.
+  claim if succeeds and Rulings(rulings) returns book {
+    spec twins =
+      leftovers.twins(common, left, right, book, crossing.cross(common, left, right, book))
+    every i, a in left {
+      every j, b in right {
+        if losses.is_loss(common, left, right, twins, i, j)
+            and (rulings.is_empty() or leftovers.is_unruled(left, i, right, j, book)) {
+          result is :conflicts(found)
+            and found.has(Conflict { left: a, right: b, reason: :dropped })
+        }
+      }
+    }
+  }
+
+  claim if succeeds and result is :conflicts(found) {
+    not found.is_empty() and is_listing(found, left, right)
+  }
+
+  // With no rulings, the rest of what `merge` claims holds too.
+  claim if succeeds and rulings.is_empty() and result is :merged(plan) {
+    alike(left + plan.left.steps, right + plan.right.steps)
+      and plan.left.runs_each_builder(right, left)
+      and plan.right.runs_each_builder(left, right)
+      and plan.left.overruled.is_empty()
+      and plan.right.overruled.is_empty()
+  }
+
   left_schema = common.after(left) catch cause { fail BadBranch { side: :left, cause } }
   right_schema = common.after(right) catch cause { fail BadBranch { side: :right, cause } }
   book = Rulings(rulings)
 
   var crossed = crossing.cross(common, left, right, book)
-  lost = losses.find(common, left, right, leftovers.twins(common, left, right, book, crossed))
+  twins = leftovers.twins(common, left, right, book, crossed)
+  lost = losses.find(common, left, right, twins)
   clashes = leftovers.find(left, right, book, lost, repeats(left, right, crossed), edit crossed)
+  prove every i in 0..left.size {
+    every j in 0..right.size {
+      if losses.is_loss(common, left, right, twins, i, j)
+          and (rulings.is_empty() or leftovers.is_unruled(left, i, right, j, book)) {
+        any clash in clashes {
+          clash.left == i and clash.right == j and clash.reason is :dropped
+        }
+      }
+    }
+  }
+
   if not clashes.is_empty() { return :conflicts(conflicts(clashes, left, right)) }
 
   for_left = catch_up(left_schema, left, right, crossed.right, crossed.right_ends)
   for_right = catch_up(right_schema, right, left, crossed.left, crossed.left_ends)
-  schema = for_left.result()
+  prove if rulings.is_empty() {
+    has_no_repeats(left + for_left.steps) and has_no_repeats(right + for_right.steps)
+  } by {
+    meaning.runs_once(left, right, crossed.right)
+    meaning.runs_once(right, left, crossed.left)
+  }
+
+  (schema, right_result) = (for_left.result(), for_right.result())
   proof schemas.leads_on(common, left, for_left.from, for_left.steps, schema)
-  if schema != for_right.result() { panic("both catch-up lists lead to the same schema") }
+  proof schemas.leads_on(common, right, for_right.from, for_right.steps, right_result)
+  if schema != right_result { panic("both catch-up lists lead to the same schema") }
+  proof schemas.leads_to_equal(common, right + for_right.steps, right_result, schema)
 
   // Without rulings, this is proved of the grid.
   if not rulings.is_empty()
@@ -146,6 +216,12 @@ pub fn merge_with_rulings(common: Schema, left: [Step], right: [Step], rulings: 
 
 // A step that's in both branches has to cancel out, or someone would run it a second time.
 fn repeats(left: [Step], right: [Step], crossed: crossing.Crossing) -> List<Clash> {
+  claim if result.is_empty() {
+    every step in crossed.left + crossed.right {
+      if step is some(kept) { not (has_id(left, kept.id) and has_id(right, kept.id)) }
+    }
+  }
+
   to_run = Set.of((crossed.left + crossed.right).filter_map(step => step?.id))
   positions = steps.positions(right)
   var clashes = List<Clash>()
@@ -182,8 +258,9 @@ fn catch_up(
   adjusted: [Step?],
   ends: Map<Text, End>,
 ) -> CatchUp {
-  claim identical(result.steps, run_all(adjusted))
+  claim identical(result.from, old from) and identical(result.steps, run_all(adjusted))
   claim result.accounts_for(other, own)
+  claim if ends.is_empty() { result.overruled.is_empty() }
   claim every step in adjusted {
     if step is some(kept) { has_id(result.steps, kept.id) }
   }

@@ -6,7 +6,7 @@
 
 part proofs/crossing
 
-import ./lanes { Cell, End, Lane }
+import ./lanes { Cell, End, Lane, is_plain, only_step }
 import ./meaning { Past, alike, interchangeable, keeps_id, run, run_all, still_builds }
 import ./pairs { Reason }
 import ./rulings { BadRuling, Objection, Ruling, Rulings }
@@ -24,7 +24,7 @@ pub data Crossing {
   left: List<Step?>,
   right: List<Step?>,
 
-  // Where each step left the grid, by its id.
+  // Where each step left the grid, by its id. These are empty if there are no rulings.
   left_ends: Map<Text, End>,
   right_ends: Map<Text, End>,
 
@@ -51,12 +51,14 @@ pub fn cross(
   right: [Step],
   book: Rulings = rulings.empty(),
 ) -> Crossing {
-  claim result.left.size == left.size and result.right.size == right.size
-  claim every i, step in left { keeps_id(step, result.left[i]) }
-  claim every j, step in right { keeps_id(step, result.right[j]) }
-  claim every i, step in left { still_builds(step, result.left[i], right) }
-  claim every j, step in right { still_builds(step, result.right[j], left) }
-  claim if result.clashes.is_empty() {
+  claim if book.is_empty() {
+    is_adjusted(left, result.left, right)
+      and is_adjusted(right, result.right, left)
+      and result.left_ends.is_empty()
+      and result.right_ends.is_empty()
+  }
+
+  claim if book.is_empty() and result.clashes.is_empty() {
     alike(left + run_all(result.right), right + run_all(result.left))
   }
 
@@ -65,15 +67,54 @@ pub fn cross(
   var rows = lanes.of(left, book), columns = lanes.of(right, book)
   var clashes = List<Clash>(), clean_width = right.size
   var used = Set<Ruling>(), refusals = List<Refusal>()
+
+  // Without rulings, each lane holds one step, and the proof follows those.
+  spec var row_steps = List<Step?>()
+  spec var column_steps = right.map(step => some(step))
+  proof none_canceled(right, column_steps)
   for i in 0..rows.size {
-    edit row = rows[i]
+    invariant rows.size == left.size and columns.size == right.size
+    invariant if book.is_empty() {
+      is_adjusted(left[..i], row_steps, right)
+        and is_adjusted(right, column_steps, left)
+        and (every k in 0..i { is_plain(rows[k], row_steps[k]) })
+        and (every k in i..left.size { is_plain(rows[k], left[k]) })
+        and every k, lane in columns { is_plain(lane, column_steps[k]) }
+    }
+
+    invariant if book.is_empty() and clashes.is_empty() {
+      clean_width == right.size
+        and alike(left[..i] + run_all(column_steps), right + run_all(row_steps))
+    }
+
+    var row = replace(edit rows[i], [])
     id = left[left_authors[i]].id
     is_named = book.names(id)
 
     // Only a new name has to be looked up in what came before, and this copy is slow to make.
     has_new_name = book.any_on(id, ruling => ruling is :keep_both(_, _, _))
     above: List<Lane> = if has_new_name { copy columns } else { [] }
+    spec steps_above = column_steps
+    spec was_clean = clashes.is_empty()
     for j in 0..columns.size {
+      invariant columns.size == right.size
+      invariant if book.is_empty() {
+        is_plain(row, only_step(row))
+          and keeps_id(left[i], only_step(row))
+          and still_builds(left[i], only_step(row), right)
+          and is_adjusted(right, column_steps, left)
+          and (every k, lane in columns { is_plain(lane, column_steps[k]) })
+          and every k in j..columns.size { identical(column_steps[k], steps_above[k]) }
+      }
+
+      invariant if book.is_empty() and clashes.is_empty() {
+        was_clean
+          and clean_width == right.size
+          and is_crossed(left[..i], left[i], only_step(row), steps_above, column_steps, j)
+      }
+
+      spec old_row = only_step(row)
+      spec old_steps = column_steps
       cell = Cell { left: i, right: j, is_clean: j < clean_width, groups }
       if is_named
           and book.between(id, right[right_authors[j]].id) is some(ruling)
@@ -94,14 +135,44 @@ pub fn cross(
         clashes.push(Clash { left: i, right: j, reason })
         clean_width = min(clean_width, j)
       }
+
+      spec column_steps = with_step(column_steps, j, only_step(columns[j]))
+      prove if book.is_empty() and clashes.is_empty() {
+        is_crossed(left[..i], left[i], only_step(row), steps_above, column_steps, j + 1)
+      } by {
+        next_cell(
+          left[..i],
+          left[i],
+          old_row,
+          only_step(row),
+          steps_above,
+          old_steps,
+          column_steps,
+          j,
+        )
+      }
     }
+
+    prove if book.is_empty() and clashes.is_empty() {
+      alike(left[..i + 1] + run_all(column_steps), right + run_all(row_steps + [only_step(row)]))
+    } by {
+      next_row(left, i, right, row_steps, only_step(row), steps_above, column_steps)
+    }
+
+    spec row_steps = row_steps + [only_step(row)]
+    rows[i] = row
+  }
+
+  (adjusted_left, adjusted_right) = (lanes.flatten(rows), lanes.flatten(columns))
+  prove if book.is_empty() {
+    identical(adjusted_left, row_steps) and identical(adjusted_right, column_steps)
   }
 
   Crossing {
-    left: lanes.flatten(rows),
-    right: lanes.flatten(columns),
-    left_ends: lanes.ends(rows),
-    right_ends: lanes.ends(columns),
+    left: adjusted_left,
+    right: adjusted_right,
+    left_ends: if book.is_empty() { Map() } else { lanes.ends(rows) },
+    right_ends: if book.is_empty() { Map() } else { lanes.ends(columns) },
     clashes,
     used,
     refusals,
@@ -132,6 +203,13 @@ pub fn distinct(clashes: [Clash]) -> List<Clash> {
   proof deduped(sorted)
   kept.dedup_by(clash => (clash.left, clash.right))
   kept
+}
+
+// Whether each step is still itself, or has been canceled, after crossing `others`.
+pub spec fn is_adjusted(steps: [Step], adjusted: [Step?], others: [Step]) -> Bool {
+  adjusted.size == steps.size and every at, step in steps {
+    keeps_id(step, adjusted[at]) and still_builds(step, adjusted[at], others)
+  }
 }
 
 pub spec fn Clash.has_steps_of(self, other: Clash) -> Bool {

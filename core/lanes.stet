@@ -1,5 +1,6 @@
 // What one cell of the grid does to the steps that pass through it.
 
+import ./meaning { interchangeable, keeps_id, run, still_builds }
 import ./pairs { Reason }
 import ./rulings { Rulings }
 import ./steps { Action, Step }
@@ -42,9 +43,19 @@ pub data Cell {
 // A lane for each step of a history. The steps that rulings made for an earlier catch-up share one
 // with the step that they came with, and the lanes after it are left empty.
 pub fn of(steps: [Step], book: Rulings) -> List<Lane> {
+  claim result.size == steps.size
+  claim if book.is_empty() {
+    every at, step in steps { is_plain(result[at], step) }
+  }
+
   authors = book.authors(steps)
   var lanes = List<Lane>(), start = 0
   for at, step in steps {
+    invariant lanes.size == at and 0 <= start <= at
+    invariant if book.is_empty() {
+      every k in 0..at { is_plain(lanes[k], steps[k]) }
+    }
+
     if authors[at] != authors[start] { start = at }
     lanes.push([])
     lanes[start].push(Piece { ..Piece(step), is_made: book.that_made(step.id) is not none })
@@ -54,7 +65,20 @@ pub fn of(steps: [Step], book: Rulings) -> List<Lane> {
 }
 
 pub fn flatten(lanes: [Lane]) -> List<Step?> {
-  lanes.flat_map(lane => lane.map(piece => piece.step))
+  claim if every lane in lanes { lane.size == 1 } {
+    result.size == lanes.size and every at, lane in lanes { identical(result[at], lane[0].step) }
+  }
+
+  var steps = List<Step?>()
+  for at, lane in lanes {
+    invariant if every each in lanes { each.size == 1 } {
+      steps.size == at and every k in 0..at { identical(steps[k], lanes[k][0].step) }
+    }
+
+    steps += lane.map(piece => piece.step)
+  }
+
+  steps
 }
 
 pub fn to_run(lane: [Piece]) -> List<Step> { lane.filter_map(piece => piece.step) }
@@ -73,9 +97,34 @@ pub fn ends(lanes: [Lane]) -> Map<Text, End> {
 // Takes each piece of one lane past each piece of the other. If any conflict, returns `:dropped` if
 // that applies, or else the reason of the nearest two, since the others may follow from theirs.
 pub inline fn cross(edit row: Lane, edit column: Lane, cell: Cell) -> Reason? {
+  spec a = only_step(old row)
+  spec b = only_step(old column)
+  spec are_plain = is_plain(old row, a) and is_plain(old column, b)
+  claim if are_plain {
+    have_met(a, b, row, column, result is none and cell.is_clean)
+  }
+
   var nearest: (Int, Reason)? = none
   for k in 0..row.size {
+    invariant row.size == (old row).size and column.size == (old column).size
+    invariant if are_plain {
+      if k == 0 {
+        is_plain(row, a) and is_plain(column, b) and nearest is none
+      } else {
+        have_met(a, b, row, column, nearest is none and cell.is_clean)
+      }
+    }
+
     for l in 0..column.size {
+      invariant row.size == (old row).size and column.size == (old column).size
+      invariant if are_plain {
+        if l == 0 {
+          is_plain(row, a) and is_plain(column, b) and nearest is none
+        } else {
+          have_met(a, b, row, column, nearest is none and cell.is_clean)
+        }
+      }
+
       reason = meet(edit row[k], edit column[l], cell) else continue
       distance = if reason is :dropped { -1 } else { k + l }
       if nearest is some((least, its)) and (least, Int(its)) < (distance, Int(reason)) { continue }
@@ -88,6 +137,10 @@ pub inline fn cross(edit row: Lane, edit column: Lane, cell: Cell) -> Reason? {
 
 // Takes two pieces past each other, or leaves them as they are and says why they conflict.
 pub inline fn meet(edit one: Piece, edit other: Piece, cell: Cell) -> Reason? {
+  claim if is_plain([old one], (old one).step) and is_plain([old other], (old other).step) {
+    have_met((old one).step, (old other).step, [one], [other], result is none and cell.is_clean)
+  }
+
   // A set that comes after the recomputing doesn't do the same work as one that came before it.
   if (one.is_overwritten or other.is_overwritten) and one.is_like(other) { return :both_write }
 
@@ -135,4 +188,27 @@ fn Cell.is_tangled(self, step: Step?) -> Bool {
   not @is_clean
     and step?.action is some(:move(from, to))
     and max(from.count("."), to.count(".")) > @groups
+}
+
+// Whether a lane holds just this step, and no ruling has had a hand in it.
+pub spec fn is_plain(lane: [Piece], step: Step?) -> Bool {
+  lane.size == 1
+    and identical(lane[0].step, step)
+    and not lane[0].is_made
+    and not lane[0].is_overwritten
+}
+
+pub spec fn only_step(lane: [Piece]) -> Step? { lane.first()?.step }
+
+// Whether these lanes are what's left of two steps that have been compared.
+pub spec fn have_met(a: Step?, b: Step?, row: [Piece], column: [Piece], can_cross: Bool) -> Bool {
+  spec new_a = only_step(row)
+  spec new_b = only_step(column)
+  is_plain(row, new_a)
+    and is_plain(column, new_b)
+    and keeps_id(a, new_a)
+    and keeps_id(b, new_b)
+    and still_builds(a, new_a, run(b))
+    and still_builds(b, new_b, run(a))
+    and (not can_cross or interchangeable(run(a) + run(new_b), run(b) + run(new_a)))
 }

@@ -3,6 +3,7 @@
 import ./crossing { Clash, Crossing, Refusal }
 import ./lanes { End }
 import ./losses { Twins }
+import ./meaning { has_id }
 import ./rulings { BadRuling, Objection, Ruling, Rulings }
 import ./schemas { Schema }
 import ./steps { Step }
@@ -42,13 +43,22 @@ pub fn find(
   repeats: [Clash],
   edit crossed: Crossing,
 ) -> List<Clash> fails BadRuling {
-  if book.is_empty() { return lost + crossed.clashes + repeats }
+  claim if succeeds and book.is_empty() { result == lost + (old crossed).clashes + repeats }
+  claim every loss in lost {
+    if succeeds and is_unruled(left, loss.left, right, loss.right, book) { result.has(loss) }
+  }
+
+  clashes = replace(edit crossed.clashes, [])
+  if book.is_empty() { return lost + clashes + repeats }
 
   (left_authors, right_authors) = (book.authors(left), book.authors(right))
-  met = copy crossed.used
+  var found = List<Clash>(), hidden = Set<Ruling>()
+  for at, loss in lost {
+    invariant every k in 0..at {
+      if is_unruled(left, lost[k].left, right, lost[k].right, book) { found.has(lost[k]) }
+    }
 
-  var found = List<Clash>()
-  for loss in lost.filter(each => not is_excused(each, left, right, book, crossed)) {
+    if is_excused(loss, left, right, book, crossed) { continue }
     clash = Clash { ..loss, left: left_authors[loss.left], right: right_authors[loss.right] }
     (a, b) = (left[clash.left], right[clash.right])
     ruling = book.between(a.id, b.id) else {
@@ -57,15 +67,20 @@ pub fn find(
     }
 
     // An earlier conflict can keep these two from meeting in the grid until it's settled.
-    if not met.has(ruling) and objection_to(ruling, a, b) is some(objection) {
+    if not crossed.used.has(ruling) and objection_to(ruling, a, b) is some(objection) {
       crossed.refusals.push(Refusal(clash.left, clash.right, ruling, objection))
     }
 
-    crossed.used.add(ruling)
+    hidden.add(ruling)
   }
 
+  crossed.used.add_all(hidden)
+
   // The grid only passes over a ruling if its steps share an id.
-  for each in crossed.clashes + repeats {
+  spec kept = found
+  for each in clashes + repeats {
+    invariant every loss in kept { found.has(loss) }
+
     clash = Clash { ..each, left: left_authors[each.left], right: right_authors[each.right] }
     if book.between(left[clash.left].id, right[clash.right].id) is some(ruling) {
       crossed.refusals.push(Refusal(clash.left, clash.right, ruling, :unfit(:same_id)))
@@ -87,6 +102,8 @@ pub fn find(
 // time that it came to the drop. Even then it takes a ruling that names that step, unless an
 // earlier catch-up has dealt with it.
 fn is_excused(loss: Clash, left: [Step], right: [Step], book: Rulings, crossed: Crossing) -> Bool {
+  claim if is_unruled(left, loss.left, right, loss.right, book) { not result }
+
   (reading, reader_at, dropping, drop_at, end_at) = if left[loss.left].action is :drop(_) {
     (right, loss.right, left, loss.left, crossed.right_ends.get(right[loss.right].id)?.cell.left)
   } else {
@@ -103,6 +120,8 @@ fn is_excused(loss: Clash, left: [Step], right: [Step], book: Rulings, crossed: 
 }
 
 fn shares_an_id(history: [Step], others: [Step]) -> Bool {
+  claim result == any step in others { has_id(history, step.id) }
+
   positions = steps.positions(history)
   others.any(step => positions.has(step.id))
 }
@@ -127,4 +146,15 @@ fn objection_to(ruling: Ruling, a: Step, b: Step) -> Objection? {
   :prefer(_, over) = ruling else return :unfit(:dropped)
   loser = if over == a.id { a } else { b }
   if loser.action is :drop(path) { :lost(path) } else { none }
+}
+
+// Whether no ruling names the one of these two steps that isn't a drop, and the branches hold
+// nothing from an earlier catch-up that bears on them.
+pub spec fn is_unruled(left: [Step], i: Int, right: [Step], j: Int, book: Rulings) -> Bool {
+  left.get(i) is some(a)
+    and right.get(j) is some(b)
+    and not book.names(if a.action is :drop(_) { b.id } else { a.id })
+    and book.that_made(a.id) is none
+    and book.that_made(b.id) is none
+    and every step in left { not has_id(right, step.id) }
 }

@@ -58,17 +58,28 @@ pub fn sorted(rulings: [Ruling]) -> List<Ruling> {
 
 // Each ruling is here twice, under its two ids in either order.
 pub type Rulings { by_ids: Map<Text, Map<Text, Ruling>> = Map() }
+  claim is_symmetric(@by_ids)
 
 pub fn Rulings.new(rulings: [Ruling]) -> Rulings fails BadRuling {
-  var found = Rulings {}
-  for ruling in sorted(rulings) {
-    (a, b) = ruling.ids()
-    if found.between(a, b) is not none { fail BadRuling { ruling, objection: :repeated_pair } }
-    found.by_ids.get_or_insert(a, Map())[b] = ruling
-    found.by_ids.get_or_insert(b, Map())[a] = ruling
+  claim if succeeds { result.is_empty() == rulings.is_empty() }
+  claim every id: Text {
+    if succeeds and result.names(id) { is_named(id, rulings) }
   }
 
-  found
+  var by_ids = Map<Text, Map<Text, Ruling>>()
+  for ruling in sorted(rulings) {
+    invariant is_symmetric(by_ids)
+
+    (a, b) = ruling.ids()
+    if by_ids.get(a) is some(others) and others.has(b) {
+      fail BadRuling { ruling, objection: :repeated_pair }
+    }
+
+    by_ids.get_or_insert(a, Map())[b] = ruling
+    by_ids.get_or_insert(b, Map())[a] = ruling
+  }
+
+  Rulings { by_ids }
 }
 
 pub fn empty() -> Rulings { Rulings {} }
@@ -88,6 +99,8 @@ pub fn Rulings.between(self, id: Str, other_id: Str) -> read Ruling? {
 
 // The ruling that makes steps with this id, if it's one of these.
 pub fn Rulings.that_made(self, id: Str) -> read Ruling? {
+  claim if @is_empty() { result is none }
+
   (subject, a) = try split_id(id)
   ruling = @between(a, subject) else try @between(a, (try split_id(subject)).1)
   if ruling.ids().0 == a { ruling } else { none }
@@ -96,6 +109,11 @@ pub fn Rulings.that_made(self, id: Str) -> read Ruling? {
 // For each step of a history, the position of the step that it stands for in a conflict. One that
 // a ruling made stands for that ruling's first step, or for its second if the first isn't there.
 pub fn Rulings.authors(self, history: [Step]) -> List<Size> {
+  claim result.size == history.size
+  claim every at, step in history {
+    if @that_made(step.id) is none { result[at] == at }
+  }
+
   positions = steps.positions(history)
   List.filled_by(history.size, at => {
     (a, b) = (@that_made(history[at].id) else return at).ids()
@@ -129,4 +147,14 @@ Objection is Shown {
 
 BadRuling is Shown {
   fn text(self) -> Text { "can't {@ruling}: {@objection}" }
+}
+
+pub spec fn is_named(id: [u8], rulings: [Ruling]) -> Bool {
+  any ruling in rulings { ruling.ids().0 == id or ruling.ids().1 == id }
+}
+
+spec fn is_symmetric(by_ids: Map<Text, Map<Text, Ruling>>) -> Bool {
+  every _, others in by_ids {
+    every other, _ in others { by_ids.has(other) }
+  }
 }

@@ -247,3 +247,8 @@ pub proof fn leads_on(start: Schema, first: [Step], middle: Schema, second: [Ste
     leads_on_at(start, first, middle, second, place.path)
   }
 }
+
+pub proof fn leads_to_equal(start: Schema, steps: [Step], end: Schema, other: Schema) {
+  require start.leads_to(steps, end), end == other
+  claim start.leads_to(steps, other)
+}

@@ -29,6 +29,9 @@ pub fn rename(path: Str, name: Str) -> Action { :move(path, paths.child(paths.pa
 
 // Where each id is in a list that has none twice.
 pub fn positions(steps: [Step]) -> Map<Text, Size> {
+  claim every id, at in result { at < steps.size and steps[at].id == id }
+  claim every step in steps { result.has(step.id) }
+
   var found = Map<Text, Size>()
   for at, step in steps { found[step.id] = at }
   found

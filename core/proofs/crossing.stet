@@ -17,6 +17,10 @@ spec fn is_crossed(
     and alike(past + [step] + run_all(below[..count]), past + run_all(above[..count]) + run(row))
 }
 
+spec fn with_step(steps: [Step?], at: Int, step: Step?) -> [Step?] {
+  if 0 <= at < steps.size { steps[..at] + [step] + steps[at + 1..] } else { steps }
+}
+
 proof fn none_canceled(steps: [Step], columns: [Step?]) {
   require columns.size == steps.size, every i, step in steps { identical(columns[i], some(step)) }
   claim identical(run_all(columns), steps)
