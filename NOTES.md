@@ -1,9 +1,9 @@
 # Notes
 
 ## Open questions about the spec
+- **May a field be dropped after a ruling has done the work of a step that reads it?** Say that b1 renames `fax` and is overruled, and b2 renames it back. Rule 5 keeps a later drop by Ann in conflict with b2, so we only let it pass once Bo's history shows that he has caught up. Until then it takes a ruling that prefers the drop, even if Ann had caught up before she wrote it.
 - **What does it mean to overrule a step when only a ruling's work clashes?** We say that just the work that clashes is given up. If b1 is recomputed after a1, and b2 then drops b1's field, preferring b2 over a1 cancels the recomputing. a1 still runs, and isn't listed as overruled. Refusing that ruling would leave no way to settle the conflict.
 - **Does a later step that renames or drops what a ruling moved follow it, or clash with it?** We say that it follows, so a scratch name can be settled by keeping both. If the preferred step itself moved the field, the later step conflicts with that step.
-- **May a field be dropped after a ruling has done the work of a step that reads it?** Say that b1 renames `fax` and is overruled, and b2 renames it back. Rule 5 keeps a later drop by Ann in conflict with b2, so we only let it pass once Bo's history shows that he has caught up. Until then it takes a ruling that prefers the drop, even if Ann had caught up before she wrote it.
 - **Are two rulings for one pair refused even if that pair doesn't conflict?** We say yes, since the list is wrong whoever merges with it. A new name is only checked when its ruling is used.
 
 ## Rules that must always hold

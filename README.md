@@ -1,6 +1,6 @@
 # catchup
 
-Two developers each add migrations to the same record schema, and installations may have run either set. Give this package the common schema and both lists of steps. It returns a catch-up list for each branch, with the steps adjusted to follow the other's renames and moves, or else the pairs of steps that conflict.
+Two developers each add migrations to the same record schema, and installations may have run either set. Give this package the common schema and both lists of steps. It returns a catch-up list for each branch, with the steps adjusted to follow the other's renames and moves, or else the pairs of steps that conflict. Give it a ruling for each conflict, and it returns the catch-up lists after all.
 
 Add it to a program with `stet add PATH/TO/catchup you/catchup`, and then:
 
@@ -63,6 +63,10 @@ Each step has an id. Keep it when you copy a step to the other branch, and give 
 
 A catch-up list is for an installation that has run all of the list that you passed. It has the `steps` to run, and the ids of the other branch's steps that are `already_done` under another id, as when both branches dropped the same field. Record both as applied. To merge again later, pass each branch's whole history, including its catch-up steps. An id that was `already_done` is then listed there again.
 
+Take care when both branches do the same thing, since these two cases merge with no conflict:
+- **A field that both branches added or renamed alike can be dropped by either.** If Ann adds `backup = price` to keep it, and Bo adds the same as a scratch field and then drops it, Ann's installations lose `backup`.
+- **A change that both made in the same several steps is made once.** If both add `tmp = double(price)`, drop `price` and rename `tmp` to `price`, the price is doubled once, even if the steps have different ids.
+
 ## Conflicts
 
 A conflict has both steps, as their authors wrote them, and a reason.
@@ -76,9 +80,78 @@ A conflict has both steps, as their authors wrote them, and a reason.
 | `:cycle` | Each moves a group into the other's. |
 | `:same_id` | They have one id, but don't do the same thing at the same point. |
 
-Mend the first conflict first. Later ones may follow from it, and it can hide others. It can't hide the drop of a field that's read.
+Settle the first conflict first. Later ones may follow from it, and it can hide others. It can't hide the drop of a field that's read.
 
 Each step is compared with each of the other branch's. Two branches of 2,000 steps merge in about a quarter of a second, and two of 20,000 in about 25 seconds. If most of their pairs conflict, the list of conflicts is as large: a million take about 400 MB.
+
+## Settling conflicts
+
+Installations have run both branches, so a step can't be rewritten. Instead, give `merge_with_rulings` a ruling for each conflict. Here both branches add a `status`, and Bo's is kept as `billing`:
+
+```stet
+import you/catchup { Ruling, Schema, Step }
+
+fn main() {
+  common = Schema([("name", :text)])
+  ann = [Step { id: "a1", action: :add("status", :text, :constant(:text("new"))) }]
+  bo = [
+    Step { id: "b1", action: :add("status", :text, :constant(:text("paid"))) },
+    Step { id: "b2", action: :add("label", :text, :call("upper", ["status"])) },
+  ]
+
+  rulings: List<Ruling> = [:keep_both("a1", "b1", name: "billing")]
+  match catchup.merge_with_rulings(common, ann, bo, rulings) {
+    :conflicts(conflicts) => for conflict in conflicts { Console.print("{conflict}") }
+    :merged(plan) => {
+      for step in plan.left.steps { Console.print("Ann's run {step}") }
+      for step in plan.right.steps { Console.print("Bo's run {step}") }
+    }
+  }
+}
+```
+
+That prints:
+
+    Ann's run b1 (add billing: text = "paid")
+    Ann's run b2 (add label: text = upper(billing))
+    Bo's run b1/renamed-for/a1 (move status to billing)
+    Bo's run a1 (add status: text = "new")
+
+A ruling names the two steps by id, whichever branch each is on. The rulings can be in any order, and are saved as steps are, with `json.encode_deep` and `json.decode_strict<List<Ruling>>`.
+
+| Ruling | What it does |
+|-|-|
+| `:prefer(a, over: b)` | A's work stands, and B is overruled. What B added goes, and what it moved ends up as A alone would have left it. A drop can't be overruled, and a set only if A drops its field or replaces it without reading it. Two sets that do the same thing count as one step instead. |
+| `:keep_both(a, b, name: name)` | For two steps that put different things at one path. B's takes the new name, in the same group. |
+| `:recompute(b, after: a)` | For when A sets a field that B's source reads. Every installation ends up as if it had run A and then B. |
+
+Later steps follow whatever a ruling moves. One that clashes with a ruling's work, as by reading a field that it removed or recomputed, conflicts with the other branch's step in that ruling. So settling a conflict can bring up new ones, and each needs a ruling of its own.
+
+A catch-up list may then hold steps that neither branch wrote, with ids like the one above, which are the same on every merge. Don't give your own steps such ids. The list also has the other branch's `overruled` ids, which are recorded as applied, like those that are `already_done`. Pass the same rulings to every later merge, and **don't change one once an installation has caught up by it.** A ruling whose steps don't conflict, or aren't there, changes nothing and is listed in the plan's `unused`.
+
+The merge fails with a `BadRuling`, which has the ruling and one of these objections:
+
+| Objection | The ruling |
+|-|-|
+| `:unfit(reason)` | Isn't one for the conflict that its steps have. |
+| `:wrong_type(path)` | Would recompute a copy into a field that can't hold the new type. |
+| `:lost(path)` | Needs data that some installations have dropped or overwritten. |
+| `:empty_name`, `:taken_name(path)` | Has a new name that's empty or taken. |
+| `:repeated_pair` | Names the same two steps as another. |
+| `:taken_id(id)` | Needs an id for a step of its own, which another step has. |
+
+Two branches of 2,000 steps, with a ruling for each of 2,000 conflicts, merge in about half a second.
+
+### Conflicts that no ruling can settle
+
+- Two steps that share an id.
+- A drop, and a set that reads the dropped field to change another, as with `drop fax` and `name = join(name, fax)`.
+- Two different sets of one field that both read it, as with `price = double(price)` and `price = add_tax(price)`.
+- Two sets that each read the other's field.
+- A set, and a set of another field that reads both fields, as with `tax = 0` and `total = add(tax, total)`.
+- A set that changes a field's type, and a set that copies that field to one whose type can't hold it.
+
+A ruling's own work can lead to these too, where another ruling on the first conflict might not. That happens when a later step sets another field from one that an overruled step added, or drops or overwrites a field that's needed to recompute a step.
 
 ## What's proved and what's tested
 
@@ -94,6 +167,13 @@ Of conflicts, it's proved that:
 - If one branch drops something that the other reads, `merge` lists both steps as `:dropped`, whatever either has renamed it to, and whatever else conflicts. The exception is a read that the dropping branch made too, by the same step on the same fields. Working out which steps with different ids are the same is only tested, and that decides both this exception and whether a field that both branches added is one field.
 - The list isn't empty, has the steps as they were written, is in order, and has no pair twice.
 - When two steps with different ids are compared, one is only skipped if it's the same move as the other, or if running it too would change nothing. Two that build on a field in the same way conflict.
+
+With rulings, it's proved that:
+- Each of the other branch's ids is in the installation's own list, in its catch-up list, in `already_done` or in `overruled`.
+- The list of conflicts isn't empty, has steps from the two lists that you passed, is in order, and has no pair twice.
+- Between branches that share no id, a drop of something that the other reads is listed as `:dropped` unless a ruling names the reading step. That has the same exception as above, and leaves out steps that rulings made. Which steps count as the same, and which were made by rulings, is only tested.
+
+That both routes of a merge with rulings lead to the same schema, compute each field in the same way and have no id twice is checked on every call, and the merge panics if they don't. It's proved that this check passes no routes that differ. That the rulings always pass it is only tested.
 
 Of schemas and records, it's proved that:
 - `schema.after(steps)` has just the fields, groups and types that the account gives, and nothing is ever inside a field.
@@ -114,5 +194,12 @@ These are only tested, by examples and on random branches against a separate mod
 - Swapping the branches swaps the answer, even if they use the same ids for different steps.
 - Merging again with whole histories gives the answer for the new work, whether one side has caught up or both have.
 - Three installations that catch up with each other in any order run no id twice, and agree once they've applied the same steps.
+
+So are these, for rulings:
+- A ruling that fits is carried out as it says, and one that doesn't is refused. Refusing every ruling would pass the proofs.
+- No step takes effect twice, and only a step that a ruling overrules is undone. The model leaves out branches with steps that count as one, and rulings against a step that stands in another, which have examples.
+- Swapping the branches swaps the answer, and neither the order of the rulings nor an unused one changes it.
+- Merging again with whole histories and the same rulings gives the answer for the new work, and lists no step that a ruling made in a conflict. The first question in NOTES.md has the one exception.
+- The list of conflicts that no ruling can settle is right for any two steps from a sample of each kind.
 
 Building a schema from its fields, accepting good steps and records, and the other reasons to refuse bad ones are only tested too.
