@@ -200,6 +200,8 @@ pub fn merge_with_rulings(common: Schema, left: [Step], right: [Step], rulings: 
 
   (schema, right_result) = (for_left.result(), for_right.result())
   proof schemas.leads_on(common, left, for_left.from, for_left.steps, schema)
+
+  // The same, for the other route.
   proof schemas.leads_on(common, right, for_right.from, for_right.steps, right_result)
   if schema != right_result { panic("both catch-up lists lead to the same schema") }
   proof schemas.leads_to_equal(common, right + for_right.steps, right_result, schema)

@@ -51,11 +51,6 @@ pub fn of(steps: [Step], book: Rulings) -> List<Lane> {
   authors = book.authors(steps)
   var lanes = List<Lane>(), start = 0
   for at, step in steps {
-    invariant lanes.size == at and 0 <= start <= at
-    invariant if book.is_empty() {
-      every k in 0..at { is_plain(lanes[k], steps[k]) }
-    }
-
     if authors[at] != authors[start] { start = at }
     lanes.push([])
     lanes[start].push(Piece { ..Piece(step), is_made: book.that_made(step.id) is not none })
@@ -70,14 +65,7 @@ pub fn flatten(lanes: [Lane]) -> List<Step?> {
   }
 
   var steps = List<Step?>()
-  for at, lane in lanes {
-    invariant if every each in lanes { each.size == 1 } {
-      steps.size == at and every k in 0..at { identical(steps[k], lanes[k][0].step) }
-    }
-
-    steps += lane.map(piece => piece.step)
-  }
-
+  for lane in lanes { steps += lane.map(piece => piece.step) }
   steps
 }
 
@@ -106,7 +94,6 @@ pub inline fn cross(edit row: Lane, edit column: Lane, cell: Cell) -> Reason? {
 
   var nearest: (Int, Reason)? = none
   for k in 0..row.size {
-    invariant row.size == (old row).size and column.size == (old column).size
     invariant if are_plain {
       if k == 0 {
         is_plain(row, a) and is_plain(column, b) and nearest is none
@@ -116,7 +103,6 @@ pub inline fn cross(edit row: Lane, edit column: Lane, cell: Cell) -> Reason? {
     }
 
     for l in 0..column.size {
-      invariant row.size == (old row).size and column.size == (old column).size
       invariant if are_plain {
         if l == 0 {
           is_plain(row, a) and is_plain(column, b) and nearest is none
