@@ -74,6 +74,11 @@ fn as_ruled(dispute: Dispute, plan: Plan) -> Model? {
     state.replay(step, effect)
   }
 
+  // A drop of a group comes after any reads of a field that an overruled move had taken out of it.
+  for effect in dispute.left.effects + dispute.right.effects {
+    if effect.drop_root is some(root) { state.drop(root) }
+  }
+
   state
 }
 

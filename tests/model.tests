@@ -175,7 +175,7 @@ pub fn Model.run(edit self, step: Step) -> Effect? {
 }
 
 // Does again what a step did on its own branch, to the same fields, whatever they're called here.
-// Names aren't checked, so two fields may share one for a while.
+// Names aren't checked, so two fields may share one for a while. A drop is left to `drop`.
 pub fn Model.replay(edit self, step: Step, effect: Effect) {
   if step.action is :add(_, _, _) | :add_group(_) {
     @nodes.push(Node { id: step.id, parent: "", name: "" })
@@ -197,9 +197,10 @@ pub fn Model.replay(edit self, step: Step, effect: Effect) {
       :call(name, _) => functions(name, values)
     }
   }
+}
 
-  // A dropped group takes what it holds here, which needn't be what it held on its own branch.
-  root = effect.drop_root else return
+// A dropped group takes what it holds here, which needn't be what it held on its own branch.
+pub fn Model.drop(edit self, root: Str) {
   gone = @nodes.map(node => node.id).filter(id => @is_under(id, root))
   @nodes.retain(node => not gone.has(node.id))
 }
