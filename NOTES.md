@@ -1,10 +1,7 @@
 # Notes
 
 ## Open questions about the spec
-- **May a field be dropped after a ruling has done the work of a step that reads it?** Say that b1 renames `fax` and is overruled, and b2 renames it back. Rule 5 keeps a later drop by Ann in conflict with b2, so we only let it pass once Bo's history shows that he has caught up. Until then it takes a ruling that prefers the drop, even if Ann had caught up before she wrote it.
-- **What does it mean to overrule a step when only a ruling's work clashes?** We say that just the work that clashes is given up. If b1 is recomputed after a1, and b2 then drops b1's field, preferring b2 over a1 cancels the recomputing. a1 still runs, and isn't listed as overruled. Refusing that ruling would leave no way to settle the conflict.
-- **Does a later step that renames or drops what a ruling moved follow it, or clash with it?** We say that it follows, so a scratch name can be settled by keeping both. If the preferred step itself moved the field, the later step conflicts with that step.
-- **Are two rulings for one pair refused even if that pair doesn't conflict?** We say yes, since the list is wrong whoever merges with it. A new name is only checked when its ruling is used.
+- **May a step that passes a group be recomputed after one that adds to that group, or renames or moves something in it?** We say no, since recomputing is for when the other step sets a field. If Ann adds `address.country` and Bo adds `label = format(address)`, it takes a ruling that prefers one of them, and a new step to bring the other's work back.
 
 ## Rules that must always hold
 1. Whichever branch an installation ran, its catch-up list leaves it with the same schema.
@@ -14,6 +11,8 @@
 5. If one branch drops a field that the other reads, there's a conflict that names both steps, whatever either has renamed the field to, until a ruling names the reading step.
 6. Branches that change different fields merge, and a step still acts on the field that its author meant.
 7. Swapping the two branches only swaps the answer.
+8. A function that's passed a group is given all of it and nothing else, as the record has it just before the step.
+9. Histories that pass no group give the answers that they gave before a group could be passed.
 
 They hold whatever the rulings are.
 
@@ -29,13 +28,19 @@ They hold whatever the rulings are.
 - A field that both branches added is one field if they gave it the same name, group, type and source. If a branch adds it more than once, the first matches the other's first, and so on. Two adds with no such match are one field if they have the same id and name.
 - Renaming a field on one branch and moving it on the other is a conflict, and the two aren't combined.
 - Dropping a group does the work of dropping anything inside it, so those two don't conflict.
-- A step adds or moves something only into a group that exists, and never over something else. A source reads fields, and not whole groups.
+- A step adds or moves something only into a group that exists, and never over something else. A group can be passed to a function, but not copied to a field.
 - A field can be copied to a type that holds all of its values, such as int to number, or text to optional text. Any other change of type needs a function, whose result is checked for each record.
 - A record with a member that the schema doesn't have is refused. A field that's left out counts as null, and is written as null. So does each field of a group that's left out, but a group that's null is refused.
 - A converted record has its members sorted by path, so both routes give the same bytes. Values that no step changes are kept as they were written.
 - An int is a JSON number with no point or exponent, which fits in 64 bits.
 - A name can't be empty.
 - A pair of steps is listed as a conflict once, with one reason, in the order of the left branch and then of the right. If `:dropped` applies, that's the reason.
+
+## Other rules about passing a group
+- A step that passes a group reads all that's in it, at any depth, and the names too. So it conflicts with a step of the other branch that sets, adds, renames or drops anything in the group, or moves anything in or out, even if a later step undoes that.
+- A field that a step adds to the group that it passes isn't in the object, even when the step is recomputed. If both branches add such a field alike, it's one field.
+- A field that a step sets is in the object with its old value. So that step builds on its field, as `price = double(price)` does.
+- Two steps that pass a group only make the same read if it has the same fields and groups in it for both.
 
 ## Other rules about rulings
 - A ruling settles its conflict at the point where the two steps meet, after all that came before them on both branches. A new name is taken if anything has it there, even one of the two fields that are being moved. A later step that wants the name is a conflict.
@@ -45,3 +50,7 @@ They hold whatever the rulings are.
 - While an earlier conflict has no ruling, a fault in a later ruling may go unnoticed. Of several faulty rulings, the one whose steps come earliest is named.
 - The order of the rulings changes nothing. The unused ones are listed in the order of their ids.
 - A later merge lists an overruled id again. It lists a step that a ruling made for the other installation as already done.
+- If a ruling did the work of a step that reads a field, a later drop of that field still conflicts with that step, until a ruling prefers the drop or the reading branch's history shows that it has caught up. That's so when b1 renames `fax` and is overruled, and b2 renames it back, even if Ann had caught up before she wrote the drop.
+- When only a ruling's work clashes, overruling its step gives up just the work that clashes. If b1 is recomputed after a1, and b2 then drops b1's field, preferring b2 over a1 cancels the recomputing. a1 still runs, and isn't listed as overruled.
+- A later step that renames or drops what a ruling moved follows it. If the preferred step itself moved the field, the later step conflicts with that step.
+- Two rulings for one pair are refused even if that pair doesn't conflict. A new name is only checked when its ruling is used.

@@ -199,7 +199,7 @@ So are these, for rulings:
 - A ruling that fits is carried out as it says, and one that doesn't is refused. Refusing every ruling would pass the proofs.
 - No step takes effect twice, and only a step that a ruling overrules is undone. The model leaves out branches with steps that count as one, and rulings against a step that stands in another, which have examples.
 - Swapping the branches swaps the answer, and neither the order of the rulings nor an unused one changes it.
-- Merging again with whole histories and the same rulings gives the answer for the new work, and lists no step that a ruling made in a conflict. The first question in NOTES.md has the one exception.
+- Merging again with whole histories and the same rulings gives the answer for the new work, and lists no step that a ruling made in a conflict. The one exception is a drop after a ruling did a reading step's work, which NOTES.md describes.
 - The list of conflicts that no ruling can settle is right for any two steps from a sample of each kind.
 
 Building a schema from its fields, accepting good steps and records, and the other reasons to refuse bad ones are only tested too.
