@@ -64,7 +64,7 @@ pub fn cross(
 
   groups = count_groups(common, left + right)
   (left_authors, right_authors) = (book.authors(left), book.authors(right))
-  var rows = lanes.of(left, book), columns = lanes.of(right, book)
+  var rows = lanes.of(common, left, book), columns = lanes.of(common, right, book)
   var clashes = List<Clash>(), clean_width = right.size
   var used = Set<Ruling>(), refusals = List<Refusal>()
 

@@ -3,6 +3,7 @@
 import ./meaning { interchangeable, keeps_id, run, still_builds }
 import ./pairs { Reason }
 import ./rulings { Rulings }
+import ./schemas { Schema }
 import ./steps { Action, Step }
 
 // A step on its way past the other branch.
@@ -11,6 +12,7 @@ pub data Piece {
   step: Step?,                   // This is none once nobody needs to run it.
   is_made: Bool = false,         // A ruling made it, and no author wrote it.
   is_overwritten: Bool = false,  // It sets a field that a later piece of its lane recomputes.
+  passes_group: Bool = false,    // One of its arguments was a group where it was written.
   end: End? = none,
 }
 
@@ -42,18 +44,22 @@ pub data Cell {
 
 // A lane for each step of a history. The steps that rulings made for an earlier catch-up share one
 // with the step that they came with, and the lanes after it are left empty.
-pub fn of(steps: [Step], book: Rulings) -> List<Lane> {
+pub fn of(common: Schema, steps: [Step], book: Rulings) -> List<Lane> {
   claim result.size == steps.size
   claim if book.is_empty() {
     every at, step in steps { is_plain(result[at], step) }
   }
 
-  authors = book.authors(steps)
+  (authors, passers) = (book.authors(steps), common.group_passers(steps))
   var lanes = List<Lane>(), start = 0
   for at, step in steps {
     if authors[at] != authors[start] { start = at }
     lanes.push([])
-    lanes[start].push(Piece { ..Piece(step), is_made: book.that_made(step.id) is not none })
+    lanes[start].push(Piece {
+      ..Piece(step),
+      is_made: book.that_made(step.id) is not none,
+      passes_group: passers.has(step.id),
+    })
   }
 
   lanes
@@ -111,7 +117,8 @@ pub inline fn cross(edit row: Lane, edit column: Lane, cell: Cell) -> Reason? {
         }
       }
 
-      reason = meet(edit row[k], edit column[l], cell) else continue
+      reason =
+        meet(edit row[k], edit column[l], cell, has_clashed: nearest is not none) else continue
       distance = if reason is :dropped { -1 } else { k + l }
       if nearest is some((least, its)) and (least, Int(its)) < (distance, Int(reason)) { continue }
       nearest = (distance, reason)
@@ -122,15 +129,25 @@ pub inline fn cross(edit row: Lane, edit column: Lane, cell: Cell) -> Reason? {
 }
 
 // Takes two pieces past each other, or leaves them as they are and says why they conflict.
-pub inline fn meet(edit one: Piece, edit other: Piece, cell: Cell) -> Reason? {
-  claim if is_plain([old one], (old one).step) and is_plain([old other], (old other).step) {
+// `has_clashed` says that two others have conflicted in this cell.
+pub inline fn meet(
+  edit one: Piece,
+  edit other: Piece,
+  cell: Cell,
+  has_clashed: Bool = false,
+) -> Reason? {
+  claim if not has_clashed
+      and is_plain([old one], (old one).step)
+      and is_plain([old other], (old other).step) {
     have_met((old one).step, (old other).step, [one], [other], result is none and cell.is_clean)
   }
 
   // A set that comes after the recomputing doesn't do the same work as one that came before it.
   if (one.is_overwritten or other.is_overwritten) and one.is_like(other) { return :both_write }
 
-  match pairs.adjust(edit one.step, edit other.step) {
+  // After a conflict, a field of one branch may have the path of a group of the other.
+  may_pass_group = (cell.is_clean and not has_clashed) or one.passes_group or other.passes_group
+  match pairs.adjust(edit one.step, edit other.step, may_pass_group) {
     :conflict(reason) => if not follow_ruling(edit one, edit other, cell)
         and not follow_ruling(edit other, edit one, cell) {
       return reason

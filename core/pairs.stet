@@ -29,8 +29,11 @@ pub type Relation =
 
 // Adjusts each step so that it can run after the other, and sets it to none if the other has done
 // its work. Steps that conflict are left as they are.
-pub fn adjust(edit left: Step?, edit right: Step?) -> Relation {
+//
+// A path inside an argument shows that the argument is a group, unless `may_pass_group` is false.
+pub fn adjust(edit left: Step?, edit right: Step?, may_pass_group: Bool = true) -> Relation {
   claim result is :conflict(_)
+    or not may_pass_group
     or interchangeable(run(old left) + run(right), run(old right) + run(left))
   claim keeps_id(old left, left) and keeps_id(old right, right)
   claim still_builds(old left, left, run(old right))
@@ -51,7 +54,7 @@ pub fn adjust(edit left: Step?, edit right: Step?) -> Relation {
 
   spec a = left_step
   spec b = right_step
-  relation = relate(left_step, right_step)
+  relation = relate(left_step, right_step, may_pass_group)
   match relation {
     :independent | :conflict(_) => {}
     :left_leads => right = following(right_step, left_step.action)
@@ -74,7 +77,7 @@ pub fn adjust(edit left: Step?, edit right: Step?) -> Relation {
   relation
 }
 
-fn relate(left: Step, right: Step) -> Relation {
+fn relate(left: Step, right: Step, may_pass_group: Bool) -> Relation {
   claim if drops_a_read(left.action, right.action) or drops_a_read(right.action, left.action) {
     result is :conflict(_)
   }
@@ -90,6 +93,10 @@ fn relate(left: Step, right: Step) -> Relation {
 
   if covers(a, b) { return :left_covers }
   if covers(b, a) { return :right_covers }
+  if may_pass_group and (moves_a_member(a, b) or moves_a_member(b, a)) {
+    return :conflict(reason(a, b))
+  }
+
   if leads(a, b) { return :left_leads }
   if leads(b, a) { return :right_leads }
   :conflict(reason(a, b))
@@ -99,7 +106,9 @@ fn relate(left: Step, right: Step) -> Relation {
 pub fn feeds_on_itself(action: Action) -> Bool {
   claim if builds_on_itself(action) { result }
 
-  action.writes() is some(path) and action.reads().any(each => each == path)
+  path = action.writes() else return false
+  action.reads().any(each => each == path)
+    or (action is :set(_, _, _) and action.passes_holder_of(path))
 }
 
 // Whether `action` writes or removes anything that `other` uses.
@@ -112,6 +121,12 @@ fn touches(action: Action, path: Str) -> Bool { action.any_path(each => paths.ov
 
 fn covers(action: Action, other: Action) -> Bool {
   action is :drop(outer) and other is :drop(inner) and paths.is_within(inner, outer)
+}
+
+// Whether `action` moves or renames something in a group that `other` passes. That changes what the
+// function is given, so `other` can't follow it.
+fn moves_a_member(action: Action, other: Action) -> Bool {
+  action is :move(from, _) and other.passes_holder_of(from)
 }
 
 // Whether `action` is a move that `other` can follow, and that `other` leaves as it is. So `other`

@@ -68,3 +68,34 @@ test "two ids that build on a field conflict, wherever it comes among the argume
 }
 
 expect outcome(:drop("a"), :drop("b"), b_id: "a") == "same_id"
+
+fn shown(group: Str, at: Str = "n") -> Action { :add(at, :text, :call("show", [group])) }
+
+test "a step that passes a group follows it, or a group that holds it" {
+  expect outcome(:move("g", "h"), shown("g")) == "move g to h; add n: text = show(h)"
+  expect outcome(shown("g.k", at: "g.k.n"), :move("g", "h.g"))
+    == "add h.g.k.n: text = show(h.g.k); move g to h.g"
+  expect outcome(shown("g.k"), :move("g.ka", "g.b")) == "add n: text = show(g.k); move g.ka to g.b"
+}
+
+test "it conflicts with any change inside the group" {
+  for inner in ["g.a", "g.k.a"] {
+    expect conflict(shown("g"), :drop(inner)) == "dropped"
+    for change in [
+      zero(inner),
+      copied("a", inner),
+      :add_group(inner),
+      :move(inner, "g.b"),
+      :move(inner, "b"),
+      :move("b", inner),
+    ] {
+      expect conflict(shown("g"), change) == "stale_read"
+    }
+  }
+}
+
+test "a set inside the group that it passes builds on its field, and an add doesn't" {
+  rebuilt = Action.set("g.a", :text, :call("show", ["g"]))
+  expect conflict(rebuilt, rebuilt) == "both_write"
+  expect conflict(shown("g", at: "g.n"), shown("g", at: "g.n")) == "-; -"
+}

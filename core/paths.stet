@@ -11,6 +11,9 @@ pub fn is_within(path: Str, root: Str) -> Bool {
   path.starts_with(root) and (path.size == root.size or path[root.size] == '.')
 }
 
+// Whether `path` is something that the group `root` holds, at any depth.
+pub fn is_inside(path: Str, root: Str) -> Bool { path.size > root.size and is_within(path, root) }
+
 pub fn overlap(a: Str, b: Str) -> Bool { is_within(a, b) or is_within(b, a) }
 
 // Where `path` is once `from` has been moved to `to`.

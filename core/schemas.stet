@@ -71,6 +71,24 @@ internal fn Schema.has_after(self, steps: [Step], path: Str) -> Bool {
   @entries.has(at)
 }
 
+// The ids of the steps that pass a group to a function. The steps aren't checked.
+internal fn Schema.group_passers(self, steps: [Step]) -> Set<Text> {
+  var groups = copy @entries, ids = Set<Text>()
+  groups.retain((_, entry) => entry is :group)
+  for step in steps {
+    if step.action.arguments().any(path => groups.has(path)) { ids.add(step.id) }
+
+    match step.action {
+      :add(_, _, _) | :set(_, _, _) => {}
+      :add_group(path) => groups[path] = :group
+      :move(from, to) => paths.move_keys(edit groups, from, to)
+      :drop(path) => _ = paths.drop_keys(edit groups, path)
+    }
+  }
+
+  ids
+}
+
 // The schema that these steps lead to.
 pub fn Schema.after(self, steps: [Step]) -> Schema fails BadStep {
   claim if succeeds { has_no_repeats(steps) }

@@ -73,3 +73,19 @@ test "a list can't use an id twice" {
     problem: :repeated_id,
   }
 }
+
+test "whether a step passes a group depends on what its argument is at the time" {
+  steps = [
+    Step { id: "1", action: :add("a", :text, :call("f", ["name", "address"])) },
+    Step { id: "2", action: :move("address", "home") },
+    Step { id: "3", action: :move("name", "address") },
+    Step { id: "4", action: :set("a", :text, :call("f", ["address", "home.city"])) },
+    Step { id: "5", action: :set("a", :text, :call("f", ["home"])) },
+    Step { id: "6", action: :drop("home") },
+    Step { id: "7", action: :move("age", "home") },
+    Step { id: "8", action: :add_group("age") },
+    Step { id: "9", action: :set("a", :text, :call("f", ["home"])) },
+    Step { id: "10", action: :set("a", :text, :call("f", ["age"])) },
+  ]
+  expect customers().group_passers(steps) == Set.of(["1", "5", "10"])
+}

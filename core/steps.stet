@@ -8,7 +8,7 @@ import ./types { Type }
 pub type Source =
   | constant(json.Tree)
   | field(Path)
-  | call(Text, List<Path>)  // One of the program's functions, by name, and the fields to pass it.
+  | call(Text, List<Path>)  // One of the program's functions, and the fields or groups to pass it.
 
 pub type Action =
   | add(Path, Type, Source)
@@ -52,6 +52,16 @@ pub fn Action.reads(self) -> List<Path> {
     :move(from, _) => [from]
     :add_group(_) | :drop(_) => []
   }
+}
+
+// The fields and groups that this action gives to a function.
+internal fn Action.arguments(self) -> [Path] {
+  if self is :add(_, _, :call(_, given)) | :set(_, _, :call(_, given)) { given } else { [] }
+}
+
+// Whether this action gives a function a group that holds `path`.
+internal fn Action.passes_holder_of(self, path: Str) -> Bool {
+  @arguments().any(root => paths.is_inside(path, root))
 }
 
 // The path that this action creates or overwrites.

@@ -219,3 +219,9 @@ test "a branch that can't run by itself is refused" {
 
   expect false
 }
+
+test "a field isn't taken for the group that the other branch put at its path" {
+  left = [step("l1", copied("a", "n")), step("l2", :add("m", :int, :call("double", ["n"])))]
+  right = [step("r1", :move("g", "n")), step("r2", :move("n.x", "x"))]
+  expect conflicts(left, right) == ["l1 r1 both_write", "l2 r1 stale_read"]
+}
