@@ -22,8 +22,8 @@ type Origin = common(Path) | added_by(Identity, name: Text?)
 type Identity = twin(Size) | id(Text)
 
 // Two steps can have the same paths and mean different fields, so a matching id isn't enough to
-// make them one.
-type Work { identity: Identity, effect: Effect }
+// make them one. `members` has all that's in the groups that the step passes.
+type Work { identity: Identity, effect: Effect, members: Set<Origin> }
 
 // What a step does, whatever its fields are called at the time. A constant is kept as its JSON.
 type Effect { reads: List<Origin>, target: Target, type: Type?, function: Text?, constant: Text? }
@@ -75,9 +75,9 @@ fn lost(reading: Usage, dropping: Usage) -> List<(Size, Size)> {
 
   var found = List<(Size, Size)>()
   for reader, work in reading.works {
-    droppers = dropping.droppers_of(work.effect.reads)
+    droppers = dropping.droppers_of(work.effect.reads + work.members.keys())
     if droppers.is_empty() or dropping.works.has(work) { continue }
-    found += droppers.map(dropper => (reader, dropper))
+    found += Set.of(droppers).keys().map(dropper => (reader, dropper))
   }
 
   found
@@ -103,6 +103,7 @@ fn usage(common: Schema, steps: [Step], twins: Map<Text, Size>) -> Usage {
   spec trail = Trail { common, steps, twins }
   claim is_usage(result, trail, steps.size)
 
+  passers = common.group_passers(steps)
   var origins = common_origins(common)
   var found = Usage { works: [], drops: Map() }
   for at, step in steps {
@@ -116,7 +117,13 @@ fn usage(common: Schema, steps: [Step], twins: Map<Text, Size>) -> Usage {
       :id(step.id)
     }
 
-    found.works.push(Work { identity, effect: effect_of(step.action, origins) })
+    members: Set<Origin> = if passers.has(step.id) {
+      members_of(step.action, origins)
+    } else {
+      Set()
+    }
+
+    found.works.push(Work { identity, effect: effect_of(step.action, origins), members })
 
     note_drops(edit found.drops, follow(edit origins, step.action, identity), at)
 
@@ -162,6 +169,15 @@ fn note_drops(edit drops: Map<Origin, List<Size>>, dropped: Map<Path, Origin>, a
 
     drops.get_or_insert(origin, []).push(at)
   }
+}
+
+fn members_of(action: Action, origins: Map<Path, Origin>) -> Set<Origin> {
+  var members = Set<Origin>()
+  for path, origin in origins {
+    if action.passes_holder_of(path) { members.add(origin) }
+  }
+
+  members
 }
 
 fn effect_of(action: Action, origins: Map<Path, Origin>) -> Effect {
