@@ -2,6 +2,7 @@
 
 import json
 import ./paths { Place, moved, within }
+import ./schemas { Schema }
 import ./steps { Action, Source, Step }
 import ./types { Type }
 
@@ -15,35 +16,39 @@ pub spec type Content =
   | copied(Type, Content)
   | computed(Type, Text, List<Content>)
 
-pub spec fn content(history: [Step], path: [u8]) -> Content {
+pub spec fn content(start: Schema, history: [Step], path: [u8]) -> Content {
   last = history.last() else return :original(path)
   earlier = history[..history.size - 1]
   match last.action {
     :add(target, type, source) | :set(target, type, source) => if path == target {
       return match source {
         :constant(value) => :constant(type, value)
-        :field(from) => :copied(type, content(earlier, from))
+        :field(from) => :copied(type, content(start, earlier, from))
         :call(name, arguments) =>
-          :computed(type, name, arguments.map(from => content(earlier, from)))
+          :computed(type, name, arguments.map(from => content(start, earlier, from)))
       }
     }
     :add_group(target) => if path == target { return :group }
     :move(from, to) => {
-      if within(path, to) { return content(earlier, moved(path, to, from)) }
+      if within(path, to) { return content(start, earlier, moved(path, to, from)) }
       if within(path, from) { return :nothing }
     }
     :drop(root) => if within(path, root) { return :nothing }
   }
 
-  content(earlier, path)
+  content(start, earlier, path)
 }
 
 // This lets a claim range over histories of any length.
 pub spec data Past { steps: List<Step> }
 
-// Whether two histories leave the same content at every path.
+// Whether two histories leave the same content at every path, whatever schema they begin with.
 pub spec fn alike(a: [Step], b: [Step]) -> Bool {
-  every place: Place { content(a, place.path) == content(b, place.path) }
+  every start: Schema {
+    every place: Place {
+      content(start, a, place.path) == content(start, b, place.path)
+    }
+  }
 }
 
 // Whether two lists of steps can stand in for each other, whatever has run before.
@@ -95,8 +100,10 @@ pub spec fn still_builds(before: Step?, after: Step?, others: [Step]) -> Bool {
 pub proof fn stays_alike(a: [Step], b: [Step], step: Step) {
   require alike(a, b)
   claim alike(a + [step], b + [step])
-  prove every place: Place {
-    content(a + [step], place.path) == content(b + [step], place.path)
+  prove every start: Schema {
+    every place: Place {
+      content(start, a + [step], place.path) == content(start, b + [step], place.path)
+    }
   }
 }
 

@@ -6,6 +6,7 @@ import ./meaning {
   Past, alike, builds_on_itself, content, interchangeable, keeps_id, run, still_builds,
 }
 import ./paths { Place, moved, within }
+import ./schemas { Schema }
 import ./steps { Action, Step }
 
 // Why two steps conflict.

@@ -74,7 +74,7 @@ pub fn Converter.new(schema: Schema, steps: [Step]) -> Converter fails BadStep {
         formula = formula_for(source, slots)
         slots[path] = inputs.size + writes.size
         writes.push(Write { step_id: step.id, type, formula })
-        spec contents = contents + [content(steps[..at + 1], path)]
+        spec contents = contents + [content(schema, steps[..at + 1], path)]
         proof wrote(schema, steps, at, old_slots, old_contents, writes[writes.size - 1])
         proof one_more_write(
           old_contents,
@@ -246,10 +246,10 @@ spec fn has_only_known(object: Tree, group: Str?, schema: Schema) -> Bool {
 pub spec fn Converter.follows(self, start: Schema, steps: [Step]) -> Bool {
   (every path: Path {
     (any output in @outputs { output.path == path })
-      == (entry_for(start, content(steps, path)) is not none)
+      == (entry_for(start, content(start, steps, path)) is not none)
   })
     and every output in @outputs {
-      spec held = content(steps, output.path)
+      spec held = content(start, steps, output.path)
       if output.slot is some(slot) {
         @contents.get(slot) == held
       } else {

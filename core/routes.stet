@@ -83,8 +83,8 @@ fn is_made_alike(a: Converter, i: Size, b: Converter, j: Size, equal: Set<(Size,
 // Whether each field that one history leaves has the same content after the other.
 pub spec fn same_fields(start: Schema, one: [Step], other: [Step]) -> Bool {
   every path: Path {
-    if entry_for(start, content(one, path)) is some(:field(_)) {
-      content(one, path) == content(other, path)
+    if entry_for(start, content(start, one, path)) is some(:field(_)) {
+      content(start, one, path) == content(start, other, path)
     }
   }
 }

@@ -224,7 +224,7 @@ pub spec fn entry_for(start: Schema, held: Content) -> Entry? {
 pub spec fn Schema.leads_to(self, steps: [Step], after: Schema) -> Bool {
   opaque
   every place: Place {
-    after.at(place.path) == entry_for(self, content(steps, place.path))
+    after.at(place.path) == entry_for(self, content(self, steps, place.path))
   }
 }
 
@@ -234,7 +234,9 @@ pub spec fn Schema.has_room_for(self, steps: [Step]) -> Bool {
   every at, step in steps {
     if step.action is :add(new, _, _) | :add_group(new) | :move(_, new) {
       every place: Place {
-        if within(place.path, new) { entry_for(self, content(steps[..at], place.path)) is none }
+        if within(place.path, new) {
+          entry_for(self, content(self, steps[..at], place.path)) is none
+        }
       }
     }
   }
@@ -259,8 +261,8 @@ pub proof fn leads_on(start: Schema, first: [Step], middle: Schema, second: [Ste
   claim start.leads_to(first + second, end)
 
   prove every place: Place {
-    entry_for(middle, content(second, place.path))
-      == entry_for(start, content(first + second, place.path))
+    entry_for(middle, content(middle, second, place.path))
+      == entry_for(start, content(start, first + second, place.path))
   } by {
     leads_on_at(start, first, middle, second, place.path)
   }

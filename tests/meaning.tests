@@ -48,8 +48,10 @@ fn value_of(found: Found) -> Tree {
 
 fn converted_at(steps: [Step], path: Str) -> Found {
   tested claim if succeeds {
-    result
-      == expected(content(steps, path), contents(model.common_schema(), model.common().record()))
+    result == expected(
+      content(model.common_schema(), steps, path),
+      contents(model.common_schema(), model.common().record()),
+    )
   }
 
   record = Converter(model.common_schema(), steps).convert(model.common().record(), model.functions)

@@ -88,7 +88,7 @@ proof fn is_in_schema(trail: Trail, count: Int, path: [u8]) {
   require 0 <= count <= trail.steps.size
   decreases count
   claim if trail.origin(count, path) is not none {
-    entry_for(trail.common, content(trail.steps[..count], path)) is not none
+    entry_for(trail.common, content(trail.common, trail.steps[..count], path)) is not none
   }
 
   if count == 0 { return }

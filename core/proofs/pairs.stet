@@ -2,26 +2,26 @@
 
 part of pairs
 
-proof fn independent_at(past: [Step], a: Step, b: Step, path: [u8]) {
+proof fn independent_at(start: Schema, past: [Step], a: Step, b: Step, path: [u8]) {
   require not disturbs(a.action, b.action), not disturbs(b.action, a.action)
-  claim content(past + [a] + [b], path) == content(past + [b] + [a], path)
+  claim content(start, past + [a] + [b], path) == content(start, past + [b] + [a], path)
 }
 
-proof fn same_at(past: [Step], a: Step, b: Step, path: [u8]) {
+proof fn same_at(start: Schema, past: [Step], a: Step, b: Step, path: [u8]) {
   require a.action == b.action
-  claim content(past + [a], path) == content(past + [b], path)
+  claim content(start, past + [a], path) == content(start, past + [b], path)
 }
 
-proof fn covered_at(past: [Step], a: Step, b: Step, path: [u8]) {
+proof fn covered_at(start: Schema, past: [Step], a: Step, b: Step, path: [u8]) {
   require covers(a.action, b.action)
-  claim content(past + [a], path) == content(past + [b] + [a], path)
+  claim content(start, past + [a], path) == content(start, past + [b] + [a], path)
 }
 
 // A move carries each content with it.
-proof fn carried(past: [Step], a: Step, from: [u8], to: [u8], path: [u8]) {
-  require a.action is :move(start, end) and start == from and end == to
+proof fn carried(start: Schema, past: [Step], a: Step, from: [u8], to: [u8], path: [u8]) {
+  require a.action is :move(begin, end) and begin == from and end == to
   require not within(path, to)
-  claim content(past + [a], moved(path, from, to)) == content(past, path)
+  claim content(start, past + [a], moved(path, from, to)) == content(start, past, path)
 }
 
 // A path is inside a moved root just if it was inside that root before the move.
@@ -38,21 +38,22 @@ proof fn moved_root(path: [u8], root: [u8], from: [u8], to: [u8]) {
   claim if not within(path, to) and within(root, from) { not within(path, moved(root, from, to)) }
 }
 
-proof fn led_at(past: [Step], a: Step, b: Step, follower: Step, path: [u8]) {
+proof fn led_at(start: Schema, past: [Step], a: Step, b: Step, follower: Step, path: [u8]) {
   require leads(a.action, b.action)
   require a.action is :move(from, to) and follower.action.is_moved(b.action, from, to)
-  claim content(past + [a] + [follower], path) == content(past + [b] + [a], path)
+  claim content(start, past + [a] + [follower], path) == content(start, past + [b] + [a], path)
 
   :move(from, to) = a.action else return
   match b.action {
     :add(_, _, _) | :set(_, _, _) | :add_group(_) =>
-      write_follows(past, a, b, follower, from, to, path)
-    :drop(_) => drop_follows(past, a, b, follower, from, to, path)
-    :move(_, _) => move_follows(past, a, b, follower, from, to, path)
+      write_follows(start, past, a, b, follower, from, to, path)
+    :drop(_) => drop_follows(start, past, a, b, follower, from, to, path)
+    :move(_, _) => move_follows(start, past, a, b, follower, from, to, path)
   }
 }
 
 proof fn write_follows(
+  start: Schema,
   past: [Step],
   a: Step,
   b: Step,
@@ -63,7 +64,7 @@ proof fn write_follows(
 ) {
   require a.action == :move(from, to), follower.action.is_moved(b.action, from, to)
   require leads(a.action, b.action), b.action.removes() is none
-  claim content(past + [a] + [follower], path) == content(past + [b] + [a], path)
+  claim content(start, past + [a] + [follower], path) == content(start, past + [b] + [a], path)
 
   target = b.action.writes() else return
   if within(path, to) { paths.round_trip(path, to, from) }
@@ -71,17 +72,17 @@ proof fn write_follows(
   if b.action is :add(_, _, source) | :set(_, _, source) {
     match source {
       :constant(_) => {}
-      :field(each) => carried(past, a, from, to, each)
+      :field(each) => carried(start, past, a, from, to, each)
       :call(_, arguments) => {
         prove every each in arguments {
-          content(past + [a], moved(each, from, to)) == content(past, each)
+          content(start, past + [a], moved(each, from, to)) == content(start, past, each)
         } by {
-          carried(past, a, from, to, each)
+          carried(start, past, a, from, to, each)
         }
 
         if follower.action is :add(_, _, :call(_, followed)) | :set(_, _, :call(_, followed)) {
-          prove followed.map(each => content(past + [a], each))
-            == arguments.map(each => content(past, each))
+          prove followed.map(each => content(start, past + [a], each))
+            == arguments.map(each => content(start, past, each))
         }
       }
     }
@@ -89,6 +90,7 @@ proof fn write_follows(
 }
 
 proof fn drop_follows(
+  start: Schema,
   past: [Step],
   a: Step,
   b: Step,
@@ -99,13 +101,14 @@ proof fn drop_follows(
 ) {
   require a.action == :move(from, to), follower.action.is_moved(b.action, from, to)
   require leads(a.action, b.action), b.action is :drop(_)
-  claim content(past + [a] + [follower], path) == content(past + [b] + [a], path)
+  claim content(start, past + [a] + [follower], path) == content(start, past + [b] + [a], path)
 
   :drop(root) = b.action else return
   moved_root(path, root, from, to)
 }
 
 proof fn move_follows(
+  start: Schema,
   past: [Step],
   a: Step,
   b: Step,
@@ -116,29 +119,29 @@ proof fn move_follows(
 ) {
   require a.action == :move(from, to), follower.action.is_moved(b.action, from, to)
   require leads(a.action, b.action), b.action is :move(_, _)
-  claim content(past + [a] + [follower], path) == content(past + [b] + [a], path)
+  claim content(start, past + [a] + [follower], path) == content(start, past + [b] + [a], path)
 
-  :move(start, end) = b.action else return
-  spec new_start = moved(start, from, to)
+  :move(begin, end) = b.action else return
+  spec new_begin = moved(begin, from, to)
   spec new_end = moved(end, from, to)
   if within(path, new_end) {
     // In both orders, this path gets what was at `source`.
-    spec source = moved(path, new_end, start)
+    spec source = moved(path, new_end, begin)
     spec target = moved(path, new_end, end)
-    same_tail(path, new_end, start, from, to)
+    same_tail(path, new_end, begin, from, to)
     same_tail(path, new_end, end, from, to)
-    carried(past, a, from, to, source)
-    carried(past + [b], a, from, to, target)
-    prove moved(target, end, start) == source
-  } else if within(path, new_start) {
+    carried(start, past, a, from, to, source)
+    carried(start, past + [b], a, from, to, target)
+    prove moved(target, end, begin) == source
+  } else if within(path, new_begin) {
     // In both orders, this path is left empty.
-    spec source = moved(path, new_start, start)
-    same_tail(path, new_start, start, from, to)
-    carried(past + [b], a, from, to, source)
+    spec source = moved(path, new_begin, begin)
+    same_tail(path, new_begin, begin, from, to)
+    carried(start, past + [b], a, from, to, source)
     prove not within(source, end)
   } else if within(path, to) {
     // Only the leader brings anything here.
-    prove not within(moved(path, to, from), start) and not within(moved(path, to, from), end)
+    prove not within(moved(path, to, from), begin) and not within(moved(path, to, from), end)
   }
 }
 
@@ -182,16 +185,19 @@ proof fn either_order(a: Step, b: Step, relation: Relation, new_a: Step?, new_b:
 
   if relation is :conflict(_) { return }
   prove every past: Past {
-    every place: Place {
-      content(past.steps + ([a] + run(new_b)), place.path)
-        == content(past.steps + ([b] + run(new_a)), place.path)
+    every start: Schema {
+      every place: Place {
+        content(start, past.steps + ([a] + run(new_b)), place.path)
+          == content(start, past.steps + ([b] + run(new_a)), place.path)
+      }
     }
   } by {
-    either_order_at(past.steps, a, b, relation, new_a, new_b, place.path)
+    either_order_at(start, past.steps, a, b, relation, new_a, new_b, place.path)
   }
 }
 
 proof fn either_order_at(
+  start: Schema,
   past: [Step],
   a: Step,
   b: Step,
@@ -201,15 +207,16 @@ proof fn either_order_at(
   path: [u8],
 ) {
   require is_adjusted(a, b, relation, new_a, new_b), relation is not :conflict(_)
-  claim content(past + ([a] + run(new_b)), path) == content(past + ([b] + run(new_a)), path)
+  claim content(start, past + ([a] + run(new_b)), path)
+    == content(start, past + ([b] + run(new_a)), path)
 
   match relation {
-    :independent => independent_at(past, a, b, path)
-    :left_leads => if new_b is some(follower) { led_at(past, a, b, follower, path) }
-    :right_leads => if new_a is some(follower) { led_at(past, b, a, follower, path) }
-    :same => same_at(past, a, b, path)
-    :left_covers => covered_at(past, a, b, path)
-    :right_covers => covered_at(past, b, a, path)
+    :independent => independent_at(start, past, a, b, path)
+    :left_leads => if new_b is some(follower) { led_at(start, past, a, b, follower, path) }
+    :right_leads => if new_a is some(follower) { led_at(start, past, b, a, follower, path) }
+    :same => same_at(start, past, a, b, path)
+    :left_covers => covered_at(start, past, a, b, path)
+    :right_covers => covered_at(start, past, b, a, path)
     :conflict(_) => {}
   }
 }

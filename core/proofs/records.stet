@@ -10,7 +10,7 @@ spec fn is_placed(
   steps: [Step],
 ) -> Bool {
   every place: Place {
-    holds(lookup(slots, place.path), contents, start, content(steps, place.path))
+    holds(lookup(slots, place.path), contents, start, content(start, steps, place.path))
   }
 }
 
@@ -46,7 +46,7 @@ proof fn wrote(
     and write.type == type
     and is_formula(write.formula, source, slots)
   claim steps[at].action is :add(path, _, _) | :set(path, _, _)
-    and write.makes(content(steps[..at + 1], path), contents)
+    and write.makes(content(start, steps[..at + 1], path), contents)
 }
 
 proof fn one_more_write(
@@ -85,9 +85,9 @@ spec fn slot_after(
   slot == lookup(before, path)
 }
 
-spec fn contents_after(contents: [Content], steps: [Step], at: Int) -> [Content] {
+spec fn contents_after(start: Schema, contents: [Content], steps: [Step], at: Int) -> [Content] {
   if steps.get(at)?.action is some(:add(path, _, _) | :set(path, _, _)) {
-    contents + [content(steps[..at + 1], path)]
+    contents + [content(start, steps[..at + 1], path)]
   } else {
     contents
   }
@@ -105,7 +105,7 @@ proof fn stays_placed(
   require at < steps.size,
     start.has_room_for(steps),
     is_placed(before, contents, start, steps[..at])
-  require identical(new_contents, contents_after(contents, steps, at))
+  require identical(new_contents, contents_after(start, contents, steps, at))
   require every place: Place {
     slot_after(before, steps[at].action, contents.size, place.path, lookup(after, place.path))
   }

@@ -78,7 +78,8 @@ proof fn next_step(start: Schema, steps: [Step], at: Int, before: Schema, after:
 
 proof fn leads_on_at(start: Schema, first: [Step], middle: Schema, second: [Step], path: [u8]) {
   require start.leads_to(first, middle)
-  claim entry_for(middle, content(second, path)) == entry_for(start, content(first + second, path))
+  claim entry_for(middle, content(middle, second, path))
+    == entry_for(start, content(start, first + second, path))
 
   last = second.last() else return
   spec earlier = second[..second.size - 1]
