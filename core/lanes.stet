@@ -29,6 +29,12 @@ pub fn Piece.is_like(self, other: Piece) -> Bool {
   @id != other.id and @step is some(step) and other.step?.action == step.action
 }
 
+// Whether the piece reads this path, by itself or in a group that it passes.
+pub fn Piece.reads(self, path: Str) -> Bool {
+  action = @action()
+  action.reads().has(path) or (@passes_group and action.passes_holder_of(path))
+}
+
 pub fn Piece.set_action(edit self, take action: Action) { @step = Step { id: @id, action } }
 
 // A row or a column of the grid: the steps to run, in order, for one step that an author wrote.

@@ -1,8 +1,8 @@
 // What a history of steps does to a record, for the claims to speak of. None of this is compiled.
 
 import json
-import ./paths { Place, moved, within }
-import ./schemas { Schema }
+import ./paths { Place, inside, joined, moved, within }
+import ./schemas { Schema, entry_for }
 import ./steps { Action, Source, Step }
 import ./types { Type }
 
@@ -15,8 +15,14 @@ pub spec type Content =
   | constant(Type, json.Tree)
   | copied(Type, Content)
   | computed(Type, Text, List<Content>)
+  | whole(List<Part>)  // A group as a function is given it, with all that's inside it.
+
+// A field or a group inside another, by its path from there.
+pub spec data Part { path: List<u8>, held: Content }
 
 pub spec fn content(start: Schema, history: [Step], path: [u8]) -> Content {
+  decreases (history.size, 0)
+
   last = history.last() else return :original(path)
   earlier = history[..history.size - 1]
   match last.action {
@@ -25,7 +31,7 @@ pub spec fn content(start: Schema, history: [Step], path: [u8]) -> Content {
         :constant(value) => :constant(type, value)
         :field(from) => :copied(type, content(start, earlier, from))
         :call(name, arguments) =>
-          :computed(type, name, arguments.map(from => content(start, earlier, from)))
+          :computed(type, name, arguments.map(from => argument(start, earlier, from)))
       }
     }
     :add_group(target) => if path == target { return :group }
@@ -37,6 +43,41 @@ pub spec fn content(start: Schema, history: [Step], path: [u8]) -> Content {
   }
 
   content(start, earlier, path)
+}
+
+// What a function is given for this path, once the history has run.
+pub spec fn argument(start: Schema, history: [Step], root: [u8]) -> Content {
+  decreases (history.size, 1)
+
+  held = content(start, history, root)
+  if entry_for(start, held) is not some(:group) { return held }
+
+  :whole(
+    places(start, history)
+      .filter(
+        path => inside(path, root) and entry_for(start, content(start, history, path)) is not none
+      )
+      .map(path => path[root.size + 1..])
+      .sorted()
+      .deduped()
+      .map(path => part(start, path, content(start, history, joined(root, path))))
+  )
+}
+
+// A group's content is only that it's a group, since what it holds has parts of its own.
+pub spec fn part(start: Schema, path: [u8], held: Content) -> Part {
+  Part { path, held: if entry_for(start, held) is some(:group) { :group } else { held } }
+}
+
+// Each path at which a history leaves something, and perhaps others.
+spec fn places(start: Schema, history: [Step]) -> [List<u8>] {
+  last = history.last() else return start.places()
+  earlier = places(start, history[..history.size - 1])
+  match last.action {
+    :add(path, _, _) | :set(path, _, _) | :add_group(path) => earlier + [path.bytes]
+    :move(from, to) => earlier.map(path => moved(path, from, to))
+    :drop(_) => earlier
+  }
 }
 
 // This lets a claim range over histories of any length.
@@ -83,7 +124,9 @@ pub spec fn builds_on_itself(action: Action) -> Bool {
   action is :add(target, _, source) | :set(target, _, source) and match source {
     :constant(_) => false
     :field(path) => path == target
-    :call(_, arguments) => any path in arguments { path == target }
+    :call(_, arguments) => any path in arguments {
+      path == target or (action is :set(_, _, _) and within(target, path))
+    }
   }
 }
 

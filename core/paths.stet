@@ -112,6 +112,16 @@ pub fn child(group: Str?, name: Str) -> Path {
   if group is some(path) { "{path}.{escaped}" } else { escaped }
 }
 
+// The paths from `root` to the entries inside it, sorted.
+pub fn keys_inside<T: Owned>(entries: Map<Path, T>, root: Str) -> List<Path> {
+  var found = List<Path>()
+  for path, _ in entries {
+    if is_inside(path, root) { found.push(path[root.size + 1..]) }
+  }
+
+  found.sorted()
+}
+
 // The names of the JSON members that lead to `path`.
 pub fn names(path: Str) -> List<Text> { path.split('.').map(name => unescape(name)) }
 
@@ -136,6 +146,10 @@ pub spec fn within(path: [u8], root: [u8]) -> Bool {
     and (every i in 0..root.size { path[i] == root[i] })
     and (path.size == root.size or path[root.size] == '.')
 }
+
+pub spec fn inside(path: [u8], root: [u8]) -> Bool { path.size > root.size and within(path, root) }
+
+pub spec fn joined(root: [u8], rest: [u8]) -> [u8] { root + "." + rest }
 
 pub spec fn moved(path: [u8], from: [u8], to: [u8]) -> [u8] {
   if within(path, from) { to + path[from.size..] } else { path }

@@ -2,7 +2,8 @@
 //
 // Each value that a record holds along the way gets a numbered slot: first its fields as they come
 // in, and then each value that a step writes. Moves and drops only change which path names which
-// slot, so they're worked out once, and cost nothing for each record.
+// slot, so they're worked out once, and cost nothing for each record. So is which slots a group has
+// when it's passed to a function.
 
 part routes, proofs/records
 
@@ -24,7 +25,14 @@ pub type Converter {
 
 type Input { path: Path, names: List<Text>, type: Type }
 type Write { step_id: Text, type: Type, formula: Formula }
-type Formula = constant(Tree) | slot(Size) | call(Text, List<Size>)
+type Formula = constant(Tree) | slot(Size) | call(Text, List<Argument>)
+type Argument = field(Size) | group(List<Member>)
+
+// A field inside a group that's passed, or a group if it has no slot. Its path starts from there.
+type Member { path: Path, slot: Size? }
+
+// What a path names, part of the way through the steps.
+type Named = group | field(Size)
 
 // A field of the converted record, or a group if it has no slot.
 type Output { path: Path, names: List<Text>, slot: Size? }
@@ -44,20 +52,24 @@ pub fn Converter.new(schema: Schema, steps: [Step]) -> Converter fails BadStep {
 
   final = schema.after(steps)
 
-  var inputs = List<Input>(), writes = List<Write>(), slots = Map<Path, Size>()
+  var inputs = List<Input>(), writes = List<Write>(), slots = Map<Path, Named>()
   all_paths = schema.paths()
   for at, path in all_paths {
-    invariant every key, slot in slots {
-      slot < inputs.size and inputs[slot].path == key and schema.at(key) is some(:field(_))
+    invariant every key, named in slots {
+      match named {
+        :field(slot) =>
+          slot < inputs.size and inputs[slot].path == key and schema.at(key) is some(:field(_))
+        :group => schema.at(key) is some(:group)
+      }
     }
 
-    invariant every key in all_paths[..at] {
-      if schema.at(key) is some(:field(_)) { slots.has(key) }
-    }
+    invariant every key in all_paths[..at] { slots.has(key) }
 
     if schema.get(path) is some(:field(type)) {
-      slots[path] = inputs.size
+      slots[path] = :field(inputs.size)
       inputs.push(Input { path, names: paths.names(path), type })
+    } else {
+      slots[path] = :group
     }
   }
 
@@ -72,7 +84,7 @@ pub fn Converter.new(schema: Schema, steps: [Step]) -> Converter fails BadStep {
     match step.action {
       :add(path, type, source) | :set(path, type, source) => {
         formula = formula_for(source, slots)
-        slots[path] = inputs.size + writes.size
+        slots[path] = :field(inputs.size + writes.size)
         writes.push(Write { step_id: step.id, type, formula })
         spec contents = contents + [content(schema, steps[..at + 1], path)]
         proof wrote(schema, steps, at, old_slots, old_contents, writes[writes.size - 1])
@@ -84,7 +96,7 @@ pub fn Converter.new(schema: Schema, steps: [Step]) -> Converter fails BadStep {
           contents[contents.size - 1],
         )
       }
-      :add_group(_) => {}
+      :add_group(path) => slots[path] = :group
       :move(from, to) => paths.move_keys(edit slots, from, to)
       :drop(path) => _ = paths.drop_keys(edit slots, path)
     }
@@ -93,18 +105,28 @@ pub fn Converter.new(schema: Schema, steps: [Step]) -> Converter fails BadStep {
   }
 
   outputs =
-    final.paths().map(path => Output { path, names: paths.names(path), slot: slots.get(path) })
+    final.paths().map(path => Output { path, names: paths.names(path), slot: slots[path].slot() })
   Converter { schema, inputs, writes, outputs, contents: proof_only(contents) }
 }
 
-fn formula_for(source: Source, slots: Map<Path, Size>) -> Formula {
+fn Named.slot(self) -> Size? {
+  if self is :field(slot) { slot } else { none }
+}
+
+fn formula_for(source: Source, slots: Map<Path, Named>) -> Formula {
   claim is_formula(result, source, slots)
 
   match source {
     :constant(value) => :constant(value)
-    :field(path) => :slot(slots[path])
-    :call(name, arguments) => :call(name, arguments.map(path => slots[path]))
+    :field(path) => :slot(slots[path].slot() else panic("only a field is copied"))
+    :call(name, arguments) => :call(name, arguments.map(path => argument_for(path, slots)))
   }
+}
+
+fn argument_for(root: Str, slots: Map<Path, Named>) -> Argument {
+  if slots[root] is :field(slot) { return :field(slot) }
+  :group(paths.keys_inside(slots, root)
+    .map(path => Member { path, slot: slots["{root}.{path}"].slot() }))
 }
 
 // Returns the converted record. A step that calls a function passes its name and arguments to
@@ -137,11 +159,15 @@ pub fn Converter.convert(
       json.from_members([])
     }
 
-    // Only groups lead to this path, so only its depth can stop it from being written.
-    if not converted.put_at(output.names.map(name => name[..]), value) { fail BadRecord.too_deep }
+    put_member(edit converted, output.names, value)
   }
 
   converted
+}
+
+// Only groups lead to the member, so only its depth can stop it from being written.
+fn put_member(edit object: Tree, names: [Text], take value: Tree) fails BadRecord {
+  if not object.put_at(names.map(name => name[..]), value) { fail BadRecord.too_deep }
 }
 
 // Given the values of the record's fields, adds the value that each step writes.
@@ -207,7 +233,7 @@ fn Write.value(self, slots: [Tree], functions: pure fn(Str, [Tree]) -> Tree?) ->
     :constant(value) => value
     :slot(slot) => slots[slot]
     :call(name, arguments) => {
-      value = functions(name, arguments.map(slot => slots[slot]))
+      value = functions(name, arguments.map(each => each.value(slots)))
         else fail BadRecord.no_result(step_id: @step_id, function: name)
       if not @type.holds(value) {
         fail BadRecord.wrong_result(step_id: @step_id, function: name)
@@ -216,6 +242,24 @@ fn Write.value(self, slots: [Tree], functions: pure fn(Str, [Tree]) -> Tree?) ->
       value
     }
   }
+}
+
+fn Argument.value(self, slots: [Tree]) -> Tree fails BadRecord {
+  match self {
+    :field(slot) => slots[slot]
+    :group(members) =>
+      object_of(members.map(each => (each.path, each.slot.map(slot => slots[slot]))))
+  }
+}
+
+// Lays out fields as a converted record does. A path with no value is a group.
+fn object_of(take members: List<(Path, Tree?)>) -> Tree fails BadRecord {
+  var object = json.from_members([])
+  for (path, value) in take members {
+    put_member(edit object, paths.names(path), value else json.from_members([]))
+  }
+
+  object
 }
 
 BadRecord is Shown {
@@ -271,11 +315,27 @@ spec fn Write.makes(self, held: Content, earlier: [Content]) -> Bool {
   match @formula {
     :constant(value) => held == :constant(@type, value)
     :slot(slot) => slot < earlier.size and held == :copied(@type, earlier[slot])
-    :call(name, slots) => held is :computed(type, function, arguments)
+    :call(name, given) => held is :computed(type, function, arguments)
       and type == @type
       and function == name
-      and arguments.size == slots.size
-      and every k, slot in slots { slot < earlier.size and arguments[k] == earlier[slot] }
+      and arguments.size == given.size
+      and every k, each in given { each.makes(arguments[k], earlier) }
+  }
+}
+
+spec fn Argument.makes(self, held: Content, earlier: [Content]) -> Bool {
+  match self {
+    :field(slot) => slot < earlier.size and held == earlier[slot]
+    :group(members) => held is :whole(parts)
+      and parts.size == members.size
+      and every k, member in members {
+        parts[k].path == member.path
+          and if member.slot is some(slot) {
+            slot < earlier.size and parts[k].held == earlier[slot]
+          } else {
+            parts[k].held is :group
+          }
+      }
   }
 }
 
@@ -309,6 +369,11 @@ spec fn value_of(
     :computed(_, name, arguments) => {
       spec values = arguments.map(each => value_of(each, fields, functions) else Tree.null)
       if is_text(name) and values.size <= 1 << 48 { functions(name, values) } else { none }
+    }
+    :whole(parts) => {
+      spec members =
+        parts.map(each => (each.path.utf8_lossy(), value_of(each.held, fields, functions)))
+      if members.size <= 1 << 48 and object_of(members) returns object { object } else { none }
     }
   }
 }

@@ -165,6 +165,30 @@ test "so does a function's result" (type: Type, sample: json.Sample) {
   }
 }
 
+test "a function gets just what the converted record has in a group, whatever the names" (
+  fields: [(Names, json.Sample)],
+) {
+  var kept = List<Names>(), record = json.from_members([])
+  for (names, sample) in fields {
+    if kept.any(other => names.first_items(other.size) == other.first_items(names.size)) {
+      continue
+    }
+
+    kept.push(names)
+    if sample.tree() is not :null { put(edit record, names, sample.tree()) }
+  }
+
+  field_paths = kept.map(names => path_of(names))
+  schema = Schema(field_paths.map(path => (path[..], Type.json)))
+  for group in schema.paths().filter(path => schema.get(path) is some(:group)) {
+    converted = Converter(schema, [
+      Step { id: "1", action: :add_group("{group}.empty") },
+      Step { id: "2", action: :add("seen", :json, :call("first", [group])) },
+    ]).convert(record, first_argument)
+    expect converted.get("seen") == find(converted, paths.names(group))
+  }
+}
+
 fn agree(one: [Action], other: [Action]) -> Bool {
   routes_agree(Schema([("a", :int), ("b", :int), ("g.c", :int)]), numbered(one), numbered(other))
 }
@@ -185,4 +209,18 @@ test "two routes agree only if each field is made in the same way" {
   expect not agree([change], [:set("a", :int, :call("g", ["a", "b"]))])
   expect not agree([], [:move("a", "t"), :move("b", "a"), :move("t", "b")])
   expect not agree([], [read_it]) and not agree([:drop("x")], [:drop("x")])
+}
+
+test "nor do they agree if a group that's passed differs in any way" {
+  shown = Action.add("n", :int, :call("f", ["g"]))
+  expect agree([:move("g", "h"), shown.after_move("g", "h")], [shown, :move("g", "h")])
+
+  changes: List<Action> = [
+    :set("g.c", :int, :field("a")),
+    :move("g.c", "g.d"),
+    :move("a", "g.d"),
+    :add_group("g.d"),
+    :drop("g.c"),
+  ]
+  for change in changes { expect not agree([change, shown], [shown, change]) }
 }

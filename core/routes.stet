@@ -56,8 +56,15 @@ fn zip(one: [Size], other: [Size]) -> List<(Size, Size)> {
 fn Converter.sources_of(self, slot: Size) -> List<Size> {
   match @writes.get(slot - @inputs.size)?.formula {
     some(:slot(source)) => [source]
-    some(:call(_, arguments)) => arguments
+    some(:call(_, arguments)) => arguments.flat_map(each => each.slots())
     some(:constant(_)) | none => []
+  }
+}
+
+fn Argument.slots(self) -> List<Size> {
+  match self {
+    :field(slot) => [slot]
+    :group(members) => members.filter_map(each => each.slot)
   }
 }
 
@@ -73,9 +80,26 @@ fn is_made_alike(a: Converter, i: Size, b: Converter, j: Size, equal: Set<(Size,
   one.type == other.type and match (one.formula, other.formula) {
     (:constant(value), :constant(other_value)) => value == other_value
     (:slot(slot), :slot(other_slot)) => equal.has((slot, other_slot))
-    (:call(name, slots), :call(other_name, other_slots)) => name == other_name
-      and slots.size == other_slots.size
-      and every k, slot in slots { equal.has((slot, other_slots[k])) }
+    (:call(name, arguments), :call(other_name, others)) => name == other_name
+      and arguments.size == others.size
+      and every k, each in arguments { each.is_like(others[k], equal) }
+    else => false
+  }
+}
+
+fn Argument.is_like(self, other: Argument, equal: Set<(Size, Size)>) -> Bool {
+  match (self, other) {
+    (:field(i), :field(j)) => equal.has((i, j))
+    (:group(members), :group(others)) => members.size == others.size
+      and every k, member in members { member.is_like(others[k], equal) }
+    else => false
+  }
+}
+
+fn Member.is_like(self, other: Member, equal: Set<(Size, Size)>) -> Bool {
+  @path == other.path and match (@slot, other.slot) {
+    (some(i), some(j)) => equal.has((i, j))
+    (none, none) => true
     else => false
   }
 }

@@ -166,7 +166,9 @@ fn Schema.check_source(self, source: Source, type: Type) fails Problem {
   match source {
     :constant(value) => if not type.holds(value) { fail Problem.wrong_type(type) }
     :field(path) => if not type.includes(@type_of(path)) { fail Problem.wrong_type(type) }
-    :call(_, arguments) => for path in arguments { _ = @type_of(path) }
+    :call(_, arguments) => for path in arguments {
+      if not @entries.has(path) { fail Problem.missing(path) }
+    }
   }
 }
 
@@ -211,10 +213,12 @@ BadStep is Shown {
 // The entry at a path of any length.
 pub spec fn Schema.at(self, path: [u8]) -> Entry? { lookup(@entries, path) }
 
+pub spec fn Schema.places(self) -> [List<u8>] { @entries.keys().map(path => path.bytes) }
+
 // The entry for something that a history left, if it began with this schema.
 pub spec fn entry_for(start: Schema, held: Content) -> Entry? {
   match held {
-    :nothing => none
+    :nothing | :whole(_) => none
     :original(path) => start.at(path)
     :group => :group
     :constant(type, _) | :copied(type, _) | :computed(type, _, _) => :field(type)

@@ -174,9 +174,9 @@ fn recompute(
       continue
     }
 
-    :set(path, new_type, new_source) = lane[k].action() else fail Objection.unfit(reason)
-    if new_source.reads().has(target) and not is_replaced { lost = target }
-    if source.reads().has(path) {
+    :set(path, new_type, _) = lane[k].action() else fail Objection.unfit(reason)
+    if lane[k].reads(target) and not is_replaced { lost = target }
+    if piece.reads(path) {
       is_stale = true
       fits = source is not :field(_) or type.includes(new_type)
 
@@ -191,7 +191,7 @@ fn recompute(
   }
 
   if not is_stale { fail Objection.unfit(reason) }
-  if source.reads().has(target) and not is_replaced { lost = target }
+  if piece.reads(target) and not is_replaced { lost = target }
   if lost is some(path) { fail Objection.lost(path) }
   if not fits { fail Objection.wrong_type(target) }
   lane.push(made(ruling, :redone, piece, :set(target, type, source)))
@@ -199,5 +199,6 @@ fn recompute(
 
 // A step that neither branch wrote, which does something to the work of `subject`.
 fn made(ruling: Ruling, task: Task, subject: Piece, take action: Action) -> Piece {
-  Piece { ..Piece(Step { id: ruling.id_for(task, subject.id), action }), is_made: true }
+  step = Step { id: ruling.id_for(task, subject.id), action }
+  Piece { ..Piece(step), is_made: true, passes_group: task is :redone and subject.passes_group }
 }

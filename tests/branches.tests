@@ -120,9 +120,17 @@ pub fn Branch.caught_up(self, catch_up: CatchUp) -> Branch {
   branch
 }
 
+// Whether one step changes a field that the other reads, or what's in a group that it passes.
+pub fn changes_input(a: Effect, b: Effect) -> Bool {
+  read = b.reads + b.members
+  a.writes.any(id => read.has(id))
+    or (a.moved is some(id) and b.members.has(id))
+    or (a.placed is some((parent, _)) and read.has(parent))
+}
+
 // The fields that a step reads, writes or moves, and the group in which it puts one.
 pub fn subjects(effect: Effect) -> List<Text> {
-  var ids = effect.reads + effect.writes
+  var ids = effect.reads + effect.members + effect.writes
   if effect.moved is some(id) { ids.push(id) }
   if effect.placed is some((parent, _)) { ids.push(parent) }
   ids

@@ -3,7 +3,7 @@
 import catchup { Conflict, Outcome, Reason, Step }
 import ../core/crossing
 import ../core/losses
-import ./branches { Branch, for_close_branches, for_random_branches, subjects }
+import ./branches { Branch, changes_input, for_close_branches, for_random_branches, subjects }
 import ./model { Effect }
 
 test "each read of a field that the other branch drops is named with the drop" (seed: u32) {
@@ -27,7 +27,7 @@ test "each read of a field that the other branch drops is named with the drop" (
 pub fn loses(reading: Branch, at: Size, dropping: Branch, dropper: Effect) -> Bool {
   reader = reading.effects[at]
   work = by_birth(reading, reader)
-  dropper.drops.any(id => reader.reads.has(id) or reader.moved == id)
+  dropper.drops.any(id => reader.reads.has(id) or reader.members.has(id) or reader.moved == id)
     and not dropping.effects.any(each => by_birth(dropping, each) == work)
 }
 
@@ -42,6 +42,7 @@ fn birth(branch: Branch, id: Str) -> Text {
 fn by_birth(branch: Branch, effect: Effect) -> Effect {
   Effect {
     reads: effect.reads.map(id => birth(branch, id)),
+    members: Set.of(effect.members.map(id => birth(branch, id))).keys().sorted(),
     writes: effect.writes.map(id => birth(branch, id)),
     drops: effect.drops.map(id => birth(branch, id)),
     moved: effect.moved.map(id => birth(branch, id)),
@@ -144,7 +145,7 @@ fn is_true(reason: Reason, left: Branch, i: Size, right: Branch, j: Size) -> Boo
   b = on_right[j]
   match reason {
     :dropped => share(a.drops, subjects(b)) or share(b.drops, subjects(a))
-    :stale_read => share(a.writes, b.reads) or share(b.writes, a.reads)
+    :stale_read => changes_input(a, b) or changes_input(b, a)
     :both_write => share(a.writes, b.writes) or (a.placed is not none and a.placed == b.placed)
     :both_move => a.moved is not none and a.moved == b.moved and a.placed != b.placed
     :cycle => a.moved is some(one)

@@ -2,7 +2,9 @@
 
 import catchup { CatchUp, Conflict, Converter, Outcome, Step }
 import random
-import ./branches { Branch, for_close_branches, for_random_branches, merge, subjects }
+import ./branches {
+  Branch, changes_input, for_close_branches, for_random_branches, merge, subjects,
+}
 import ./model { Effect, Model }
 
 test "schemas and converters agree with the model, on good steps and bad" (seed: u32) {
@@ -83,7 +85,8 @@ test "branches that keep out of each other's way merge" (seed: u32) {
 }
 
 fn may_hinder(a: Effect, b: Effect) -> Bool {
-  a.writes.any(id => b.reads.has(id) or b.writes.has(id))
+  changes_input(a, b)
+    or a.writes.any(id => b.writes.has(id))
     or a.drops.any(id => subjects(b).has(id))
     or (a.moved is not none and a.moved == b.moved)
     or (a.placed is not none and a.placed == b.placed)

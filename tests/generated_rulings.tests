@@ -55,6 +55,7 @@ fn as_ruled(dispute: Dispute, plan: Plan) -> Model? {
   for _ in 0..dispute.left.steps.size + dispute.right.steps.size {
     side = try [0, 1].find_where(
       each => branches[each].steps.get(next[each]) is some(step)
+        and not is_early_for_group(branches[each], next[each], rulings, made, state)
         and rulings.all(
           ruling => not (ruling is :recompute(b, a) and b == step.id and not made.has(a))
         )
@@ -80,6 +81,21 @@ fn as_ruled(dispute: Dispute, plan: Plan) -> Model? {
   }
 
   state
+}
+
+// If an overruled step took a field out of a group, the preferred one may do so too. So a later
+// step that passes a group waits for that one.
+fn is_early_for_group(
+  branch: Branch,
+  at: Size,
+  rulings: [Ruling],
+  made: Set<Text>,
+  state: Model,
+) -> Bool {
+  state.nodes.any(node => node.value is none and branch.effects[at].reads.has(node.id))
+    and rulings.any(
+      ruling => ruling is :prefer(a, b) and ids(branch.steps[..at]).has(b) and not made.has(a)
+    )
 }
 
 // The model takes each step as its own, and each ruling as being about its two steps alone. So it

@@ -38,6 +38,20 @@ spec fn expected(held: Content, start: Map<List<u8>, Found>) -> Found {
       type,
       model.functions(name, arguments.map(each => value_of(expected(each, start)))) else :null,
     )
+    :whole(parts) => {
+      var object = json.from_members([])
+      for each in parts {
+        value = if each.held is :group {
+          json.from_members([])
+        } else {
+          value_of(expected(each.held, start))
+        }
+
+        _ = object.put_at(each.path.utf8_lossy().split('.').list(), value)
+      }
+
+      :field(:json, object)
+    }
   }
 }
 

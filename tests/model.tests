@@ -12,6 +12,7 @@ pub data Model { nodes: List<Node> }
 // What a step did, in identities.
 pub data Effect {
   reads: List<Text> = [],
+  members: List<Text> = [],  // All that's in the groups among those, which it reads too.
   writes: List<Text> = [],
   drops: List<Text> = [],
   drop_root: Text? = none,  // The one of those that the step named.
@@ -112,6 +113,17 @@ fn Model.free_place(self, path: Str) -> (Text, Text)? {
   if parent.value is none { (parent.id, name) } else { none }
 }
 
+fn Model.value(self, node: Node) -> Tree { node.value else @record(node.id) }
+
+fn Model.members(self, roots: [Text]) -> List<Text> {
+  roots.flat_map(
+    root => @nodes
+      .filter(node => @is_under(node.parent, root))
+      .sorted_by(node => @path(node))
+      .map(node => node.id)
+  )
+}
+
 // The value that a source gives a field of this type, and the fields that it reads.
 fn Model.evaluate(self, source: catchup.Source, type: Type) -> (Tree, List<Text>)? {
   allowed = values_of(type)
@@ -128,7 +140,8 @@ fn Model.evaluate(self, source: catchup.Source, type: Type) -> (Tree, List<Text>
       return none
     }
 
-    values.push(try node.value)
+    if source is :field(_) and node.value is none { return none }
+    values.push(@value(node))
     ids.push(node.id)
   }
 
@@ -141,8 +154,9 @@ pub fn Model.run(edit self, step: Step) -> Effect? {
     :add(path, type, source) => {
       (parent, name) = try @free_place(path)
       (value, reads) = try @evaluate(source, type)
+      members = @members(reads)
       @nodes.push(Node { id: step.id, parent, name, type, value })
-      Effect { reads, writes: [step.id], placed: (parent, name) }
+      Effect { reads, members, writes: [step.id], placed: (parent, name) }
     }
     :set(path, type, source) => {
       at = try @find(path)
@@ -150,7 +164,7 @@ pub fn Model.run(edit self, step: Step) -> Effect? {
       if @nodes[at].value is none { return none }
       @nodes[at].type = type
       @nodes[at].value = value
-      Effect { reads, writes: [@nodes[at].id] }
+      Effect { reads, members: @members(reads), writes: [@nodes[at].id] }
     }
     :add_group(path) => {
       (parent, name) = try @free_place(path)
@@ -175,8 +189,11 @@ pub fn Model.run(edit self, step: Step) -> Effect? {
 }
 
 // Does again what a step did on its own branch, to the same fields, whatever they're called here.
-// Names aren't checked, so two fields may share one for a while. A drop is left to `drop`.
+// Names aren't checked, so two fields may share one for a while. A drop only takes its field out
+// of any group, and the rest is left to `drop`.
 pub fn Model.replay(edit self, step: Step, effect: Effect) {
+  values = effect.reads.map(id => @value(@node(id)))
+  if effect.drop_root is some(root) { @nodes[@position(root)].parent = "" }
   if step.action is :add(_, _, _) | :add_group(_) {
     @nodes.push(Node { id: step.id, parent: "", name: "" })
   }
@@ -188,7 +205,6 @@ pub fn Model.replay(edit self, step: Step, effect: Effect) {
   }
 
   if step.action is :add(_, type, source) | :set(_, type, source) {
-    values = effect.reads.map(id => @node(id).value else panic("a source reads fields"))
     edit node = @nodes[@position(effect.writes[0])]
     node.type = type
     node.value = match source {

@@ -2,9 +2,9 @@
 
 part of records
 
-// Whether just the fields have slots, and each has the one with its content.
+// Whether just the fields and groups are named, and each field has the one with its content.
 spec fn is_placed(
-  slots: Map<Path, Size>,
+  slots: Map<Path, Named>,
   contents: [Content],
   start: Schema,
   steps: [Step],
@@ -14,22 +14,29 @@ spec fn is_placed(
   }
 }
 
-spec fn holds(slot: Size?, contents: [Content], start: Schema, held: Content) -> Bool {
-  if entry_for(start, held) is some(:field(_)) {
-    slot is some(at) and at < contents.size and contents[at] == held
-  } else {
-    slot is none
+spec fn holds(named: Named?, contents: [Content], start: Schema, held: Content) -> Bool {
+  match entry_for(start, held) {
+    some(:field(_)) => named is some(:field(at)) and at < contents.size and contents[at] == held
+    some(:group) => named is some(:group)
+    none => named is none
   }
 }
 
-spec fn is_formula(formula: Formula, source: Source, slots: Map<Path, Size>) -> Bool {
+spec fn is_formula(formula: Formula, source: Source, slots: Map<Path, Named>) -> Bool {
   match (formula, source) {
     (:constant(value), :constant(given)) => value == given
-    (:slot(slot), :field(path)) => lookup(slots, path) == slot
+    (:slot(slot), :field(path)) => lookup(slots, path) is some(:field(at)) and at == slot
     (:call(name, arguments), :call(given, fields)) => name == given
       and arguments.size == fields.size
-      and every k, path in fields { lookup(slots, path) == arguments[k] }
+      and every k, path in fields { is_argument(arguments[k], path, slots) }
     else => false
+  }
+}
+
+spec fn is_argument(given: Argument, root: [u8], slots: Map<Path, Named>) -> Bool {
+  match given {
+    :field(slot) => lookup(slots, root) is some(:field(at)) and at == slot
+    :group(_) => lookup(slots, root) is some(:group)
   }
 }
 
@@ -37,7 +44,7 @@ proof fn wrote(
   start: Schema,
   steps: [Step],
   at: Size,
-  slots: Map<Path, Size>,
+  slots: Map<Path, Named>,
   contents: [Content],
   write: Write,
 ) {
@@ -61,17 +68,17 @@ proof fn one_more_write(
 }
 
 spec fn slot_after(
-  before: Map<Path, Size>,
+  before: Map<Path, Named>,
   action: Action,
   next: Int,
   path: [u8],
-  slot: Size?,
+  slot: Named?,
 ) -> Bool {
   match action {
     :add(target, _, _) | :set(target, _, _) => if path == target {
-      return slot is some(at) and at == next
+      return slot is some(:field(at)) and at == next
     }
-    :add_group(_) => {}
+    :add_group(target) => if path == target { return slot is some(:group) }
     :move(from, to) => {
       if within(path, to) and lookup(before, moved(path, to, from)) is some(arriving) {
         return slot == arriving
@@ -97,9 +104,9 @@ proof fn stays_placed(
   start: Schema,
   steps: [Step],
   at: Size,
-  before: Map<Path, Size>,
+  before: Map<Path, Named>,
   contents: [Content],
-  after: Map<Path, Size>,
+  after: Map<Path, Named>,
   new_contents: [Content],
 ) {
   require at < steps.size,
@@ -122,8 +129,17 @@ spec fn Write.gives(
   match @formula {
     :constant(given) => identical(value, given)
     :slot(slot) => identical(slots.get(slot), some(value))
-    :call(name, arguments) =>
-      identical(functions(name, arguments.map(slot => slots.get(slot) else Tree.null)), some(value))
+    :call(name, arguments) => identical(
+      functions(name, arguments.map(each => each.given(slots) else Tree.null)),
+      some(value),
+    )
+  }
+}
+
+spec fn Argument.given(self, slots: [Tree]) -> Tree? {
+  match self {
+    :field(slot) => slots.get(slot)
+    :group(_) => none
   }
 }
 
