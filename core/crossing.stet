@@ -65,6 +65,7 @@ pub fn cross(
   groups = count_groups(common, left + right)
   (left_authors, right_authors) = (book.authors(left), book.authors(right))
   var rows = lanes.of(common, left, book), columns = lanes.of(common, right, book)
+  passes_group = lanes.pass_a_group(rows) or lanes.pass_a_group(columns)
   var clashes = List<Clash>(), clean_width = right.size
   var used = Set<Ruling>(), refusals = List<Refusal>()
 
@@ -92,7 +93,11 @@ pub fn cross(
     is_named = book.names(id)
 
     // Only a new name has to be looked up in what came before, and this copy is slow to make.
-    has_new_name = book.any_on(id, ruling => ruling is :keep_both(_, _, _))
+    // Recomputing needs one if it lifts a field out of a group that's passed.
+    has_new_name = book.any_on(
+      id,
+      ruling => ruling is :keep_both(_, _, _) or (passes_group and ruling is :recompute(_, _)),
+    )
     above: List<Lane> = if has_new_name { copy columns } else { [] }
     spec steps_above = column_steps
     spec was_clean = clashes.is_empty()

@@ -31,8 +31,11 @@ pub fn Piece.is_like(self, other: Piece) -> Bool {
 
 // Whether the piece reads this path, by itself or in a group that it passes.
 pub fn Piece.reads(self, path: Str) -> Bool {
-  action = @action()
-  action.reads().has(path) or (@passes_group and action.passes_holder_of(path))
+  @action().reads().has(path) or @passes_holder_of(path)
+}
+
+pub fn Piece.passes_holder_of(self, path: Str) -> Bool {
+  @passes_group and @action().passes_holder_of(path)
 }
 
 pub fn Piece.set_action(edit self, take action: Action) { @step = Step { id: @id, action } }
@@ -82,6 +85,10 @@ pub fn flatten(lanes: [Lane]) -> List<Step?> {
 }
 
 pub fn to_run(lane: [Piece]) -> List<Step> { lane.filter_map(piece => piece.step) }
+
+pub fn pass_a_group(lanes: [Lane]) -> Bool {
+  lanes.any(lane => lane.any(piece => piece.passes_group))
+}
 
 pub fn ends(lanes: [Lane]) -> Map<Text, End> {
   var found = Map<Text, End>()

@@ -32,8 +32,9 @@ internal fn Ruling.ids(self) -> (Str, Str) {
   }
 }
 
-// What a step that a ruling makes does to another step's work.
-internal type Task = undone | renamed | redone
+// What a step that a ruling makes does to another step's work. A field is lifted out of its
+// group to be redone, and then returned.
+internal type Task = undone | renamed | redone | lifted | returned
 
 // The id of such a step, as in "b1/undone-for/a1". The last part has no slash, so no two are alike.
 internal fn Ruling.id_for(self, task: Task, subject: Str) -> Text {

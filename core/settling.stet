@@ -13,7 +13,7 @@ import ./schemas { Schema }
 import ./steps { Action, Step }
 
 // A cell, and the steps of each branch that come before it. `above` has the columns as they
-// enter the cell's row, if the ruling keeps both.
+// enter the cell's row, if the ruling may need a new name.
 pub data Site { cell: Cell, common: read Schema, left: [Step], right: [Step], above: [Lane] }
 
 // Whether there's something at `path`, once `has_run` has run in this cell. After a conflict, the
@@ -55,7 +55,18 @@ pub fn settle(ruling: Ruling, edit first: Lane, edit second: Lane, site: Site) -
           fail if is_taken { Objection.taken_name(path) } else { Objection.unfit(why) }
         }
       }
-      :recompute(_, _) => recompute(ruling, reason, edit first, k, edit second[l], cell)
+      :recompute(_, _) => {
+        has_run = lanes.to_run(entering[..=l]) + lanes.to_run(first[..k])
+        recompute(
+          ruling,
+          reason,
+          edit first,
+          k,
+          edit second[l],
+          cell,
+          path => site.has(has_run, path),
+        )
+      }
     }
   }
 
@@ -160,13 +171,16 @@ fn recompute(
   at: Size,
   edit piece: Piece,
   cell: Cell,
+  exists: fn(Str) -> Bool,
 ) fails Objection {
-  // Rulings put no move in a lane that has a set, so these paths stay as they are.
-  :add(target, type, source) | :set(target, type, source) =
-    piece.action() else fail Objection.unfit(reason)
+  :add(_, type, source) | :set(_, type, source) = piece.action() else fail Objection.unfit(reason)
+  is_add = piece.action() is :add(_, _, _)
 
   var is_stale = false, is_replaced = false, fits = true
   var lost: Path? = none
+
+  // The first piece that would find the added field in a group, and that field's path there.
+  var exposed: (Size, Path)? = none
   for k in at..lane.size {
     // A piece that has run too early can't stand in for one of the lane's.
     if lane[k].id == piece.id { fail Objection.unfit(:same_id) }
@@ -174,8 +188,19 @@ fn recompute(
       continue
     }
 
+    if follow_member(lane[k], edit piece) {
+      is_stale = true
+      continue
+    }
+
     :set(path, new_type, _) = lane[k].action() else fail Objection.unfit(reason)
-    if lane[k].reads(target) and not is_replaced { lost = target }
+    target = target_of(piece)
+    if is_add and lane[k].passes_holder_of(target) {
+      exposed = exposed else (k, target)
+    } else if lane[k].reads(target) and not is_replaced {
+      lost = target
+    }
+
     if piece.reads(path) {
       is_stale = true
       fits = source is not :field(_) or type.includes(new_type)
@@ -191,14 +216,56 @@ fn recompute(
   }
 
   if not is_stale { fail Objection.unfit(reason) }
-  if piece.reads(target) and not is_replaced { lost = target }
+  target = target_of(piece)
+  if is_add and piece.passes_holder_of(target) {
+    exposed = exposed else (lane.size, target)
+  } else if piece.reads(target) and not is_replaced {
+    lost = target
+  }
+
   if lost is some(path) { fail Objection.lost(path) }
   if not fits { fail Objection.wrong_type(target) }
-  lane.push(made(ruling, :redone, piece, :set(target, type, source)))
+  (lift_at, field) = exposed else return lane.push(redone(ruling, piece, target))
+
+  // No function may see the field before it's been added, so it waits at the top of the record.
+  spare = paths.child(none, ruling.id_for(:lifted, piece.id))
+  if exists(spare) or lanes.to_run(lane[at..]).any(step => step.action.writes() == spare) {
+    fail Objection.taken_name(spare)
+  }
+
+  lane.insert(lift_at, made(ruling, :lifted, piece, :move(field, spare)))
+  lane.push(redone(ruling, piece, spare))
+  lane.push(made(ruling, :returned, piece, :move(spare, target)))
+}
+
+// A piece that's to be recomputed can follow a ruling's move in a group that it passes, since it
+// will be given that group again. Returns whether it was so.
+fn follow_member(mover: Piece, edit piece: Piece) -> Bool {
+  :move(from, to) = mover.action() else return false
+  if not mover.is_made
+      or not (piece.passes_holder_of(from) or piece.passes_holder_of(to))
+      or paths.overlap(target_of(piece), to) {
+    return false
+  }
+
+  piece.set_action(piece.action().after_move(from, to))
+  true
+}
+
+fn target_of(piece: Piece) -> Path {
+  piece.action().writes() else panic("the piece writes a field")
+}
+
+// A step that sets the field at `path` from the source of `subject`.
+fn redone(ruling: Ruling, subject: Piece, path: Str) -> Piece {
+  :add(_, type, source) | :set(_, type, source) = subject.action() else panic("it has a source")
+  Piece {
+    ..made(ruling, :redone, subject, :set(path, type, source)),
+    passes_group: subject.passes_group,
+  }
 }
 
 // A step that neither branch wrote, which does something to the work of `subject`.
 fn made(ruling: Ruling, task: Task, subject: Piece, take action: Action) -> Piece {
-  step = Step { id: ruling.id_for(task, subject.id), action }
-  Piece { ..Piece(step), is_made: true, passes_group: task is :redone and subject.passes_group }
+  Piece { ..Piece(Step { id: ruling.id_for(task, subject.id), action }), is_made: true }
 }

@@ -100,11 +100,35 @@ pub const busy_actions: List<Action> = [
   :drop("h"),
 ]
 
-pub fn for_busy_branches(seed: u32, check: fn(Branch, Branch, Outcome)) {
+// Steps that keep passing the same few groups, and changing what's in them.
+pub const group_actions: List<Action> = [
+  :add("n", :json, :call("f", ["g"])),
+  :add("g.n", :json, :call("f", ["g"])),
+  :add("g.k.n", :json, :call("g", ["g.k", "a"])),
+  :add("g.m", :json, :field("g.a")),
+  :add("m", :json, :call("g", ["h", "g.n"])),
+  :set("a", :json, :call("f", ["g.k"])),
+  :set("a", :json, :constant(:null)),
+  :set("g.a", :json, :call("f", ["g"])),
+  :set("g.a", :json, :constant(:text("0"))),
+  :set("g.n", :json, :call("f", ["g"])),
+  :set("g.k.d", :json, :call("f", ["g.k.d"])),
+  :set("h.e", :json, :call("f", ["g"])),
+  :add_group("g.m"),
+  :move("g.n", "n"),
+  :move("g.k", "h.k"),
+  :move("h.k", "g.k"),
+  :move("g.a", "g.m"),
+  :move("h", "m"),
+  :drop("g.n"),
+  :drop("g.k"),
+]
+
+pub fn for_busy_branches(seed: u32, actions: [Action], check: fn(Branch, Branch, Outcome)) {
   var rng = random.new(seed)
   for _ in 0..20 {
-    left = close_branch("l", edit rng, busy_actions)
-    right = close_branch("r", edit rng, busy_actions)
+    left = close_branch("l", edit rng, actions)
+    right = close_branch("r", edit rng, actions)
     check(left, right, merge(left.steps, right.steps))
   }
 }

@@ -2,7 +2,9 @@
 
 import catchup { BadRuling, Conflict, Outcome, Ruling, Step }
 import random
-import ./branches { Branch, for_busy_branches, for_close_branches, for_random_branches }
+import ./branches {
+  Branch, busy_actions, for_busy_branches, for_close_branches, for_random_branches, group_actions,
+}
 import ./model
 
 pub type Answer = answered(Outcome) | refused(BadRuling)
@@ -54,7 +56,10 @@ pub fn for_disputes(seed: u32, check: fn(Dispute, Answer)) {
   var rng = random.new(~seed), all = List<Dispute>()
   for_random_branches(seed, (left, right, _) => all.push(Dispute { left, right }))
   for_close_branches(seed, ("l", "r"), (left, right, _) => all.push(Dispute { left, right }))
-  for_busy_branches(seed, (left, right, _) => all.push(Dispute { left, right }))
+  for actions in [busy_actions, group_actions] {
+    for_busy_branches(seed, actions, (left, right, _) => all.push(Dispute { left, right }))
+  }
+
   for edit dispute in all { dispute.argue(edit rng, check) }
 }
 

@@ -1,8 +1,8 @@
 // Checks later merges of random branches, which are given the same rulings and some new ones.
 
-import catchup { Conflict, Reason, Schema, Step }
+import catchup { Action, Conflict, Reason, Schema, Step }
 import random
-import ./branches { Branch, busy_actions }
+import ./branches { Branch, busy_actions, group_actions }
 import ./disputes { Answer, Dispute, for_disputes }
 import ./merging_again { work_on }
 import ./model
@@ -116,7 +116,7 @@ test "its own new work meets the rulings as if nobody had caught up" (seed: u32)
 
 // Each turn, one installation writes a step, or rules on its conflicts with another and catches up.
 // A step whose conflicts can't be settled is taken back. Returns how many rulings were made.
-fn run_installations(seed: u32, count: Size) -> Int {
+fn run_installations(seed: u32, count: Size, actions: [Action] = busy_actions) -> Int {
   var rng = random.new(seed), rulings = List<catchup.Ruling>()
   var all = List.filled(count, Branch { state: model.common() })
   var applied = List.filled(count, Set<Text>())
@@ -126,10 +126,7 @@ fn run_installations(seed: u32, count: Size) -> Int {
     var dispute = Dispute { left: all[at], right: all[other], rulings }
     is_writing = rng.below(4) > 0
     if is_writing {
-      dispute.left.try_step(Step {
-        id: "{turn}",
-        action: busy_actions[rng.below(busy_actions.size)],
-      })
+      dispute.left.try_step(Step { id: "{turn}", action: actions[rng.below(actions.size)] })
     }
 
     dispute.argue(edit rng, (_, _) => {})
@@ -156,6 +153,11 @@ test "installations that keep working, ruling and catching up run nothing twice,
 ) {
   _ = run_installations(seed, 2)
   _ = run_installations(seed, 3)
+}
+
+test "so do those that keep passing groups" (seed: u32) {
+  _ = run_installations(seed, 2, group_actions)
+  _ = run_installations(seed, 3, group_actions)
 }
 
 test "they do get to make rulings" {

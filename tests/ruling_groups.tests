@@ -1,0 +1,110 @@
+// Rulings on the conflicts of steps that pass a group.
+
+import catchup { Action, Ruling, Step, rename }
+import ./addresses { after, conflicts, merged, plan, show }
+import ./customers { Branches, add, apply, listed, set, text }
+
+const a1_wins = Ruling.prefer("a1", over: "b1")
+const b1_wins = Ruling.prefer("b1", over: "a1")
+const b1_again = Ruling.recompute("b1", after: "a1")
+const b2_again = Ruling.recompute("b2", after: "a1")
+
+fn upper_city() -> Action { apply("upper", "address.city") }
+fn add_label() -> Action { add("label", show(["address"])) }
+fn add_all() -> Action { add("address.all", show(["address"])) }
+
+// Expects the record that running Ann's steps and then Bo's would give.
+fn expect_in_order(ann: [Action], bo: [Action], rulings: [Ruling]) {
+  expect merged(Branches(ann, bo), rulings) == after(ann + bo)
+}
+
+test "a step that passes a group is recomputed after a set inside it" {
+  expect conflicts(Branches([upper_city()], [add_label()])) == "a1 b1 stale_read"
+  expect_in_order([upper_city()], [add_label()], [b1_again])
+}
+
+test "a field that was added to the group is kept out of it while it's recomputed" {
+  expect_in_order([upper_city()], [add_all()], [b1_again])
+  expect listed(plan(Branches([upper_city()], [add_all()]), [b1_again]).right) == [
+    "a1 (set address.city: text = upper(address.city))",
+    "b1/lifted-for/a1 (move address.all to b1/lifted-for/a1)",
+    "b1/redone-for/a1 (set b1/lifted-for/a1: text = show(address))",
+    "b1/returned-for/a1 (move b1/lifted-for/a1 to address.all)",
+  ]
+}
+
+test "and while the step that it's recomputed after is given the group" {
+  ann = [set("address.city", show(["address"]))]
+  expect_in_order(ann, [add("address.town", :field("address.city"))], [b1_again])
+  expect_in_order(ann, [add_all()], [b1_again])
+}
+
+test "later steps that read or set that field can be recomputed too" {
+  for later in [
+    add_label(),
+    add("copy", :field("address.all")),
+    add("address.more", show(["address", "address.all"])),
+    set("address.all", show(["address"])),
+  ] {
+    expect conflicts(Branches([upper_city()], [add_all(), later]), [b1_again]).starts_with("a1 b2")
+    expect_in_order([upper_city()], [add_all(), later], [b1_again, b2_again])
+  }
+}
+
+test "a later step can move that field out, or be preferred and drop it" {
+  expect_in_order([upper_city()], [add_all(), :move("address.all", "all")], [b1_again])
+
+  bo = [add_all(), :drop("address.all")]
+  expect conflicts(Branches([upper_city()], bo), [b1_again]) == "a1 b2 dropped"
+  expect_in_order([upper_city()], bo, [b1_again, :prefer("b2", over: "a1")])
+}
+
+test "the field isn't lifted over another" {
+  branches = Branches([add("b1/lifted-for/a2", text("mine")), upper_city()], [add_all()])
+  expect plan(branches, [:recompute("b1", after: "a2")]) fails catchup.BadRuling {
+    objection: :taken_name("b1/lifted-for/a2"),
+    ..,
+  }
+}
+
+test "merging again runs none of that twice" {
+  first = Branches([upper_city()], [add_all()])
+  lists = plan(first, [b1_again])
+  drop = Step { id: "a2", action: :drop("address.all") }
+  whole = Branches { ann: first.ann + lists.left.steps + [drop], bo: first.bo + lists.right.steps }
+  again = plan(whole, [b1_again])
+  expect again.left.steps.is_empty() and again.right.steps == [drop]
+}
+
+test "a set can't be recomputed from a group whose field it has overwritten" {
+  overwrite = set("address.zip", show(["address"]))
+  expect plan(Branches([upper_city()], [overwrite]), [b1_again]) fails catchup.BadRuling {
+    objection: :lost("address.zip"),
+    ..,
+  }
+}
+
+test "an add, a rename or a move in the group is settled by preferring either step" {
+  for change in [
+    add("address.country", text("NO")),
+    rename("address.city", "town"),
+    :move("address.geo", "geo"),
+    :move("name", "address.name"),
+  ] {
+    branches = Branches([change], [add_label()])
+    expect merged(branches, [a1_wins]) == after([change])
+    expect merged(branches, [b1_wins]) == after([add_label()])
+    expect plan(branches, [b1_again]) fails catchup.BadRuling { objection: :unfit(:stale_read), .. }
+  }
+}
+
+test "a drop in the group has to win" {
+  branches = Branches([:drop("address.zip")], [add_label()])
+  expect merged(branches, [a1_wins]) == after([:drop("address.zip")])
+  expect plan(branches, [b1_wins]) fails catchup.BadRuling { objection: :lost("address.zip"), .. }
+}
+
+test "a step that was given a field which a ruling renamed conflicts with that ruling's step" {
+  branches = Branches([add("address.n", text("Ann"))], [add("address.n", text("Bo")), add_label()])
+  expect conflicts(branches, [:keep_both("a1", "b1", name: "m")]) == "a1 b2 stale_read"
+}
