@@ -133,6 +133,12 @@ pub fn for_busy_branches(seed: u32, actions: [Action], check: fn(Branch, Branch,
   }
 }
 
+// Random branches of any steps, and then some that keep passing groups.
+pub fn for_varied_branches(seed: u32, check: fn(Branch, Branch, Outcome)) {
+  for_random_branches(seed, check)
+  for_busy_branches(seed, group_actions, check)
+}
+
 pub fn merge(left: [Step], right: [Step]) -> Outcome {
   catchup.merge(model.common_schema(), left, right) catch bad { panic("{bad}") }
 }

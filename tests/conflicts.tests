@@ -3,11 +3,11 @@
 import catchup { Conflict, Outcome, Reason, Step }
 import ../core/crossing
 import ../core/losses
-import ./branches { Branch, changes_input, for_close_branches, for_random_branches, subjects }
+import ./branches { Branch, changes_input, for_close_branches, for_varied_branches, subjects }
 import ./model { Effect }
 
 test "each read of a field that the other branch drops is named with the drop" (seed: u32) {
-  for_random_branches(seed, (left, right, outcome) => {
+  for_varied_branches(seed, (left, right, outcome) => {
     found: List<Conflict> = if outcome is :conflicts(conflicts) { conflicts } else { [] }
     for i, a in left.effects {
       for j, b in right.effects {
@@ -107,7 +107,7 @@ fn inside(group: Str, steps: [Step]) -> List<Step> {
 }
 
 test "the search for dropped reads never stops branches that could be crossed" (seed: u32) {
-  for_random_branches(seed, expect_no_loss_if_crossed)
+  for_varied_branches(seed, expect_no_loss_if_crossed)
   for_close_branches(seed, ("l", "r"), expect_no_loss_if_crossed)
   for_close_branches(seed, ("", ""), expect_no_loss_if_crossed)
 }
@@ -120,7 +120,7 @@ fn expect_no_loss_if_crossed(left: Branch, right: Branch, _outcome: Outcome) {
 }
 
 test "each pair is listed once, in the order of the left branch and then the right" (seed: u32) {
-  for_random_branches(seed, (left, right, outcome) => {
+  for_varied_branches(seed, (left, right, outcome) => {
     :conflicts(found) = outcome else return
     listed = found.map(each => (each.left, each.right))
     all_pairs = left.steps.flat_map(a => right.steps.map(b => (a, b)))
@@ -129,7 +129,7 @@ test "each pair is listed once, in the order of the left branch and then the rig
 }
 
 test "the first conflict's reason is true of its two steps" (seed: u32) {
-  for_random_branches(seed, (left, right, outcome) => {
+  for_varied_branches(seed, (left, right, outcome) => {
     :conflicts(found) = outcome else return
     i = left.steps.find(found[0].left) else panic("that isn't a left step")
     j = right.steps.find(found[0].right) else panic("that isn't a right step")

@@ -3,7 +3,8 @@
 import catchup { CatchUp, Conflict, Converter, Outcome, Step }
 import random
 import ./branches {
-  Branch, changes_input, for_close_branches, for_random_branches, merge, subjects,
+  Branch, changes_input, for_close_branches, for_random_branches, for_varied_branches, merge,
+  subjects,
 }
 import ./model { Effect, Model }
 
@@ -24,7 +25,7 @@ test "schemas and converters agree with the model, on good steps and bad" (seed:
 }
 
 test "both catch-up lists lead to the same schema and the same record" (seed: u32) {
-  for_random_branches(seed, (left, right, outcome) => {
+  for_varied_branches(seed, (left, right, outcome) => {
     :merged(plan) = outcome else return
     for (branch, catch_up) in [(left, plan.left), (right, plan.right)] {
       state = branch.caught_up(catch_up).state
@@ -40,7 +41,7 @@ fn converted(catch_up: CatchUp, state: Model) -> Text {
 }
 
 test "each step is accounted for once, and acts on the fields that its author meant" (seed: u32) {
-  for_random_branches(seed, (left, right, outcome) => {
+  for_varied_branches(seed, (left, right, outcome) => {
     :merged(plan) = outcome else return
     expect_faithful(left, plan.left, right)
     expect_faithful(right, plan.right, left)
@@ -74,7 +75,7 @@ fn expect_faithful(own: Branch, catch_up: CatchUp, other: Branch) {
 fn kind(step: Step) -> Text { "{step.action}".first_bytes(3) }
 
 test "branches that keep out of each other's way merge" (seed: u32) {
-  for_random_branches(seed, (left, right, outcome) => {
+  for_varied_branches(seed, (left, right, outcome) => {
     if left.steps.any(step => right.has(step.id)) { return }
     if left.effects.any(a => right.effects.any(b => may_hinder(a, b) or may_hinder(b, a))) {
       return
@@ -102,7 +103,7 @@ fn may_move_group(effect: Effect) -> Bool {
 }
 
 test "swapping the branches swaps the answer" (seed: u32) {
-  for_random_branches(seed, expect_swapped)
+  for_varied_branches(seed, expect_swapped)
 }
 
 test "it does so when they do much the same, and number their steps alike" (seed: u32) {
@@ -124,7 +125,7 @@ fn expect_swapped(left: Branch, right: Branch, outcome: Outcome) {
 }
 
 test "branches that have caught up have nothing more to run" (seed: u32) {
-  for_random_branches(seed, (left, right, outcome) => {
+  for_varied_branches(seed, (left, right, outcome) => {
     :merged(plan) = outcome else return
     again = merge(left.steps + plan.left.steps, right.steps + plan.right.steps)
     expect again is :merged(next) and next.left.steps.is_empty() and next.right.steps.is_empty()

@@ -2,7 +2,7 @@
 
 import catchup { Action, CatchUp, Outcome, Step }
 import random
-import ./branches { Branch, for_random_branches, merge }
+import ./branches { Branch, for_varied_branches, merge }
 import ./model
 
 fn ids(steps: [Step]) -> List<Text> { steps.map(step => step.id) }
@@ -46,7 +46,7 @@ fn expect_same_answer(
 
 test "once both have caught up, only their new work is merged" (seed: u32) {
   var rng = random.new(~seed)
-  for_random_branches(seed, (old_left, old_right, outcome) => {
+  for_varied_branches(seed, (old_left, old_right, outcome) => {
     :merged(first) = outcome else return
     var left = old_left.caught_up(first.left), right = old_right.caught_up(first.right)
     (new_left, new_right) = work_on(edit left, edit right, edit rng)
@@ -62,7 +62,7 @@ test "once both have caught up, only their new work is merged" (seed: u32) {
 
 test "a branch that hasn't caught up gets the old steps with the new ones" (seed: u32) {
   var rng = random.new(~seed)
-  for_random_branches(seed, (old_left, old_right, outcome) => {
+  for_varied_branches(seed, (old_left, old_right, outcome) => {
     :merged(first) = outcome else return
     var left = old_left.caught_up(first.left), right = copy old_right
     (new_left, new_right) = work_on(edit left, edit right, edit rng)
