@@ -159,15 +159,22 @@ pub inline fn meet(
   if (one.is_overwritten or other.is_overwritten) and one.is_like(other) { return :both_write }
 
   // After a conflict, a field of one branch may have the path of a group of the other.
-  may_pass_group = (cell.is_clean and not has_clashed) or one.passes_group or other.passes_group
-  match pairs.adjust(edit one.step, edit other.step, may_pass_group) {
+  passes_group = one.passes_group or other.passes_group
+  match pairs.adjust(
+    edit one.step,
+    edit other.step,
+    passes_group or (cell.is_clean and not has_clashed),
+  ) {
     :conflict(reason) => if not follow_ruling(edit one, edit other, cell)
         and not follow_ruling(edit other, edit one, cell) {
       return reason
     }
     :left_leads => if cell.is_tangled(other.step) { other.step = none }
     :right_leads => if cell.is_tangled(one.step) { one.step = none }
-    :same => if cell.is_clean { end_as_one(edit one, edit other, cell) }
+    // What clashed may have changed the group for just one of them.
+    :same => if cell.is_clean and not (has_clashed and passes_group) {
+      end_as_one(edit one, edit other, cell)
+    }
     :independent | :left_covers | :right_covers => {}
   }
 

@@ -108,3 +108,11 @@ test "a step that was given a field which a ruling renamed conflicts with that r
   branches = Branches([add("address.n", text("Ann"))], [add("address.n", text("Bo")), add_label()])
   expect conflicts(branches, [:keep_both("a1", "b1", name: "m")]) == "a1 b2 stale_read"
 }
+
+test "two steps that were given different groups don't count as one read, so a drop still conflicts" {
+  shared = Step { id: "s", action: :add_group("extra") }
+  apart =
+    Branches([:move("name", "address.name"), add_label()], [add_label(), :drop("address.zip")])
+  branches = Branches { ann: apart.ann + [shared], bo: apart.bo + [shared] }
+  expect conflicts(branches, [b1_wins]) == "a2 b1 stale_read, a2 b2 dropped"
+}
