@@ -1,10 +1,10 @@
 // Checks later merges of random branches, which are given the same rulings and some new ones.
 
-import catchup { Action, Conflict, Reason, Schema, Step }
+import catchup { Action, Conflict, Reason, Step }
 import random
 import ./branches { Branch, busy_actions, group_actions }
 import ./disputes { Answer, Dispute, for_disputes }
-import ./merging_again { work_on }
+import ./merging_again { with_groups_of, work_on }
 import ./model
 
 fn named(found: [Conflict]) -> List<(Text, Text, Reason)> {
@@ -38,20 +38,6 @@ test "once both have caught up, the old rulings leave just the new work to merge
       :refused(bad) => panic("{bad}")
     }
   })
-}
-
-// After a conflict, how far a move is followed depends on how many groups there have ever been. So
-// this gives the schema spare ones, until it has as many as the common schema and these steps.
-fn with_groups_of(schema: Schema, steps: [Step]) -> Schema {
-  ever = model.common().nodes.count(node => node.value is none)
-    + steps.count(step => step.action is :add_group(_))
-  spare = ever - schema.paths().count(path => schema.get(path) is some(:group))
-  schema.after(List.filled_by(spare, i => Step {
-    id: "{i}",
-    action: :add_group("spare{i}"),
-  })) catch bad {
-    panic("{bad}")
-  }
 }
 
 // If a ruling did a reading step's work, and the ruling's own step was already done too, catching

@@ -1,6 +1,6 @@
 // Checks later merges, which are given each branch's whole history with its catch-up steps.
 
-import catchup { Action, CatchUp, Outcome, Step }
+import catchup { Action, CatchUp, Outcome, Schema, Step }
 import random
 import ./branches { Branch, for_varied_branches, merge }
 import ./model
@@ -18,6 +18,20 @@ pub fn work_on(
   left.grow("new-l", [], edit rng)
   right.grow("new-r", left.steps[left_size..], edit rng)
   (left.steps[left_size..], right.steps[right_size..])
+}
+
+// After a conflict, how far a move is followed depends on how many groups there have ever been. So
+// this gives the schema spare ones, until it has as many as the common schema and these steps.
+pub fn with_groups_of(schema: Schema, steps: [Step]) -> Schema {
+  ever = model.common().nodes.count(node => node.value is none)
+    + steps.count(step => step.action is :add_group(_))
+  spare = ever - schema.paths().count(path => schema.get(path) is some(:group))
+  schema.after(List.filled_by(spare, i => Step {
+    id: "{i}",
+    action: :add_group("spare{i}"),
+  })) catch bad {
+    panic("{bad}")
+  }
 }
 
 // `whole` is from the whole histories, and `recent` from what they've done since they last agreed.
@@ -50,7 +64,15 @@ test "once both have caught up, only their new work is merged" (seed: u32) {
     :merged(first) = outcome else return
     var left = old_left.caught_up(first.left), right = old_right.caught_up(first.right)
     (new_left, new_right) = work_on(edit left, edit right, edit rng)
-    recent = catchup.merge(first.schema, new_left, new_right) catch bad { panic("{bad}") }
+    var recent = catchup.merge(first.schema, new_left, new_right) catch bad { panic("{bad}") }
+    if recent is :conflicts(_) {
+      schema = with_groups_of(
+        first.schema,
+        old_left.steps + first.left.steps + old_right.steps + first.right.steps,
+      )
+      recent = catchup.merge(schema, new_left, new_right) catch bad { panic("{bad}") }
+    }
+
     expect_same_answer(
       merge(left.steps, right.steps),
       recent,
