@@ -16,11 +16,15 @@ fn actions() -> List<Action> {
     :move("h", "g.h"),
     :drop("a"),
     :drop("g"),
+    :drop("g.k"),
+    :add("n", :json, :call("f", ["g"])),
+    :add("g.n", :json, :call("f", ["g"])),
+    :set("g.k.d", :json, :call("f", ["g"])),
     :set("g.a", :text, :field("a")),
   ]
 
   for field in ["a", "g.a"] {
-    for reads in [[], ["a"], ["g.a"], ["a", "g.a"]] {
+    for reads in [[], ["a"], ["g.a"], ["a", "g.a"], ["g"], ["g.k"], ["a", "g"]] {
       for function in ["f", "g"] {
         all.push(:set(field, :json, :call(function, reads.map(path => Text(path)))))
       }
@@ -30,13 +34,17 @@ fn actions() -> List<Action> {
   all
 }
 
+fn reads(action: Action, field: Str) -> Bool {
+  action.reads().any(path => field == path or field.starts_with("{path}."))
+}
+
 fn is_dead_end(a: Action, b: Action) -> Bool {
   :set(field, _, source) = b else return false
   match a {
     :drop(root) => field != root and not field.starts_with("{root}.")
-    :set(other, _, _) if other == field => a != b and a.reads().has(field) and b.reads().has(field)
-    :set(other, type, _) => b.reads().has(other)
-      and (b.reads().has(field) or a.reads().has(field) or (source is :field(_) and type != :text))
+    :set(other, _, _) if other == field => a != b and reads(a, field) and reads(b, field)
+    :set(other, type, _) => reads(b, other)
+      and (reads(b, field) or reads(a, field) or (source is :field(_) and type != :text))
     else => false
   }
 }
