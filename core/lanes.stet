@@ -155,6 +155,8 @@ pub inline fn meet(
     have_met((old one).step, (old other).step, [one], [other], result is none and cell.is_clean)
   }
 
+  if one.step is none or other.step is none { return none }
+
   // A set that comes after the recomputing doesn't do the same work as one that came before it.
   if (one.is_overwritten or other.is_overwritten) and one.is_like(other) { return :both_write }
 

@@ -32,7 +32,7 @@ pub type Relation =
 // its work. Steps that conflict are left as they are.
 //
 // A path inside an argument shows that the argument is a group, unless `may_pass_group` is false.
-pub fn adjust(edit left: Step?, edit right: Step?, may_pass_group: Bool = true) -> Relation {
+pub inline fn adjust(edit left: Step?, edit right: Step?, may_pass_group: Bool = true) -> Relation {
   claim result is :conflict(_)
     or not may_pass_group
     or interchangeable(run(old left) + run(right), run(old right) + run(left))
