@@ -9,7 +9,7 @@ part twins, proofs/losses
 import ./crossing { Clash }
 import ./meaning { content }
 import ./pairs
-import ./paths { Path, Place, is_text, lookup, moved, within }
+import ./paths { Path, Place, inside, is_text, lookup, moved, within }
 import ./schemas { Schema, entry_for }
 import ./steps { Action, Source, Step }
 import ./types { Type }
@@ -35,6 +35,7 @@ type Usage { works: List<Work>, drops: Map<Origin, List<Size>> }
 // Both branches have to fit the schema.
 pub fn find(common: Schema, left: [Step], right: [Step], twins: Twins) -> List<Clash> {
   proved require common.has_room_for(left), common.has_room_for(right)
+  proved require common.stays_nested_for(left), common.stays_nested_for(right)
   claim every i in 0..left.size {
     every j in 0..right.size {
       if is_loss(common, left, right, twins, i, j) {
@@ -75,9 +76,22 @@ fn lost(reading: Usage, dropping: Usage) -> List<(Size, Size)> {
 
   var found = List<(Size, Size)>()
   for reader, work in reading.works {
-    droppers = dropping.droppers_of(work.effect.reads + work.members.keys())
+    invariant every earlier in 0..reader {
+      every dropper: Size {
+        if is_found(reading, earlier, dropping, dropper) { found.has((earlier, dropper)) }
+      }
+    }
+
+    read = work.effect.reads + work.members.keys()
+    prove (every origin in work.effect.reads { read.has(origin) })
+      and every origin in work.members { read.has(origin) }
+    droppers = Set.of(dropping.droppers_of(read)).keys()
+    prove every dropper: Size {
+      if is_found(reading, reader, dropping, dropper) { droppers.has(dropper) }
+    }
+
     if droppers.is_empty() or dropping.works.has(work) { continue }
-    found += Set.of(droppers).keys().map(dropper => (reader, dropper))
+    found += droppers.map(dropper => (reader, dropper))
   }
 
   found
@@ -99,7 +113,7 @@ fn Usage.droppers_of(self, origins: [Origin]) -> List<Size> {
 }
 
 fn usage(common: Schema, steps: [Step], twins: Map<Text, Size>) -> Usage {
-  proved require common.has_room_for(steps)
+  proved require common.has_room_for(steps), common.stays_nested_for(steps)
   spec trail = Trail { common, steps, twins }
   claim is_usage(result, trail, steps.size)
 
@@ -121,6 +135,10 @@ fn usage(common: Schema, steps: [Step], twins: Map<Text, Size>) -> Usage {
       members_of(step.action, origins)
     } else {
       Set()
+    }
+
+    prove are_members(members, trail, at) by {
+      if not passers.has(step.id) { has_no_members(trail, at) }
     }
 
     found.works.push(Work { identity, effect: effect_of(step.action, origins), members })
@@ -172,8 +190,18 @@ fn note_drops(edit drops: Map<Origin, List<Size>>, dropped: Map<Path, Origin>, a
 }
 
 fn members_of(action: Action, origins: Map<Path, Origin>) -> Set<Origin> {
+  claim every origin: Origin {
+    result.has(origin) == any path, each in origins { each == origin and is_passed(path, action) }
+  }
+
   var members = Set<Origin>()
   for path, origin in origins {
+    invariant every wanted: Origin {
+      members.has(wanted) == any key, each in origins {
+        each == wanted and is_passed(key, action) and not _rest.has(key)
+      }
+    }
+
     if action.passes_holder_of(path) { members.add(origin) }
   }
 
@@ -220,10 +248,22 @@ spec data Trail { common: Schema, steps: List<Step>, twins: Map<Text, Size> }
 // step.
 spec fn Trail.loses_read(self, at: Int, other: Trail, dropper: Int) -> Bool {
   @steps.get(at) is some(step)
-    and (any path in paths_read(step.action) {
+    and ((any path in paths_read(step.action) {
       @origin(at, path) is some(origin) and other.drops(dropper, origin)
-    })
+    }) or (any origin: Origin { @passes(at, origin) and other.drops(dropper, origin) }))
     and not any twin in 0..other.steps.size { @is_same_step(at, other, twin) }
+}
+
+// Whether step `at` passes a group that has this field or group inside it.
+spec fn Trail.passes(self, at: Int, origin: Origin) -> Bool {
+  @steps.get(at) is some(step) and any place: Place {
+    is_passed(place.path, step.action) and @origin(at, place.path) == origin
+  }
+}
+
+spec fn is_passed(path: [u8], action: Action) -> Bool {
+  action is :add(_, _, :call(_, arguments)) | :set(_, _, :call(_, arguments))
+    and any root in arguments { inside(path, root) }
 }
 
 spec fn Trail.drops(self, at: Int, origin: Origin) -> Bool {
@@ -267,6 +307,7 @@ spec fn Trail.is_same_step(self, at: Int, other: Trail, other_at: Int) -> Bool {
   @identity(a) == other.identity(b)
     and paths_read(a.action).map(path => @origin(at, path))
       == paths_read(b.action).map(path => other.origin(other_at, path))
+    and (every origin: Origin { @passes(at, origin) == other.passes(other_at, origin) })
     and match (a.action, b.action) {
       (:set(path, type, source), :set(other_path, other_type, other_source)) => @origin(at, path)
           == other.origin(other_at, other_path)

@@ -1,5 +1,7 @@
 // What a history of steps does to a record, for the claims to speak of. None of this is compiled.
 
+part proofs/meaning
+
 import json
 import ./paths { Place, inside, joined, moved, within }
 import ./schemas { Schema, entry_for }
@@ -45,39 +47,52 @@ pub spec fn content(start: Schema, history: [Step], path: [u8]) -> Content {
   content(start, earlier, path)
 }
 
-// What a function is given for this path, once the history has run.
+// What a function is given for this path, once the history has run. `members_are_inside` shows that
+// a group's parts are just what the history has left in it.
 pub spec fn argument(start: Schema, history: [Step], root: [u8]) -> Content {
-  decreases (history.size, 1)
+  opaque
+
+  decreases (history.size, 2)
 
   held = content(start, history, root)
   if entry_for(start, held) is not some(:group) { return held }
-
-  :whole(
-    places(start, history)
-      .filter(
-        path => inside(path, root) and entry_for(start, content(start, history, path)) is not none
-      )
-      .map(path => path[root.size + 1..])
-      .sorted()
-      .deduped()
-      .map(path => part(start, path, content(start, history, joined(root, path))))
-  )
+  :whole(parts(start, history, root, members(start, history, root)))
 }
 
-// A group's content is only that it's a group, since what it holds has parts of its own.
+pub spec fn parts(start: Schema, history: [Step], root: [u8], inner: [List<u8>]) -> [Part] {
+  decreases (history.size, 1)
+
+  inner.map(path => part(start, path, content(start, history, joined(root, path))))
+}
+
+// An inner group is only said to be a group, since what it holds has parts of its own.
 pub spec fn part(start: Schema, path: [u8], held: Content) -> Part {
   Part { path, held: if entry_for(start, held) is some(:group) { :group } else { held } }
 }
 
-// Each path at which a history leaves something, and perhaps others.
+// The paths from a group to the fields and groups inside it, sorted.
+pub spec fn members(start: Schema, history: [Step], root: [u8]) -> [List<u8>] {
+  opaque
+  paths.in_order(
+    places(start, history).filter(path => inside(path, root)).map(path => path[root.size + 1..])
+  )
+}
+
+// The path of each field and group that a history leaves.
 spec fn places(start: Schema, history: [Step]) -> [List<u8>] {
   last = history.last() else return start.places()
   earlier = places(start, history[..history.size - 1])
   match last.action {
     :add(path, _, _) | :set(path, _, _) | :add_group(path) => earlier + [path.bytes]
-    :move(from, to) => earlier.map(path => moved(path, from, to))
-    :drop(_) => earlier
+    :move(from, to) => earlier
+      .filter(path => within(path, from) or not within(path, to))
+      .map(path => moved(path, from, to))
+    :drop(root) => earlier.filter(path => not within(path, root))
   }
+}
+
+pub spec fn exists(start: Schema, history: [Step], path: [u8]) -> Bool {
+  entry_for(start, content(start, history, path)) is not none
 }
 
 // This lets a claim range over histories of any length.
@@ -143,6 +158,14 @@ pub spec fn still_builds(before: Step?, after: Step?, others: [Step]) -> Bool {
 pub proof fn stays_alike(a: [Step], b: [Step], step: Step) {
   require alike(a, b)
   claim alike(a + [step], b + [step])
+  prove every start: Schema {
+    every place: Place {
+      argument(start, a, place.path) == argument(start, b, place.path)
+    }
+  } by {
+    same_argument(start, a, place.path, b, place.path)
+  }
+
   prove every start: Schema {
     every place: Place {
       content(start, a + [step], place.path) == content(start, b + [step], place.path)

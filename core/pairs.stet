@@ -3,9 +3,9 @@
 part proofs/pairs
 
 import ./meaning {
-  Past, alike, builds_on_itself, content, interchangeable, keeps_id, run, still_builds,
+  Past, alike, argument, builds_on_itself, content, interchangeable, keeps_id, run, still_builds,
 }
-import ./paths { Place, moved, within }
+import ./paths { Place, inside, joined, moved, within }
 import ./schemas { Schema }
 import ./steps { Action, Step }
 
@@ -32,6 +32,7 @@ pub type Relation =
 // its work. Steps that conflict are left as they are.
 //
 // A path inside an argument shows that the argument is a group, unless `may_pass_group` is false.
+// Even then it does if the step itself sets a field there.
 pub inline fn adjust(edit left: Step?, edit right: Step?, may_pass_group: Bool = true) -> Relation {
   claim result is :conflict(_)
     or not may_pass_group
@@ -68,7 +69,7 @@ pub inline fn adjust(edit left: Step?, edit right: Step?, may_pass_group: Bool =
     :right_covers => left = none
   }
 
-  proof either_order(a, b, relation, left, right)
+  proof if may_pass_group { either_order(a, b, relation, left, right) }
 
   // Either step may be the one that's skipped.
   prove if a.id != b.id and right is none { is_needless_after(b, a) } by { needless(a, b) }
@@ -94,7 +95,8 @@ fn relate(left: Step, right: Step, may_pass_group: Bool) -> Relation {
 
   if covers(a, b) { return :left_covers }
   if covers(b, a) { return :right_covers }
-  if may_pass_group and (moves_a_member(a, b) or moves_a_member(b, a)) {
+  if (may_pass_group or sets_a_member(a) or sets_a_member(b))
+      and (moves_a_member(a, b) or moves_a_member(b, a)) {
     return :conflict(reason(a, b))
   }
 
@@ -107,9 +109,12 @@ fn relate(left: Step, right: Step, may_pass_group: Bool) -> Relation {
 pub fn feeds_on_itself(action: Action) -> Bool {
   claim if builds_on_itself(action) { result }
 
-  path = action.writes() else return false
-  action.reads().any(each => each == path)
-    or (action is :set(_, _, _) and action.passes_holder_of(path))
+  (action.writes() is some(path) and action.reads().any(each => each == path))
+    or sets_a_member(action)
+}
+
+fn sets_a_member(action: Action) -> Bool {
+  action is :set(path, _, _) and action.passes_holder_of(path)
 }
 
 // Whether `action` writes or removes anything that `other` uses.
@@ -154,10 +159,15 @@ fn reason(a: Action, b: Action) -> Reason {
   :stale_read
 }
 
-// A move can't be made a second time, since nothing is left to move.
+// A move can't be made a second time, since nothing is left to move. Nor can an add, which
+// matters if its function would then find the new field in a group.
 spec fn is_needless_after(step: Step, done: Step) -> Bool {
-  (step.action is :move(_, _) and step.action == done.action)
+  ((step.action is :move(_, _) or adds_to_argument(step.action)) and step.action == done.action)
     or interchangeable([done] + [step], [done])
+}
+
+spec fn adds_to_argument(action: Action) -> Bool {
+  action is :add(path, _, :call(_, arguments)) and any root in arguments { inside(path, root) }
 }
 
 spec fn drops_a_read(dropper: Action, reader: Action) -> Bool {
@@ -165,7 +175,7 @@ spec fn drops_a_read(dropper: Action, reader: Action) -> Bool {
     :add(_, _, source) | :set(_, _, source) => match source {
       :constant(_) => false
       :field(path) => within(path, root)
-      :call(_, arguments) => any path in arguments { within(path, root) }
+      :call(_, arguments) => any path in arguments { within(path, root) or within(root, path) }
     }
     :move(from, _) => within(from, root)
     :add_group(_) | :drop(_) => false

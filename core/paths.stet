@@ -12,7 +12,11 @@ pub fn is_within(path: Str, root: Str) -> Bool {
 }
 
 // Whether `path` is something that the group `root` holds, at any depth.
-pub fn is_inside(path: Str, root: Str) -> Bool { path.size > root.size and is_within(path, root) }
+pub fn is_inside(path: Str, root: Str) -> Bool {
+  claim result == inside(path, root)
+
+  path.size > root.size and is_within(path, root)
+}
 
 pub fn overlap(a: Str, b: Str) -> Bool { is_within(a, b) or is_within(b, a) }
 
@@ -113,10 +117,31 @@ pub fn child(group: Str?, name: Str) -> Path {
 }
 
 // The paths from `root` to the entries inside it, sorted.
-pub fn keys_inside<T: Owned>(entries: Map<Path, T>, root: Str) -> List<Path> {
+pub fn keys_inside<T: Owned + Copy>(entries: Map<Path, T>, root: Str) -> List<Path> {
+  claim is_in_order(result.map(path => path.bytes))
+  claim every place: Place {
+    (any path in result { path == place.path })
+      == (lookup(entries, joined(root, place.path)) is not none)
+  }
+
   var found = List<Path>()
   for path, _ in entries {
-    if is_inside(path, root) { found.push(path[root.size + 1..]) }
+    invariant every j in 0..found.size {
+      every i in 0..j { found[i] != found[j] }
+    }
+
+    invariant every place: Place {
+      spec key = joined(root, place.path)
+      (any each in found { each == place.path })
+        == (lookup(entries, key) is not none and not (is_text(key) and _rest.has(key)))
+    }
+
+    if not is_inside(path, root) { continue }
+    rest = path[root.size + 1..]
+    spec tail = Place { path: rest }
+    prove joined(root, tail.path) == path
+    prove not any each in found { each == tail.path }
+    found.push(rest)
   }
 
   found.sorted()
@@ -155,10 +180,44 @@ pub spec fn moved(path: [u8], from: [u8], to: [u8]) -> [u8] {
   if within(path, from) { to + path[from.size..] } else { path }
 }
 
+// These paths, sorted, with none twice.
+pub spec fn in_order(all: [List<u8>]) -> [List<u8>] {
+  claim is_in_order(result)
+  claim every place: Place { result.has(place.path) == all.has(place.path) }
+
+  last = all.last() else return []
+  rest = in_order(all[..all.size - 1])
+  rest.filter(path => path.less(last)) + [last] + rest.filter(path => last.less(path))
+}
+
+pub spec fn is_in_order(all: [List<u8>]) -> Bool {
+  every j in 0..all.size {
+    every i in 0..j { all[i].less(all[j]) }
+  }
+}
+
 // Whether these bytes could be a Text in a running program.
 pub spec fn is_text(path: [u8]) -> Bool { is_utf8(path) and path.size <= 1 << 48 }
 
 pub proof fn round_trip(path: [u8], from: [u8], to: [u8]) {
   require within(path, from)
   claim within(moved(path, from, to), to) and moved(moved(path, from, to), to, from) == path
+}
+
+pub proof fn one_order(a: [List<u8>], b: [List<u8>]) {
+  require is_in_order(a), is_in_order(b)
+  require every place: Place { a.has(place.path) == b.has(place.path) }
+  claim identical(a, b)
+
+  prove every path in a { b.has(path) } by {
+    spec place = Place { path }
+    prove a.has(place.path) == b.has(place.path)
+  }
+
+  prove every path in b { a.has(path) } by {
+    spec place = Place { path }
+    prove a.has(place.path) == b.has(place.path)
+  }
+
+  same_members_sorted(a, b, (x, y) => x.less(y))
 }

@@ -8,8 +8,8 @@
 part routes, proofs/records
 
 import json { Tree }
-import ./meaning { Content, content, has_no_repeats }
-import ./paths { Path, Place, is_text, lookup, moved, within }
+import ./meaning { Content, argument, content, has_no_repeats }
+import ./paths { Path, Place, is_text, joined, lookup, moved, within }
 import ./schemas { BadStep, Schema, entry_for }
 import ./steps { Action, Source, Step }
 import ./types { Type }
@@ -124,6 +124,8 @@ fn formula_for(source: Source, slots: Map<Path, Named>) -> Formula {
 }
 
 fn argument_for(root: Str, slots: Map<Path, Named>) -> Argument {
+  claim is_argument(result, root, slots)
+
   if slots[root] is :field(slot) { return :field(slot) }
   :group(paths.keys_inside(slots, root)
     .map(path => Member { path, slot: slots["{root}.{path}"].slot() }))
@@ -245,17 +247,24 @@ fn Write.value(self, slots: [Tree], functions: pure fn(Str, [Tree]) -> Tree?) ->
 }
 
 fn Argument.value(self, slots: [Tree]) -> Tree fails BadRecord {
+  claim if succeeds { identical(@given(slots), some(result)) }
+
   match self {
     :field(slot) => slots[slot]
-    :group(members) =>
-      object_of(members.map(each => (each.path, each.slot.map(slot => slots[slot]))))
+    :group(members) => object_of(members.map(each => Item {
+      path: each.path,
+      value: each.slot.map(slot => slots[slot]),
+    }))
   }
 }
 
-// Lays out fields as a converted record does. A path with no value is a group.
-fn object_of(take members: List<(Path, Tree?)>) -> Tree fails BadRecord {
+// A member of one record's group. An inner group has no value.
+type Item { path: Path, value: Tree? }
+
+// Lays out fields as a converted record does.
+fn object_of(take items: List<Item>) -> Tree fails BadRecord {
   var object = json.from_members([])
-  for (path, value) in take members {
+  for Item { path, value } in take items {
     put_member(edit object, paths.names(path), value else json.from_members([]))
   }
 
@@ -371,9 +380,17 @@ spec fn value_of(
       if is_text(name) and values.size <= 1 << 48 { functions(name, values) } else { none }
     }
     :whole(parts) => {
-      spec members =
-        parts.map(each => (each.path.utf8_lossy(), value_of(each.held, fields, functions)))
-      if members.size <= 1 << 48 and object_of(members) returns object { object } else { none }
+      spec items = parts.map(each => item(each.path, value_of(each.held, fields, functions)))
+      if items.size <= 1 << 48 { laid_out(items) } else { none }
     }
   }
+}
+
+// No record has a path that isn't a Text.
+spec fn item(path: [u8], value: Tree?) -> Item {
+  if is_text(path) { Item { path, value } } else { Item { path: "", value } }
+}
+
+spec fn laid_out(items: [Item]) -> Tree? {
+  if object_of(items) returns object { object } else { none }
 }

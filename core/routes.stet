@@ -77,6 +77,7 @@ fn is_made_alike(a: Converter, i: Size, b: Converter, j: Size, equal: Set<(Size,
   }
 
   (one, other) = (a.writes[i - a.inputs.size], b.writes[j - b.inputs.size])
+  proof same_calls(a, i, b, j, equal)
   one.type == other.type and match (one.formula, other.formula) {
     (:constant(value), :constant(other_value)) => value == other_value
     (:slot(slot), :slot(other_slot)) => equal.has((slot, other_slot))

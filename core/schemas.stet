@@ -3,7 +3,7 @@
 part proofs/schemas
 
 import ./meaning { Content, content, has_no_repeats }
-import ./paths { Path, Place, lookup, moved, within }
+import ./paths { Path, Place, inside, lookup, moved, within }
 import ./steps { Action, Source, Step }
 import ./types { Type }
 
@@ -73,9 +73,18 @@ internal fn Schema.has_after(self, steps: [Step], path: Str) -> Bool {
 
 // The ids of the steps that pass a group to a function. The steps aren't checked.
 internal fn Schema.group_passers(self, steps: [Step]) -> Set<Text> {
+  claim every at, step in steps {
+    if @passes_group(steps, at) { result.has(step.id) }
+  }
+
   var groups = copy @entries, ids = Set<Text>()
   groups.retain((_, entry) => entry is :group)
-  for step in steps {
+  for at, step in steps {
+    invariant @has_each_group(steps[..at], groups)
+    invariant every k in 0..at {
+      if @passes_group(steps, k) { ids.has(steps[k].id) }
+    }
+
     if step.action.arguments().any(path => groups.has(path)) { ids.add(step.id) }
 
     match step.action {
@@ -95,17 +104,20 @@ pub fn Schema.after(self, steps: [Step]) -> Schema fails BadStep {
 
   // It has just what the proofs' account of the steps says, and nothing was put over anything else.
   claim if succeeds { @leads_to(steps, result) and @has_room_for(steps) }
+  claim if succeeds { @stays_nested_for(steps) }
 
   var schema = self, ids = Set<Text>()
   for at, step in steps {
     invariant has_no_repeats(steps[..at]) and every earlier in steps[..at] { ids.has(earlier.id) }
     invariant @leads_to(steps[..at], schema) and @has_room_for(steps[..at])
+    invariant @stays_nested_for(steps[..at])
 
     if ids.has(step.id) { fail BadStep { step, problem: :repeated_id } }
     ids.add(step.id)
     spec before = schema
     schema.apply(step.action) catch problem { fail BadStep { step, problem } }
     proof next_step(self, steps, at, before, schema)
+    proof still_nested(self, steps, at, before)
   }
 
   schema
@@ -213,7 +225,11 @@ BadStep is Shown {
 // The entry at a path of any length.
 pub spec fn Schema.at(self, path: [u8]) -> Entry? { lookup(@entries, path) }
 
-pub spec fn Schema.places(self) -> [List<u8>] { @entries.keys().map(path => path.bytes) }
+pub spec fn Schema.places(self) -> [List<u8>] {
+  claim every place: Place { result.has(place.path) == (@at(place.path) is not none) }
+
+  @entries.keys().map(path => path.bytes)
+}
 
 // The entry for something that a history left, if it began with this schema.
 pub spec fn entry_for(start: Schema, held: Content) -> Entry? {
@@ -229,6 +245,35 @@ pub spec fn Schema.leads_to(self, steps: [Step], after: Schema) -> Bool {
   opaque
   every place: Place {
     after.at(place.path) == entry_for(self, content(self, steps, place.path))
+  }
+}
+
+pub spec fn Schema.is_group_after(self, steps: [Step], path: [u8]) -> Bool {
+  entry_for(self, content(self, steps, path)) is some(:group)
+}
+
+pub spec fn Schema.passes_group(self, steps: [Step], at: Int) -> Bool {
+  steps.get(at) is some(step)
+    and any root in step.action.arguments() { @is_group_after(steps[..at], root) }
+}
+
+spec fn Schema.has_each_group(self, steps: [Step], groups: Map<Path, Entry>) -> Bool {
+  every place: Place {
+    if @is_group_after(steps, place.path) { lookup(groups, place.path) is not none }
+  }
+}
+
+// Whether only groups have anything inside them, when each step runs.
+pub spec fn Schema.stays_nested_for(self, steps: [Step]) -> Bool {
+  opaque
+  every at in 0..steps.size {
+    every place: Place {
+      every root: Place {
+        if inside(place.path, root.path) and meaning.exists(self, steps[..at], place.path) {
+          @is_group_after(steps[..at], root.path)
+        }
+      }
+    }
   }
 }
 

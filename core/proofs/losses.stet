@@ -23,7 +23,12 @@ spec fn keeps_drops(before: Map<Origin, List<Size>>, after: Map<Origin, List<Siz
 spec fn is_found(reading: Usage, reader: Int, dropping: Usage, dropper: Int) -> Bool {
   reading.works.get(reader) is some(work)
     and not dropping.works.has(work)
-    and any origin in work.effect.reads { has_drop(dropping.drops, origin, dropper) }
+    and ((any origin in work.effect.reads { has_drop(dropping.drops, origin, dropper) })
+      or (any origin in work.members { has_drop(dropping.drops, origin, dropper) }))
+}
+
+spec fn are_members(members: Set<Origin>, trail: Trail, at: Int) -> Bool {
+  every origin: Origin { members.has(origin) == trail.passes(at, origin) }
 }
 
 // The parts of an Effect that don't depend on where its fields came from.
@@ -56,6 +61,7 @@ spec fn is_work_at(work: Work, trail: Trail, at: Int) -> Bool {
   step = trail.steps.get(at) else return false
   work.identity == trail.identity(step)
     and has_form(work.effect, step.action)
+    and are_members(work.members, trail, at)
     and (every k, path in paths_read(step.action) {
       trail.origin(at, path) == work.effect.reads[k]
     })
@@ -114,6 +120,18 @@ proof fn has_room(trail: Trail, at: Int) {
   }
 }
 
+proof fn has_no_members(trail: Trail, at: Int) {
+  require 0 <= at < trail.steps.size, trail.common.stays_nested_for(trail.steps)
+  require not trail.common.passes_group(trail.steps, at)
+  claim every origin: Origin { not trail.passes(at, origin) }
+
+  prove every place: Place {
+    if is_passed(place.path, trail.steps[at].action) { trail.origin(at, place.path) is none }
+  } by {
+    is_in_schema(trail, at, place.path)
+  }
+}
+
 proof fn notes_step(
   trail: Trail,
   at: Size,
@@ -125,6 +143,7 @@ proof fn notes_step(
   require after.works.size == at + 1, identical(after.works[..at], before.works)
   require after.works[at].identity == trail.identity(trail.steps[at]),
     is_effect(after.works[at].effect, trail.steps[at].action, origins)
+  require are_members(after.works[at].members, trail, at)
   require keeps_drops(before.drops, after.drops)
   require every origin: Origin {
     if trail.drops(at, origin) { has_drop(after.drops, origin, at) }

@@ -5,6 +5,54 @@ part of pairs
 proof fn independent_at(start: Schema, past: [Step], a: Step, b: Step, path: [u8]) {
   require not disturbs(a.action, b.action), not disturbs(b.action, a.action)
   claim content(start, past + [a] + [b], path) == content(start, past + [b] + [a], path)
+
+  keeps_arguments(start, past, a, b)
+  keeps_arguments(start, past, b, a)
+}
+
+// A step that keeps clear of another's arguments doesn't change what its function is given.
+proof fn keeps_arguments(start: Schema, past: [Step], a: Step, b: Step) {
+  require every root in b.action.arguments() { is_clear(a.action, root) }
+  claim if b.action is :add(_, _, :call(_, roots)) | :set(_, _, :call(_, roots)) {
+    roots.map(root => argument(start, past + [a], root))
+      == roots.map(root => argument(start, past, root))
+  }
+
+  prove every root in b.action.arguments() {
+    argument(start, past + [a], root) == argument(start, past, root)
+  } by {
+    keeps_argument(start, past, a, root)
+  }
+}
+
+spec fn is_clear(action: Action, root: [u8]) -> Bool {
+  match action {
+    :add(path, _, _) | :set(path, _, _) | :add_group(path) => not within(path, root)
+    :move(from, to) => are_apart(from, root) and are_apart(to, root)
+    :drop(path) => are_apart(path, root)
+  }
+}
+
+spec fn are_apart(a: [u8], b: [u8]) -> Bool { not within(a, b) and not within(b, a) }
+
+proof fn keeps_argument(start: Schema, past: [Step], a: Step, root: [u8]) {
+  require is_clear(a.action, root)
+  claim argument(start, past + [a], root) == argument(start, past, root)
+
+  prove every place: Place {
+    content(start, past + [a], joined(root, place.path))
+      == content(start, past, joined(root, place.path))
+  } by {
+    keeps_content(start, past, a, root, joined(root, place.path))
+  }
+
+  keeps_content(start, past, a, root, root)
+  meaning.same_argument(start, past + [a], root, past, root)
+}
+
+proof fn keeps_content(start: Schema, past: [Step], a: Step, root: [u8], path: [u8]) {
+  require is_clear(a.action, root), within(path, root)
+  claim content(start, past + [a], path) == content(start, past, path)
 }
 
 proof fn same_at(start: Schema, past: [Step], a: Step, b: Step, path: [u8]) {
@@ -24,6 +72,33 @@ proof fn carried(start: Schema, past: [Step], a: Step, from: [u8], to: [u8], pat
   claim content(start, past + [a], moved(path, from, to)) == content(start, past, path)
 }
 
+// So it carries a whole group, unless it takes something out of it or puts something in.
+proof fn carried_argument(start: Schema, past: [Step], a: Step, from: [u8], to: [u8], root: [u8]) {
+  require a.action is :move(begin, end) and begin == from and end == to
+  require are_apart(root, to), not inside(from, root)
+  claim argument(start, past + [a], moved(root, from, to)) == argument(start, past, root)
+
+  prove every place: Place {
+    content(start, past + [a], joined(moved(root, from, to), place.path))
+      == content(start, past, joined(root, place.path))
+  } by {
+    moved_member(root, place.path, from, to)
+    carried(start, past, a, from, to, joined(root, place.path))
+  }
+
+  carried(start, past, a, from, to, root)
+  meaning.same_argument(start, past + [a], moved(root, from, to), past, root)
+}
+
+proof fn moved_member(root: [u8], tail: [u8], from: [u8], to: [u8]) {
+  require are_apart(root, to), not inside(from, root)
+  claim not within(joined(root, tail), to)
+  claim moved(joined(root, tail), from, to) == joined(moved(root, from, to), tail)
+
+  prove within(joined(root, tail), root)
+  prove within(joined(root, tail), from) == within(root, from)
+}
+
 // A path is inside a moved root just if it was inside that root before the move.
 proof fn moved_root(path: [u8], root: [u8], from: [u8], to: [u8]) {
   require not within(root, to), not within(to, root)
@@ -39,7 +114,7 @@ proof fn moved_root(path: [u8], root: [u8], from: [u8], to: [u8]) {
 }
 
 proof fn led_at(start: Schema, past: [Step], a: Step, b: Step, follower: Step, path: [u8]) {
-  require leads(a.action, b.action)
+  require leads(a.action, b.action), not moves_a_member(a.action, b.action)
   require a.action is :move(from, to) and follower.action.is_moved(b.action, from, to)
   claim content(start, past + [a] + [follower], path) == content(start, past + [b] + [a], path)
 
@@ -63,7 +138,9 @@ proof fn write_follows(
   path: [u8],
 ) {
   require a.action == :move(from, to), follower.action.is_moved(b.action, from, to)
-  require leads(a.action, b.action), b.action.removes() is none
+  require leads(a.action, b.action),
+    b.action.removes() is none,
+    not moves_a_member(a.action, b.action)
   claim content(start, past + [a] + [follower], path) == content(start, past + [b] + [a], path)
 
   target = b.action.writes() else return
@@ -75,14 +152,14 @@ proof fn write_follows(
       :field(each) => carried(start, past, a, from, to, each)
       :call(_, arguments) => {
         prove every each in arguments {
-          content(start, past + [a], moved(each, from, to)) == content(start, past, each)
+          argument(start, past + [a], moved(each, from, to)) == argument(start, past, each)
         } by {
-          carried(start, past, a, from, to, each)
+          carried_argument(start, past, a, from, to, each)
         }
 
         if follower.action is :add(_, _, :call(_, followed)) | :set(_, _, :call(_, followed)) {
-          prove followed.map(each => content(start, past + [a], each))
-            == arguments.map(each => content(start, past, each))
+          prove followed.map(each => argument(start, past + [a], each))
+            == arguments.map(each => argument(start, past, each))
         }
       }
     }
@@ -174,6 +251,7 @@ spec fn is_adjusted(a: Step, b: Step, relation: Relation, new_a: Step?, new_b: S
 
 spec fn is_led(leader: Step, step: Step, follower: Step?) -> Bool {
   leads(leader.action, step.action)
+    and not moves_a_member(leader.action, step.action)
     and leader.action is :move(from, to)
     and follower is some(kept)
     and kept.action.is_moved(step.action, from, to)
@@ -225,4 +303,27 @@ proof fn needless(done: Step, step: Step) {
   require covers(done.action, step.action)
     or (done.action == step.action and not builds_on_itself(step.action))
   claim is_needless_after(step, done)
+
+  if step.action is :move(_, _) or adds_to_argument(step.action) { return }
+  prove every past: Past {
+    every start: Schema {
+      every place: Place {
+        content(start, past.steps + ([done] + [step]), place.path)
+          == content(start, past.steps + [done], place.path)
+      }
+    }
+  } by {
+    needless_at(start, past.steps, done, step, place.path)
+  }
+}
+
+proof fn needless_at(start: Schema, past: [Step], done: Step, step: Step, path: [u8]) {
+  require covers(done.action, step.action)
+    or (done.action == step.action and not builds_on_itself(step.action))
+  require step.action is not :move(_, _), not adds_to_argument(step.action)
+  claim content(start, past + ([done] + [step]), path) == content(start, past + [done], path)
+
+  prove identical(past + ([done] + [step]), past + [done] + [step])
+
+  keeps_arguments(start, past, done, step)
 }

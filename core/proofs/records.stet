@@ -36,7 +36,15 @@ spec fn is_formula(formula: Formula, source: Source, slots: Map<Path, Named>) ->
 spec fn is_argument(given: Argument, root: [u8], slots: Map<Path, Named>) -> Bool {
   match given {
     :field(slot) => lookup(slots, root) is some(:field(at)) and at == slot
-    :group(_) => lookup(slots, root) is some(:group)
+    :group(members) => lookup(slots, root) is some(:group)
+      and paths.is_in_order(members.map(each => each.path.bytes))
+      and (every place: Place {
+        (any each in members { each.path == place.path })
+          == (lookup(slots, joined(root, place.path)) is not none)
+      })
+      and every each in members {
+        lookup(slots, joined(root, each.path)) is some(named) and each.slot == named.slot()
+      }
   }
 }
 
@@ -54,6 +62,29 @@ proof fn wrote(
     and is_formula(write.formula, source, slots)
   claim steps[at].action is :add(path, _, _) | :set(path, _, _)
     and write.makes(content(start, steps[..at + 1], path), contents)
+
+  :add(_, _, :call(_, roots)) | :set(_, _, :call(_, roots)) = steps[at].action else return
+  :call(_, given) = write.formula else return
+  prove every k, root in roots { given[k].makes(argument(start, steps[..at], root), contents) } by {
+    passes(start, steps[..at], slots, contents, root, given[k])
+  }
+}
+
+proof fn passes(
+  start: Schema,
+  steps: [Step],
+  slots: Map<Path, Named>,
+  contents: [Content],
+  root: [u8],
+  given: Argument,
+) {
+  require is_placed(slots, contents, start, steps), is_argument(given, root, slots)
+  claim given.makes(argument(start, steps, root), contents)
+
+  unfold argument(start, steps, root)
+  :group(members) = given else return
+  meaning.members_are_inside(start, steps, root)
+  paths.one_order(members.map(each => each.path.bytes), meaning.members(start, steps, root))
 }
 
 proof fn one_more_write(
@@ -139,8 +170,12 @@ spec fn Write.gives(
 spec fn Argument.given(self, slots: [Tree]) -> Tree? {
   match self {
     :field(slot) => slots.get(slot)
-    :group(_) => none
+    :group(members) => laid_out(members.map(each => each.item(slots)))
   }
+}
+
+spec fn Member.item(self, slots: [Tree]) -> Item {
+  Item { path: @path, value: if @slot is some(slot) { slots.get(slot) } else { none } }
 }
 
 proof fn gives_value(
@@ -154,4 +189,77 @@ proof fn gives_value(
   require slots.size < contents.size, write.makes(contents[slots.size], contents[..slots.size])
   require are_values(slots, contents, fields, functions), write.gives(value, slots, functions)
   claim value_of(contents[slots.size], fields, functions) == value
+
+  :call(_, given) = write.formula else return
+  :computed(_, _, arguments) = contents[slots.size] else return
+  prove every k, each in given {
+    identical(value_of(arguments[k], fields, functions), each.given(slots))
+  } by {
+    gives_argument(each, arguments[k], slots, contents, fields, functions)
+  }
+}
+
+proof fn gives_argument(
+  given: Argument,
+  held: Content,
+  slots: [Tree],
+  contents: [Content],
+  fields: Map<Path, Tree>,
+  functions: pure fn(Str, [Tree]) -> Tree?,
+) {
+  require are_values(slots, contents, fields, functions), given.makes(held, contents[..slots.size])
+  claim identical(value_of(held, fields, functions), given.given(slots))
+
+  :group(members) = given else return
+  :whole(parts) = held else return
+  spec items = parts.map(each => item(each.path, value_of(each.held, fields, functions)))
+  prove parts.size == members.size
+  prove every k, member in members { identical(items[k], member.item(slots)) }
+  prove identical(items, members.map(each => each.item(slots)))
+}
+
+proof fn same_calls(a: Converter, i: Size, b: Converter, j: Size, equal: Set<(Size, Size)>) {
+  require a.inputs.size <= i < a.contents.size, b.inputs.size <= j < b.contents.size
+  claim if are_equal(equal, a, b)
+      and a.writes[i - a.inputs.size].formula is :call(_, given)
+      and b.writes[j - b.inputs.size].formula is :call(_, others)
+      and given.size == others.size
+      and (every k, each in given { each.is_like(others[k], equal) }) {
+    a.contents[i] is :computed(_, _, one)
+      and b.contents[j] is :computed(_, _, other)
+      and one == other
+  }
+
+  :call(_, given) = a.writes[i - a.inputs.size].formula else return
+  :call(_, others) = b.writes[j - b.inputs.size].formula else return
+  :computed(_, _, one) = a.contents[i] else return
+  :computed(_, _, other) = b.contents[j] else return
+  if not are_equal(equal, a, b) or given.size != others.size { return }
+  prove every k, each in given {
+    if each.is_like(others[k], equal) { one[k] == other[k] }
+  } by {
+    same_given(a, i, each, one[k], b, j, others[k], other[k], equal)
+  }
+}
+
+proof fn same_given(
+  a: Converter,
+  i: Size,
+  given: Argument,
+  held: Content,
+  b: Converter,
+  j: Size,
+  other: Argument,
+  other_held: Content,
+  equal: Set<(Size, Size)>,
+) {
+  require i < a.contents.size, j < b.contents.size, are_equal(equal, a, b)
+  require given.makes(held, a.contents[..i]), other.makes(other_held, b.contents[..j])
+  claim if given.is_like(other, equal) { held == other_held }
+
+  :whole(parts) = held else return
+  :whole(other_parts) = other_held else return
+  if given is :group(_) and given.is_like(other, equal) {
+    prove every k, part in parts { part == other_parts[k] }
+  }
 }

@@ -88,3 +88,9 @@ proof fn leads_on_at(start: Schema, first: [Step], middle: Schema, second: [Step
     leads_on_at(start, first, middle, earlier, moved(path, to, from))
   }
 }
+
+proof fn still_nested(start: Schema, steps: [Step], at: Int, before: Schema) {
+  require 0 <= at < steps.size
+  require start.leads_to(steps[..at], before), start.stays_nested_for(steps[..at])
+  claim start.stays_nested_for(steps[..at + 1])
+}
