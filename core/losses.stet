@@ -76,15 +76,7 @@ fn lost(reading: Usage, dropping: Usage) -> List<(Size, Size)> {
 
   var found = List<(Size, Size)>()
   for reader, work in reading.works {
-    invariant every earlier in 0..reader {
-      every dropper: Size {
-        if is_found(reading, earlier, dropping, dropper) { found.has((earlier, dropper)) }
-      }
-    }
-
     read = work.effect.reads + work.members.keys()
-    prove (every origin in work.effect.reads { read.has(origin) })
-      and every origin in work.members { read.has(origin) }
     droppers = Set.of(dropping.droppers_of(read)).keys()
     prove every dropper: Size {
       if is_found(reading, reader, dropping, dropper) { droppers.has(dropper) }

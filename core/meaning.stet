@@ -165,12 +165,6 @@ pub proof fn stays_alike(a: [Step], b: [Step], step: Step) {
   } by {
     same_argument(start, a, place.path, b, place.path)
   }
-
-  prove every start: Schema {
-    every place: Place {
-      content(start, a + [step], place.path) == content(start, b + [step], place.path)
-    }
-  }
 }
 
 // A branch can run the other's adjusted steps with no repeats, if each shared one was canceled.

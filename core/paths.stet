@@ -209,15 +209,7 @@ pub proof fn one_order(a: [List<u8>], b: [List<u8>]) {
   require every place: Place { a.has(place.path) == b.has(place.path) }
   claim identical(a, b)
 
-  prove every path in a { b.has(path) } by {
-    spec place = Place { path }
-    prove a.has(place.path) == b.has(place.path)
-  }
+  prove every path in a { b.has(path) }
 
-  prove every path in b { a.has(path) } by {
-    spec place = Place { path }
-    prove a.has(place.path) == b.has(place.path)
-  }
-
-  same_members_sorted(a, b, (x, y) => x.less(y))
+  prove every path in b { a.has(path) }
 }

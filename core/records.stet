@@ -49,6 +49,7 @@ pub type BadRecord =
 pub fn Converter.new(schema: Schema, steps: [Step]) -> Converter fails BadStep {
   // It writes each path that the steps leave, from the slot that has that path's content.
   claim if succeeds { result.follows(schema, steps) }
+  claim if succeeds { has_no_repeats(steps) }
 
   final = schema.after(steps)
 
@@ -186,6 +187,7 @@ fn Converter.run_writes(self, edit slots: List<Tree>, functions: pure fn(Str, [T
   }
 
   for at, write in @writes {
+    // The slots so far have the values that their contents stand for.
     invariant slots.size == @inputs.size + at
     invariant every fields: Map<Path, Tree> {
       if are_inputs(old slots, @inputs, fields) { are_values(slots, @contents, fields, functions) }

@@ -9,7 +9,6 @@ pub proof fn members_are_inside(start: Schema, history: [Step], root: [u8]) {
     found.has(place.path) == exists(start, history, joined(root, place.path))
   }
 
-  unfold members(start, history, root)
   prove every place: Place {
     found.has(place.path) == exists(start, history, joined(root, place.path))
   } by {
@@ -21,11 +20,6 @@ pub proof fn members_are_inside(start: Schema, history: [Step], root: [u8]) {
 proof fn has_tail(all: [List<u8>], root: [u8], tail: [u8]) {
   claim all.filter(path => inside(path, root)).map(path => path[root.size + 1..]).has(tail)
     == all.has(joined(root, tail))
-
-  prove inside(joined(root, tail), root) and joined(root, tail)[root.size + 1..] == tail
-  prove every path in all {
-    if inside(path, root) { path == joined(root, path[root.size + 1..]) }
-  }
 }
 
 proof fn is_place(start: Schema, history: [Step], path: [u8]) {
@@ -52,13 +46,6 @@ proof fn has_moved(all: [List<u8>], from: [u8], to: [u8], target: [u8]) {
     }
 
   if within(target, to) { paths.round_trip(target, to, from) }
-  prove every path in all {
-    if within(path, from) {
-      within(moved(path, from, to), to) and moved(moved(path, from, to), to, from) == path
-    }
-  } by {
-    if within(path, from) { paths.round_trip(path, from, to) }
-  }
 }
 
 // Two paths that have the same contents, all the way down, give a function the same thing.
@@ -75,6 +62,4 @@ pub proof fn same_argument(start: Schema, a: [Step], one: [u8], b: [Step], other
   paths.one_order(members(start, a, one), members(start, b, other))
   unfold argument(start, a, one)
   unfold argument(start, b, other)
-  prove parts(start, a, one, members(start, a, one))
-    == parts(start, b, other, members(start, a, one))
 }

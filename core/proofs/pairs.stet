@@ -39,20 +39,7 @@ proof fn keeps_argument(start: Schema, past: [Step], a: Step, root: [u8]) {
   require is_clear(a.action, root)
   claim argument(start, past + [a], root) == argument(start, past, root)
 
-  prove every place: Place {
-    content(start, past + [a], joined(root, place.path))
-      == content(start, past, joined(root, place.path))
-  } by {
-    keeps_content(start, past, a, root, joined(root, place.path))
-  }
-
-  keeps_content(start, past, a, root, root)
   meaning.same_argument(start, past + [a], root, past, root)
-}
-
-proof fn keeps_content(start: Schema, past: [Step], a: Step, root: [u8], path: [u8]) {
-  require is_clear(a.action, root), within(path, root)
-  claim content(start, past + [a], path) == content(start, past, path)
 }
 
 proof fn same_at(start: Schema, past: [Step], a: Step, b: Step, path: [u8]) {
@@ -78,25 +65,7 @@ proof fn carried_argument(start: Schema, past: [Step], a: Step, from: [u8], to: 
   require are_apart(root, to), not inside(from, root)
   claim argument(start, past + [a], moved(root, from, to)) == argument(start, past, root)
 
-  prove every place: Place {
-    content(start, past + [a], joined(moved(root, from, to), place.path))
-      == content(start, past, joined(root, place.path))
-  } by {
-    moved_member(root, place.path, from, to)
-    carried(start, past, a, from, to, joined(root, place.path))
-  }
-
-  carried(start, past, a, from, to, root)
   meaning.same_argument(start, past + [a], moved(root, from, to), past, root)
-}
-
-proof fn moved_member(root: [u8], tail: [u8], from: [u8], to: [u8]) {
-  require are_apart(root, to), not inside(from, root)
-  claim not within(joined(root, tail), to)
-  claim moved(joined(root, tail), from, to) == joined(moved(root, from, to), tail)
-
-  prove within(joined(root, tail), root)
-  prove within(joined(root, tail), from) == within(root, from)
 }
 
 // A path is inside a moved root just if it was inside that root before the move.
@@ -322,8 +291,6 @@ proof fn needless_at(start: Schema, past: [Step], done: Step, step: Step, path: 
     or (done.action == step.action and not builds_on_itself(step.action))
   require step.action is not :move(_, _), not adds_to_argument(step.action)
   claim content(start, past + ([done] + [step]), path) == content(start, past + [done], path)
-
-  prove identical(past + ([done] + [step]), past + [done] + [step])
 
   keeps_arguments(start, past, done, step)
 }

@@ -209,13 +209,6 @@ proof fn gives_argument(
 ) {
   require are_values(slots, contents, fields, functions), given.makes(held, contents[..slots.size])
   claim identical(value_of(held, fields, functions), given.given(slots))
-
-  :group(members) = given else return
-  :whole(parts) = held else return
-  spec items = parts.map(each => item(each.path, value_of(each.held, fields, functions)))
-  prove parts.size == members.size
-  prove every k, member in members { identical(items[k], member.item(slots)) }
-  prove identical(items, members.map(each => each.item(slots)))
 }
 
 proof fn same_calls(a: Converter, i: Size, b: Converter, j: Size, equal: Set<(Size, Size)>) {
@@ -228,38 +221,5 @@ proof fn same_calls(a: Converter, i: Size, b: Converter, j: Size, equal: Set<(Si
     a.contents[i] is :computed(_, _, one)
       and b.contents[j] is :computed(_, _, other)
       and one == other
-  }
-
-  :call(_, given) = a.writes[i - a.inputs.size].formula else return
-  :call(_, others) = b.writes[j - b.inputs.size].formula else return
-  :computed(_, _, one) = a.contents[i] else return
-  :computed(_, _, other) = b.contents[j] else return
-  if not are_equal(equal, a, b) or given.size != others.size { return }
-  prove every k, each in given {
-    if each.is_like(others[k], equal) { one[k] == other[k] }
-  } by {
-    same_given(a, i, each, one[k], b, j, others[k], other[k], equal)
-  }
-}
-
-proof fn same_given(
-  a: Converter,
-  i: Size,
-  given: Argument,
-  held: Content,
-  b: Converter,
-  j: Size,
-  other: Argument,
-  other_held: Content,
-  equal: Set<(Size, Size)>,
-) {
-  require i < a.contents.size, j < b.contents.size, are_equal(equal, a, b)
-  require given.makes(held, a.contents[..i]), other.makes(other_held, b.contents[..j])
-  claim if given.is_like(other, equal) { held == other_held }
-
-  :whole(parts) = held else return
-  :whole(other_parts) = other_held else return
-  if given is :group(_) and given.is_like(other, equal) {
-    prove every k, part in parts { part == other_parts[k] }
   }
 }
