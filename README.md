@@ -47,8 +47,8 @@ A record is a JSON object, and a nested object is a *group*. A path joins names 
 
 | Action | Reads | Writes | Removes |
 |-|-|-|-|
-| `:add(path, type, source)`, for a new field | the source's fields | path | |
-| `:set(path, type, source)`, for an existing one | the source's fields | path | |
+| `:add(path, type, source)`, for a new field | the source's paths | path | |
+| `:set(path, type, source)`, for an existing one | the source's paths | path | |
 | `:add_group(path)` | | path | |
 | `:move(from, to)` or `rename(from, name)`, for a field or a group | from | to | from |
 | `:drop(path)`, for a field or a group | | | path |
@@ -58,6 +58,40 @@ A source is `:constant(value)`, `:field(path)` or `:call(name, paths)`, which ca
 Each step has an id. Keep it when you copy a step to the other branch, and give different steps different ids.
 
 `schema.after(steps)` checks one list and returns the schema that it leads to, and `Converter(schema, steps)` runs it on records.
+
+### Passing a group
+
+Any argument of a function can be a group. The function gets it as one JSON object, as it is just before the step, and laid out as in a converted record:
+
+```stet
+import json
+import you/catchup { Converter, Schema, Step }
+
+fn functions(name: Str, arguments: [json.Tree]) -> json.Tree? {
+  match (name, arguments) {
+    ("format", [address]) => {
+      city = try address.at("city").as_text()
+      :text("{city}, {address.at("zip").as_text() else "no zip"}")
+    }
+    else => none
+  }
+}
+
+fn main() {
+  schema = Schema([("address.city", :text), ("address.zip", :optional(:text))])
+  step = Step { id: "1", action: :add("label", :text, :call("format", ["address"])) }
+  record = json.parse(`{"address":{"city":"Oslo"}}`).tree()
+  Console.print(Converter(schema, [step]).convert(record, functions).json())
+}
+```
+
+Here `format` is given `{"city":"Oslo","zip":null}`, and that prints:
+
+    {"address":{"city":"Oslo","zip":null},"label":"Oslo, no zip"}
+
+The field that the step writes may be inside the group. A group can't be copied to a field with `:field`.
+
+The argument follows the group if the other branch renames or moves it. But **the step reads everything in the group, and the names too,** so it conflicts with any change that the other branch makes inside it, even a rename or a new field. Pass the fields one by one where a function needs just a few.
 
 ## Catching up
 
@@ -74,7 +108,7 @@ A conflict has both steps, as their authors wrote them, and a reason.
 | Reason | The two steps |
 |-|-|
 | `:dropped` | One drops something that the other reads, writes, moves or adds to. |
-| `:stale_read` | One changes a field that the other reads. |
+| `:stale_read` | One changes a field that the other reads, or adds, renames or moves something in a group that the other passes. |
 | `:both_write` | Both change the same field, or put different things at the same path. |
 | `:both_move` | Both move the same thing, to different places. |
 | `:cycle` | Each moves a group into the other's. |
@@ -82,7 +116,7 @@ A conflict has both steps, as their authors wrote them, and a reason.
 
 Settle the first conflict first. Later ones may follow from it, and it can hide others. It can't hide the drop of a field that's read.
 
-Each step is compared with each of the other branch's. Two branches of 2,000 steps merge in about a quarter of a second, and two of 20,000 in about 25 seconds. If most of their pairs conflict, the list of conflicts is as large: a million take about 400 MB.
+Each step is compared with each of the other branch's. Two branches of 2,000 steps merge in about a quarter of a second, and two of 20,000 in about 25 seconds. If most of their pairs conflict, the list of conflicts is as large: a million take about 400 MB. A step that passes a group costs as much as one that passes each of its fields: 2,000 that each pass 500 fields merge in about a second, with 100 MB.
 
 ## Settling conflicts
 
@@ -123,9 +157,11 @@ A ruling names the two steps by id, whichever branch each is on. The rulings can
 |-|-|
 | `:prefer(a, over: b)` | A's work stands, and B is overruled. What B added goes, and what it moved ends up as A alone would have left it. A drop can't be overruled, and a set only if A drops its field or replaces it without reading it. Two sets that do the same thing count as one step instead. |
 | `:keep_both(a, b, name: name)` | For two steps that put different things at one path. B's takes the new name, in the same group. |
-| `:recompute(b, after: a)` | For when A sets a field that B's source reads. Every installation ends up as if it had run A and then B. |
+| `:recompute(b, after: a)` | For when A sets a field that B's source reads, by itself or in a group. Every installation ends up as if it had run A and then B. |
 
 Later steps follow whatever a ruling moves. One that clashes with a ruling's work, as by reading a field that it removed or recomputed, conflicts with the other branch's step in that ruling. So settling a conflict can bring up new ones, and each needs a ruling of its own.
+
+If A adds, renames or moves something in a group that B passes, B can't be recomputed, so one of them has to be preferred. A field that B added to a passed group is moved out while it's recomputed, to the top of the record, under the id of the step that moves it. That name has to be free.
 
 A catch-up list may then hold steps that neither branch wrote, with ids like the one above, which are the same on every merge. Don't give your own steps such ids. The list also has the other branch's `overruled` ids, which are recorded as applied, like those that are `already_done`. Pass the same rulings to every later merge, and **don't change one once an installation has caught up by it.** A ruling whose steps don't conflict, or aren't there, changes nothing and is listed in the plan's `unused`.
 
@@ -144,6 +180,8 @@ Two branches of 2,000 steps, with a ruling for each of 2,000 conflicts, merge in
 
 ### Conflicts that no ruling can settle
 
+Here too, a step that passes a group reads each field in it.
+
 - Two steps that share an id.
 - A drop, and a set that reads the dropped field to change another, as with `drop fax` and `name = join(name, fax)`.
 - Two different sets of one field that both read it, as with `price = double(price)` and `price = add_tax(price)`.
@@ -155,18 +193,18 @@ A ruling's own work can lead to these too, where another ruling on the first con
 
 ## What's proved and what's tested
 
-The proofs speak of a path's *content*, by the account of each action in core/meaning.stet: which original field or constant it holds, or which function of which arguments, and with what type. They cover the calls that return.
+The proofs speak of a path's *content*, by the account of each action in core/meaning.stet: which original field or constant it holds, or which function of which arguments, and with what type. An argument that's a group stands for the path and the content of all that's in it at that step. They cover the calls that return.
 
 Whenever `merge` returns catch-up lists, it's proved that:
 - Both routes leave the same content at every path, and lead to the plan's schema.
 - No id appears twice in a branch followed by its catch-up list.
 - Each of the other branch's ids is in the installation's own list, in its catch-up list or in `already_done`.
-- A step that builds on its own field, as `total = add(tax, total)` does, is always in the installation's own list or its catch-up list.
+- A step that builds on its own field, as `total = add(tax, total)` and `address.city = f(address)` do, is always in the installation's own list or its catch-up list.
 
 Of conflicts, it's proved that:
-- If one branch drops something that the other reads, `merge` lists both steps as `:dropped`, whatever either has renamed it to, and whatever else conflicts. The exception is a read that the dropping branch made too, by the same step on the same fields. Working out which steps with different ids are the same is only tested, and that decides both this exception and whether a field that both branches added is one field.
+- If one branch drops something that the other reads, even inside a group that it passes, `merge` lists both steps as `:dropped`, whatever either has renamed it to, and whatever else conflicts. The exception is a read that the dropping branch made too, by the same step on the same fields. Working out which steps with different ids are the same is only tested, and that decides both this exception and whether a field that both branches added is one field.
 - The list isn't empty, has the steps as they were written, is in order, and has no pair twice.
-- When two steps with different ids are compared, one is only skipped if it's the same move as the other, or if running it too would change nothing. Two that build on a field in the same way conflict.
+- When two steps with different ids are compared, one is only skipped if it's the same move as the other, or the same add to a group that it passes, or if running it too would change nothing. Two that build on a field in the same way conflict.
 
 With rulings, it's proved that:
 - Each of the other branch's ids is in the installation's own list, in its catch-up list, in `already_done` or in `overruled`.
@@ -178,11 +216,12 @@ That both routes of a merge with rulings lead to the same schema, compute each f
 Of schemas and records, it's proved that:
 - `schema.after(steps)` has just the fields, groups and types that the account gives, and nothing is ever inside a field.
 - A Converter is set up to write just those fields and groups, each field with the content that the account gives.
-- Given the values of a record's fields, it works out the value that each content stands for, and refuses a function's result that doesn't fit its type. That's proved with the functions that this package's demo and script pass, and not with yours.
+- For a group that's passed, it lists just the fields and groups that are inside it before the step, sorted by path, each field with its content at that point.
+- Given the values of a record's fields, it works out the value that each content stands for, and refuses a function's result that doesn't fit its type. That's proved with the functions that this package's demo and scripts pass, and not with yours.
 - A member that the schema doesn't have is refused, however deep its group is.
 - A type that's said to include another holds all of its values.
 
-The proofs stop at the JSON itself. Joining names into paths and splitting them again, finding a field's value in the record, checking it against its type and putting it in the converted record are only tested, with each kind of type and with awkward names.
+The proofs stop at the JSON itself. Joining names into paths and splitting them again, finding a field's value in the record, checking it against its type and putting it in the converted record, or in the object that a function gets for a group, are only tested, with each kind of type and with awkward names.
 
 Every merge checks, as it runs, that each catch-up list is valid for its schema, and that both lead to the same one.
 
