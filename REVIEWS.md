@@ -1,0 +1,38 @@
+# Reviews
+
+## 2027-01-07, at 4734278
+
+I called the package from a program that isn't committed. It ran several hundred thousand random merges, with rulings and passed groups, between two and three installations, some of which caught up part of the way through a branch. I also tried awkward names, numbers at the edge of an int, saved steps, a record of 50,000 fields and 2,000 rulings on one step.
+
+Nothing panicked or was slow, and the two routes of one merge always gave the same record. I found no bug without rulings. Each bug below needs one.
+
+### Bugs
+
+**1. A later merge skips a step and gives the wrong value, with no conflict, even against a ruling.** The schema has the int `price`, and the record is `{"price":10}`. Ann's a1 sets `price = double(price)`, and Bo's b1 sets `price = 7`. The ruling is to recompute a1 after b1. A shop that ran a1 catches up with Bo, and so has the history a1, b1, a1/redone-for/b1. Ann, who hasn't caught up, then writes a2, `price = 7`. Merge the shop's history with a1, a2.
+- Right: b1 and a2 conflict, as they do for Bo's installation, which has applied the same steps in the order b1, a1. With a second ruling, to prefer a2 over b1, `price` is 7, as it is for Bo's. Ann wrote a2 after a1, and nothing overrules it (NOTES.md, rule 4).
+- It did: merged, with or without the second ruling, and listed the rulings as unused. The shop is told that a2 is already done, and keeps 14. Ann's installation runs a1/redone-for/b1, which doubles her 7 to 14. So the price depends on which installation she merges with. If a2 sets 8 instead, the conflict is reported.
+
+**2. A step that's listed as overruled still writes its field.** The schema has the ints `cost`, `price` and `total`, and the record is `{"cost":1,"price":50,"total":999}`. Ann's a1 sets `price = double(cost)`, and a2 sets `total = 0`. Bo's b1 sets `total = double(price)`, and b2 sets `cost = add_one(cost)`. The rulings, each for the first conflict that's left, are: recompute b1 after a1, recompute a1 after b2, prefer a2 over b1, and prefer b2 over a2.
+- Right: a refusal, as `:lost(total)`. Both steps that set `total` are overruled, and every installation has overwritten the 999.
+- It did: merged, and listed both b1 and a2 as overruled. But Ann's list runs b1/redone-for/a1/redone-for/b2, and `total` ends as 8 on both routes, which is b1's value.
+
+**3. Copying an unrelated step to both branches hides the drop of a field that's read.** The schema has the texts `name` and `fax`. Ann's a1 renames `name` to `telefax`, and a2 drops `fax`. Bo's b1 renames `fax` to `telefax`, and b2 renames it back. Both branches end with the same step s1, which adds `z = "0"`. The ruling is to prefer a1 over b1.
+- Right: a2 and b2 conflict, as `:dropped`, since no ruling names b2 and nobody has caught up. That's rule 5 in NOTES.md, and its own example. It's also the answer without s1, or with s1 first.
+- It did: merged, and Bo's installation drops `fax`.
+
+**4. A good ruling is refused for a false reason, which hides the conflict that needs settling.** The schema has the text `state`. Ann's a1 adds `status = "new"`, Bo's b1 adds `status = "paid"`, and Cy's c1 renames `state` to `status`. The rulings are to keep both a1 and b1, with the name `billing`, and to keep both a1 and c1, with the name `shipping`. Bo catches up with Ann, and then his history is merged with c1.
+- Right: b1 and c1 conflict, as they do if c1 is an add. With a ruling for that pair too, the refused ruling is accepted.
+- It did: failed with `can't keep both a1 and c1, with the name "shipping" for c1's: it doesn't fit their conflict, in which each moves a group into the other`. There are no groups. The same rulings merge Ann's history with Cy's, so the user may be told to mend a ruling that an installation has caught up by.
+
+**5. Two steps of one branch are listed as conflicting, after every conflict was settled.** The schema has the text `fax`. Ann's a1 adds `line = f(fax)`, a2 drops `fax`, and a3 sets `line = trim(line)`. Bo's b1 sets `fax = clean(fax)`. The rulings prefer b1 over a1, a2 over b1, and b1 over a3, and they merge the two branches. A shop that ran only a1 and a2 catches up with Bo, and then its history is merged with Ann's, whether or not she has caught up.
+- Right: a merge, with a3 overruled, since a ruling says so.
+- It did: listed a1 and a3 as `:dropped`. Ann wrote both, and neither drops anything. A further ruling, to prefer a1 over a3, gets past it.
+
+### For the owner to decide
+
+Each of these was tried, and is either documented or not ruled out.
+- **Recomputing overwrites what the application has stored since.** If Bo's step set `price = double(cost)`, and a user then edited a price to 555, recomputing that step replaces the 555. README.md doesn't warn of it.
+- **With three branches, a step that was recorded as applied can come back in a later catch-up list.** a1 and b1 both add `n = f(a)`, so Ann records b1 as already done. Cy's c1 renames `old` to `n`, and he catches up with Bo, keeping both, with the name `k` for b1's. Ann then merges with Cy, keeping both, with the name `j` for a1's. Her list runs b1, and she gets both `j` and `k`. A caller that skips the ids that it has recorded would end up with the wrong schema.
+- **Adding `address.country` against `label = format(address)` can only be settled by dropping one of the two fields,** with whatever was stored in it. This is the open question in NOTES.md.
+- **Some plain conflicts can't be settled at all,** such as `drop fax` against `name = join(name, fax)`. Those installations can never catch up. README.md lists these.
+- **A field that both branches added alike is lost if either drops it, and a doubling that both made in the same several steps is made once.** Neither gives a conflict. README.md warns of both, and the owner has made them rules.
