@@ -193,39 +193,39 @@ A ruling's own work can lead to these too, where another ruling on the first con
 
 ## What's proved and what's tested
 
-The proofs speak of a path's *content*, by the account of each action in core/meaning.stet: which original field or constant it holds, or which function of which arguments, and with what type. An argument that's a group stands for the path and the content of all that's in it at that step. They cover the calls that return.
+core/meaning.stet defines what each action does to a record, and the proofs rest on that definition. They cover the calls that return. Each is about one merge, so none says that installations which catch up at different times, or with different partners, end up alike.
 
 Whenever `merge` returns catch-up lists, it's proved that:
-- Both routes leave the same content at every path, and lead to the plan's schema.
+- Both installations end up with the same fields, each computed in the same way from the original record.
 - No id appears twice in a branch followed by its catch-up list.
 - Each of the other branch's ids is in the installation's own list, in its catch-up list or in `already_done`.
 - A step that builds on its own field, as `total = add(tax, total)` and `address.city = f(address)` do, is always in the installation's own list or its catch-up list.
 
-Of conflicts, it's proved that:
-- If one branch drops something that the other reads, even inside a group that it passes, `merge` lists both steps as `:dropped`, whatever either has renamed it to, and whatever else conflicts. The exception is a read that the dropping branch made too, by the same step on the same fields. Working out which steps with different ids are the same is only tested, and that decides both this exception and whether a field that both branches added is one field.
+Every merge also checks, as it runs, that each catch-up list is valid for its schema and leads to the plan's, and panics if not.
+
+Of `merge`'s conflicts, it's proved that:
+- If one branch drops something that the other reads, even inside a group that it passes, both steps are listed as `:dropped`. No rename or other conflict can hide that. The exception is a read that the dropping branch made too, by the same step on the same fields. Which steps with different ids count as the same, and so which added fields are one field, is only tested.
 - The list isn't empty, has the steps as they were written, is in order, and has no pair twice.
-- When two steps with different ids are compared, one is only skipped if it's the same move as the other, or the same add to a group that it passes, or if running it too would change nothing. Two that build on a field in the same way conflict.
+- When two steps with different ids are compared, one is only skipped if running it too would change nothing, or is impossible, as with the same move twice. Two that build on a field in the same way conflict.
 
 With rulings, it's proved that:
-- Each of the other branch's ids is in the installation's own list, in its catch-up list, in `already_done` or in `overruled`.
+- Each of the other branch's ids is in the installation's own list, in its catch-up list, in `already_done` or in `overruled`. It isn't proved that a step listed as done was done, or that an overruled step's work is gone.
 - The list of conflicts isn't empty, has steps from the two lists that you passed, is in order, and has no pair twice.
-- Between branches that share no id, a drop of something that the other reads is listed as `:dropped` unless a ruling names the reading step. That has the same exception as above, and leaves out steps that rulings made. Which steps count as the same, and which were made by rulings, is only tested.
+- A drop of something that the other branch reads is listed as `:dropped` unless a ruling names the reading step, with the same exception as above. This is only proved of steps that authors wrote, on branches that share no id. So it doesn't cover branches once a step has been copied between them, by hand or by catching up.
 
-That both routes of a merge with rulings lead to the same schema, compute each field in the same way and have no id twice is checked on every call, and the merge panics if they don't. It's proved that this check passes no routes that differ. That the rulings always pass it is only tested.
+Every merge with rulings checks, as it runs, that both installations end up with the same fields, computed in the same way, and run no id twice. It panics if not. The check is proved to miss no difference, but that it never panics is only tested.
 
 Of schemas and records, it's proved that:
-- `schema.after(steps)` has just the fields, groups and types that the account gives, and nothing is ever inside a field.
-- A Converter is set up to write just those fields and groups, each field with the content that the account gives.
-- For a group that's passed, it lists just the fields and groups that are inside it before the step, sorted by path, each field with its content at that point.
-- Given the values of a record's fields, it works out the value that each content stands for, and refuses a function's result that doesn't fit its type. That's proved with the functions that this package's demo and scripts pass, and not with yours.
+- `schema.after(steps)` has just the fields, groups and types that the steps leave, and nothing is ever inside a field.
+- A Converter is set up to write just those fields and groups, each field from the source that the steps give it.
+- For a group that's passed, it picks out just the fields and groups that are inside it before the step, sorted by path, as they are at that point.
+- Given the values of a record's fields, it works out each new value as the steps say, and refuses a function's result that doesn't fit its type. That's proved with the functions that this package's demo and scripts pass, and not with yours.
 - A member that the schema doesn't have is refused, however deep its group is.
-- A type that's said to include another holds all of its values.
+- If one type is judged to hold all of another's values, it does. That a step is refused when its copy or constant doesn't fit is only tested.
 
 The proofs stop at the JSON itself. Joining names into paths and splitting them again, finding a field's value in the record, checking it against its type and putting it in the converted record, or in the object that a function gets for a group, are only tested, with each kind of type and with awkward names.
 
-Every merge checks, as it runs, that each catch-up list is valid for its schema, and that both lead to the same one.
-
-These are only tested, by examples and on random branches against a separate model:
+These are only tested, without rulings, by examples and on random branches against a separate model:
 - Branches that keep out of each other's way do merge. A `merge` that found a conflict in every pair would pass the proofs.
 - An adjusted step acts on the fields that its author meant.
 - The first conflict's reason is true of its two steps.
@@ -234,11 +234,11 @@ These are only tested, by examples and on random branches against a separate mod
 - Merging again with whole histories gives the answer for the new work, whether one side has caught up or both have.
 - Three installations that catch up with each other in any order run no id twice, and agree once they've applied the same steps.
 
-So are these, for rulings:
+With rulings, the rules below are only tested, and **REVIEWS.md lists known bugs.** In those, a later merge skips a step, an overruled step still writes its field, a dropped read is missed, a good ruling is refused, or a settled conflict comes back.
 - A ruling that fits is carried out as it says, and one that doesn't is refused. Refusing every ruling would pass the proofs.
 - No step takes effect twice, and only a step that a ruling overrules is undone. The model leaves out branches with steps that count as one, and rulings against a step that stands in another, which have examples.
 - Swapping the branches swaps the answer, and neither the order of the rulings nor an unused one changes it.
-- Merging again with whole histories and the same rulings gives the answer for the new work, and lists no step that a ruling made in a conflict. The one exception is a drop after a ruling did a reading step's work, which NOTES.md describes.
+- Merging again with whole histories and the same rulings gives the answer for the new work, and lists no step that a ruling made in a conflict. The tests allow for a drop after a ruling did a reading step's work, which NOTES.md describes.
 - The list of conflicts that no ruling can settle is right for any two steps from a sample of each kind.
 
 Building a schema from its fields, accepting good steps and records, and the other reasons to refuse bad ones are only tested too.
