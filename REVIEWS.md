@@ -36,3 +36,34 @@ Each of these was tried, and is either documented or not ruled out.
 - **Adding `address.country` against `label = format(address)` can only be settled by dropping one of the two fields,** with whatever was stored in it. This is the open question in NOTES.md.
 - **Some plain conflicts can't be settled at all,** such as `drop fax` against `name = join(name, fax)`. Those installations can never catch up. README.md lists these.
 - **A field that both branches added alike is lost if either drops it, and a doubling that both made in the same several steps is made once.** Neither gives a conflict. README.md warns of both, and the owner has made them rules.
+
+## 2027-01-07, at c431f91
+
+I looked where the review above didn't, again from a program that isn't committed. That review's bugs are still there, and I don't repeat them. I ran a few million random cases, and tried these by hand or at random:
+- Functions that have no answer for some arguments, which gave bug 1.
+- Installations that met three branches in different orders, and were then merged with each other, which gave bugs 2 and 3.
+- Where each field ends up, and which step wrote it last, when a step that stands in one ruling is overruled by another. Most of what that found is bug 2 above, or the first point for the owner below.
+- Catch-up lists that were only run partway, two authors who catch up with old copies of each other's history, and leaving out the rulings that a second merge of two branches lists as unused. These showed nothing wrong.
+- Rule 9, against the package at f3b09e7, before groups could be passed. It gave the same lists, conflicts, refusals and records for 450,000 pairs of branches.
+- Saving and running odd constants such as `1e400` and `-0`, names such as `0` and `-`, and random branches of up to 1,900 steps with up to 227,000 conflicts. Nothing was wrong or slow.
+
+Nothing panicked, and I found no bug without rulings.
+
+### Bugs
+
+**1. After two recomputes of one step, one branch's installations can't convert their records.** The schema has the ints `start` and `end`, and the record is `{"start":10,"end":25}`. Ann's a1 sets `start = to_ms(start)`, and a2 sets `end = to_ms(end)`, each of which multiplies by 1,000. Bo's b1 adds `length = span(start, end)`, which subtracts, and has no answer if the end is before the start. The rulings are to recompute b1 after a1, and after a2. It takes both to settle the conflicts and keep `length`.
+- Right: both installations get `{"end":25000,"length":15000,"start":10000}` (NOTES.md, rule 2). The record is good, and so are the arguments that `span` gets before Ann's steps and after them.
+- It did: merged, and Ann's installation gets that record. Bo's list is a1, b1/redone-for/a1, a2, b1/redone-for/a2, so it calls `span(10000, 25)`, for a value that it's about to overwrite. The conversion fails with `step b1/redone-for/a1: span gave no result`.
+
+**2. Two installations that applied the same steps by the same rulings get different schemas, and then can't be merged.** The schema has the text `paid`, and the record is `{"paid":"yes"}`. Ann's a1 adds `status = f(paid)`, Bo's b1 adds `status = "new"`, and Cy's c1 sets `paid = "no"`. The rulings are to keep both a1 and b1, with the name `stage`, and to prefer c1 over a1. Ann catches up with b1 and then c1. Cy catches up with b1 and then a1.
+- Right: Bo's field has one name on both, as each has applied b1 and c1 with a1 overruled. Failing that, merging their histories brings them together.
+- It did: all four merges succeeded, but Ann has `{"paid":"no","stage":"new"}` and Cy has `{"paid":"no","status":"new"}`. Merging their histories lists b1 as conflicting with b1, as `:same_id`, and each kind of ruling on that pair is refused.
+
+**3. Two installations that agree can't be merged, since a step is listed as conflicting with itself.** The schema has the ints `cost` and `price`. Ann's a1 sets `price = double(cost)`, Bo's b1 sets `cost = 5`, and Cy's c1 sets `price = triple(cost)`. The rulings are to recompute a1 after b1, to recompute c1 after b1, and to prefer c1 over a1. Ann catches up with b1 and then c1, and Cy with b1 and then a1. Both now have `{"cost":5,"price":15}`. Merge their histories.
+- Right: a merge that leaves both as they are. Every conflict has its ruling, and b1 is the same step in both histories.
+- It did: listed `b1 (set cost: int = 5) conflicts with b1 (set cost: int = 5): both write to the same path`. Each kind of ruling on that pair is refused, so neither can catch up with the other's history. It also happens with nothing but recomputes, if c1 sets `price = g(price)` and is recomputed after a1 and after b1.
+
+### For the owner to decide
+
+- **An overruled move comes back if the step that was preferred is overruled too, but it's still listed as overruled.** Ann's a1 moves `fax` to `contact.fax`. Bo's b1 renames `fax` to `telefax`, and b2 drops `contact`. Prefer a1 over b1, and b2 over a1. Both moves are listed as overruled, yet the field ends as `telefax`. That may be the best place for it, but README.md doesn't say that it can happen. It needs no recompute, unlike bug 2 in the review above.
+- **With three branches, a step that was listed as overruled can run later,** as one that was already done can in the review above. Ann's a1 sets `x = f(y)`, Bo's b1 adds `n = g(x)`, and Cy's c1 sets `x = h(z)`. Recompute b1 after a1, prefer c1 over b1, and prefer a1 over c1. Ann catches up with b1 and then c1, and has `n`. Cy catches up with b1 and then a1, and records b1 as overruled. When he then catches up with Ann, his list runs b1. If Bo catches up with Ann and is merged with Cy before that, the ruling to prefer a1 over c1 is refused as `:lost(n)`, though both of the others have caught up by it.
