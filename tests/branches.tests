@@ -15,6 +15,16 @@ pub fn Branch.try_step(edit self, take step: Step) {
   @steps.push(step)
 }
 
+pub fn Branch.of(steps: [Step]) -> Branch {
+  var branch = Branch { state: model.common() }
+  for step in steps { branch.try_step(step) }
+  branch
+}
+
+pub fn Branch.agrees_with(self, other: Branch) -> Bool {
+  @state.description() == other.state.description() and @state.record() == other.state.record()
+}
+
 // Adds up to five steps. Some are the other branch's, with or without their ids.
 pub fn Branch.grow(edit self, prefix: Str, other: [Step], edit rng: random.Rng) {
   target = @steps.size + rng.below(6)
@@ -122,6 +132,19 @@ pub const group_actions: List<Action> = [
   :move("h", "m"),
   :drop("g.n"),
   :drop("g.k"),
+]
+
+// Steps that keep setting one field, often just as the other branch does.
+pub const set_actions: List<Action> = [
+  :set("a", :json, :constant(:text("0"))),
+  :set("a", :json, :call("f", ["a"])),
+  :set("a", :json, :call("f", ["ab"])),
+  :set("ab", :json, :constant(:null)),
+  :set("n", :json, :constant(:text("0"))),
+  :set("n", :json, :call("f", ["n"])),
+  :add("n", :json, :call("f", ["a"])),
+  :move("a", "n"),
+  :drop("n"),
 ]
 
 pub fn for_busy_branches(seed: u32, actions: [Action], check: fn(Branch, Branch, Outcome)) {

@@ -1,6 +1,6 @@
 // Random branches, with random rulings on their conflicts.
 
-import catchup { BadRuling, Conflict, Outcome, Ruling, Step }
+import catchup { Action, BadRuling, Conflict, Outcome, Ruling, Step }
 import random
 import ./branches {
   Branch, busy_actions, for_busy_branches, for_close_branches, for_random_branches, group_actions,
@@ -61,6 +61,14 @@ pub fn for_disputes(seed: u32, check: fn(Dispute, Answer)) {
   }
 
   for edit dispute in all { dispute.argue(edit rng, check) }
+}
+
+pub fn for_busy_disputes(seed: u32, actions: [Action], check: fn(Dispute, Answer)) {
+  var rng = random.new(~seed)
+  for_busy_branches(seed, actions, (left, right, _) => {
+    var dispute = Dispute { left, right }
+    dispute.argue(edit rng, check)
+  })
 }
 
 pub Dispute is Shown {
