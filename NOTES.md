@@ -13,6 +13,7 @@
 7. Swapping the two branches only swaps the answer.
 8. A function that's passed a group is given all of it and nothing else, as the record has it just before the step.
 9. Histories that pass no group give the answers that they gave before a group could be passed.
+10. Catching up partway through a branch never silently changes the records that an installation ends with.
 
 They hold whatever the rulings are.
 

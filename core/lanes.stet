@@ -2,6 +2,7 @@
 
 import ./meaning { interchangeable, keeps_id, run, still_builds }
 import ./pairs { Reason }
+import ./paths { Path }
 import ./rulings { Rulings }
 import ./schemas { Schema }
 import ./steps { Action, Step }
@@ -60,6 +61,7 @@ pub fn of(common: Schema, steps: [Step], book: Rulings) -> List<Lane> {
   }
 
   (authors, passers) = (book.authors(steps), common.group_passers(steps))
+  overwritten: Set<Text> = if book.is_empty() { Set() } else { overwritten_sets(steps) }
   var lanes = List<Lane>(), start = 0
   for at, step in steps {
     if authors[at] != authors[start] { start = at }
@@ -67,11 +69,34 @@ pub fn of(common: Schema, steps: [Step], book: Rulings) -> List<Lane> {
     lanes[start].push(Piece {
       ..Piece(step),
       is_made: book.that_made(step.id) is not none,
+      is_overwritten: overwritten.has(step.id),
       passes_group: passers.has(step.id),
     })
   }
 
   lanes
+}
+
+// A history doesn't say which of its sets a ruling went on to overwrite, so this finds their ids
+// again. It doesn't go by lanes, since those are split if the step that stood was already done.
+fn overwritten_sets(history: [Step]) -> Set<Text> {
+  var found = Set<Text>()
+  for work in history.chunks_by(step => rulings.owner_of(step.id)) {
+    var setters = Map<Path, Text>()
+    for step in work {
+      match step.action {
+        :set(path, _, _) => {
+          if setters.get(path) is some(id) { found.add(id) }
+          setters[path] = step.id
+        }
+        :move(from, to) => paths.move_keys(edit setters, from, to)
+        :drop(root) => _ = paths.drop_keys(edit setters, root)
+        :add(_, _, _) | :add_group(_) => {}
+      }
+    }
+  }
+
+  found
 }
 
 pub fn flatten(lanes: [Lane]) -> List<Step?> {

@@ -49,6 +49,9 @@ fn split_id(id: Str) -> (Str, Text)? {
   (subject, try (try encoded).percent_decode())
 }
 
+// The id of the step that a ruling made this one for, or its own if an author wrote it.
+internal fn owner_of(id: Str) -> Text { split_id(id)?.1 else id }
+
 // Puts rulings in the order of their ids, whatever order they came in.
 pub fn sorted(rulings: [Ruling]) -> List<Ruling> {
   rulings.sorted_by(ruling => {

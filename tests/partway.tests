@@ -4,7 +4,7 @@ import catchup { Action, Ruling, Step }
 import json
 import random
 import ./branches { Branch, busy_actions, group_actions, set_actions }
-import ./customers { Branches, double_price }
+import ./customers { Branches, apply, double_price, set, text }
 import ./disputes { answer, for_busy_disputes }
 
 const a1_again = Ruling.recompute("a1", after: "b1")
@@ -24,6 +24,18 @@ test "a later set isn't taken for one that an earlier catch-up recomputed a step
   expect branches.answer([a1_again]) == "b1 a2 both_write"
   expect branches.answer([a1_again, a2_wins]) == "price=7"
   expect branches.answer([a1_again, b1_wins]) == "price=14"
+}
+
+test "nor for a recomputed step that another has built on, when the step that stood is done" {
+  (copy_fax, clear_fax) = (set("name", :field("fax")), set("fax", text("none")))
+  early = [copy_fax, apply("upper", "name"), clear_fax]
+  rulings = [a1_again, :recompute("a2", after: "b1")]
+  branches = Branches {
+    ann: Branches(early, [clear_fax]).caught_up(rulings).ann,
+    bo: Branches(early + [copy_fax], []).ann,
+  }
+
+  expect branches.answer(rulings) == "a1 a4 both_write, a2 a4 both_write"
 }
 
 // An installation that ran `own`, and then caught up with each history. This is none if one of
@@ -49,14 +61,11 @@ test "catching up partway never silently changes the record that an installation
     var histories = [copy right[..=rng.below(right.size)], left, right]
     rng.shuffle(edit histories[1..])
     partway = caught_up_with(own, histories, dispute.rulings) else return
-    match outcome {
-      :merged(plan) => expect partway.agrees_with(dispute.left.caught_up(plan.left))
+    expect match outcome {
+      :merged(plan) => partway.agrees_with(dispute.left.caught_up(plan.left))
 
-      // A step whose work a ruling did is left out of the history, so a later drop doesn't meet it.
-      :conflicts(found) => expect found.all(
-        each => each.reason is :dropped
-          and not (partway.has(each.left.id) and partway.has(each.right.id))
-      )
+      // Catching up frees a drop from a read whose work a ruling did, as NOTES.md says.
+      :conflicts(found) => found.all(conflict => conflict.reason is :dropped)
     }
   })
 }
