@@ -56,3 +56,4 @@ They hold whatever the rulings are.
 - When only a ruling's work clashes, overruling its step gives up just the work that clashes. If b1 is recomputed after a1, and b2 then drops b1's field, preferring b2 over a1 cancels the recomputing. a1 still runs, and isn't listed as overruled.
 - A later step that renames or drops what a ruling moved follows it. If the preferred step itself moved the field, the later step conflicts with that step.
 - Two rulings for one pair are refused even if that pair doesn't conflict. A new name is only checked when its ruling is used.
+- A set doesn't count as the same step as one that a step was recomputed after. The exception is a history that an earlier version saved with the two counted as one, which shows in its having the recomputing but not the other's set. If the other history has since preferred that history's set, its work is put back there, under an id such as `b1/undone-for/a2`.

@@ -64,7 +64,7 @@ pub fn cross(
 
   groups = count_groups(common, left + right)
   (left_authors, right_authors) = (book.authors(left), book.authors(right))
-  var rows = lanes.of(common, left, book), columns = lanes.of(common, right, book)
+  var rows = lanes.of(common, left, right, book), columns = lanes.of(common, right, left, book)
   passes_group = lanes.pass_a_group(rows) or lanes.pass_a_group(columns)
   var clashes = List<Clash>(), clean_width = right.size
   var used = Set<Ruling>(), refusals = List<Refusal>()
@@ -166,6 +166,11 @@ pub fn cross(
 
     spec row_steps = row_steps + [only_step(row)]
     rows[i] = row
+  }
+
+  if not book.is_empty() {
+    lanes.restore_stand_ins(edit rows, book, edit used)
+    lanes.restore_stand_ins(edit columns, book, edit used)
   }
 
   (adjusted_left, adjusted_right) = (lanes.flatten(rows), lanes.flatten(columns))

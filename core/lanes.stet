@@ -3,7 +3,7 @@
 import ./meaning { interchangeable, keeps_id, run, still_builds }
 import ./pairs { Reason }
 import ./paths { Path }
-import ./rulings { Rulings }
+import ./rulings { Ruling, Rulings }
 import ./schemas { Schema }
 import ./steps { Action, Step }
 
@@ -15,6 +15,10 @@ pub data Piece {
   is_overwritten: Bool = false,  // It sets a field that a later piece of its lane recomputes.
   passes_group: Bool = false,    // One of its arguments was a group where it was written.
   end: End? = none,
+
+  // The other history has the step that overwrites this set, and not the set. Earlier versions
+  // saved such histories, by letting a like step stand in for it. So those two still count as one.
+  has_stand_in: Bool = false,
 }
 
 // Where a piece left the grid, and the id of any piece that did the same work. After a conflict,
@@ -54,22 +58,26 @@ pub data Cell {
 
 // A lane for each step of a history. The steps that rulings made for an earlier catch-up share one
 // with the step that they came with, and the lanes after it are left empty.
-pub fn of(common: Schema, steps: [Step], book: Rulings) -> List<Lane> {
+pub fn of(common: Schema, steps: [Step], other: [Step], book: Rulings) -> List<Lane> {
   claim result.size == steps.size
   claim if book.is_empty() {
     every at, step in steps { is_plain(result[at], step) }
   }
 
   (authors, passers) = (book.authors(steps), common.group_passers(steps))
-  overwritten: Set<Text> = if book.is_empty() { Set() } else { overwritten_sets(steps) }
+  overwriters: Map<Text, Text> = if book.is_empty() { Map() } else { find_overwriters(steps) }
+  other_ids = Set.of(other.map(step => step.id))
   var lanes = List<Lane>(), start = 0
   for at, step in steps {
     if authors[at] != authors[start] { start = at }
+    has_stand_in =
+      overwriters.get(step.id) is some(id) and other_ids.has(id) and not other_ids.has(step.id)
     lanes.push([])
     lanes[start].push(Piece {
       ..Piece(step),
       is_made: book.that_made(step.id) is not none,
-      is_overwritten: overwritten.has(step.id),
+      is_overwritten: overwriters.has(step.id) and not has_stand_in,
+      has_stand_in,
       passes_group: passers.has(step.id),
     })
   }
@@ -77,16 +85,16 @@ pub fn of(common: Schema, steps: [Step], book: Rulings) -> List<Lane> {
   lanes
 }
 
-// A history doesn't say which of its sets a ruling went on to overwrite, so this finds their ids
-// again. It doesn't go by lanes, since those are split if the step that stood was already done.
-fn overwritten_sets(history: [Step]) -> Set<Text> {
-  var found = Set<Text>()
+// For the id of each set in a history that a ruling went on to overwrite, that of the step that
+// did. This doesn't go by lanes, since those are split if the step that stood was already done.
+fn find_overwriters(history: [Step]) -> Map<Text, Text> {
+  var found = Map<Text, Text>()
   for work in history.chunks_by(step => rulings.owner_of(step.id)) {
     var setters = Map<Path, Text>()
     for step in work {
       match step.action {
         :set(path, _, _) => {
-          if setters.get(path) is some(id) { found.add(id) }
+          if setters.get(path) is some(id) { found[id] = step.id }
           setters[path] = step.id
         }
         :move(from, to) => paths.move_keys(edit setters, from, to)
@@ -97,6 +105,23 @@ fn overwritten_sets(history: [Step]) -> Set<Text> {
   }
 
   found
+}
+
+// A step that stood in for a set was overwritten in its place. If a ruling prefers it to that set,
+// its work has to be put back there, under a new id.
+pub fn restore_stand_ins(edit lanes: [Lane], book: Rulings, edit used: Set<Ruling>) {
+  var preferring = Map<Text, Ruling>()
+  for edit lane in lanes {
+    for edit piece in lane {
+      if piece.has_stand_in and piece.end?.twin is some(twin) {
+        ruling = Ruling.prefer(twin, over: piece.id)
+        if book.between(twin, piece.id) == ruling { preferring[twin] = ruling }
+      } else if piece.step is some(step) and preferring.get(piece.id) is some(ruling) {
+        piece.step = Step { ..step, id: ruling.id_for(:undone, ruling.ids().1) }
+        used.add(ruling)
+      }
+    }
+  }
 }
 
 pub fn flatten(lanes: [Lane]) -> List<Step?> {

@@ -4,7 +4,7 @@ import catchup { Action, Ruling, Step }
 import json
 import random
 import ./branches { Branch, busy_actions, group_actions, set_actions }
-import ./customers { Branches, apply, double_price, set, text }
+import ./customers { Branches, apply, double_price, listed, set, text }
 import ./disputes { answer, for_busy_disputes }
 
 const a1_again = Ruling.recompute("a1", after: "b1")
@@ -36,6 +36,28 @@ test "nor for a recomputed step that another has built on, when the step that st
   }
 
   expect branches.answer(rulings) == "a1 a4 both_write, a2 a4 both_write"
+}
+
+// What an earlier version left Ann's installation with, when it took a2 for the shop's b1.
+fn saved() -> List<Step> {
+  ann() + [Step { id: "a1/redone-for/b1", action: double_price() }]
+}
+
+test "a saved history in which one set stood in for the other still merges" {
+  branches = Branches { ann: shop() + [Step { id: "c1", action: :drop("fax") }], bo: saved() }
+  expect branches.answer([a1_again]) == "price=14, no fax"
+  expect branches.answer([a1_again, each(a2_wins, b1_wins)]) == "price=14, no fax"
+}
+
+test "and follows a history that has since preferred its set" {
+  rulings = [a1_again, a2_wins]
+  main = Branches { ann: shop(), bo: ann() }.caught_up(rulings).ann
+  branches = Branches { ann: main, bo: saved() }
+  expect branches.answer(rulings) == "price=7"
+  expect listed(branches.plan(rulings).right) == ["b1/undone-for/a2 (set price: int = 7)"]
+
+  again = branches.caught_up(rulings).plan(rulings)
+  expect again.left.steps.is_empty() and again.right.steps.is_empty()
 }
 
 // An installation that ran `own`, and then caught up with each history. This is none if one of
