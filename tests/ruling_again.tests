@@ -79,6 +79,21 @@ test "but once its branch has caught up, such a reader doesn't stop a new drop" 
   expect branches.answer(rulings) == "n=new, no fax"
 }
 
+test "a step that was copied to both branches isn't taken for a sign of catching up" {
+  copied = step("s1", add("z", text("0")))
+  apart = Branches(
+    [rename("name", "telefax"), :drop("fax")],
+    [rename("fax", "telefax"), rename("telefax", "fax")],
+  )
+  branches = Branches { ann: apart.ann + [copied], bo: apart.bo + [copied] }
+  first = Ruling.prefer("a1", over: "b1")
+  expect branches.answer([first]) == "a2 b2 dropped"
+
+  both = [first, :prefer("a2", over: "b2")]
+  expect branches.answer(both) == "telefax=Ada, z=0, no fax, no name"
+  expect branches.plan(both).unused.is_empty()
+}
+
 test "a third branch conflicts with the step that a ruling's step was made for" {
   bo = domains().caught_up(recomputes).bo
   branches = Branches { ann: domains().bo + [step("c1", add("url", :field("site")))], bo }
