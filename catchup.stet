@@ -140,7 +140,7 @@ pub fn merge_with_rulings(common: Schema, left: [Step], right: [Step], rulings: 
   }
 
   // Until the branches have met, a drop of something that the other reads stays a conflict, unless
-  // a ruling names the reading step.
+  // a ruling names the reading step. An unrelated step that's in both doesn't mean that they have.
   claim if succeeds and Rulings(rulings) returns book {
     spec twins =
       leftovers.twins(common, left, right, book, crossing.cross(common, left, right, book))

@@ -148,13 +148,15 @@ fn objection_to(ruling: Ruling, a: Step, b: Step) -> Objection? {
   if loser.action is :drop(path) { :lost(path) } else { none }
 }
 
-// Whether no ruling names the one of these two steps that isn't a drop, and the branches hold
-// nothing from an earlier catch-up that bears on them.
+// Whether no ruling names the one of these two steps that isn't a drop, and any step that both
+// branches have is unrelated: it's neither of the two, and no ruling bears on it.
 pub spec fn is_unruled(left: [Step], i: Int, right: [Step], j: Int, book: Rulings) -> Bool {
   left.get(i) is some(a)
     and right.get(j) is some(b)
     and not book.names(if a.action is :drop(_) { b.id } else { a.id })
     and book.that_made(a.id) is none
     and book.that_made(b.id) is none
-    and every step in left { not has_id(right, step.id) }
+    and every step in left {
+      if has_id(right, step.id) { step.id != a.id and step.id != b.id and not book.bears_on(step.id) }
+    }
 }

@@ -110,6 +110,9 @@ pub fn Rulings.that_made(self, id: Str) -> read Ruling? {
   if ruling.ids().0 == a { ruling } else { none }
 }
 
+// Whether a ruling names this id, or makes a step with it.
+pub fn Rulings.bears_on(self, id: Str) -> Bool { @names(id) or @that_made(id) is not none }
+
 // For each step of a history, the position of the step that it stands for in a conflict. One that
 // a ruling made stands for that ruling's first step, or for its second if the first isn't there.
 pub fn Rulings.authors(self, history: [Step]) -> List<Size> {

@@ -147,6 +147,19 @@ pub const set_actions: List<Action> = [
   :drop("n"),
 ]
 
+// Steps that keep renaming fields to the same names and back, so that a ruling often does their work.
+pub const rename_actions: List<Action> = [
+  :move("a", "n"),
+  :move("n", "a"),
+  :move("ab", "n"),
+  :move("n", "ab"),
+  :move("n", "m"),
+  :add("n", :json, :constant(:null)),
+  :drop("a"),
+  :drop("ab"),
+  :drop("m"),
+]
+
 pub fn for_busy_branches(seed: u32, actions: [Action], check: fn(Branch, Branch, Outcome)) {
   var rng = random.new(seed)
   for _ in 0..20 {

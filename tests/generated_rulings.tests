@@ -1,9 +1,10 @@
 // Checks the rules in NOTES.md on random branches and rulings, against the model.
 
 import catchup { CatchUp, Conflict, Plan, Ruling, Step }
-import ./branches { Branch, for_close_branches, for_random_branches }
+import random
+import ./branches { Branch, for_close_branches, for_random_branches, group_actions, rename_actions }
 import ./conflicts { loses }
-import ./disputes { Answer, Dispute, answer, for_disputes }
+import ./disputes { Answer, Dispute, answer, for_busy_disputes, for_disputes }
 import ./model { Model }
 
 fn ids(steps: [Step]) -> List<Text> { steps.map(step => step.id) }
@@ -155,6 +156,24 @@ test "a dropped read stays a conflict until a ruling names the reading step" (se
 }
 
 fn is_named(step: Step, rulings: [Ruling]) -> Bool { rulings.any(ruling => names(ruling, step.id)) }
+
+test "copying an unrelated step to any point of both branches changes no answer" (seed: u32) {
+  var rng = random.new(seed)
+  copied = Step { id: "s", action: :add("z", :json, :constant(:null)) }
+  for_busy_disputes(seed, each(rename_actions, group_actions), (dispute, given) => {
+    var left = copy dispute.left.steps, right = copy dispute.right.steps
+    left.insert(rng.below(left.size + 1), copied)
+    right.insert(rng.below(right.size + 1), copied)
+    with_copy = answer(left, right, dispute.rulings)
+    if given is :answered(:merged(plan)) and with_copy is :answered(:merged(other)) {
+      expect other.left == CatchUp { ..plan.left, from: other.left.from }
+      expect other.right == CatchUp { ..plan.right, from: other.right.from }
+      expect other.unused == plan.unused
+    } else {
+      expect with_copy == given
+    }
+  })
+}
 
 test "a conflict that's left has no ruling, and its steps are as they were written" (seed: u32) {
   for_disputes(seed, (dispute, given) => {
