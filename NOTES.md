@@ -14,6 +14,7 @@
 8. A function that's passed a group is given all of it and nothing else, as the record has it just before the step.
 9. Histories that pass no group give the answers that they gave before a group could be passed.
 10. Catching up partway through a branch never silently changes the records that an installation ends with.
+11. Copying an unrelated step to both branches never hides a conflict.
 
 They hold whatever the rulings are.
 
@@ -52,7 +53,7 @@ They hold whatever the rulings are.
 - While an earlier conflict has no ruling, a fault in a later ruling may go unnoticed. Of several faulty rulings, the one whose steps come earliest is named.
 - The order of the rulings changes nothing. The unused ones are listed in the order of their ids.
 - A later merge lists an overruled id again. It lists a step that a ruling made for the other installation as already done.
-- If a ruling did the work of a step that reads a field, a later drop of that field still conflicts with that step, until a ruling prefers the drop or the reading branch's history shows that it has caught up. That's so when b1 renames `fax` and is overruled, and b2 renames it back, even if Ann had caught up before she wrote the drop.
+- If a ruling did the work of a step that reads a field, a later drop of that field still conflicts with that step, until a ruling prefers the drop or the reading branch's history shows that it has caught up. It shows that by having the step that stood in the ruling, a step made for that one, or the drop. There's such a conflict when b1 renames `fax` and is overruled, and b2 renames it back, even if Ann had caught up before she wrote the drop.
 - When only a ruling's work clashes, overruling its step gives up just the work that clashes. If b1 is recomputed after a1, and b2 then drops b1's field, preferring b2 over a1 cancels the recomputing. a1 still runs, and isn't listed as overruled.
 - A later step that renames or drops what a ruling moved follows it. If the preferred step itself moved the field, the later step conflicts with that step.
 - Two rulings for one pair are refused even if that pair doesn't conflict. A new name is only checked when its ruling is used.

@@ -116,7 +116,23 @@ fn is_excused(loss: Clash, left: [Step], right: [Step], book: Rulings, crossed: 
     and (book.any_on(reader.id, ruling => crossed.used.has(ruling))
       or book.that_made(reader.id) is not none
       or book.that_made(dropping[drop_at].id) is not none
-      or shares_an_id(reading, dropping[at..]))
+      or shares_an_id(dropping, [reader])
+      or shares_an_id(reading, [dropping[drop_at]] + ruled_work(dropping, at, book)))
+}
+
+// The step that stands in a ruling at this point of a history, and the steps that rulings made for
+// it. A branch that has one has caught up by that ruling, where any other may just have been
+// copied.
+fn ruled_work(history: [Step], at: Size, book: Rulings) -> List<Step> {
+  claim every step in result { history.has(step) and book.bears_on(step.id) }
+
+  authors = book.authors(history)
+  var found = List<Step>()
+  for k in at..history.size {
+    if authors[k] == authors[at] and book.bears_on(history[k].id) { found.push(history[k]) }
+  }
+
+  found
 }
 
 fn shares_an_id(history: [Step], others: [Step]) -> Bool {
@@ -157,6 +173,8 @@ pub spec fn is_unruled(left: [Step], i: Int, right: [Step], j: Int, book: Ruling
     and book.that_made(a.id) is none
     and book.that_made(b.id) is none
     and every step in left {
-      if has_id(right, step.id) { step.id != a.id and step.id != b.id and not book.bears_on(step.id) }
+      if has_id(right, step.id) {
+        step.id != a.id and step.id != b.id and not book.bears_on(step.id)
+      }
     }
 }

@@ -147,7 +147,8 @@ pub const set_actions: List<Action> = [
   :drop("n"),
 ]
 
-// Steps that keep renaming fields to the same names and back, so that a ruling often does their work.
+// Steps that keep renaming fields to the same names and back, so that a ruling often does their
+// work.
 pub const rename_actions: List<Action> = [
   :move("a", "n"),
   :move("n", "a"),

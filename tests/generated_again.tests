@@ -40,18 +40,19 @@ test "once both have caught up, the old rulings leave just the new work to merge
   })
 }
 
-// If a ruling did a reading step's work, and the ruling's own step was already done too, catching
-// up leaves no trace of either. A later drop then looks like one from before, and has to conflict.
+// If a ruling did a reading step's work, and the ruling's own step was already done or overruled,
+// catching up leaves no trace of either. A later drop then looks like one from before, and has to
+// conflict.
 fn is_untraced(conflict: Conflict, first: catchup.Plan, rulings: [catchup.Ruling]) -> Bool {
   conflict.reason is :dropped
     and [
-      (conflict.left.id, first.right.already_done, first.left.already_done),
-      (conflict.right.id, first.left.already_done, first.right.already_done),
+      (conflict.left.id, first.right.already_done, first.left),
+      (conflict.right.id, first.left.already_done, first.right),
     ].any(
-      ((reader, readers_done, others_done)) => readers_done.has(reader)
+      ((reader, readers_done, catch_up)) => readers_done.has(reader)
         and rulings.any(
           ruling => ruling is :prefer(a, _) | :keep_both(a, _, _) | :recompute(_, a)
-            and others_done.has(a)
+            and (catch_up.already_done + catch_up.overruled).has(a)
         )
     )
 }
