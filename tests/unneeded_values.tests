@@ -1,7 +1,11 @@
 // Checks catch-ups that recompute a value which the converted record doesn't depend on.
 
-import catchup { Action, Ruling, Schema, Step }
+import catchup { Action, CatchUp, Converter, Ruling, Schema, Step }
+import json { Tree }
+import ./branches { Branch, busy_actions, group_actions, set_actions }
 import ./customers { Branches }
+import ./disputes { for_busy_disputes }
+import ./model
 import ./samples { Sample }
 
 fn times(record: Str = `{"start":10,"end":25}`) -> Sample {
@@ -48,4 +52,47 @@ test "a saved history that recomputes it twice has nothing more to run" {
 
 test "an installation that's in between can run the step itself, if it's then recomputed" {
   expect times().caught_up(after_length([]).ann[..1], saved(), b1_twice) == in_ms
+}
+
+fn all_but_broken(name: Str, arguments: [Tree]) -> Tree? {
+  if name == "broken" { none } else { model.functions(name, arguments) }
+}
+
+// The same action, calling a function that never has an answer.
+fn broken(action: Action) -> Action? {
+  match action {
+    :add(path, type, :call(_, arguments)) => :add(path, type, :call("broken", arguments))
+    :set(path, type, :call(_, arguments)) => :set(path, type, :call("broken", arguments))
+    else => none
+  }
+}
+
+// Breaks each call in turn. The model's values spell out their calls, so its record shows whether
+// it depends on that one.
+fn expect_needed_failures(own: Branch, catch_up: CatchUp) {
+  redone = catch_up.steps.map(step => step.id).filter(id => id.contains("/redone-for/"))
+  for at, step in catch_up.steps {
+    var changed = copy catch_up
+    changed.steps[at].action = broken(step.action) else continue
+    expected = own.caught_up(changed).state.record().json()
+    converted = changed.converter().convert(own.state.record(), all_but_broken).json() catch e {
+      "{e}"
+    }
+
+    if redone.is_empty() or expected.contains("broken") {
+      expect converted == "step {step.id}: broken gave no result"
+    } else if redone.any(id => id == step.id or id.starts_with("{step.id}/")) {
+      expect converted == expected
+    }
+  }
+}
+
+test "a catch-up only fails on a recomputed value if the converted record depends on it" (
+  seed: u32,
+) {
+  for_busy_disputes(seed, each(set_actions, busy_actions, group_actions), (dispute, given) => {
+    :answered(:merged(plan)) = given else return
+    expect_needed_failures(dispute.left, plan.left)
+    expect_needed_failures(dispute.right, plan.right)
+  })
 }
