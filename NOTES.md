@@ -2,6 +2,7 @@
 
 ## Open questions about the spec
 - **May a step that passes a group be recomputed after one that adds to that group, or renames or moves something in it?** We say no, since recomputing is for when the other step sets a field. If Ann adds `address.country` and Bo adds `label = format(address)`, it takes a ruling that prefers one of them, and a new step to bring the other's work back.
+- **Is a value "recomputed" where a list runs its step just once?** We say no: rule 12 covers a step that a ruling made to redo another, the step that it redoes if that's in the same list, and any step that reads one of their unneeded values. Any other step's function needs an answer, even if its value is then dropped. So if b1 is recomputed after a1 and b2 drops b1's field, Ann's installations still call b1's function, and Bo's don't.
 
 ## Rules that must always hold
 1. Whichever branch an installation ran, its catch-up list leaves it with the same schema.
@@ -15,6 +16,7 @@
 9. Histories that pass no group give the answers that they gave before a group could be passed.
 10. Catching up partway through a branch never silently changes the records that an installation ends with.
 11. Copying an unrelated step to both branches never hides a conflict.
+12. A catch-up doesn't fail on a recomputed value that nothing in the converted record depends on.
 
 They hold whatever the rulings are.
 

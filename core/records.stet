@@ -10,6 +10,7 @@ part routes, proofs/records
 import json { Tree }
 import ./meaning { Content, argument, content, has_no_repeats }
 import ./paths { Path, Place, is_text, joined, lookup, moved, within }
+import ./rulings
 import ./schemas { BadStep, Schema, entry_for }
 import ./steps { Action, Source, Step }
 import ./types { Type }
@@ -19,9 +20,11 @@ pub type Converter {
   inputs: List<Input>,
   writes: List<Write>,
   outputs: List<Output>,
+  skipped: Set<Size>,                  // The slots whose values aren't worked out.
   contents: ProofOnly<List<Content>>,  // What each slot holds, in the terms of the proofs.
 }
   claim describes(@contents, @inputs, @writes)
+  claim are_unused(@skipped, @inputs.size, @writes, @outputs)
 
 type Input { path: Path, names: List<Text>, type: Type }
 type Write { step_id: Text, type: Type, formula: Formula }
@@ -107,7 +110,77 @@ pub fn Converter.new(schema: Schema, steps: [Step]) -> Converter fails BadStep {
 
   outputs =
     final.paths().map(path => Output { path, names: paths.names(path), slot: slots[path].slot() })
-  Converter { schema, inputs, writes, outputs, contents: proof_only(contents) }
+  skipped = find_skipped(rulings.recomputed_ids(steps), inputs.size, writes, outputs)
+  Converter { schema, inputs, writes, outputs, skipped, contents: proof_only(contents) }
+}
+
+// A step that's recomputed may be given a mix of old and new values along the way, for which its
+// function has no answer. So unless the converted record depends on its value, it's skipped, and so
+// is whatever reads that value. `first` is the slot of the first write.
+fn find_skipped(
+  recomputed: Set<Text>,
+  first: Size,
+  writes: [Write],
+  outputs: [Output],
+) -> Set<Size> {
+  proved require every at, write in writes {
+    every slot: Size {
+      if write.reads(slot) { slot < first + at }
+    }
+  }
+
+  claim are_unused(result, first, writes, outputs)
+
+  if recomputed.is_empty() { return Set() }
+
+  var needed = Set.of(outputs.filter_map(output => output.slot))
+  for at, write in reverse writes {
+    invariant every output in outputs {
+      if output.slot is some(slot) { needed.has(slot) }
+    }
+
+    invariant every k in at..writes.size {
+      every slot: Size {
+        if needed.has(first + k) and writes[k].reads(slot) { needed.has(slot) }
+      }
+    }
+
+    if needed.has(first + at) { needed.extend(write.sources()) }
+  }
+
+  var skipped = Set<Size>()
+  for at, write in writes {
+    invariant every slot in skipped { not needed.has(slot) }
+    invariant every k in 0..at {
+      skipped.has(first + k) or every slot in skipped { not writes[k].reads(slot) }
+    }
+
+    if not needed.has(first + at)
+        and (recomputed.has(write.step_id) or write.sources().any(slot => skipped.has(slot))) {
+      skipped.add(first + at)
+    }
+  }
+
+  skipped
+}
+
+fn Write.sources(self) -> List<Size> {
+  claim every slot: Size { result.has(slot) == @reads(slot) }
+
+  match @formula {
+    :constant(_) => []
+    :slot(source) => [source]
+    :call(_, arguments) => arguments.flat_map(each => each.slots())
+  }
+}
+
+fn Argument.slots(self) -> List<Size> {
+  claim every slot: Size { result.has(slot) == @reads(slot) }
+
+  match self {
+    :field(slot) => [slot]
+    :group(members) => members.filter_map(each => each.slot)
+  }
 }
 
 fn Named.slot(self) -> Size? {
@@ -178,11 +251,11 @@ fn Converter.run_writes(self, edit slots: List<Tree>, functions: pure fn(Str, [T
     fails BadRecord {
   proved require slots.size == @inputs.size
 
-  // Each slot ends up with the value that its content stands for.
+  // Each slot that isn't skipped ends up with the value that its content stands for.
   claim if succeeds { slots.size == @contents.size }
   claim every fields: Map<Path, Tree> {
     if succeeds and are_inputs(old slots, @inputs, fields) {
-      are_values(slots, @contents, fields, functions)
+      are_values(slots, @skipped, @contents, fields, functions)
     }
   }
 
@@ -190,16 +263,23 @@ fn Converter.run_writes(self, edit slots: List<Tree>, functions: pure fn(Str, [T
     // The slots so far have the values that their contents stand for.
     invariant slots.size == @inputs.size + at
     invariant every fields: Map<Path, Tree> {
-      if are_inputs(old slots, @inputs, fields) { are_values(slots, @contents, fields, functions) }
+      if are_inputs(old slots, @inputs, fields) {
+        are_values(slots, @skipped, @contents, fields, functions)
+      }
+    }
+
+    if @skipped.has(slots.size) {
+      slots.push(:null)
+      continue
     }
 
     value = write.value(slots, functions)
     prove every fields: Map<Path, Tree> {
-      if are_values(slots, @contents, fields, functions) {
+      if are_values(slots, @skipped, @contents, fields, functions) {
         value_of(@contents[slots.size], fields, functions) == value
       }
     } by {
-      gives_value(write, value, slots, @contents, fields, functions)
+      gives_value(write, value, slots, @skipped, @contents, fields, functions)
     }
 
     slots.push(value)
@@ -350,6 +430,29 @@ spec fn Argument.makes(self, held: Content, earlier: [Content]) -> Bool {
   }
 }
 
+// Whether no output has one of these slots, and only their own writes read them.
+spec fn are_unused(slots: Set<Size>, first: Int, writes: [Write], outputs: [Output]) -> Bool {
+  (every output in outputs { not (output.slot is some(slot) and slots.has(slot)) })
+    and every at, write in writes {
+      slots.has(first + at) or every slot in slots { not write.reads(slot) }
+    }
+}
+
+spec fn Write.reads(self, slot: Int) -> Bool {
+  match @formula {
+    :constant(_) => false
+    :slot(source) => source == slot
+    :call(_, given) => any each in given { each.reads(slot) }
+  }
+}
+
+spec fn Argument.reads(self, slot: Int) -> Bool {
+  match self {
+    :field(source) => source == slot
+    :group(members) => any member in members { member.slot is some(source) and source == slot }
+  }
+}
+
 spec fn are_inputs(slots: [Tree], inputs: [Input], fields: Map<Path, Tree>) -> Bool {
   every at, input in inputs {
     slots.get(at) is some(value) and lookup(fields, input.path) == value
@@ -358,12 +461,14 @@ spec fn are_inputs(slots: [Tree], inputs: [Input], fields: Map<Path, Tree>) -> B
 
 spec fn are_values(
   slots: [Tree],
+  skipped: Set<Size>,
   contents: [Content],
   fields: Map<Path, Tree>,
   functions: pure fn(Str, [Tree]) -> Tree?,
 ) -> Bool {
-  slots.size <= contents.size
-    and every at, value in slots { value_of(contents[at], fields, functions) == value }
+  slots.size <= contents.size and every at, value in slots {
+    skipped.has(at) or value_of(contents[at], fields, functions) == value
+  }
 }
 
 // The value that a content stands for, if the record began with these fields.

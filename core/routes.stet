@@ -54,18 +54,7 @@ fn zip(one: [Size], other: [Size]) -> List<(Size, Size)> {
 }
 
 fn Converter.sources_of(self, slot: Size) -> List<Size> {
-  match @writes.get(slot - @inputs.size)?.formula {
-    some(:slot(source)) => [source]
-    some(:call(_, arguments)) => arguments.flat_map(each => each.slots())
-    some(:constant(_)) | none => []
-  }
-}
-
-fn Argument.slots(self) -> List<Size> {
-  match self {
-    :field(slot) => [slot]
-    :group(members) => members.filter_map(each => each.slot)
-  }
+  @writes.get(slot - @inputs.size)?.sources() else []
 }
 
 // Whether two slots hold one original field, or are made in one way from slots that are equal.

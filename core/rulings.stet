@@ -52,6 +52,21 @@ fn split_id(id: Str) -> (Str, Text)? {
 // The id of the step that a ruling made this one for, or its own if an author wrote it.
 internal fn owner_of(id: Str) -> Text { split_id(id)?.1 else id }
 
+// The ids of the steps that rulings made to redo others, and of those others.
+internal fn recomputed_ids(history: [Step]) -> Set<Text> {
+  var ids = Set<Text>()
+  for step in history {
+    var id: Str = step.id
+    while split_id(id) is some((subject, _))
+        and id[subject.size..].starts_with("/{Task.redone.name}") {
+      ids.extend([id, subject])
+      id = subject
+    }
+  }
+
+  ids
+}
+
 // Puts rulings in the order of their ids, whatever order they came in.
 pub fn sorted(rulings: [Ruling]) -> List<Ruling> {
   rulings.sorted_by(ruling => {

@@ -17,8 +17,8 @@ fn functions(name: Str, arguments: [Tree]) -> Tree? {
 }
 
 pub fn Sample.plan(self, left: [Step], right: [Step], rulings: [Ruling]) -> Plan {
-  :merged(plan) = catchup.merge_with_rulings(@schema, left, right, rulings)
-    else panic("they conflict")
+  :merged(plan) =
+    catchup.merge_with_rulings(@schema, left, right, rulings) else panic("they conflict")
   plan
 }
 

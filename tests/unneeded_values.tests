@@ -8,8 +8,8 @@ import ./disputes { for_busy_disputes }
 import ./model
 import ./samples { Sample }
 
-fn times(record: Str = `{"start":10,"end":25}`) -> Sample {
-  Sample { schema: Schema([("start", :int), ("end", :int)]), record }
+fn times() -> Sample {
+  Sample { schema: Schema([("start", :int), ("end", :int)]), record: `{"start":10,"end":25}` }
 }
 
 fn to_ms(path: Str) -> Action { :set(path, :int, :call("to_ms", [path])) }
@@ -32,6 +32,25 @@ test "nor does one that's recomputed from its value" {
   rulings = b1_twice + [:recompute("b2", after: "a1"), :recompute("b2", after: "a2")]
   expect times().merged(branches, rulings)
     == `{"end":25000,"length":15000,"start":10000,"twice":30000}`
+}
+
+test "the last value still needs an answer, and so does a step that isn't recomputed" {
+  branches = after_length([])
+  expect times()
+    .caught_up(branches.bo, branches.ann[..1], b1_twice) fails catchup.BadRecord.no_result(
+      "b1/redone-for/a1",
+      "span",
+    )
+
+  scratch = [
+    Step { id: "a3", action: :add("n", :int, :call("span", ["end", "start"])) },
+    Step { id: "a4", action: :drop("n") },
+  ]
+  expect times()
+    .caught_up(branches.bo, branches.ann + scratch, b1_twice) fails catchup.BadRecord.no_result(
+      "a3",
+      "span",
+    )
 }
 
 fn saved() -> List<Step> {

@@ -182,12 +182,15 @@ proof fn gives_value(
   write: Write,
   value: Tree,
   slots: [Tree],
+  skipped: Set<Size>,
   contents: [Content],
   fields: Map<Path, Tree>,
   functions: pure fn(Str, [Tree]) -> Tree?,
 ) {
   require slots.size < contents.size, write.makes(contents[slots.size], contents[..slots.size])
-  require are_values(slots, contents, fields, functions), write.gives(value, slots, functions)
+  require are_values(slots, skipped, contents, fields, functions),
+    write.gives(value, slots, functions)
+  require every slot in skipped { not write.reads(slot) }
   claim value_of(contents[slots.size], fields, functions) == value
 
   :call(_, given) = write.formula else return
@@ -195,7 +198,7 @@ proof fn gives_value(
   prove every k, each in given {
     identical(value_of(arguments[k], fields, functions), each.given(slots))
   } by {
-    gives_argument(each, arguments[k], slots, contents, fields, functions)
+    gives_argument(each, arguments[k], slots, skipped, contents, fields, functions)
   }
 }
 
@@ -203,11 +206,14 @@ proof fn gives_argument(
   given: Argument,
   held: Content,
   slots: [Tree],
+  skipped: Set<Size>,
   contents: [Content],
   fields: Map<Path, Tree>,
   functions: pure fn(Str, [Tree]) -> Tree?,
 ) {
-  require are_values(slots, contents, fields, functions), given.makes(held, contents[..slots.size])
+  require are_values(slots, skipped, contents, fields, functions),
+    given.makes(held, contents[..slots.size])
+  require every slot in skipped { not given.reads(slot) }
   claim identical(value_of(held, fields, functions), given.given(slots))
 }
 
