@@ -115,7 +115,7 @@ fn Model.free_place(self, path: Str) -> (Text, Text)? {
 
 fn Model.value(self, node: Node) -> Tree { node.value else @record(node.id) }
 
-fn Model.members(self, roots: [Text]) -> List<Text> {
+pub fn Model.members(self, roots: [Text]) -> List<Text> {
   roots.flat_map(
     root => @nodes
       .filter(node => @is_under(node.parent, root))

@@ -1,8 +1,12 @@
 // Recomputes a step that passes a group, after one that adds, renames or moves something there.
 
-import catchup { Action, BadRuling, Ruling, Schema, rename }
+import catchup { Action, BadRuling, Ruling, Schema, Step, rename }
+import random
 import ./addresses { show }
+import ./branches { Branch, changes_input }
 import ./customers { Branches, add, set, text }
+import ./disputes { answer }
+import ./model
 import ./samples { Sample }
 
 const b1_again = Ruling.recompute("b1", after: "a1")
@@ -46,5 +50,39 @@ test "it's refused if it has overwritten a field that either step needs" {
 
   for change in [add("address.name", :field("name")), :move("name", "address.name")] {
     expect recomputed([change], [set_name()]) fails BadRuling { objection: :lost("name"), .. }
+  }
+}
+
+fn one_step(id: Str, edit rng: random.Rng) -> Branch {
+  var branch = Branch.of([])
+  while branch.steps.is_empty() {
+    branch.try_step(Step { id, action: branch.state.random_action(edit rng) })
+  }
+
+  branch
+}
+
+test "after any add or move, it's as if that had run first, unless data or a name is in the way" (
+  seed: u32,
+) {
+  var rng = random.new(seed)
+  for _ in 0..100 {
+    (ann, bo) = (one_step("a1", edit rng), one_step("b1", edit rng))
+    (a, b) = (ann.effects[0], bo.effects[0])
+    if a.placed is none or not changes_input(a, b) { continue }
+
+    var in_order = copy ann
+    in_order.state.replay(bo.steps[0], b)
+    needed = a.reads + a.members + b.reads + ann.state.members(b.reads)
+    given = answer(ann.steps, bo.steps, [b1_again])
+    if a.placed == b.placed {
+      expect given is :refused(BadRuling { objection: :unfit(:both_write), .. })
+    } else if needed.has(b.writes[0]) {
+      expect given is :refused(BadRuling { objection: :lost(_), .. })
+    } else {
+      :answered(:merged(plan)) = given else panic("a good ruling isn't carried out")
+      expect ann.caught_up(plan.left).agrees_with(in_order)
+      expect bo.caught_up(plan.right).agrees_with(in_order)
+    }
   }
 }
