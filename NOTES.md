@@ -1,7 +1,7 @@
 # Notes
 
 ## Open questions about the spec
-- **May a step that passes a group be recomputed after one that adds to that group, or renames or moves something in it?** We say no, since recomputing is for when the other step sets a field. If Ann adds `address.country` and Bo adds `label = format(address)`, it takes a ruling that prefers one of them, and a new step to bring the other's work back.
+- **Does "recomputing after a drop is still refused" cover a ruling's own drop?** We say yes. If both branches add `address.n` and Ann's is preferred, a later step of Bo's that passes `address` conflicts with hers as a drop, and can't be recomputed.
 - **Is a value "recomputed" where a list runs its step just once?** We say no: rule 12 covers a step that a ruling made to redo another, the step that it redoes if that's in the same list, and any step that reads one of their unneeded values. Any other step's function needs an answer, even if its value is then dropped. So if b1 is recomputed after a1 and b2 drops b1's field, Ann's installations still call b1's function, and Bo's don't.
 
 ## Rules that must always hold
@@ -44,13 +44,13 @@ They hold whatever the rulings are.
 - A step that passes a group reads all that's in it, at any depth, and the names too. So it conflicts with a step of the other branch that sets, adds, renames or drops anything in the group, or moves anything in or out, even if a later step undoes that.
 - A field that a step adds to the group that it passes isn't in the object, even when the step is recomputed. If both branches add such a field alike, it's one field.
 - A field that a step sets is in the object with its old value. So that step builds on its field, as `price = double(price)` does.
-- A step that passes a group can be recomputed after a ruling's own move in that group, though not after an author's.
+- If a step can't be recomputed after a move because it has overwritten what was moved, the refusal has the path from before the move.
 - Two steps that pass a group only make the same read if it has the same fields and groups in it for both.
 
 ## Other rules about rulings
 - A ruling settles its conflict at the point where the two steps meet, after all that came before them on both branches. A new name is taken if anything has it there, even one of the two fields that are being moved. A later step that wants the name is a conflict.
 - A new name is one name, as for `rename`, so a dot in it is part of the name.
-- A step isn't recomputed from a value that a later step of its own branch wrote. That's refused as needing lost data.
+- A step isn't recomputed from a value that a later step of its own branch wrote, or from a group that such a step changed. That's refused as needing lost data.
 - An overruled step still conflicts with the other branch's earlier steps.
 - While an earlier conflict has no ruling, a fault in a later ruling may go unnoticed. Of several faulty rulings, the one whose steps come earliest is named.
 - The order of the rulings changes nothing. The unused ones are listed in the order of their ids.

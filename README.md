@@ -157,11 +157,11 @@ A ruling names the two steps by id, whichever branch each is on. The rulings can
 |-|-|
 | `:prefer(a, over: b)` | A's work stands, and B is overruled. What B added goes, and what it moved ends up as A alone would have left it. A drop can't be overruled, and a set only if A drops its field or replaces it without reading it. Two sets that do the same thing count as one step instead. |
 | `:keep_both(a, b, name: name)` | For two steps that put different things at one path. B's takes the new name, in the same group. |
-| `:recompute(b, after: a)` | For when A sets a field that B's source reads, by itself or in a group. Every installation ends up as if it had run A and then B. |
+| `:recompute(b, after: a)` | For when A sets a field that B's source reads, or sets, adds or renames something in a group that B passes, or moves something into, out of or within that group. Every installation ends up as if it had run A and then B. |
 
 Later steps follow whatever a ruling moves. One that clashes with a ruling's work, as by reading a field that it removed or recomputed, conflicts with the other branch's step in that ruling. So settling a conflict can bring up new ones, and each needs a ruling of its own.
 
-If A adds, renames or moves something in a group that B passes, B can't be recomputed, so one of them has to be preferred. A field that B added to a passed group is moved out while it's recomputed, to the top of the record, under the id of the step that moves it. That name has to be free.
+A step can't be recomputed after a drop. A field that B added to a passed group is moved out while it's recomputed, to the top of the record, under the id of the step that moves it. That name has to be free.
 
 A catch-up list may then hold steps that neither branch wrote, with ids like the one above, which are the same on every merge. Don't give your own steps such ids. The list also has the other branch's `overruled` ids, which are recorded as applied, like those that are `already_done`. Pass the same rulings to every later merge, and **don't change one once an installation has caught up by it.** A ruling whose steps don't conflict, or aren't there, changes nothing and is listed in the plan's `unused`.
 

@@ -104,20 +104,37 @@ pub fn find(
 fn is_excused(loss: Clash, left: [Step], right: [Step], book: Rulings, crossed: Crossing) -> Bool {
   claim if is_unruled(left, loss.left, right, loss.right, book) { not result }
 
-  (reading, reader_at, dropping, drop_at, end_at) = if left[loss.left].action is :drop(_) {
-    (right, loss.right, left, loss.left, crossed.right_ends.get(right[loss.right].id)?.cell.left)
+  left_drops = left[loss.left].action is :drop(_)
+  (reading, reader_at, dropping, drop_at) = if left_drops {
+    (right, loss.right, left, loss.left)
   } else {
-    (left, loss.left, right, loss.right, crossed.left_ends.get(left[loss.left].id)?.cell.right)
+    (left, loss.left, right, loss.right)
   }
 
   reader = reading[reader_at]
-  end_at is some(at)
-    and at <= drop_at
+  end = (if left_drops {
+    crossed.right_ends.get(reader.id)
+  } else {
+    crossed.left_ends.get(reader.id)
+  }) else return false
+
+  at = if left_drops { end.cell.left } else { end.cell.right }
+  at <= drop_at
     and (book.any_on(reader.id, ruling => crossed.used.has(ruling))
       or book.that_made(reader.id) is not none
       or book.that_made(dropping[drop_at].id) is not none
       or shares_an_id(dropping, [reader])
-      or shares_an_id(reading, [dropping[drop_at]] + ruled_work(dropping, at, book)))
+      or shares_an_id(reading, [dropping[drop_at]] + ruled_work(dropping, at, book))
+      or (end.twin is some(twin) and has_redone(dropping[..drop_at], twin, reading, book)))
+}
+
+// Whether `history` has recomputed its step `id` after one of `other`'s. A twin of that step may
+// have been given a different group at first, but both have then made the same read.
+fn has_redone(history: [Step], id: Str, other: [Step], book: Rulings) -> Bool {
+  shares_an_id(
+    other,
+    history.filter(step => book.between(step.id, id) == Ruling.recompute(id, after: step.id)),
+  )
 }
 
 // The step that stands in a ruling at this point of a history, and the steps that rulings made for

@@ -178,6 +178,7 @@ fn recompute(
 
   var is_stale = false, is_replaced = false, fits = true
   var lost: Path? = none
+  var old_name: Path? = none  // The path of the piece's field before an author's move.
 
   // The first piece that would find the added field in a group, and that field's path there.
   var exposed: (Size, Path)? = none
@@ -188,25 +189,29 @@ fn recompute(
       continue
     }
 
-    if follow_member(lane[k], edit piece) {
-      is_stale = true
-      continue
-    }
+    // Recomputing can't get past a drop, or make room for two new things at one path.
+    (action, target) = (lane[k].action(), target_of(piece))
+    path = action.writes() else fail Objection.unfit(reason)
+    if action is not :set(_, _, _) and paths.overlap(target, path) { fail Objection.unfit(reason) }
 
-    :set(path, new_type, _) = lane[k].action() else fail Objection.unfit(reason)
-    target = target_of(piece)
-    if is_add and lane[k].passes_holder_of(target) {
+    changed = changed_input(action, piece)
+    if action is :move(from, to) {
+      // The piece can follow a move in a group that it passes, as it's given that group again.
+      if changed is none { fail Objection.unfit(reason) }
+      if not lane[k].is_made { old_name = target }
+      piece.set_action(piece.action().after_move(from, to))
+    } else if is_add and lane[k].passes_holder_of(target) {
       exposed = exposed else (k, target)
     } else if lane[k].reads(target) and not is_replaced {
       lost = target
     }
 
-    if piece.reads(path) {
+    if changed is not none {
       is_stale = true
-      fits = source is not :field(_) or type.includes(new_type)
+      if source is :field(_) and action is :set(_, new_type, _) { fits = type.includes(new_type) }
 
       // The piece redoes a step that came before this one, on this one's own branch.
-      if piece.is_made and not lane[k].is_made { lost = path }
+      if piece.is_made and not lane[k].is_made { lost = changed }
     }
 
     if path == target {
@@ -220,7 +225,7 @@ fn recompute(
   if is_add and piece.passes_holder_of(target) {
     exposed = exposed else (lane.size, target)
   } else if piece.reads(target) and not is_replaced {
-    lost = target
+    lost = old_name else target
   }
 
   if lost is some(path) { fail Objection.lost(path) }
@@ -238,18 +243,13 @@ fn recompute(
   lane.push(made(ruling, :returned, piece, :move(spare, target)))
 }
 
-// A piece that's to be recomputed can follow a ruling's move in a group that it passes, since it
-// will be given that group again. Returns whether it was so.
-fn follow_member(mover: Piece, edit piece: Piece) -> Bool {
-  :move(from, to) = mover.action() else return false
-  if not mover.is_made
-      or not (piece.passes_holder_of(from) or piece.passes_holder_of(to))
-      or paths.overlap(target_of(piece), to) {
-    return false
-  }
-
-  piece.set_action(piece.action().after_move(from, to))
-  true
+// A path at which `action` changes what `piece` is given: a field that it sets, or something that
+// it puts in or takes out of a group that's passed.
+fn changed_input(action: Action, piece: Piece) -> Path? {
+  if action is :move(from, _) and piece.passes_holder_of(from) { return from }
+  path = try action.writes()
+  is_given = if action is :set(_, _, _) { piece.reads(path) } else { piece.passes_holder_of(path) }
+  if is_given { path } else { none }
 }
 
 fn target_of(piece: Piece) -> Path {

@@ -53,6 +53,22 @@ test "it's refused if it has overwritten a field that either step needs" {
   }
 }
 
+test "it isn't given what a later step of its own branch put in the group" {
+  branches = Branches([add_country()], [add_label(), add("address.zip", text("0150"))])
+  expect ada().merged(branches, [b1_again, :recompute("a1", after: "b2")]) fails BadRuling {
+    objection: :lost("address.zip"),
+    ..,
+  }
+}
+
+test "once it has been recomputed, it has made the read of a step that's like it" {
+  branches = Branches([add_country(), add_label()], [add_label()])
+  whole = branches.bo + ada().plan(branches.ann, branches.bo, [b1_again]).right.steps
+  drop = Step { id: "b2", action: :drop("address") }
+  expect ada().caught_up(branches.ann, whole + [drop], [b1_again])
+    == ada().after(branches.ann + [drop]).json()
+}
+
 fn one_step(id: Str, edit rng: random.Rng) -> Branch {
   var branch = Branch.of([])
   while branch.steps.is_empty() {

@@ -84,7 +84,7 @@ test "a set can't be recomputed from a group whose field it has overwritten" {
   }
 }
 
-test "an add, a rename or a move in the group is settled by preferring either step" {
+test "an add, a rename or a move in the group is settled by either step, or by recomputing" {
   for change in [
     add("address.country", text("NO")),
     rename("address.city", "town"),
@@ -94,7 +94,8 @@ test "an add, a rename or a move in the group is settled by preferring either st
     branches = Branches([change], [add_label()])
     expect merged(branches, [a1_wins]) == after([change])
     expect merged(branches, [b1_wins]) == after([add_label()])
-    expect plan(branches, [b1_again]) fails catchup.BadRuling { objection: :unfit(:stale_read), .. }
+    expect_in_order([change], [add_label()], [b1_again])
+    expect_in_order([change], [add_all()], [b1_again])
   }
 }
 
@@ -102,6 +103,7 @@ test "a drop in the group has to win" {
   branches = Branches([:drop("address.zip")], [add_label()])
   expect merged(branches, [a1_wins]) == after([:drop("address.zip")])
   expect plan(branches, [b1_wins]) fails catchup.BadRuling { objection: :lost("address.zip"), .. }
+  expect plan(branches, [b1_again]) fails catchup.BadRuling { objection: :unfit(:dropped), .. }
 }
 
 test "a step that was given a field which a ruling renamed conflicts with that ruling's step" {
