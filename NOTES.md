@@ -44,6 +44,7 @@ They hold whatever the rulings are.
 - A step that passes a group reads all that's in it, at any depth, and the names too. So it conflicts with a step of the other branch that sets, adds, renames or drops anything in the group, or moves anything in or out, even if a later step undoes that.
 - A field that a step adds to the group that it passes isn't in the object, even when the step is recomputed. If both branches add such a field alike, it's one field.
 - A field that a step sets is in the object with its old value. So that step builds on its field, as `price = double(price)` does.
+- A step that's recomputed after a field was moved out of its group no longer reads that field, so the field can then be dropped.
 - If a step can't be recomputed after a move because it has overwritten what was moved, the refusal has the path from before the move.
 - Two steps that pass a group only make the same read if it has the same fields and groups in it for both.
 

@@ -28,6 +28,9 @@ pub data Crossing {
   left_ends: Map<Text, End>,
   right_ends: Map<Text, End>,
 
+  // For each row, how many columns it passed with no conflict there or before.
+  clean_widths: List<Size>,
+
   clashes: List<Clash>,
   used: Set<Ruling>,  // The rulings whose steps conflict, even if they were refused.
   refusals: List<Refusal>,
@@ -66,7 +69,7 @@ pub fn cross(
   (left_authors, right_authors) = (book.authors(left), book.authors(right))
   var rows = lanes.of(common, left, right, book), columns = lanes.of(common, right, left, book)
   passes_group = lanes.pass_a_group(rows) or lanes.pass_a_group(columns)
-  var clashes = List<Clash>(), clean_width = right.size
+  var clashes = List<Clash>(), clean_width = right.size, clean_widths = List<Size>()
   var used = Set<Ruling>(), refusals = List<Refusal>()
 
   // Without rulings, each lane holds one step, and the proof follows those.
@@ -166,6 +169,7 @@ pub fn cross(
 
     spec row_steps = row_steps + [only_step(row)]
     rows[i] = row
+    clean_widths.push(clean_width)
   }
 
   if not book.is_empty() {
@@ -183,6 +187,7 @@ pub fn cross(
     right: adjusted_right,
     left_ends: if book.is_empty() { Map() } else { lanes.ends(rows) },
     right_ends: if book.is_empty() { Map() } else { lanes.ends(columns) },
+    clean_widths,
     clashes,
     used,
     refusals,

@@ -98,9 +98,7 @@ pub fn find(
   found
 }
 
-// Whether the rulings leave nothing of a loss. The reading step has to have left the grid by the
-// time that it came to the drop. Even then it takes a ruling that names that step, unless an
-// earlier catch-up has dealt with it.
+// Whether the rulings leave nothing of a loss.
 fn is_excused(loss: Clash, left: [Step], right: [Step], book: Rulings, crossed: Crossing) -> Bool {
   claim if is_unruled(left, loss.left, right, loss.right, book) { not result }
 
@@ -112,6 +110,17 @@ fn is_excused(loss: Clash, left: [Step], right: [Step], book: Rulings, crossed: 
   }
 
   reader = reading[reader_at]
+
+  // A step that's recomputed after a field has left its group no longer reads that field. If it
+  // still did, the grid would have found the conflict.
+  is_recomputed = book.any_on(
+    reader.id,
+    ruling => ruling is :recompute(id, _) and id == reader.id and crossed.used.has(ruling),
+  )
+  if is_recomputed and loss.right < crossed.clean_widths[loss.left] { return true }
+
+  // Any other step has to have left the grid by the time that it came to the drop. Even then it
+  // takes a ruling that names that step, unless an earlier catch-up has dealt with it.
   end = (if left_drops {
     crossed.right_ends.get(reader.id)
   } else {

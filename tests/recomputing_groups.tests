@@ -69,6 +69,14 @@ test "once it has been recomputed, it has made the read of a step that's like it
     == ada().after(branches.ann + [drop]).json()
 }
 
+test "a field that was moved out before it's recomputed can be dropped, unless it's passed too" {
+  ann = [Action.move("address.city", "city"), :drop("city")]
+  expect recomputed(ann, [set_name()]) == `{"address":{},"name":"{}"}`
+
+  branches = Branches(ann, [add("label", show(["address", "address.city"]))])
+  expect addresses.conflicts(branches, [b1_again]) == "a2 b1 dropped"
+}
+
 fn one_step(id: Str, edit rng: random.Rng) -> Branch {
   var branch = Branch.of([])
   while branch.steps.is_empty() {
