@@ -17,6 +17,7 @@
 10. Catching up partway through a branch never silently changes the records that an installation ends with.
 11. Copying an unrelated step to both branches never hides a conflict.
 12. A catch-up doesn't fail on a recomputed value that nothing in the converted record depends on.
+13. Installations that catch up only with one main history, once it has taken in their branches, get the same schema and records, even if an earlier version made some of their catch-up lists.
 
 They hold whatever the rulings are.
 

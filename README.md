@@ -178,6 +178,41 @@ The merge fails with a `BadRuling`, which has the ruling and one of these object
 
 Two branches of 2,000 steps, with a ruling for each of 2,000 conflicts, merge in about half a second.
 
+### Keep one main history
+
+Each merge sees only two histories. So **with rulings, installations that meet three or more branches in different orders can silently end up with different schemas or records, or fail to merge.** To keep them together, for any number of branches:
+1. Have one main history take in the branches, one after another.
+2. Let an installation catch up only with that history, and only once it has taken in that installation's branch.
+
+```stet
+import you/catchup { Plan, Ruling, Schema, Step }
+
+const rulings: List<Ruling> = [:keep_both("a1", "b1", name: "stage"), :prefer("c1", over: "a1")]
+
+fn plan(own: [Step], other: [Step]) -> Plan {
+  common = Schema([("paid", :text)])
+  :merged(merged) = catchup.merge_with_rulings(common, own, other, rulings)
+    else panic("a conflict needs a ruling")
+  merged
+}
+
+fn main() {
+  ann = [Step { id: "a1", action: :add("status", :text, :call("f", ["paid"])) }]
+  bo = [Step { id: "b1", action: :add("status", :text, :constant(:text("new"))) }]
+  cy = [Step { id: "c1", action: :set("paid", :text, :constant(:text("no"))) }]
+
+  var history = List<Step>()  // Save this, and only ever add to its end.
+  for branch in [ann, bo, cy] { history += plan(history, branch).left.steps }
+
+  // Each installation passes all that it has run, and then runs the plan's left list.
+  for own in [ann, bo, cy] { Console.print(plan(own, history).schema.paths().join(", ")) }
+}
+```
+
+That prints `paid, stage` for all three. Had Cy's installation caught up with Bo and then with Ann, it would have `status` instead, and no ruling could merge its history with the main one.
+
+Catching up may take one more ruling, which changes nothing in the main history. If a ruling did the work of one of the installation's renames or moves, and the main history has since dropped that field, the two conflict as `:dropped` until you prefer the drop.
+
 ### Conflicts that no ruling can settle
 
 Here too, a step that passes a group reads each field in it.
