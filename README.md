@@ -163,6 +163,8 @@ Later steps follow whatever a ruling moves. One that clashes with a ruling's wor
 
 A step can't be recomputed after a drop. A field that B added to a passed group is moved out while it's recomputed, to the top of the record, under the id of the step that moves it. That name has to be free.
 
+A step that's recomputed after several others is in the list once for each. A Converter skips the recomputed values that the converted record doesn't depend on, so a function needs no answer for a mix of old and new arguments. It knows those steps by their ids, so this works for a saved list too.
+
 A catch-up list may then hold steps that neither branch wrote, with ids like the one above, which are the same on every merge. Don't give your own steps such ids. The list also has the other branch's `overruled` ids, which are recorded as applied, like those that are `already_done`. Pass the same rulings to every later merge, and **don't change one once an installation has caught up by it.** A ruling whose steps don't conflict, or aren't there, changes nothing and is listed in the plan's `unused`.
 
 The merge fails with a `BadRuling`, which has the ruling and one of these objections:
@@ -213,6 +215,8 @@ That prints `paid, stage` for all three. Had Cy's installation caught up with Bo
 
 Catching up may take one more ruling, which changes nothing in the main history. If a ruling did the work of one of the installation's renames or moves, and the main history has since dropped that field, the two conflict as `:dropped` until you prefer the drop.
 
+If a step has to be recomputed after steps of several branches, take those branches in before the step's own. Otherwise they conflict with each other over the recomputing.
+
 ### Conflicts that no ruling can settle
 
 Here too, a step that passes a group reads each field in it.
@@ -246,7 +250,7 @@ Of `merge`'s conflicts, it's proved that:
 With rulings, it's proved that:
 - Each of the other branch's ids is in the installation's own list, in its catch-up list, in `already_done` or in `overruled`. It isn't proved that a step listed as done was done, or that an overruled step's work is gone.
 - The list of conflicts isn't empty, has steps from the two lists that you passed, is in order, and has no pair twice.
-- A drop of something that the other branch reads is listed as `:dropped` unless a ruling names the reading step, with the same exception as above. This is only proved of steps that authors wrote, on branches that share no id. So it doesn't cover branches once a step has been copied between them, by hand or by catching up.
+- A drop of something that the other branch reads is listed as `:dropped` unless a ruling names the reading step, with the same exception as above. No unrelated step that's in both branches can hide it. This is only proved of steps that authors wrote, and not if both branches have the drop, the reading step, or any step that a ruling names or made, as they may after catching up.
 
 Every merge with rulings checks, as it runs, that both installations end up with the same fields, computed in the same way, and run no id twice. It panics if not. The check is proved to miss no difference, but that it never panics is only tested.
 
@@ -254,7 +258,7 @@ Of schemas and records, it's proved that:
 - `schema.after(steps)` has just the fields, groups and types that the steps leave, and nothing is ever inside a field.
 - A Converter is set up to write just those fields and groups, each field from the source that the steps give it.
 - For a group that's passed, it picks out just the fields and groups that are inside it before the step, sorted by path, as they are at that point.
-- Given the values of a record's fields, it works out each new value as the steps say, and refuses a function's result that doesn't fit its type. That's proved with the functions that this package's demo and scripts pass, and not with yours.
+- Given the values of a record's fields, it works out each new value as the steps say, and refuses a function's result that doesn't fit its type. It never skips a value that the converted record depends on. That's proved with the functions that this package's demo and scripts pass, and not with yours.
 - A member that the schema doesn't have is refused, however deep its group is.
 - If one type is judged to hold all of another's values, it does. That a step is refused when its copy or constant doesn't fit is only tested.
 
@@ -269,11 +273,15 @@ These are only tested, without rulings, by examples and on random branches again
 - Merging again with whole histories gives the answer for the new work, whether one side has caught up or both have.
 - Three installations that catch up with each other in any order run no id twice, and agree once they've applied the same steps.
 
-With rulings, the rules below are only tested, and **REVIEWS.md lists known bugs.** In those, a later merge skips a step, an overruled step still writes its field, a dropped read is missed, a good ruling is refused, or a settled conflict comes back.
+With rulings, the rules below are only tested, and **REVIEWS.md lists known bugs.** In those, an overruled step still writes its field, a good ruling is refused, or a settled conflict comes back.
 - A ruling that fits is carried out as it says, and one that doesn't is refused. Refusing every ruling would pass the proofs.
 - No step takes effect twice, and only a step that a ruling overrules is undone. The model leaves out branches with steps that count as one, and rulings against a step that stands in another, which have examples.
 - Swapping the branches swaps the answer, and neither the order of the rulings nor an unused one changes it.
 - Merging again with whole histories and the same rulings gives the answer for the new work, and lists no step that a ruling made in a conflict. The tests allow for a drop after a ruling did a reading step's work, which NOTES.md describes.
+- Catching up partway through a branch never silently changes the record that an installation ends with.
+- Copying an unrelated step to both branches changes no answer.
+- Installations that catch up only with the main history agree with it. Histories that an earlier version saved only have examples.
+- A catch-up doesn't fail on a recomputed value that the converted record doesn't depend on.
 - The list of conflicts that no ruling can settle is right for any two steps from a sample of each kind.
 
 Building a schema from its fields, accepting good steps and records, and the other reasons to refuse bad ones are only tested too.

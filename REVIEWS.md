@@ -1,5 +1,9 @@
 # Reviews
 
+Of the bugs below, 2, 4 and 5 of the first review are still open. The others are fixed, or are ruled out by keeping one main history, as README.md shows. One more is known, which is akin to bug 5:
+
+- **An installation that ran only part of its branch can be refused by the main history.** a1 sets `x = f(y)`, and a2 and b1 both set `y = null`. c1 adds `n = f(x)`, and c2 drops `n`. The rulings recompute a1 after b1 and c1 after a1, and prefer c2 over a1. The main history takes in A, B and C. An installation that ran only c1 is then refused, as needing the id `c1/redone-for/a1`. It can catch up once it has run c2.
+
 ## 2027-01-07, at 4734278
 
 I called the package from a program that isn't committed. It ran several hundred thousand random merges, with rulings and passed groups, between two and three installations, some of which caught up part of the way through a branch. I also tried awkward names, numbers at the edge of an int, saved steps, a record of 50,000 fields and 2,000 rulings on one step.
