@@ -13,7 +13,7 @@
 6. Branches that change different fields merge, and a step still acts on the field that its author meant.
 7. Swapping the two branches only swaps the answer.
 8. A function that's passed a group is given all of it and nothing else, as the record has it just before the step.
-9. Histories that pass no group give the answers that they gave before a group could be passed.
+9. Histories that pass no group give the answers that they gave before a group could be passed, except where rules 10 to 12 need another.
 10. Catching up partway through a branch never silently changes the records that an installation ends with.
 11. Copying an unrelated step to both branches never hides a conflict.
 12. A catch-up doesn't fail on a recomputed value that nothing in the converted record depends on.
