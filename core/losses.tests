@@ -1,8 +1,6 @@
-fn show(group: Str) -> Action { :add("label", :text, :call("show", [group])) }
+import ../tests/helpers/shorthand { numbered }
 
-fn numbered(prefix: Str, actions: [Action]) -> List<Step> {
-  List.filled_by(actions.size, i => Step { id: "{prefix}{i}", action: actions[i] })
-}
+fn show(group: Str) -> Action { :add("label", :text, :call("show", [group])) }
 
 // The positions of each left step and right step of which one drops what the other reads.
 fn losses_of(on_left: [Action], on_right: [Action]) -> List<(Size, Size)> {

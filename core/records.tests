@@ -1,3 +1,5 @@
+import ../tests/helpers/shorthand { numbered }
+
 fn orders() -> Schema {
   Schema([("price", :number), ("note", :optional(:text)), ("to.city", :text), ("v1~12", :json)])
 }
@@ -11,7 +13,7 @@ fn functions(name: Str, arguments: [Tree]) -> Tree? {
 }
 
 fn convert(record: Str, actions: [Action]) -> Text {
-  steps = List.filled_by(actions.size, i => Step { id: "s{i}", action: actions[i] })
+  steps = numbered("s", actions)
   Converter(orders(), steps).convert(json.parse(record).tree(), functions).json()
 }
 
@@ -59,12 +61,12 @@ test "a record that doesn't fit the schema is refused" {
 
 test "a function with no answer, or a mistyped one, is reported with its step" {
   expect convert(order, [:set("note", :int, :call("double", ["note"]))]) fails BadRecord.no_result(
-    "s0",
+    "s1",
     "double",
   )
   expect convert(order, [
     :set("note", :text, :call("double", ["price"])),
-  ]) fails BadRecord.wrong_result("s0", "double")
+  ]) fails BadRecord.wrong_result("s1", "double")
 }
 
 test "steps that call nothing need no functions" {
@@ -190,11 +192,8 @@ test "a function gets just what the converted record has in a group, whatever th
 }
 
 fn agree(one: [Action], other: [Action]) -> Bool {
-  routes_agree(Schema([("a", :int), ("b", :int), ("g.c", :int)]), numbered(one), numbered(other))
-}
-
-fn numbered(actions: [Action]) -> List<Step> {
-  List.filled_by(actions.size, i => Step { id: "{i}", action: actions[i] })
+  start = Schema([("a", :int), ("b", :int), ("g.c", :int)])
+  routes_agree(start, numbered("s", one), numbered("s", other))
 }
 
 test "two routes agree only if each field is made in the same way" {

@@ -1,3 +1,5 @@
+import ../tests/helpers/shorthand { numbered }
+
 fn customers() -> Schema {
   Schema([
     ("name", :text),
@@ -7,9 +9,7 @@ fn customers() -> Schema {
   ])
 }
 
-fn after(actions: [Action]) -> Schema {
-  customers().after(List.filled_by(actions.size, i => Step { id: "{i}", action: actions[i] }))
-}
+fn after(actions: [Action]) -> Schema { customers().after(numbered("s", actions)) }
 
 fn problem_with(action: Action) -> Text {
   _ = after([action]) catch BadStep(bad) { return "{bad.problem}" }

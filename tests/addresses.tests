@@ -3,6 +3,7 @@
 import catchup { Action, Converter, Ruling, Schema, Step }
 import json { Tree }
 import ./customers { Branches }
+import ./helpers/shorthand { named }
 
 pub fn common() -> Schema {
   Schema([
@@ -24,8 +25,6 @@ fn functions(name: Str, arguments: [Tree]) -> Tree? {
     else => none
   }
 }
-
-pub fn show(arguments: [Text]) -> catchup.Source { :call("show", arguments) }
 
 // The record after one list of steps.
 pub fn after(actions: [Action]) -> Tree { run(Branches(actions, []).ann) }
@@ -51,5 +50,5 @@ pub fn merged(branches: Branches, rulings: [Ruling] = []) -> Tree {
 pub fn conflicts(branches: Branches, rulings: [Ruling] = []) -> Text {
   outcome = catchup.merge_with_rulings(common(), branches.ann, branches.bo, rulings)
   :conflicts(found) = outcome else return ""
-  found.map(each => "{each.left.id} {each.right.id} {each.reason.name}").join(", ")
+  named(found).join(", ")
 }

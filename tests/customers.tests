@@ -2,6 +2,7 @@
 
 import catchup { Action, CatchUp, Converter, Plan, Ruling, Schema, Step }
 import json { Tree }
+import ./helpers/shorthand { named, numbered }
 
 pub fn common() -> Schema {
   Schema([
@@ -29,20 +30,11 @@ fn functions(name: Str, arguments: [Tree]) -> Tree? {
   }
 }
 
-pub fn text(value: Str) -> catchup.Source { :constant(:text(value)) }
-pub fn add(path: Str, take source: catchup.Source) -> Action { :add(path, :text, source) }
-pub fn set(path: Str, take source: catchup.Source) -> Action { :set(path, :text, source) }
-pub fn apply(function: Str, path: Str) -> Action { set(path, :call(function, [path])) }
-pub fn double_price() -> Action { :set("price", :int, :call("double", ["price"])) }
-
 // Ann's steps are a1, a2 and so on, and Bo's are b1, b2.
 pub data Branches { ann: List<Step>, bo: List<Step> }
 
 pub fn Branches.new(ann: [Action], bo: [Action]) -> Branches {
-  Branches {
-    ann: List.filled_by(ann.size, i => Step { id: "a{i + 1}", action: ann[i] }),
-    bo: List.filled_by(bo.size, i => Step { id: "b{i + 1}", action: bo[i] }),
-  }
+  Branches { ann: numbered("a", ann), bo: numbered("b", bo) }
 }
 
 // The histories once the installations that are named have caught up.
@@ -75,9 +67,7 @@ pub fn Branches.answer(self, rulings: [Ruling]) -> Text {
     panic("only one order is refused")
   }
 
-  if outcome is :conflicts(found) {
-    return found.map(each => "{each.left.id} {each.right.id} {each.reason.name}").join(", ")
-  }
+  if outcome is :conflicts(found) { return named(found).join(", ") }
 
   plan = @plan(rulings)
   record = caught_up(@ann, plan.left)
@@ -111,13 +101,3 @@ fn fields(record: Tree, prefix: Str = "") -> Map<Text, Text> {
 
   found
 }
-
-pub fn lost(ruling: Ruling, path: Str) -> Text {
-  "can't {ruling}: it needs the data that was in {path}, which some installations have lost"
-}
-
-pub fn unfit(ruling: Ruling, reason: catchup.Reason) -> Text {
-  "can't {ruling}: it doesn't fit their conflict, in which {reason.explanation}"
-}
-
-pub fn listed(catch_up: CatchUp) -> List<Text> { catch_up.steps.map(step => "{step}") }

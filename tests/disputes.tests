@@ -6,6 +6,7 @@ import ./branches {
   Branch, busy_actions, for_busy_branches, for_close_branches, for_random_branches, group_actions,
 }
 import ./model
+import ./helpers/shorthand { text }
 
 pub type Answer = answered(Outcome) | refused(BadRuling)
 

@@ -1,12 +1,11 @@
 import catchup { Action, BadBranch, Plan, Schema, Step }
 import json
+import ./helpers/shorthand { double, named, numbered, step }
 
 fn common() -> Schema {
   Schema([("a", :int), ("b", :int), ("g.x", :int), ("g.y", :int)])
 }
 
-fn step(id: Str, take action: Action) -> Step { Step { id, action } }
-fn double(path: Str) -> Action { :set(path, :int, :call("double", [path])) }
 fn copied(from: Str, to: Str) -> Action { :add(to, :int, :field(from)) }
 
 fn functions(_name: Str, arguments: [json.Tree]) -> json.Tree? {
@@ -26,7 +25,7 @@ fn merged(left: [Step], right: [Step], expected: Str) -> Plan {
 
 fn conflicts(left: [Step], right: [Step]) -> List<Text> {
   :conflicts(found) = catchup.merge(common(), left, right) else return []
-  found.map(each => "{each.left.id} {each.right.id} {each.reason.name}")
+  named(found)
 }
 
 test "later steps follow the other branch's renames" {
@@ -141,10 +140,10 @@ test "a field that one id adds under one name is one field, even if the step was
 
 test "a name that's added twice is two fields" {
   again = [copied("a", "n"), :move("n", "m"), copied("a", "n")]
-  left = List.filled_by(3, i => step("l{i}", again[i])) + [step("l3", :drop("n"))]
-  right = List.filled_by(3, i => step("r{i}", again[i]))
-  expect conflicts(left, right + [step("r3", double("m"))]).is_empty()
-  expect conflicts(left, right + [step("r3", double("n"))]) == ["l3 r3 dropped"]
+  left = numbered("l", again + [:drop("n")])
+  right = numbered("r", again)
+  expect conflicts(left, right + [step("r4", double("m"))]).is_empty()
+  expect conflicts(left, right + [step("r4", double("n"))]) == ["l4 r4 dropped"]
 }
 
 test "adds of different constants aren't taken for each other" {
@@ -175,8 +174,7 @@ test "a field that both branches added can be dropped by one" {
 
 test "a change that both branches make through a scratch field is made once" {
   actions = [Action.add("t", :int, :call("double", ["a"])), :drop("a"), :move("t", "a")]
-  left = List.filled_by(3, i => step("l{i}", actions[i]))
-  right = List.filled_by(3, i => step("r{i}", actions[i]))
+  (left, right) = (numbered("l", actions), numbered("r", actions))
   _ = merged(left, right, `{"a":2,"b":10,"g":{"x":100,"y":1000}}`)
 }
 

@@ -6,10 +6,7 @@ import ./branches { Branch, busy_actions, group_actions }
 import ./disputes { Answer, Dispute, for_disputes }
 import ./merging_again { with_groups_of, work_on }
 import ./model
-
-fn named(found: [Conflict]) -> List<(Text, Text, Reason)> {
-  found.map(each => (each.left.id, each.right.id, each.reason))
-}
+import ./helpers/shorthand { named }
 
 test "once both have caught up, the old rulings leave just the new work to merge" (seed: u32) {
   var rng = random.new(seed)

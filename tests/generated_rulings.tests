@@ -6,8 +6,7 @@ import ./branches { Branch, for_close_branches, for_random_branches, group_actio
 import ./conflicts { loses }
 import ./disputes { Answer, Dispute, answer, for_busy_disputes, for_disputes }
 import ./model { Model }
-
-fn ids(steps: [Step]) -> List<Text> { steps.map(step => step.id) }
+import ./helpers/shorthand { ids }
 
 test "whatever the rulings, both routes agree, and account for each id once" (seed: u32) {
   for_disputes(seed, (dispute, given) => {

@@ -1,5 +1,6 @@
 import catchup { Ruling, rename }
-import ./customers { Branches, add, apply, double_price, listed, text, unfit }
+import ./customers { Branches }
+import ./helpers/shorthand { add, apply, double, listed, text, unfit }
 
 fn keep(name: Str, a: Str = "a1", b: Str = "b1") -> Ruling { :keep_both(a, b, name) }
 
@@ -58,7 +59,7 @@ test "a name is taken or free as the earlier steps of both branches leave it" {
 
 test "a taken name is refused even while an earlier conflict has no ruling" {
   branches =
-    Branches([double_price(), add("n", text("ann"))], [double_price(), add("n", text("bo"))])
+    Branches([double("price"), add("n", text("ann"))], [double("price"), add("n", text("bo"))])
   expect branches.answer([keep("fax", "a2", "b2")]) == taken(keep("fax", "a2", "b2"), "fax")
   expect branches.answer([keep("m", "a2", "b2")]) == "a1 b1 both_write"
 }
@@ -101,7 +102,8 @@ test "a name that one branch only needs for a while can be settled" {
 
 test "only steps that put different things at one path can both be kept" {
   ruling = keep("n")
-  expect Branches([double_price()], [double_price()]).answer([ruling]) == unfit(ruling, :both_write)
+  expect Branches([double("price")], [double("price")]).answer([ruling])
+    == unfit(ruling, :both_write)
   expect Branches([rename("fax", "a")], [rename("fax", "b")]).answer([ruling])
     == unfit(ruling, :both_move)
   expect Branches([:drop("fax")], [rename("fax", "b")]).answer([ruling]) == unfit(ruling, :dropped)

@@ -3,9 +3,9 @@
 import catchup { Action, Plan, Ruling, Schema, Step }
 import random
 import ./branches { Branch, busy_actions, group_actions, rename_actions, set_actions }
-import ./customers { add, set, text }
 import ./disputes { Dispute, answer }
 import ./samples { Sample }
+import ./helpers/shorthand { add, set, text }
 
 test "installations of three branches agree, even one that caught up before the last came in" {
   sample = Sample { schema: Schema([("paid", :text)]), record: `{"paid":"yes"}` }

@@ -4,8 +4,7 @@ import catchup { Action, CatchUp, Outcome, Schema, Step }
 import random
 import ./branches { Branch, for_varied_branches, merge }
 import ./model
-
-fn ids(steps: [Step]) -> List<Text> { steps.map(step => step.id) }
+import ./helpers/shorthand { ids, named }
 
 // Adds new work to both branches, and returns just that work.
 pub fn work_on(
@@ -52,8 +51,7 @@ fn expect_same_answer(
     }
     :conflicts(expected) => {
       :conflicts(found) = whole else panic("only the recent work conflicts")
-      expect found.map(each => (each.left.id, each.right.id, each.reason))
-        == expected.map(each => (each.left.id, each.right.id, each.reason))
+      expect named(found) == named(expected)
     }
   }
 }

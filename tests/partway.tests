@@ -4,26 +4,26 @@ import catchup { Action, Ruling, Step }
 import json
 import random
 import ./branches { Branch, busy_actions, group_actions, set_actions }
-import ./customers { Branches, apply, double_price, listed, set, text }
+import ./customers { Branches }
 import ./disputes { answer, for_busy_disputes }
+import ./helpers/shorthand { apply, double, listed, price_of, set, text }
 
 const a1_again = Ruling.recompute("a1", after: "b1")
-const a2_wins = Ruling.prefer("a2", over: "b1")
-const b1_wins = Ruling.prefer("b1", over: "a2")
+const a2_beats_b1 = Ruling.prefer("a2", over: "b1")
+const b1_beats_a2 = Ruling.prefer("b1", over: "a2")
 
-fn seven() -> Action { :set("price", :int, :constant(json.from_int(7))) }
-fn ann() -> List<Step> { Branches([double_price(), seven()], []).ann }
+fn ann() -> List<Step> { Branches([double("price"), price_of(7)], []).ann }
 
 // It ran a1, and caught up with Bo before Ann wrote a2.
 fn shop() -> List<Step> {
-  Branches([double_price()], [seven()]).caught_up([a1_again]).ann
+  Branches([double("price")], [price_of(7)]).caught_up([a1_again]).ann
 }
 
 test "a later set isn't taken for one that an earlier catch-up recomputed a step after" {
   branches = Branches { ann: shop(), bo: ann() }
   expect branches.answer([a1_again]) == "b1 a2 both_write"
-  expect branches.answer([a1_again, a2_wins]) == "price=7"
-  expect branches.answer([a1_again, b1_wins]) == "price=14"
+  expect branches.answer([a1_again, a2_beats_b1]) == "price=7"
+  expect branches.answer([a1_again, b1_beats_a2]) == "price=14"
 }
 
 test "nor for a recomputed step that another has built on, when the step that stood is done" {
@@ -40,17 +40,17 @@ test "nor for a recomputed step that another has built on, when the step that st
 
 // What an earlier version left Ann's installation with, when it took a2 for the shop's b1.
 fn saved() -> List<Step> {
-  ann() + [Step { id: "a1/redone-for/b1", action: double_price() }]
+  ann() + [Step { id: "a1/redone-for/b1", action: double("price") }]
 }
 
 test "a saved history in which one set stood in for the other still merges" {
   branches = Branches { ann: shop() + [Step { id: "c1", action: :drop("fax") }], bo: saved() }
   expect branches.answer([a1_again]) == "price=14, no fax"
-  expect branches.answer([a1_again, each(a2_wins, b1_wins)]) == "price=14, no fax"
+  expect branches.answer([a1_again, each(a2_beats_b1, b1_beats_a2)]) == "price=14, no fax"
 }
 
 test "and follows a history that has since preferred its set" {
-  rulings = [a1_again, a2_wins]
+  rulings = [a1_again, a2_beats_b1]
   main = Branches { ann: shop(), bo: ann() }.caught_up(rulings).ann
   branches = Branches { ann: main, bo: saved() }
   expect branches.answer(rulings) == "price=7"

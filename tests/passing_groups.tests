@@ -1,11 +1,10 @@
 import catchup { Action, BadStep, Step, rename }
 import json
-import ./addresses { after, conflicts, merged, plan, show }
-import ./customers { Branches, add, apply, listed, set, text }
+import ./addresses { after, conflicts, merged, plan }
+import ./customers { Branches }
+import ./helpers/shorthand { add, add_label, apply, listed, set, show, text }
 
 const whole_address = `{"city":"Oslo","geo":{"zone":"N"},"zip":null}`
-
-fn add_label() -> Action { add("label", show(["address"])) }
 
 test "a function gets a group as a converted record would have it" {
   expect after([add_label()]).at("label").as_text() == whole_address

@@ -1,9 +1,7 @@
 import catchup { Action, Ruling, Step, rename }
 import json
-import ./customers { Branches, add, apply, double_price, listed, lost, set, text, unfit }
-
-const a1_wins = Ruling.prefer("a1", over: "b1")
-const b1_wins = Ruling.prefer("b1", over: "a1")
+import ./customers { Branches }
+import ./helpers/shorthand { a1_wins, add, apply, b1_wins, double, listed, lost, set, text, unfit }
 
 test "of two renames, the preferred one stands, and later steps follow it" {
   branches = Branches(
@@ -53,7 +51,7 @@ test "a field that was moved out of a dropped group is dropped with it" {
 }
 
 test "two sets that do the same thing count as one, whichever is preferred" {
-  branches = Branches([double_price()], [double_price()])
+  branches = Branches([double("price")], [double("price")])
   for ruling in [a1_wins, b1_wins] {
     expect branches.answer([ruling]) == "price=20"
     plan = branches.plan([ruling])
@@ -64,13 +62,13 @@ test "two sets that do the same thing count as one, whichever is preferred" {
 }
 
 test "a set is only overruled by one that doesn't read its field, or by a drop of it" {
-  branches = Branches([double_price()], [:set("price", :int, :constant(json.from_int(0)))])
+  branches = Branches([double("price")], [:set("price", :int, :constant(json.from_int(0)))])
   rulings = [b1_wins, :prefer("x1", over: "b1")]
   expect branches.answer(rulings) == "price=0"
   expect branches.plan(rulings).unused == [rulings[1]]
   expect branches.answer([a1_wins]) == lost(a1_wins, "price")
 
-  expect Branches([:drop("price")], [double_price()]).answer([a1_wins]) == "no price"
+  expect Branches([:drop("price")], [double("price")]).answer([a1_wins]) == "no price"
   expect Branches([:drop("fax")], [set("name", :field("fax"))]).answer([a1_wins])
     == lost(a1_wins, "name")
 }
@@ -125,7 +123,7 @@ test "no ruling fits a conflict over a shared id" {
 }
 
 test "two rulings for one pair are refused" {
-  expect Branches([double_price()], [double_price()]).answer([a1_wins, b1_wins])
+  expect Branches([double("price")], [double("price")]).answer([a1_wins, b1_wins])
     == "can't prefer b1 over a1: another ruling names the same two steps"
 }
 

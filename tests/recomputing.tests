@@ -1,11 +1,9 @@
 import catchup { Action, Ruling }
 import json
-import ./customers { Branches, add, apply, double_price, listed, lost, set, text, unfit }
-
-const b1_again = Ruling.recompute("b1", after: "a1")
-const b2_again = Ruling.recompute("b2", after: "a1")
-
-fn price_of(amount: Int) -> Action { :set("price", :int, :constant(json.from_int(amount))) }
+import ./customers { Branches }
+import ./helpers/shorthand {
+  add, apply, b1_again, b2_again, double, listed, lost, price_of, set, text, unfit,
+}
 
 // Ann lowers the email, while Bo takes the domain from it and then does these.
 fn after_domain(later: [Action]) -> Branches {
@@ -35,7 +33,8 @@ test "one that reads both changed fields is recomputed once, after both" {
 }
 
 test "a step can't be recomputed from a value that it has overwritten" {
-  expect Branches([double_price()], [double_price()]).answer([b1_again]) == lost(b1_again, "price")
+  expect Branches([double("price")], [double("price")]).answer([b1_again])
+    == lost(b1_again, "price")
 
   ann = [apply("lower", "email")]
   expect Branches(ann, [set("name", :call("join", ["name", "email"]))]).answer([b1_again])
@@ -45,11 +44,11 @@ test "a step can't be recomputed from a value that it has overwritten" {
 }
 
 test "but it can be if the other step replaces that value" {
-  expect Branches([price_of(7)], [double_price()]).answer([b1_again]) == "price=14"
+  expect Branches([price_of(7)], [double("price")]).answer([b1_again]) == "price=14"
 }
 
 test "a later set isn't taken for the one that a step was recomputed after" {
-  branches = Branches([price_of(7)], [double_price(), price_of(7)])
+  branches = Branches([price_of(7)], [double("price"), price_of(7)])
   expect branches.answer([b1_again]) == "a1 b2 both_write"
   expect branches.answer([b1_again, :prefer("b2", over: "a1")]) == "price=7"
   expect branches.answer([b1_again, :prefer("a1", over: "b2")]) == "price=14"
@@ -85,7 +84,7 @@ test "a copy is only recomputed if its field can hold the new type" {
 test "only a step whose source reads a field that the other sets can be recomputed" {
   backward = Ruling.recompute("a1", after: "b1")
   expect after_domain([]).answer([backward]) == unfit(backward, :stale_read)
-  expect Branches([double_price()], [price_of(0)]).answer([b1_again])
+  expect Branches([double("price")], [price_of(0)]).answer([b1_again])
     == unfit(b1_again, :both_write)
   expect Branches([:drop("fax")], [add("n", :field("fax"))]).answer([b1_again])
     == unfit(b1_again, :dropped)

@@ -2,14 +2,13 @@
 
 import catchup { Action, BadRuling, Ruling, Schema, Step, rename }
 import random
-import ./addresses { show }
+import ./addresses
 import ./branches { Branch, changes_input }
-import ./customers { Branches, add, set, text }
+import ./customers { Branches }
 import ./disputes { answer }
 import ./model
 import ./samples { Sample }
-
-const b1_again = Ruling.recompute("b1", after: "a1")
+import ./helpers/shorthand { add, add_label, b1_again, set, show, text }
 
 fn ada() -> Sample {
   Sample {
@@ -19,7 +18,6 @@ fn ada() -> Sample {
 }
 
 fn add_country() -> Action { add("address.country", text("NO")) }
-fn add_label() -> Action { add("label", show(["address"])) }
 fn set_name() -> Action { set("name", show(["address"])) }
 fn recomputed(ann: [Action], bo: [Action]) -> Text { ada().merged(Branches(ann, bo), [b1_again]) }
 

@@ -1,10 +1,8 @@
 // Checks later merges with the same rulings, which are given each branch's whole history.
 
 import catchup { Action, Ruling, Step, rename }
-import ./customers { Branches, add, apply, listed, text }
-
-fn step(id: Str, take action: Action) -> Step { Step { id, action } }
-fn ids(steps: [Step]) -> List<Text> { steps.map(each => each.id) }
+import ./customers { Branches }
+import ./helpers/shorthand { add, apply, ids, listed, step, text }
 
 const recomputes: List<Ruling> = [:recompute("b1", after: "a1"), :recompute("b2", after: "a1")]
 

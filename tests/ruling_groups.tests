@@ -1,16 +1,13 @@
 // Rulings on the conflicts of steps that pass a group.
 
 import catchup { Action, Ruling, Step, rename }
-import ./addresses { after, conflicts, merged, plan, show }
-import ./customers { Branches, add, apply, listed, set, text }
-
-const a1_wins = Ruling.prefer("a1", over: "b1")
-const b1_wins = Ruling.prefer("b1", over: "a1")
-const b1_again = Ruling.recompute("b1", after: "a1")
-const b2_again = Ruling.recompute("b2", after: "a1")
+import ./addresses { after, conflicts, merged, plan }
+import ./customers { Branches }
+import ./helpers/shorthand {
+  a1_wins, add, add_label, apply, b1_again, b1_wins, b2_again, listed, set, show, text,
+}
 
 fn upper_city() -> Action { apply("upper", "address.city") }
-fn add_label() -> Action { add("label", show(["address"])) }
 fn add_all() -> Action { add("address.all", show(["address"])) }
 
 // Expects the record that running Ann's steps and then Bo's would give.
