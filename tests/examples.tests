@@ -1,31 +1,19 @@
-import catchup { Action, BadBranch, Plan, Schema, Step }
+import catchup { Action, Plan, Step }
 import json
-import ./helpers/shorthand { double, named, numbered, step }
-
-fn common() -> Schema {
-  Schema([("a", :int), ("b", :int), ("g.x", :int), ("g.y", :int)])
-}
+import ./helpers/samples { Example, numbers }
+import ./helpers/shorthand { double, numbered, step }
 
 fn copied(from: Str, to: Str) -> Action { :add(to, :int, :field(from)) }
 
-fn functions(_name: Str, arguments: [json.Tree]) -> json.Tree? {
-  json.from_int(try arguments[0].as_int() * 2)
-}
-
-// Merges two branches, and expects a record that went down either one to end up as `expected`.
+// Expects a record that went down either branch to end up as `expected`.
 fn merged(left: [Step], right: [Step], expected: Str) -> Plan {
-  :merged(plan) = catchup.merge(common(), left, right) else panic("the branches conflict")
-  record = json.parse(`{"a":1,"b":10,"g":{"x":100,"y":1000}}`).tree()
-  on_left = catchup.Converter(common(), left).convert(record, functions)
-  on_right = catchup.Converter(common(), right).convert(record, functions)
-  expect plan.left.converter().convert(on_left, functions).json() == expected
-  expect plan.right.converter().convert(on_right, functions).json() == expected
-  plan
+  example = Example { ann: left, bo: right, sample: numbers }
+  expect example.record().json() == expected
+  example.plan()
 }
 
 fn conflicts(left: [Step], right: [Step]) -> List<Text> {
-  :conflicts(found) = catchup.merge(common(), left, right) else return []
-  named(found)
+  Example { ann: left, bo: right, sample: numbers }.conflicts()
 }
 
 test "later steps follow the other branch's renames" {
@@ -67,7 +55,7 @@ test "an empty branch catches up by running the other" {
 test "a drop of a field that the other branch reads names both steps, as they were written" {
   left = [step("l1", :move("g", "h")), step("l2", :drop("h.x"))]
   :conflicts(found) =
-    catchup.merge(common(), left, [step("r1", copied("g.x", "c"))]) else panic("they merged")
+    catchup.merge(numbers.schema, left, [step("r1", copied("g.x", "c"))]) else panic("they merged")
   expect found.map(conflict => "{conflict}")
     == ["l2 (drop h.x) conflicts with r1 (add c: int = g.x): one drops what the other uses"]
 }
@@ -210,7 +198,11 @@ test "two ids that both add the tax conflict, even across a rename" {
 }
 
 test "a branch that can't run by itself is refused" {
-  _ = catchup.merge(common(), [], [step("r1", :drop("a")), step("r2", double("a"))]) catch bad {
+  _ = catchup.merge(
+    numbers.schema,
+    [],
+    [step("r1", :drop("a")), step("r2", double("a"))],
+  ) catch bad {
     expect "{bad}" == "right branch, step r2 (set a: int = double(a)): a doesn't exist"
     return
   }

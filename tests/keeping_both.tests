@@ -1,5 +1,5 @@
 import catchup { Ruling, rename }
-import ./customers { Branches }
+import ./helpers/samples { Example }
 import ./helpers/shorthand { add, apply, double, listed, text, unfit }
 
 fn keep(name: Str, a: Str = "a1", b: Str = "b1") -> Ruling { :keep_both(a, b, name) }
@@ -8,8 +8,8 @@ fn taken(ruling: Ruling, path: Str) -> Text {
   "can't {ruling}: the new name is taken, since {path} exists"
 }
 
-fn two_statuses() -> Branches {
-  Branches(
+fn two_statuses() -> Example {
+  Example(
     [add("status", text("new"))],
     [add("status", text("paid")), add("label", :call("upper", ["status"]))],
   )
@@ -35,7 +35,7 @@ test "a new name that's empty or taken is refused" {
 }
 
 test "so is the name that either field is being moved from" {
-  branches = Branches([rename("fax", "n")], [rename("name", "n")])
+  branches = Example([rename("fax", "n")], [rename("name", "n")])
   for name in ["fax", "name"] {
     expect branches.answer([keep(name)]) == taken(keep(name), name)
   }
@@ -44,7 +44,7 @@ test "so is the name that either field is being moved from" {
 }
 
 test "a name is taken or free as the earlier steps of both branches leave it" {
-  branches = Branches(
+  branches = Example(
     [rename("fax", "telefax"), add("n", text("ann"))],
     [rename("address", "home"), add("n", text("bo"))],
   )
@@ -59,7 +59,7 @@ test "a name is taken or free as the earlier steps of both branches leave it" {
 
 test "a taken name is refused even while an earlier conflict has no ruling" {
   branches =
-    Branches([double("price"), add("n", text("ann"))], [double("price"), add("n", text("bo"))])
+    Example([double("price"), add("n", text("ann"))], [double("price"), add("n", text("bo"))])
   expect branches.answer([keep("fax", "a2", "b2")]) == taken(keep("fax", "a2", "b2"), "fax")
   expect branches.answer([keep("m", "a2", "b2")]) == "a1 b1 both_write"
 }
@@ -71,7 +71,7 @@ test "a later step that wants the new name needs a ruling of its own" {
 }
 
 test "a field with a new name is no longer one with the other branch's field of its old name" {
-  branches = Branches(
+  branches = Example(
     [:add_group("m"), add("n", text("same")), :drop("n")],
     [add("m", text("bo")), add("n", text("same")), apply("upper", "n")],
   )
@@ -80,7 +80,7 @@ test "a field with a new name is no longer one with the other branch's field of 
 }
 
 test "the new name is one name, in the same group, wherever that has gone" {
-  branches = Branches(
+  branches = Example(
     [rename("address", "home"), add("home.zip", text("0150"))],
     [:move("fax", "address.zip")],
   )
@@ -88,12 +88,12 @@ test "the new name is one name, in the same group, wherever that has gone" {
 }
 
 test "a group is kept with all that later steps put in it" {
-  branches = Branches([add("n", text("new"))], [:add_group("n"), :move("name", "n.name")])
+  branches = Example([add("n", text("new"))], [:add_group("n"), :move("name", "n.name")])
   expect branches.answer([keep("m")]) == "m=group, m.name=Ada, n=new, no name"
 }
 
 test "a name that one branch only needs for a while can be settled" {
-  branches = Branches(
+  branches = Example(
     [add("tmp", text("new"))],
     [rename("fax", "tmp"), rename("name", "fax"), rename("tmp", "name"), apply("upper", "fax")],
   )
@@ -102,9 +102,9 @@ test "a name that one branch only needs for a while can be settled" {
 
 test "only steps that put different things at one path can both be kept" {
   ruling = keep("n")
-  expect Branches([double("price")], [double("price")]).answer([ruling])
+  expect Example([double("price")], [double("price")]).answer([ruling])
     == unfit(ruling, :both_write)
-  expect Branches([rename("fax", "a")], [rename("fax", "b")]).answer([ruling])
+  expect Example([rename("fax", "a")], [rename("fax", "b")]).answer([ruling])
     == unfit(ruling, :both_move)
-  expect Branches([:drop("fax")], [rename("fax", "b")]).answer([ruling]) == unfit(ruling, :dropped)
+  expect Example([:drop("fax")], [rename("fax", "b")]).answer([ruling]) == unfit(ruling, :dropped)
 }

@@ -4,22 +4,23 @@ import catchup { Action, Plan, Ruling, Schema, Step }
 import random
 import ./branches { Branch, busy_actions, group_actions, rename_actions, set_actions }
 import ./disputes { Dispute, answer }
-import ./samples { Sample }
+import ./helpers/samples { Example, Sample }
 import ./helpers/shorthand { add, set, text }
 
 test "installations of three branches agree, even one that caught up before the last came in" {
-  sample = Sample { schema: Schema([("paid", :text)]), record: `{"paid":"yes"}` }
+  sample = Sample([("paid", :text)], `{"paid":"yes"}`)
   ann = [Step { id: "a1", action: add("status", :call("show", ["paid"])) }]
   bo = [Step { id: "b1", action: add("status", text("new")) }]
   cy = [Step { id: "c1", action: set("paid", text("no")) }]
   rulings = [Ruling.keep_both("a1", "b1", name: "stage"), :prefer("c1", over: "a1")]
 
-  var main = ann + sample.plan(ann, bo, rulings).left.steps
-  early = bo + sample.plan(main, bo, rulings).right.steps
-  main += sample.plan(main, cy, rulings).left.steps
+  var main = Example { ann, bo, sample }.caught_up(rulings).ann
+  early = Example { ann: main, bo, sample }.caught_up(rulings).bo
+  main = Example { ann: main, bo: cy, sample }.caught_up(rulings).ann
   installations: [[Step]] = [ann, bo, cy, early]
   for own in installations {
-    expect sample.caught_up(own, main, rulings) == `{"paid":"no","stage":"new"}`
+    expect Example { ann: own, bo: main, sample }.record(rulings).json()
+      == `{"paid":"no","stage":"new"}`
   }
 }
 

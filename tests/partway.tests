@@ -4,23 +4,23 @@ import catchup { Action, Ruling, Step }
 import json
 import random
 import ./branches { Branch, busy_actions, group_actions, set_actions }
-import ./customers { Branches }
 import ./disputes { answer, for_busy_disputes }
-import ./helpers/shorthand { apply, double, listed, price_of, set, text }
+import ./helpers/samples { Example }
+import ./helpers/shorthand { apply, double, listed, numbered, price_of, set, text }
 
 const a1_again = Ruling.recompute("a1", after: "b1")
 const a2_beats_b1 = Ruling.prefer("a2", over: "b1")
 const b1_beats_a2 = Ruling.prefer("b1", over: "a2")
 
-fn ann() -> List<Step> { Branches([double("price"), price_of(7)], []).ann }
+fn ann() -> List<Step> { numbered("a", [double("price"), price_of(7)]) }
 
 // It ran a1, and caught up with Bo before Ann wrote a2.
 fn shop() -> List<Step> {
-  Branches([double("price")], [price_of(7)]).caught_up([a1_again]).ann
+  Example([double("price")], [price_of(7)]).caught_up([a1_again]).ann
 }
 
 test "a later set isn't taken for one that an earlier catch-up recomputed a step after" {
-  branches = Branches { ann: shop(), bo: ann() }
+  branches = Example { ann: shop(), bo: ann() }
   expect branches.answer([a1_again]) == "b1 a2 both_write"
   expect branches.answer([a1_again, a2_beats_b1]) == "price=7"
   expect branches.answer([a1_again, b1_beats_a2]) == "price=14"
@@ -30,9 +30,9 @@ test "nor for a recomputed step that another has built on, when the step that st
   (copy_fax, clear_fax) = (set("name", :field("fax")), set("fax", text("none")))
   early = [copy_fax, apply("upper", "name"), clear_fax]
   rulings = [a1_again, :recompute("a2", after: "b1")]
-  branches = Branches {
-    ann: Branches(early, [clear_fax]).caught_up(rulings).ann,
-    bo: Branches(early + [copy_fax], []).ann,
+  branches = Example {
+    ann: Example(early, [clear_fax]).caught_up(rulings).ann,
+    bo: numbered("a", early + [copy_fax]),
   }
 
   expect branches.answer(rulings) == "a1 a4 both_write, a2 a4 both_write"
@@ -44,15 +44,15 @@ fn saved() -> List<Step> {
 }
 
 test "a saved history in which one set stood in for the other still merges" {
-  branches = Branches { ann: shop() + [Step { id: "c1", action: :drop("fax") }], bo: saved() }
+  branches = Example { ann: shop() + [Step { id: "c1", action: :drop("fax") }], bo: saved() }
   expect branches.answer([a1_again]) == "price=14, no fax"
   expect branches.answer([a1_again, each(a2_beats_b1, b1_beats_a2)]) == "price=14, no fax"
 }
 
 test "and follows a history that has since preferred its set" {
   rulings = [a1_again, a2_beats_b1]
-  main = Branches { ann: shop(), bo: ann() }.caught_up(rulings).ann
-  branches = Branches { ann: main, bo: saved() }
+  main = Example { ann: shop(), bo: ann() }.caught_up(rulings).ann
+  branches = Example { ann: main, bo: saved() }
   expect branches.answer(rulings) == "price=7"
   expect listed(branches.plan(rulings).right) == ["b1/undone-for/a2 (set price: int = 7)"]
 

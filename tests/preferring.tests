@@ -1,10 +1,10 @@
 import catchup { Action, Ruling, Step, rename }
 import json
-import ./customers { Branches }
+import ./helpers/samples { Example }
 import ./helpers/shorthand { a1_wins, add, apply, b1_wins, double, listed, lost, set, text, unfit }
 
 test "of two renames, the preferred one stands, and later steps follow it" {
-  branches = Branches(
+  branches = Example(
     [rename("email", "mail")],
     [rename("email", "contact"), apply("lower", "contact"), add("email", text("none"))],
   )
@@ -18,7 +18,7 @@ test "of two renames, the preferred one stands, and later steps follow it" {
 }
 
 test "each read of a dropped field needs a ruling of its own, and the drop has to win" {
-  branches = Branches([:drop("fax")], [rename("fax", "telefax"), add("line", :field("telefax"))])
+  branches = Example([:drop("fax")], [rename("fax", "telefax"), add("line", :field("telefax"))])
   expect branches.answer([a1_wins]) == "a1 b2 dropped"
 
   both = [a1_wins, :prefer("a1", over: "b2")]
@@ -29,14 +29,14 @@ test "each read of a dropped field needs a ruling of its own, and the drop has t
 }
 
 test "a ruling is weighed even while an earlier conflict keeps its steps apart" {
-  branches = Branches([:drop("fax")], [rename("fax", "telefax"), add("line", :field("telefax"))])
+  branches = Example([:drop("fax")], [rename("fax", "telefax"), add("line", :field("telefax"))])
   expect branches.answer([:prefer("a1", over: "b2")]) == "a1 b1 dropped"
   expect branches.answer([:prefer("b2", over: "a1")]) == lost(:prefer("b2", over: "a1"), "fax")
   expect branches.answer([:recompute("b2", "a1")]) == unfit(:recompute("b2", "a1"), :dropped)
 }
 
 test "a field that was moved into a dropped group goes back where it was" {
-  branches = Branches([:drop("address")], [:move("name", "address.name")])
+  branches = Example([:drop("address")], [:move("name", "address.name")])
   expect branches.answer([a1_wins]) == "no address, no address.city"
   expect listed(branches.plan([a1_wins]).right)
     == ["b1/undone-for/a1 (move address.name to name)", "a1 (drop address)"]
@@ -44,14 +44,14 @@ test "a field that was moved into a dropped group goes back where it was" {
 
 test "a field that was moved out of a dropped group is dropped with it" {
   for to in ["city", "address.town"] {
-    branches = Branches([:drop("address")], [:move("address.city", to)])
+    branches = Example([:drop("address")], [:move("address.city", to)])
     expect branches.answer([a1_wins]) == "no address, no address.city"
     expect branches.answer([b1_wins]) == lost(b1_wins, "address.city")
   }
 }
 
 test "two sets that do the same thing count as one, whichever is preferred" {
-  branches = Branches([double("price")], [double("price")])
+  branches = Example([double("price")], [double("price")])
   for ruling in [a1_wins, b1_wins] {
     expect branches.answer([ruling]) == "price=20"
     plan = branches.plan([ruling])
@@ -62,19 +62,19 @@ test "two sets that do the same thing count as one, whichever is preferred" {
 }
 
 test "a set is only overruled by one that doesn't read its field, or by a drop of it" {
-  branches = Branches([double("price")], [:set("price", :int, :constant(json.from_int(0)))])
+  branches = Example([double("price")], [:set("price", :int, :constant(json.from_int(0)))])
   rulings = [b1_wins, :prefer("x1", over: "b1")]
   expect branches.answer(rulings) == "price=0"
   expect branches.plan(rulings).unused == [rulings[1]]
   expect branches.answer([a1_wins]) == lost(a1_wins, "price")
 
-  expect Branches([:drop("price")], [double("price")]).answer([a1_wins]) == "no price"
-  expect Branches([:drop("fax")], [set("name", :field("fax"))]).answer([a1_wins])
+  expect Example([:drop("price")], [double("price")]).answer([a1_wins]) == "no price"
+  expect Example([:drop("fax")], [set("name", :field("fax"))]).answer([a1_wins])
     == lost(a1_wins, "name")
 }
 
 test "what an overruled step added goes, and each later step that uses it needs a ruling" {
-  branches = Branches(
+  branches = Example(
     [:drop("fax")],
     [add("line", :field("fax")), set("line", :call("join", ["line", "fax"]))],
   )
@@ -83,35 +83,35 @@ test "what an overruled step added goes, and each later step that uses it needs 
 }
 
 test "an overruled group isn't dropped with a field that a later step moved into it" {
-  branches = Branches([add("n", text("new"))], [:add_group("n"), :move("name", "n.name")])
+  branches = Example([add("n", text("new"))], [:add_group("n"), :move("name", "n.name")])
   expect branches.answer([a1_wins]) == "a1 b2 dropped"
   expect branches.answer([a1_wins, :prefer("a1", over: "b2")]) == "n=new"
 }
 
 test "of two groups that were moved into each other, the overruled one comes back out" {
-  branches = Branches(
+  branches = Example(
     [:add_group("g"), :move("address", "g.address")],
     [:add_group("g"), :move("g", "address.g")],
   )
-  expect branches.answer([]) == "a2 b2 cycle"
+  expect branches.answer() == "a2 b2 cycle"
   expect branches.answer([:prefer("b2", over: "a2")]) == "address.g=group"
 }
 
 test "an overruled step conflicts with earlier steps, and with no later ones" {
   bo = [add("n", :field("fax"))]
-  expect Branches([add("n", text("new")), :drop("fax")], bo).answer([a1_wins]) == "n=new, no fax"
-  expect Branches([:drop("fax"), add("n", text("new"))], bo).answer([:prefer("a2", over: "b1")])
+  expect Example([add("n", text("new")), :drop("fax")], bo).answer([a1_wins]) == "n=new, no fax"
+  expect Example([:drop("fax"), add("n", text("new"))], bo).answer([:prefer("a2", over: "b1")])
     == "a1 b1 dropped"
 }
 
 test "a ruling on steps that don't conflict changes nothing" {
-  branches = Branches([rename("fax", "telefax")], [apply("upper", "fax")])
-  expect branches.plan([a1_wins]) == catchup.Plan { ..branches.plan([]), unused: [a1_wins] }
+  branches = Example([rename("fax", "telefax")], [apply("upper", "fax")])
+  expect branches.plan([a1_wins]) == catchup.Plan { ..branches.plan(), unused: [a1_wins] }
 }
 
 test "no ruling fits a conflict over a shared id" {
   for action in [Action.drop("name"), add("n", :field("fax"))] {
-    branches = Branches {
+    branches = Example {
       ann: [Step { id: "s", action: :drop("fax") }],
       bo: [Step { id: "s", action }],
     }
@@ -123,24 +123,24 @@ test "no ruling fits a conflict over a shared id" {
 }
 
 test "two rulings for one pair are refused" {
-  expect Branches([double("price")], [double("price")]).answer([a1_wins, b1_wins])
+  expect Example([double("price")], [double("price")]).answer([a1_wins, b1_wins])
     == "can't prefer b1 over a1: another ruling names the same two steps"
 }
 
 test "a later step follows a field back to where it was, to move it or to drop it" {
   (ann, moved) = ([add("n", text("new"))], rename("name", "n"))
-  expect Branches(ann, [moved, rename("n", "m")]).answer([a1_wins]) == "m=Ada, n=new, no name"
-  expect Branches(ann, [moved, :drop("n")]).answer([a1_wins]) == "n=new, no name"
+  expect Example(ann, [moved, rename("n", "m")]).answer([a1_wins]) == "m=Ada, n=new, no name"
+  expect Example(ann, [moved, :drop("n")]).answer([a1_wins]) == "n=new, no name"
 }
 
 test "but one that takes the place that it goes back to needs a ruling" {
-  branches = Branches([add("n", text("new"))], [rename("name", "n"), add("name", text("Bo"))])
+  branches = Example([add("n", text("new"))], [rename("name", "n"), add("name", text("Bo"))])
   expect branches.answer([a1_wins]) == "a1 b2 both_write"
   expect branches.answer([a1_wins, :prefer("a1", over: "b2")]) == "n=new"
   expect branches.answer([a1_wins, :keep_both("a1", "b2", name: "nick")]) == "n=new, nick=Bo"
 }
 
 test "and so does one that would move a field from where the preferred step puts it" {
-  branches = Branches([rename("email", "mail")], [rename("email", "e"), rename("e", "contact")])
+  branches = Example([rename("email", "mail")], [rename("email", "e"), rename("e", "contact")])
   expect branches.answer([a1_wins]) == "a1 b2 both_move"
 }

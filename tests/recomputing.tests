@@ -1,13 +1,13 @@
 import catchup { Action, Ruling }
 import json
-import ./customers { Branches }
+import ./helpers/samples { Example }
 import ./helpers/shorthand {
   add, apply, b1_again, b2_again, double, listed, lost, price_of, set, text, unfit,
 }
 
 // Ann lowers the email, while Bo takes the domain from it and then does these.
-fn after_domain(later: [Action]) -> Branches {
-  Branches([apply("lower", "email")], [add("domain", :call("host", ["email"]))] + later)
+fn after_domain(later: [Action]) -> Example {
+  Example([apply("lower", "email")], [add("domain", :call("host", ["email"]))] + later)
 }
 
 test "a step that read a recomputed field needs recomputing too" {
@@ -33,29 +33,28 @@ test "one that reads both changed fields is recomputed once, after both" {
 }
 
 test "a step can't be recomputed from a value that it has overwritten" {
-  expect Branches([double("price")], [double("price")]).answer([b1_again])
-    == lost(b1_again, "price")
+  expect Example([double("price")], [double("price")]).answer([b1_again]) == lost(b1_again, "price")
 
   ann = [apply("lower", "email")]
-  expect Branches(ann, [set("name", :call("join", ["name", "email"]))]).answer([b1_again])
+  expect Example(ann, [set("name", :call("join", ["name", "email"]))]).answer([b1_again])
     == lost(b1_again, "name")
-  expect Branches([set("fax", :field("name"))], [set("name", :field("fax"))]).answer([b1_again])
+  expect Example([set("fax", :field("name"))], [set("name", :field("fax"))]).answer([b1_again])
     == lost(b1_again, "name")
 }
 
 test "but it can be if the other step replaces that value" {
-  expect Branches([price_of(7)], [double("price")]).answer([b1_again]) == "price=14"
+  expect Example([price_of(7)], [double("price")]).answer([b1_again]) == "price=14"
 }
 
 test "a later set isn't taken for the one that a step was recomputed after" {
-  branches = Branches([price_of(7)], [double("price"), price_of(7)])
+  branches = Example([price_of(7)], [double("price"), price_of(7)])
   expect branches.answer([b1_again]) == "a1 b2 both_write"
   expect branches.answer([b1_again, :prefer("b2", over: "a1")]) == "price=7"
   expect branches.answer([b1_again, :prefer("a1", over: "b2")]) == "price=14"
 }
 
 test "nor can a step be recomputed from a value that its branch went on to overwrite" {
-  branches = Branches(
+  branches = Example(
     [apply("lower", "email")],
     [add("to", :call("join", ["name", "email"])), set("name", text("Bo"))],
   )
@@ -75,17 +74,17 @@ test "a later drop of the recomputed field can be preferred, which only cancels 
 
 test "a copy is only recomputed if its field can hold the new type" {
   ann = [set("price", text("free"))]
-  expect Branches(ann, [:add("cost", :int, :field("price"))]).answer([b1_again])
+  expect Example(ann, [:add("cost", :int, :field("price"))]).answer([b1_again])
     == "can't recompute b1 after a1: the new value wouldn't fit the type of cost"
-  expect Branches(ann, [:add("cost", :json, :field("price"))]).answer([b1_again])
+  expect Example(ann, [:add("cost", :json, :field("price"))]).answer([b1_again])
     == "cost=free, price=free"
 }
 
 test "only a step whose source reads a field that the other sets can be recomputed" {
   backward = Ruling.recompute("a1", after: "b1")
   expect after_domain([]).answer([backward]) == unfit(backward, :stale_read)
-  expect Branches([double("price")], [price_of(0)]).answer([b1_again])
+  expect Example([double("price")], [price_of(0)]).answer([b1_again])
     == unfit(b1_again, :both_write)
-  expect Branches([:drop("fax")], [add("n", :field("fax"))]).answer([b1_again])
+  expect Example([:drop("fax")], [add("n", :field("fax"))]).answer([b1_again])
     == unfit(b1_again, :dropped)
 }

@@ -2,32 +2,28 @@
 
 import catchup { Action, BadRuling, Ruling, Schema, Step, rename }
 import random
-import ./addresses
 import ./branches { Branch, changes_input }
-import ./customers { Branches }
 import ./disputes { answer }
 import ./model
-import ./samples { Sample }
+import ./helpers/samples { Example, Sample, addresses }
 import ./helpers/shorthand { add, add_label, b1_again, set, show, text }
 
-fn ada() -> Sample {
-  Sample {
-    schema: Schema([("name", :text), ("address.city", :text)]),
-    record: `{"name":"Ada","address":{"city":"Oslo"}}`,
-  }
-}
+const ada =
+  Sample([("name", :text), ("address.city", :text)], `{"name":"Ada","address":{"city":"Oslo"}}`)
 
 fn add_country() -> Action { add("address.country", text("NO")) }
 fn set_name() -> Action { set("name", show(["address"])) }
-fn recomputed(ann: [Action], bo: [Action]) -> Text { ada().merged(Branches(ann, bo), [b1_again]) }
+
+fn recomputed(ann: [Action], bo: [Action]) -> Text {
+  Example(ann, bo, ada).record([b1_again]).json()
+}
 
 test "it's given a field that was added to the group" {
   expect recomputed([add_country()], [add_label()])
     == `{"address":{"city":"Oslo","country":"NO"},`
       + `"label":"{\"city\":\"Oslo\",\"country\":\"NO\"}","name":"Ada"}`
 
-  branches = Branches([add_country()], [add_label()])
-  plan = ada().plan(branches.ann, branches.bo, [b1_again])
+  plan = Example([add_country()], [add_label()], ada).plan([b1_again])
   expect plan.left.overruled.is_empty() and plan.right.overruled.is_empty()
 }
 
@@ -52,27 +48,27 @@ test "it's refused if it has overwritten a field that either step needs" {
 }
 
 test "it isn't given what a later step of its own branch put in the group" {
-  branches = Branches([add_country()], [add_label(), add("address.zip", text("0150"))])
-  expect ada().merged(branches, [b1_again, :recompute("a1", after: "b2")]) fails BadRuling {
+  branches = Example([add_country()], [add_label(), add("address.zip", text("0150"))], ada)
+  expect branches.record([b1_again, :recompute("a1", after: "b2")]) fails BadRuling {
     objection: :lost("address.zip"),
     ..,
   }
 }
 
 test "once it has been recomputed, it has made the read of a step that's like it" {
-  branches = Branches([add_country(), add_label()], [add_label()])
-  whole = branches.bo + ada().plan(branches.ann, branches.bo, [b1_again]).right.steps
+  var branches =
+    Example([add_country(), add_label()], [add_label()], ada).caught_up([b1_again], ann: false)
   drop = Step { id: "b2", action: :drop("address") }
-  expect ada().caught_up(branches.ann, whole + [drop], [b1_again])
-    == ada().after(branches.ann + [drop]).json()
+  branches.bo.push(drop)
+  expect branches.record([b1_again]).json() == ada.run(branches.ann + [drop]).json()
 }
 
 test "a field that was moved out before it's recomputed can be dropped, unless it's passed too" {
   ann = [Action.move("address.city", "city"), :drop("city")]
   expect recomputed(ann, [set_name()]) == `{"address":{},"name":"{}"}`
 
-  branches = Branches(ann, [add("label", show(["address", "address.city"]))])
-  expect addresses.conflicts(branches, [b1_again]) == "a2 b1 dropped"
+  branches = Example(ann, [add("label", show(["address", "address.city"]))], addresses)
+  expect branches.answer([b1_again]) == "a2 b1 dropped"
 }
 
 fn one_step(id: Str, edit rng: random.Rng) -> Branch {

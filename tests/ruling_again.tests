@@ -1,13 +1,13 @@
 // Checks later merges with the same rulings, which are given each branch's whole history.
 
 import catchup { Action, Ruling, Step, rename }
-import ./customers { Branches }
+import ./helpers/samples { Example }
 import ./helpers/shorthand { add, apply, ids, listed, step, text }
 
 const recomputes: List<Ruling> = [:recompute("b1", after: "a1"), :recompute("b2", after: "a1")]
 
-fn domains() -> Branches {
-  Branches(
+fn domains() -> Example {
+  Example(
     [apply("lower", "email")],
     [add("domain", :call("host", ["email"])), add("site", :field("domain"))],
   )
@@ -15,8 +15,8 @@ fn domains() -> Branches {
 
 const keep = Ruling.keep_both("a1", "b1", name: "billing")
 
-fn statuses() -> Branches {
-  Branches([add("status", text("new"))], [add("status", :field("fax"))])
+fn statuses() -> Example {
+  Example([add("status", text("new"))], [add("status", :field("fax"))])
 }
 
 test "once both have caught up, only the new work is run" {
@@ -62,7 +62,7 @@ test "an overruled id is listed again, and its read doesn't stop a drop" {
 
 test "a drop stays a conflict until a ruling names the reader, even one whose work is done" {
   branches =
-    Branches([add("n", text("new")), :drop("fax")], [rename("fax", "n"), rename("n", "fax")])
+    Example([add("n", text("new")), :drop("fax")], [rename("fax", "n"), rename("n", "fax")])
   first = Ruling.prefer("a1", over: "b1")
   expect branches.answer([first]) == "a2 b2 dropped"
   expect branches.answer([first, :prefer("x1", over: "b2")]) == "a2 b2 dropped"
@@ -72,18 +72,18 @@ test "a drop stays a conflict until a ruling names the reader, even one whose wo
 test "but once its branch has caught up, such a reader doesn't stop a new drop" {
   rulings = [Ruling.prefer("a1", over: "b1")]
   var branches =
-    Branches([add("n", text("new"))], [rename("fax", "n"), rename("n", "fax")]).caught_up(rulings)
+    Example([add("n", text("new"))], [rename("fax", "n"), rename("n", "fax")]).caught_up(rulings)
   branches.ann.push(step("a2", :drop("fax")))
   expect branches.answer(rulings) == "n=new, no fax"
 }
 
 test "a step that was copied to both branches isn't taken for a sign of catching up" {
   copied = step("s1", add("z", text("0")))
-  apart = Branches(
+  apart = Example(
     [rename("name", "telefax"), :drop("fax")],
     [rename("fax", "telefax"), rename("telefax", "fax")],
   )
-  branches = Branches { ann: apart.ann + [copied], bo: apart.bo + [copied] }
+  branches = Example { ann: apart.ann + [copied], bo: apart.bo + [copied] }
   first = Ruling.prefer("a1", over: "b1")
   expect branches.answer([first]) == "a2 b2 dropped"
 
@@ -94,7 +94,7 @@ test "a step that was copied to both branches isn't taken for a sign of catching
 
 test "a third branch conflicts with the step that a ruling's step was made for" {
   bo = domains().caught_up(recomputes).bo
-  branches = Branches { ann: domains().bo + [step("c1", add("url", :field("site")))], bo }
+  branches = Example { ann: domains().bo + [step("c1", add("url", :field("site")))], bo }
   expect branches.answer(recomputes) == "c1 a1 stale_read"
 
   more = recomputes + [:recompute("c1", after: "a1")]
@@ -105,6 +105,6 @@ test "a third branch conflicts with the step that a ruling's step was made for" 
 test "an author's step can't take the id of a ruling's" {
   taken = step("b1/renamed-for/a1", add("n", text("mine")))
   refusal = "can't {keep}: it needs the id b1/renamed-for/a1, which another step has"
-  expect Branches { ..statuses(), ann: [taken] + statuses().ann }.answer([keep]) == refusal
-  expect Branches { ..statuses(), bo: [taken] + statuses().bo }.answer([keep]) == refusal
+  expect Example { ..statuses(), ann: [taken] + statuses().ann }.answer([keep]) == refusal
+  expect Example { ..statuses(), bo: [taken] + statuses().bo }.answer([keep]) == refusal
 }

@@ -1,8 +1,7 @@
 // Rulings on the conflicts of steps that pass a group.
 
 import catchup { Action, Ruling, Step, rename }
-import ./addresses { after, conflicts, merged, plan }
-import ./customers { Branches }
+import ./helpers/samples { Example, addresses }
 import ./helpers/shorthand {
   a1_wins, add, add_label, apply, b1_again, b1_wins, b2_again, listed, set, show, text,
 }
@@ -12,17 +11,17 @@ fn add_all() -> Action { add("address.all", show(["address"])) }
 
 // Expects the record that running Ann's steps and then Bo's would give.
 fn expect_in_order(ann: [Action], bo: [Action], rulings: [Ruling]) {
-  expect merged(Branches(ann, bo), rulings) == after(ann + bo)
+  expect Example(ann, bo, addresses).record(rulings) == addresses.after(ann + bo)
 }
 
 test "a step that passes a group is recomputed after a set inside it" {
-  expect conflicts(Branches([upper_city()], [add_label()])) == "a1 b1 stale_read"
+  expect Example([upper_city()], [add_label()], addresses).answer() == "a1 b1 stale_read"
   expect_in_order([upper_city()], [add_label()], [b1_again])
 }
 
 test "a field that was added to the group is kept out of it while it's recomputed" {
   expect_in_order([upper_city()], [add_all()], [b1_again])
-  expect listed(plan(Branches([upper_city()], [add_all()]), [b1_again]).right) == [
+  expect listed(Example([upper_city()], [add_all()], addresses).plan([b1_again]).right) == [
     "a1 (set address.city: text = upper(address.city))",
     "b1/lifted-for/a1 (move address.all to b1/lifted-for/a1)",
     "b1/redone-for/a1 (set b1/lifted-for/a1: text = show(address))",
@@ -43,7 +42,9 @@ test "later steps that read or set that field can be recomputed too" {
     add("address.more", show(["address", "address.all"])),
     set("address.all", show(["address"])),
   ] {
-    expect conflicts(Branches([upper_city()], [add_all(), later]), [b1_again]).starts_with("a1 b2")
+    expect Example([upper_city()], [add_all(), later], addresses)
+      .answer([b1_again])
+      .starts_with("a1 b2")
     expect_in_order([upper_city()], [add_all(), later], [b1_again, b2_again])
   }
 }
@@ -52,30 +53,29 @@ test "a later step can move that field out, or be preferred and drop it" {
   expect_in_order([upper_city()], [add_all(), :move("address.all", "all")], [b1_again])
 
   bo = [add_all(), :drop("address.all")]
-  expect conflicts(Branches([upper_city()], bo), [b1_again]) == "a1 b2 dropped"
+  expect Example([upper_city()], bo, addresses).answer([b1_again]) == "a1 b2 dropped"
   expect_in_order([upper_city()], bo, [b1_again, :prefer("b2", over: "a1")])
 }
 
 test "the field isn't lifted over another" {
-  branches = Branches([add("b1/lifted-for/a2", text("mine")), upper_city()], [add_all()])
-  expect plan(branches, [:recompute("b1", after: "a2")]) fails catchup.BadRuling {
+  branches = Example([add("b1/lifted-for/a2", text("mine")), upper_city()], [add_all()], addresses)
+  expect branches.plan([:recompute("b1", after: "a2")]) fails catchup.BadRuling {
     objection: :taken_name("b1/lifted-for/a2"),
     ..,
   }
 }
 
 test "merging again runs none of that twice" {
-  first = Branches([upper_city()], [add_all()])
-  lists = plan(first, [b1_again])
+  var whole = Example([upper_city()], [add_all()], addresses).caught_up([b1_again])
   drop = Step { id: "a2", action: :drop("address.all") }
-  whole = Branches { ann: first.ann + lists.left.steps + [drop], bo: first.bo + lists.right.steps }
-  again = plan(whole, [b1_again])
+  whole.ann.push(drop)
+  again = whole.plan([b1_again])
   expect again.left.steps.is_empty() and again.right.steps == [drop]
 }
 
 test "a set can't be recomputed from a group whose field it has overwritten" {
   overwrite = set("address.zip", show(["address"]))
-  expect plan(Branches([upper_city()], [overwrite]), [b1_again]) fails catchup.BadRuling {
+  expect Example([upper_city()], [overwrite], addresses).plan([b1_again]) fails catchup.BadRuling {
     objection: :lost("address.zip"),
     ..,
   }
@@ -88,30 +88,34 @@ test "an add, a rename or a move in the group is settled by either step, or by r
     :move("address.geo", "geo"),
     :move("name", "address.name"),
   ] {
-    branches = Branches([change], [add_label()])
-    expect merged(branches, [a1_wins]) == after([change])
-    expect merged(branches, [b1_wins]) == after([add_label()])
+    branches = Example([change], [add_label()], addresses)
+    expect branches.record([a1_wins]) == addresses.after([change])
+    expect branches.record([b1_wins]) == addresses.after([add_label()])
     expect_in_order([change], [add_label()], [b1_again])
     expect_in_order([change], [add_all()], [b1_again])
   }
 }
 
 test "a drop in the group has to win" {
-  branches = Branches([:drop("address.zip")], [add_label()])
-  expect merged(branches, [a1_wins]) == after([:drop("address.zip")])
-  expect plan(branches, [b1_wins]) fails catchup.BadRuling { objection: :lost("address.zip"), .. }
-  expect plan(branches, [b1_again]) fails catchup.BadRuling { objection: :unfit(:dropped), .. }
+  branches = Example([:drop("address.zip")], [add_label()], addresses)
+  expect branches.record([a1_wins]) == addresses.after([:drop("address.zip")])
+  expect branches.plan([b1_wins]) fails catchup.BadRuling { objection: :lost("address.zip"), .. }
+  expect branches.plan([b1_again]) fails catchup.BadRuling { objection: :unfit(:dropped), .. }
 }
 
 test "a step that was given a field which a ruling renamed conflicts with that ruling's step" {
-  branches = Branches([add("address.n", text("Ann"))], [add("address.n", text("Bo")), add_label()])
-  expect conflicts(branches, [:keep_both("a1", "b1", name: "m")]) == "a1 b2 stale_read"
+  branches =
+    Example([add("address.n", text("Ann"))], [add("address.n", text("Bo")), add_label()], addresses)
+  expect branches.answer([:keep_both("a1", "b1", name: "m")]) == "a1 b2 stale_read"
 }
 
 test "two steps that were given different groups don't count as one read, so a drop still conflicts" {
   shared = Step { id: "s", action: :add_group("extra") }
-  apart =
-    Branches([:move("name", "address.name"), add_label()], [add_label(), :drop("address.zip")])
-  branches = Branches { ann: apart.ann + [shared], bo: apart.bo + [shared] }
-  expect conflicts(branches, [b1_wins]) == "a2 b1 stale_read, a2 b2 dropped"
+  apart = Example(
+    [:move("name", "address.name"), add_label()],
+    [add_label(), :drop("address.zip")],
+    addresses,
+  )
+  branches = Example { ..apart, ann: apart.ann + [shared], bo: apart.bo + [shared] }
+  expect branches.answer([b1_wins]) == "a2 b1 stale_read, a2 b2 dropped"
 }

@@ -1,16 +1,12 @@
 // Checks catch-ups that recompute a value which the converted record doesn't depend on.
 
-import catchup { Action, CatchUp, Converter, Ruling, Schema, Step }
+import catchup { Action, BadRecord, CatchUp, Ruling, Step }
 import json { Tree }
 import ./branches { Branch, busy_actions, group_actions, set_actions }
-import ./customers { Branches }
 import ./disputes { for_busy_disputes }
 import ./model
-import ./samples { Sample }
-
-fn times() -> Sample {
-  Sample { schema: Schema([("start", :int), ("end", :int)]), record: `{"start":10,"end":25}` }
-}
+import ./helpers/samples { Example, times }
+import ./helpers/shorthand { step }
 
 fn to_ms(path: Str) -> Action { :set(path, :int, :call("to_ms", [path])) }
 
@@ -19,38 +15,32 @@ const b1_twice: List<Ruling> = [:recompute("b1", after: "a1"), :recompute("b1", 
 const in_ms = `{"end":25000,"length":15000,"start":10000}`
 
 // Ann changes the unit of each time, while Bo adds the length and then does these.
-fn after_length(later: [Action]) -> Branches {
-  Branches([to_ms("start"), to_ms("end")], [Action.add("length", :int, span)] + later)
+fn after_length(later: [Action]) -> Example {
+  Example([to_ms("start"), to_ms("end")], [Action.add("length", :int, span)] + later, times)
 }
 
 test "a step that's recomputed twice needs no answer for what it's given in between" {
-  expect times().merged(after_length([]), b1_twice) == in_ms
+  expect after_length([]).record(b1_twice).json() == in_ms
 }
 
 test "nor does one that's recomputed from its value" {
   branches = after_length([:add("twice", :int, :call("double", ["length"]))])
   rulings = b1_twice + [:recompute("b2", after: "a1"), :recompute("b2", after: "a2")]
-  expect times().merged(branches, rulings)
+  expect branches.record(rulings).json()
     == `{"end":25000,"length":15000,"start":10000,"twice":30000}`
 }
 
 test "the last value still needs an answer, and so does a step that isn't recomputed" {
   branches = after_length([])
-  expect times()
-    .caught_up(branches.bo, branches.ann[..1], b1_twice) fails catchup.BadRecord.no_result(
-      "b1/redone-for/a1",
-      "span",
-    )
+  halfway = Example { ..branches, ann: branches.ann[..1] }
+  expect halfway.swapped().anns_record(b1_twice) fails BadRecord.no_result(
+    "b1/redone-for/a1",
+    "span",
+  )
 
-  scratch = [
-    Step { id: "a3", action: :add("n", :int, :call("span", ["end", "start"])) },
-    Step { id: "a4", action: :drop("n") },
-  ]
-  expect times()
-    .caught_up(branches.bo, branches.ann + scratch, b1_twice) fails catchup.BadRecord.no_result(
-      "a3",
-      "span",
-    )
+  scratch = [step("a3", :add("n", :int, :call("span", ["end", "start"]))), step("a4", :drop("n"))]
+  longer = Example { ..branches, ann: branches.ann + scratch }
+  expect longer.swapped().anns_record(b1_twice) fails BadRecord.no_result("a3", "span")
 }
 
 fn saved() -> List<Step> {
@@ -65,12 +55,13 @@ fn saved() -> List<Step> {
 
 test "a saved history that recomputes it twice has nothing more to run" {
   branches = after_length([])
-  plan = times().plan(saved(), branches.ann + branches.bo, b1_twice)
+  plan = Example { ann: saved(), bo: branches.ann + branches.bo, sample: times }.plan(b1_twice)
   expect plan.left.steps.is_empty() and plan.right.steps.is_empty()
 }
 
 test "an installation that's in between can run the step itself, if it's then recomputed" {
-  expect times().caught_up(after_length([]).ann[..1], saved(), b1_twice) == in_ms
+  branches = Example { ann: after_length([]).ann[..1], bo: saved(), sample: times }
+  expect branches.anns_record(b1_twice).json() == in_ms
 }
 
 fn all_but_broken(name: Str, arguments: [Tree]) -> Tree? {
