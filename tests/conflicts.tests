@@ -3,8 +3,9 @@
 import catchup { Conflict, Outcome, Reason, Step }
 import ../core/crossing
 import ../core/losses
-import ./branches { Branch, changes_input, for_close_branches, for_varied_branches, subjects }
-import ./model { Effect }
+import ./helpers/branches { Branch, for_close_branches, for_varied_branches }
+import ./helpers/effects { by_birth, changes_input, loses, subjects }
+import ./helpers/model { Effect }
 
 test "each read of a field that the other branch drops is named with the drop" (seed: u32) {
   for_varied_branches(seed, (left, right, outcome) => {
@@ -21,33 +22,6 @@ test "each read of a field that the other branch drops is named with the drop" (
       }
     }
   })
-}
-
-// A read that the dropping branch made too is left out, since it may be the same step.
-pub fn loses(reading: Branch, at: Size, dropping: Branch, dropper: Effect) -> Bool {
-  reader = reading.effects[at]
-  work = by_birth(reading, reader)
-  dropper.drops.any(id => reader.reads.has(id) or reader.members.has(id) or reader.moved == id)
-    and not dropping.effects.any(each => by_birth(dropping, each) == work)
-}
-
-// The model knows an added field by its step's id, so one that both branches added has two
-// identities. Here it's known by where it was first put.
-fn birth(branch: Branch, id: Str) -> Text {
-  at = branch.steps.find_where(step => step.id == id) else return id
-  (parent, name) = branch.effects[at].placed else panic("that step added nothing")
-  "{birth(branch, parent)}/{name}"
-}
-
-fn by_birth(branch: Branch, effect: Effect) -> Effect {
-  Effect {
-    reads: effect.reads.map(id => birth(branch, id)),
-    members: Set.of(effect.members.map(id => birth(branch, id))).keys().sorted(),
-    writes: effect.writes.map(id => birth(branch, id)),
-    drops: effect.drops.map(id => birth(branch, id)),
-    moved: effect.moved.map(id => birth(branch, id)),
-    placed: effect.placed.map(((parent, name)) => (birth(branch, parent), name)),
-  }
 }
 
 test "a conflict over a group's name doesn't hide a dropped read inside it" (seed: u32) {

@@ -1,11 +1,11 @@
 // Checks later merges of random branches, which are given the same rulings and some new ones.
 
-import catchup { Action, Conflict, Reason, Step }
+import catchup { Action, Conflict, Step }
 import random
-import ./branches { Branch, busy_actions, group_actions }
-import ./disputes { Answer, Dispute, for_disputes }
-import ./merging_again { with_groups_of, work_on }
-import ./model
+import ./helpers/action_pools { busy_actions, group_actions }
+import ./helpers/branches { Branch, with_groups_of, work_on }
+import ./helpers/disputes { Dispute, for_disputes }
+import ./helpers/model
 import ./helpers/shorthand { named }
 
 test "once both have caught up, the old rulings leave just the new work to merge" (seed: u32) {

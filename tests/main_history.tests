@@ -1,9 +1,10 @@
 // Checks the README's way of working, in which one main history takes in each branch in turn.
 
-import catchup { Action, Plan, Ruling, Schema, Step }
+import catchup { Action, Plan, Ruling, Step }
 import random
-import ./branches { Branch, busy_actions, group_actions, rename_actions, set_actions }
-import ./disputes { Dispute, answer }
+import ./helpers/action_pools { busy_actions, group_actions, rename_actions, set_actions }
+import ./helpers/branches { Branch }
+import ./helpers/disputes { Dispute, answer }
 import ./helpers/samples { Example, Sample }
 import ./helpers/shorthand { add, set, text }
 

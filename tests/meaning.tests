@@ -1,10 +1,10 @@
 // The proofs are about `content`, so this checks that it says what a converter really does.
 
-import catchup { Converter, Entry, Schema, Step }
+import catchup { Converter, Schema, Step }
 import json { Tree }
 import random
 import ../core/meaning { Content, content }
-import ./model
+import ./helpers/model
 
 // The type and the value at a path. A group's value is left out.
 type Found = nothing | group | field(catchup.Type, Tree)

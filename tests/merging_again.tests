@@ -1,37 +1,11 @@
 // Checks later merges, which are given each branch's whole history with its catch-up steps.
 
-import catchup { Action, CatchUp, Outcome, Schema, Step }
+import catchup { CatchUp, Outcome, Step }
 import random
-import ./branches { Branch, for_varied_branches, merge }
-import ./model
+import ./helpers/action_pools { undo_actions }
+import ./helpers/branches { Branch, for_varied_branches, merge, with_groups_of, work_on }
+import ./helpers/model
 import ./helpers/shorthand { ids, named }
-
-// Adds new work to both branches, and returns just that work.
-pub fn work_on(
-  edit left: Branch,
-  edit right: Branch,
-  edit rng: random.Rng,
-) -> (List<Step>, List<Step>) {
-  left_size = left.steps.size
-  right_size = right.steps.size
-  left.grow("new-l", [], edit rng)
-  right.grow("new-r", left.steps[left_size..], edit rng)
-  (left.steps[left_size..], right.steps[right_size..])
-}
-
-// After a conflict, how far a move is followed depends on how many groups there have ever been. So
-// this gives the schema spare ones, until it has as many as the common schema and these steps.
-pub fn with_groups_of(schema: Schema, steps: [Step]) -> Schema {
-  ever = model.common().nodes.count(node => node.value is none)
-    + steps.count(step => step.action is :add_group(_))
-  spare = ever - schema.paths().count(path => schema.get(path) is some(:group))
-  schema.after(List.filled_by(spare, i => Step {
-    id: "{i}",
-    action: :add_group("spare{i}"),
-  })) catch bad {
-    panic("{bad}")
-  }
-}
 
 // `whole` is from the whole histories, and `recent` from what they've done since they last agreed.
 // Only `whole` can list the steps that the first merge found to be done.
@@ -116,22 +90,6 @@ fn Installation.catch_up_with(edit self, other: Installation) -> CatchUp? {
   plan.left
 }
 
-// With so few to choose from, branches often do the same thing, or undo it.
-const few_actions: List<Action> = [
-  :set("a", :json, :constant(:text("0"))),
-  :set("a", :json, :call("f", ["a"])),
-  :add("n", :json, :field("a")),
-  :drop("n"),
-  :move("a", "m"),
-  :move("m", "a"),
-  :move("g", "n"),
-  :move("g.a", "h.a"),
-  :add_group("g"),
-  :drop("g"),
-  :drop("g.k"),
-  :drop("g.k.d"),
-]
-
 // Each turn, one of three installations writes a step or catches up with another. A step that
 // conflicts is taken back, or the run would soon be stuck. Returns the plans that were carried out.
 fn run_three(seed: u32, is_narrow: Bool) -> List<CatchUp> {
@@ -144,7 +102,7 @@ fn run_three(seed: u32, is_narrow: Bool) -> List<CatchUp> {
     var one = all[at]
     if rng.below(3) > 0 {
       action = if is_narrow {
-        few_actions[rng.below(few_actions.size)]
+        undo_actions[rng.below(undo_actions.size)]
       } else {
         one.branch.state.random_action(edit rng)
       }

@@ -1,10 +1,10 @@
 // Checks installations that caught up partway through a branch.
 
-import catchup { Action, Ruling, Step }
-import json
+import catchup { Ruling, Step }
 import random
-import ./branches { Branch, busy_actions, group_actions, set_actions }
-import ./disputes { answer, for_busy_disputes }
+import ./helpers/action_pools { busy_actions, group_actions, set_actions }
+import ./helpers/branches { Branch }
+import ./helpers/disputes { answer, for_busy_disputes }
 import ./helpers/samples { Example }
 import ./helpers/shorthand { apply, double, listed, numbered, price_of, set, text }
 

@@ -1,4 +1,4 @@
-import catchup { Action, BadStep, Step, rename }
+import catchup { BadStep, Step, rename }
 import json
 import ./helpers/samples { Example, addresses }
 import ./helpers/shorthand { add, add_label, apply, listed, set, show, text }

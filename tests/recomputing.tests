@@ -1,5 +1,4 @@
 import catchup { Action, Ruling }
-import json
 import ./helpers/samples { Example }
 import ./helpers/shorthand {
   add, apply, b1_again, b2_again, double, listed, lost, price_of, set, text, unfit,

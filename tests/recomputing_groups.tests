@@ -1,10 +1,10 @@
 // Recomputes a step that passes a group, after one that adds, renames or moves something there.
 
-import catchup { Action, BadRuling, Ruling, Schema, Step, rename }
+import catchup { Action, BadRuling, Step, rename }
 import random
-import ./branches { Branch, changes_input }
-import ./disputes { answer }
-import ./model
+import ./helpers/branches { Branch }
+import ./helpers/disputes { answer }
+import ./helpers/effects { changes_input }
 import ./helpers/samples { Example, Sample, addresses }
 import ./helpers/shorthand { add, add_label, b1_again, set, show, text }
 

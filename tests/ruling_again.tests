@@ -1,6 +1,6 @@
 // Checks later merges with the same rulings, which are given each branch's whole history.
 
-import catchup { Action, Ruling, Step, rename }
+import catchup { Ruling, rename }
 import ./helpers/samples { Example }
 import ./helpers/shorthand { add, apply, ids, listed, step, text }
 

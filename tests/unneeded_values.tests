@@ -2,9 +2,10 @@
 
 import catchup { Action, BadRecord, CatchUp, Ruling, Step }
 import json { Tree }
-import ./branches { Branch, busy_actions, group_actions, set_actions }
-import ./disputes { for_busy_disputes }
-import ./model
+import ./helpers/action_pools { busy_actions, group_actions, set_actions }
+import ./helpers/branches { Branch }
+import ./helpers/disputes { for_busy_disputes }
+import ./helpers/model
 import ./helpers/samples { Example, times }
 import ./helpers/shorthand { step }
 

@@ -2,11 +2,10 @@
 
 import catchup { Action, BadRuling, Conflict, Outcome, Ruling, Step }
 import random
-import ./branches {
-  Branch, busy_actions, for_busy_branches, for_close_branches, for_random_branches, group_actions,
-}
+import ./action_pools { busy_actions, group_actions }
+import ./branches { Branch, for_busy_branches, for_close_branches, for_random_branches }
 import ./model
-import ./helpers/shorthand { text }
+import ./shorthand { text }
 
 pub type Answer = answered(Outcome) | refused(BadRuling)
 
