@@ -1,7 +1,7 @@
 import catchup { Action, Ruling, Step, rename }
 import json
-import ./helpers/samples { Example }
-import ./helpers/shorthand { a1_wins, add, apply, b1_wins, double, listed, lost, set, text, unfit }
+import ../helpers/samples { Example }
+import ../helpers/shorthand { a1_wins, add, apply, b1_wins, double, listed, lost, set, text, unfit }
 
 test "of two renames, the preferred one stands, and later steps follow it" {
   branches = Example(

@@ -2,11 +2,11 @@
 
 import catchup { Action, Plan, Ruling, Step }
 import random
-import ./helpers/action_pools { busy_actions, group_actions, rename_actions, set_actions }
-import ./helpers/branches { Branch }
-import ./helpers/disputes { Dispute, answer }
-import ./helpers/samples { Example, Sample }
-import ./helpers/shorthand { add, set, text }
+import ../helpers/action_pools { busy_actions, group_actions, rename_actions, set_actions }
+import ../helpers/branches { Branch }
+import ../helpers/disputes { Dispute, answer }
+import ../helpers/samples { Example, Sample }
+import ../helpers/shorthand { add, set, text }
 
 test "installations of three branches agree, even one that caught up before the last came in" {
   sample = Sample([("paid", :text)], `{"paid":"yes"}`)

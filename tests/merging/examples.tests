@@ -1,7 +1,9 @@
+// Examples of merges that have no rulings, and of their conflicts.
+
 import catchup { Action, Plan, Step }
 import json
-import ./helpers/samples { Example, numbers }
-import ./helpers/shorthand { double, numbered, step }
+import ../helpers/samples { Example, numbers }
+import ../helpers/shorthand { double, numbered, step }
 
 fn copied(from: Str, to: Str) -> Action { :add(to, :int, :field(from)) }
 

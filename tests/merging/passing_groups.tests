@@ -1,7 +1,9 @@
+// Examples of steps that pass a group to a function, and of their merges and conflicts.
+
 import catchup { BadStep, Step, rename }
 import json
-import ./helpers/samples { Example, addresses }
-import ./helpers/shorthand { add, add_label, apply, listed, set, show, text }
+import ../helpers/samples { Example, addresses }
+import ../helpers/shorthand { add, add_label, apply, listed, set, show, text }
 
 const whole_address = `{"city":"Oslo","geo":{"zone":"N"},"zip":null}`
 

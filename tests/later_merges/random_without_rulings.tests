@@ -2,10 +2,10 @@
 
 import catchup { CatchUp, Outcome, Step }
 import random
-import ./helpers/action_pools { undo_actions }
-import ./helpers/branches { Branch, for_varied_branches, merge, with_groups_of, work_on }
-import ./helpers/model
-import ./helpers/shorthand { ids, named }
+import ../helpers/action_pools { undo_actions }
+import ../helpers/branches { Branch, for_varied_branches, merge, with_groups_of, work_on }
+import ../helpers/model
+import ../helpers/shorthand { ids, named }
 
 // `whole` is from the whole histories, and `recent` from what they've done since they last agreed.
 // Only `whole` can list the steps that the first merge found to be done.

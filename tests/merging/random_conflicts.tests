@@ -1,11 +1,11 @@
 // Checks the conflicts of random branches against what the model says that their steps did.
 
 import catchup { Conflict, Outcome, Reason, Step }
-import ../core/crossing
-import ../core/losses
-import ./helpers/branches { Branch, for_close_branches, for_varied_branches }
-import ./helpers/effects { by_birth, changes_input, loses, subjects }
-import ./helpers/model { Effect }
+import ../../core/crossing
+import ../../core/losses
+import ../helpers/branches { Branch, for_close_branches, for_varied_branches }
+import ../helpers/effects { by_birth, changes_input, loses, subjects }
+import ../helpers/model { Effect }
 
 test "each read of a field that the other branch drops is named with the drop" (seed: u32) {
   for_varied_branches(seed, (left, right, outcome) => {

@@ -2,11 +2,11 @@
 
 import catchup { Ruling, Step }
 import random
-import ./helpers/action_pools { busy_actions, group_actions, set_actions }
-import ./helpers/branches { Branch }
-import ./helpers/disputes { answer, for_busy_disputes }
-import ./helpers/samples { Example }
-import ./helpers/shorthand { apply, double, listed, numbered, price_of, set, text }
+import ../helpers/action_pools { busy_actions, group_actions, set_actions }
+import ../helpers/branches { Branch }
+import ../helpers/disputes { answer, for_busy_disputes }
+import ../helpers/samples { Example }
+import ../helpers/shorthand { apply, double, listed, numbered, price_of, set, text }
 
 const a1_again = Ruling.recompute("a1", after: "b1")
 const a2_beats_b1 = Ruling.prefer("a2", over: "b1")

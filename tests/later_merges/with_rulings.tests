@@ -1,8 +1,8 @@
 // Checks later merges with the same rulings, which are given each branch's whole history.
 
 import catchup { Ruling, rename }
-import ./helpers/samples { Example }
-import ./helpers/shorthand { add, apply, ids, listed, step, text }
+import ../helpers/samples { Example }
+import ../helpers/shorthand { add, apply, ids, listed, step, text }
 
 const recomputes: List<Ruling> = [:recompute("b1", after: "a1"), :recompute("b2", after: "a1")]
 

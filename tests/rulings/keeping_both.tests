@@ -1,6 +1,6 @@
 import catchup { Ruling, rename }
-import ./helpers/samples { Example }
-import ./helpers/shorthand { add, apply, double, listed, text, unfit }
+import ../helpers/samples { Example }
+import ../helpers/shorthand { add, apply, double, listed, text, unfit }
 
 fn keep(name: Str, a: Str = "a1", b: Str = "b1") -> Ruling { :keep_both(a, b, name) }
 

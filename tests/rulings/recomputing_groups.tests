@@ -2,11 +2,11 @@
 
 import catchup { Action, BadRuling, Step, rename }
 import random
-import ./helpers/branches { Branch }
-import ./helpers/disputes { answer }
-import ./helpers/effects { changes_input }
-import ./helpers/samples { Example, Sample, addresses }
-import ./helpers/shorthand { add, add_label, b1_again, set, show, text }
+import ../helpers/branches { Branch }
+import ../helpers/disputes { answer }
+import ../helpers/effects { changes_input }
+import ../helpers/samples { Example, Sample, addresses }
+import ../helpers/shorthand { add, add_label, b1_again, set, show, text }
 
 const ada =
   Sample([("name", :text), ("address.city", :text)], `{"name":"Ada","address":{"city":"Oslo"}}`)

@@ -2,12 +2,12 @@
 
 import catchup { Action, BadRecord, CatchUp, Ruling, Step }
 import json { Tree }
-import ./helpers/action_pools { busy_actions, group_actions, set_actions }
-import ./helpers/branches { Branch }
-import ./helpers/disputes { for_busy_disputes }
-import ./helpers/model
-import ./helpers/samples { Example, times }
-import ./helpers/shorthand { step }
+import ../helpers/action_pools { busy_actions, group_actions, set_actions }
+import ../helpers/branches { Branch }
+import ../helpers/disputes { for_busy_disputes }
+import ../helpers/model
+import ../helpers/samples { Example, times }
+import ../helpers/shorthand { step }
 
 fn to_ms(path: Str) -> Action { :set(path, :int, :call("to_ms", [path])) }
 

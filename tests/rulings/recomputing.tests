@@ -1,6 +1,6 @@
 import catchup { Action, Ruling }
-import ./helpers/samples { Example }
-import ./helpers/shorthand {
+import ../helpers/samples { Example }
+import ../helpers/shorthand {
   add, apply, b1_again, b2_again, double, listed, lost, price_of, set, text, unfit,
 }
 

@@ -2,12 +2,12 @@
 
 import catchup { CatchUp, Conflict, Plan, Ruling, Step }
 import random
-import ./helpers/action_pools { group_actions, rename_actions }
-import ./helpers/branches { Branch, for_close_branches, for_random_branches }
-import ./helpers/disputes { Dispute, answer, for_busy_disputes, for_disputes }
-import ./helpers/effects { loses }
-import ./helpers/model { Model }
-import ./helpers/shorthand { ids }
+import ../helpers/action_pools { group_actions, rename_actions }
+import ../helpers/branches { Branch, for_close_branches, for_random_branches }
+import ../helpers/disputes { Dispute, answer, for_busy_disputes, for_disputes }
+import ../helpers/effects { loses }
+import ../helpers/model { Model }
+import ../helpers/shorthand { ids }
 
 test "whatever the rulings, both routes agree, and account for each id once" (seed: u32) {
   for_disputes(seed, (dispute, given) => {

@@ -2,11 +2,11 @@
 
 import catchup { CatchUp, Conflict, Converter, Outcome, Step }
 import random
-import ./helpers/branches {
+import ../helpers/branches {
   Branch, for_close_branches, for_random_branches, for_varied_branches, merge,
 }
-import ./helpers/effects { changes_input, subjects }
-import ./helpers/model { Effect, Model }
+import ../helpers/effects { changes_input, subjects }
+import ../helpers/model { Effect, Model }
 
 test "schemas and converters agree with the model, on good steps and bad" (seed: u32) {
   var rng = random.new(seed), state = model.common(), steps = List<Step>()

@@ -1,8 +1,8 @@
 // Rulings on the conflicts of steps that pass a group.
 
 import catchup { Action, Ruling, Step, rename }
-import ./helpers/samples { Example, addresses }
-import ./helpers/shorthand {
+import ../helpers/samples { Example, addresses }
+import ../helpers/shorthand {
   a1_wins, add, add_label, apply, b1_again, b1_wins, b2_again, listed, set, show, text,
 }
 

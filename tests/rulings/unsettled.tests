@@ -1,7 +1,7 @@
 // Checks the README's list of the conflicts that no ruling can settle.
 
 import catchup { Action, Ruling, Step }
-import ./helpers/disputes { answer }
+import ../helpers/disputes { answer }
 
 fn actions() -> List<Action> {
   var all: List<Action> = [

@@ -2,11 +2,11 @@
 
 import catchup { Action, Conflict, Step }
 import random
-import ./helpers/action_pools { busy_actions, group_actions }
-import ./helpers/branches { Branch, with_groups_of, work_on }
-import ./helpers/disputes { Dispute, for_disputes }
-import ./helpers/model
-import ./helpers/shorthand { named }
+import ../helpers/action_pools { busy_actions, group_actions }
+import ../helpers/branches { Branch, with_groups_of, work_on }
+import ../helpers/disputes { Dispute, for_disputes }
+import ../helpers/model
+import ../helpers/shorthand { named }
 
 test "once both have caught up, the old rulings leave just the new work to merge" (seed: u32) {
   var rng = random.new(seed)
