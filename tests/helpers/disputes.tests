@@ -5,7 +5,6 @@ import random
 import ./action_pools { busy_actions, group_actions }
 import ./branches { Branch, for_busy_branches, for_close_branches, for_random_branches }
 import ./model
-import ./shorthand { text }
 
 pub type Answer = answered(Outcome) | refused(BadRuling)
 

@@ -12,6 +12,7 @@ pub fn numbered(prefix: Str, actions: [Action]) -> List<Step> {
 
 pub fn text(value: Str) -> Source { :constant(:text(value)) }
 pub fn show(arguments: [Text]) -> Source { :call("show", arguments) }
+pub const span = Source.call("span", ["start", "end"])
 
 // These three write a text.
 pub fn add(path: Str, take source: Source) -> Action { :add(path, :text, source) }
@@ -20,6 +21,7 @@ pub fn apply(function: Str, path: Str) -> Action { set(path, :call(function, [pa
 
 pub fn add_label() -> Action { add("label", show(["address"])) }
 pub fn double(path: Str) -> Action { :set(path, :int, :call("double", [path])) }
+pub fn to_ms(path: Str) -> Action { :set(path, :int, :call("to_ms", [path])) }
 pub fn price_of(amount: Int) -> Action { :set("price", :int, :constant(json.from_int(amount))) }
 
 pub const a1_wins = Ruling.prefer("a1", over: "b1")

@@ -1,12 +1,21 @@
 // Checks the README's way of working, in which one main history takes in each branch in turn.
 
-import catchup { Action, Plan, Ruling, Step }
+import catchup { Action, Plan, Ruling, Step, rename }
 import random
 import ../helpers/action_pools { busy_actions, group_actions, rename_actions, set_actions }
 import ../helpers/branches { Branch }
 import ../helpers/disputes { Dispute, answer }
-import ../helpers/samples { Example, Sample }
-import ../helpers/shorthand { add, set, text }
+import ../helpers/samples { Example, Sample, times }
+import ../helpers/shorthand { a1_wins, add, b1_again, numbered, set, span, step, text, to_ms }
+
+fn main_history(sample: Sample, branches: [List<Step>], rulings: [Ruling]) -> List<Step> {
+  var main = List<Step>()
+  for branch in branches {
+    main = Example { ann: main, bo: branch, sample }.caught_up(rulings).ann
+  }
+
+  main
+}
 
 test "installations of three branches agree, even one that caught up before the last came in" {
   sample = Sample([("paid", :text)], `{"paid":"yes"}`)
@@ -23,6 +32,32 @@ test "installations of three branches agree, even one that caught up before the 
     expect Example { ann: own, bo: main, sample }.record(rulings).json()
       == `{"paid":"no","stage":"new"}`
   }
+}
+
+test "a step can be recomputed after two branches that were taken in before its own" {
+  ann = [step("a1", to_ms("start"))]
+  bo = [step("b1", :add("length", :int, span))]
+  cy = [step("c1", to_ms("end"))]
+  rulings = [b1_again, :recompute("b1", after: "c1")]
+
+  main = main_history(times, [ann, cy, bo], rulings)
+  for own in [ann, bo, cy] {
+    expect Example { ann: own, bo: main, sample: times }.record(rulings).json()
+      == `{"end":25000,"length":15000,"start":10000}`
+  }
+}
+
+test "catching up takes one more ruling if a field is dropped after a ruling did its rename" {
+  sample = Sample([("name", :text), ("fax", :text)], `{"name":"Ada","fax":"1"}`)
+  ann = numbered("a", [rename("name", "telefax")])
+  bo = numbered("b", [rename("fax", "telefax"), rename("telefax", "fax")])
+  main = main_history(sample, [ann, bo, numbered("c", [:drop("fax")])], [a1_wins])
+  branches = Example { ann: bo, bo: main, sample }
+  expect branches.answer([a1_wins]) == "b2 c1 dropped"
+
+  both = [a1_wins, :prefer("c1", over: "b2")]
+  expect branches.record(both).json() == `{"telefax":"Ada"}`
+  expect branches.plan(both).right.steps.is_empty()
 }
 
 // A drop can still conflict with a reading step whose work a ruling did, since the main history

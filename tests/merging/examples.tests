@@ -2,7 +2,7 @@
 
 import catchup { Action, Plan, Step }
 import json
-import ../helpers/samples { Example, numbers }
+import ../helpers/samples { Example, Sample, numbers }
 import ../helpers/shorthand { double, numbered, step }
 
 fn copied(from: Str, to: Str) -> Action { :add(to, :int, :field(from)) }
@@ -216,4 +216,14 @@ test "a field isn't taken for the group that the other branch put at its path" {
   left = [step("l1", copied("a", "n")), step("l2", :add("m", :int, :call("double", ["n"])))]
   right = [step("r1", :move("g", "n")), step("r2", :move("n.x", "x"))]
   expect conflicts(left, right) == ["l1 r1 both_write", "l2 r1 stale_read"]
+}
+
+test "each pair that conflicts over one field is listed, whatever it has been renamed to" {
+  branches = Example(
+    [double("price"), catchup.rename("price", "cost"), :drop("cost")],
+    [catchup.rename("price", "amount"), double("amount")],
+    Sample([("price", :int)], `{"price":10}`),
+  )
+  expect branches.conflicts()
+    == ["a1 b2 both_write", "a2 b1 both_move", "a3 b1 dropped", "a3 b2 dropped"]
 }

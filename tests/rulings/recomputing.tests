@@ -1,5 +1,6 @@
 import catchup { Action, Ruling }
-import ../helpers/samples { Example }
+import json
+import ../helpers/samples { Example, Sample }
 import ../helpers/shorthand {
   add, apply, b1_again, b2_again, double, listed, lost, price_of, set, text, unfit,
 }
@@ -86,4 +87,15 @@ test "only a step whose source reads a field that the other sets can be recomput
     == unfit(b1_again, :both_write)
   expect Example([:drop("fax")], [add("n", :field("fax"))]).answer([b1_again])
     == unfit(b1_again, :dropped)
+}
+
+test "recomputing overwrites what the application has stored in the field since" {
+  branches = Example(
+    [:set("cost", :int, :constant(json.from_int(5)))],
+    [:set("price", :int, :call("double", ["cost"]))],
+    Sample([("cost", :int), ("price", :int)], `{"cost":1,"price":1}`),
+  )
+  stored = json.parse(`{"cost":1,"price":555}`).tree()
+  expect branches.plan([b1_again]).right.converter().convert(stored, samples.functions).json()
+    == `{"cost":5,"price":10}`
 }

@@ -6,7 +6,7 @@ import ../helpers/branches { Branch }
 import ../helpers/disputes { answer }
 import ../helpers/effects { changes_input }
 import ../helpers/samples { Example, Sample, addresses }
-import ../helpers/shorthand { add, add_label, b1_again, set, show, text }
+import ../helpers/shorthand { a1_wins, add, add_label, b1_again, b2_again, set, show, text, unfit }
 
 const ada =
   Sample([("name", :text), ("address.city", :text)], `{"name":"Ada","address":{"city":"Oslo"}}`)
@@ -103,4 +103,16 @@ test "after any add or move, it's as if that had run first, unless data or a nam
       expect bo.caught_up(plan.right).agrees_with(in_order)
     }
   }
+}
+
+test "it can't be recomputed after a ruling's own drop, but it can after a ruling's rename" {
+  branches = Example(
+    [add("address.n", text("A"))],
+    [add("address.n", text("B")), add_label()],
+    Sample([("address.city", :text)], `{"address":{"city":"Oslo"}}`),
+  )
+  expect branches.answer([a1_wins]) == "a1 b2 dropped"
+  expect branches.answer([a1_wins, b2_again]) == unfit(b2_again, :dropped)
+  expect branches.record([:keep_both("a1", "b1", name: "m"), b2_again]).at("label").as_text()
+    == `{"city":"Oslo","m":"B","n":"A"}`
 }

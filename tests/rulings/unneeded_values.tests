@@ -7,11 +7,8 @@ import ../helpers/branches { Branch }
 import ../helpers/disputes { for_busy_disputes }
 import ../helpers/model
 import ../helpers/samples { Example, times }
-import ../helpers/shorthand { step }
+import ../helpers/shorthand { b1_again, ids, span, step, to_ms }
 
-fn to_ms(path: Str) -> Action { :set(path, :int, :call("to_ms", [path])) }
-
-const span = catchup.Source.call("span", ["start", "end"])
 const b1_twice: List<Ruling> = [:recompute("b1", after: "a1"), :recompute("b1", after: "a2")]
 const in_ms = `{"end":25000,"length":15000,"start":10000}`
 
@@ -42,6 +39,15 @@ test "the last value still needs an answer, and so does a step that isn't recomp
   scratch = [step("a3", :add("n", :int, :call("span", ["end", "start"]))), step("a4", :drop("n"))]
   longer = Example { ..branches, ann: branches.ann + scratch }
   expect longer.swapped().anns_record(b1_twice) fails BadRecord.no_result("a3", "span")
+}
+
+test "so does a step that a list runs just once, even if its value is then dropped" {
+  branches = Example([to_ms("start")], [:add("length", :int, span), :drop("length")], times)
+  rulings = [b1_again, :prefer("b2", over: "a1")]
+  expect branches.swapped().anns_record(rulings).json() == `{"end":25,"start":10000}`
+  expect ids(branches.plan(rulings).left.steps) == ["b1", "b2"]
+  expect branches.anns_record(rulings) fails BadRecord(bad)
+    and "{bad}" == "step b1: span gave no result"
 }
 
 fn saved() -> List<Step> {
