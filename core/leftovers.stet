@@ -1,5 +1,7 @@
 // Decides which conflicts are left, once the rulings have been carried out in the grid.
 
+part excuses
+
 import ./crossing { Clash, Crossing, Refusal }
 import ./lanes { End }
 import ./losses { Twins }
@@ -96,76 +98,6 @@ pub fn find(
   nearest = crossed.refusals.min_by(each => (each.distance, "{each.bad}"))
   if nearest is some(refusal) { fail refusal.bad }
   found
-}
-
-// Whether the rulings leave nothing of a loss.
-fn is_excused(loss: Clash, left: [Step], right: [Step], book: Rulings, crossed: Crossing) -> Bool {
-  claim if is_unruled(left, loss.left, right, loss.right, book) { not result }
-
-  left_drops = left[loss.left].action is :drop(_)
-  (reading, reader_at, dropping, drop_at) = if left_drops {
-    (right, loss.right, left, loss.left)
-  } else {
-    (left, loss.left, right, loss.right)
-  }
-
-  reader = reading[reader_at]
-
-  // A step that's recomputed after a field has left its group no longer reads that field. If it
-  // still did, the grid would have found the conflict.
-  is_recomputed = book.any_on(
-    reader.id,
-    ruling => ruling is :recompute(id, _) and id == reader.id and crossed.used.has(ruling),
-  )
-  if is_recomputed and loss.right < crossed.clean_widths[loss.left] { return true }
-
-  // Any other step has to have left the grid by the time that it came to the drop. Even then it
-  // takes a ruling that names that step, unless an earlier catch-up has dealt with it.
-  end = (if left_drops {
-    crossed.right_ends.get(reader.id)
-  } else {
-    crossed.left_ends.get(reader.id)
-  }) else return false
-
-  at = if left_drops { end.cell.left } else { end.cell.right }
-  at <= drop_at
-    and (book.any_on(reader.id, ruling => crossed.used.has(ruling))
-      or book.that_made(reader.id) is not none
-      or book.that_made(dropping[drop_at].id) is not none
-      or shares_an_id(dropping, [reader])
-      or shares_an_id(reading, [dropping[drop_at]] + ruled_work(dropping, at, book))
-      or (end.twin is some(twin) and has_redone(dropping[..drop_at], twin, reading, book)))
-}
-
-// Whether `history` has recomputed its step `id` after one of `other`'s. A twin of that step may
-// have been given a different group at first, but both have then made the same read.
-fn has_redone(history: [Step], id: Str, other: [Step], book: Rulings) -> Bool {
-  shares_an_id(
-    other,
-    history.filter(step => book.between(step.id, id) == Ruling.recompute(id, after: step.id)),
-  )
-}
-
-// The step that stands in a ruling at this point of a history, and the steps that rulings made for
-// it. A branch that has one has caught up by that ruling, where any other may just have been
-// copied.
-fn ruled_work(history: [Step], at: Size, book: Rulings) -> List<Step> {
-  claim every step in result { history.has(step) and book.bears_on(step.id) }
-
-  authors = book.authors(history)
-  var found = List<Step>()
-  for k in at..history.size {
-    if authors[k] == authors[at] and book.bears_on(history[k].id) { found.push(history[k]) }
-  }
-
-  found
-}
-
-fn shares_an_id(history: [Step], others: [Step]) -> Bool {
-  claim result == any step in others { has_id(history, step.id) }
-
-  positions = steps.positions(history)
-  others.any(step => positions.has(step.id))
 }
 
 // Refuses each ruling that made a step whose id the installation would then have run twice.
