@@ -172,10 +172,13 @@ pub fn merge_with_rulings(common: Schema, left: [Step], right: [Step], rulings: 
   right_schema = common.after(right) catch cause { fail BadBranch { side: :right, cause } }
   book = Rulings(rulings)
 
-  var crossed = crossing.cross(common, left, right, book)
+  crossed = crossing.cross(common, left, right, book)
   twins = leftovers.twins(common, left, right, book, crossed)
   lost = losses.find(common, left, right, twins)
-  clashes = leftovers.find(left, right, book, lost, repeats(left, right, crossed), edit crossed)
+  remaining = leftovers.find(left, right, book, lost, repeats(left, right, crossed), crossed)
+  if remaining.refusal(left, right, book, crossed) is some(bad) { fail bad }
+
+  clashes = remaining.clashes
   prove every i in 0..left.size {
     every j in 0..right.size {
       if losses.is_loss(common, left, right, twins, i, j)
@@ -212,7 +215,7 @@ pub fn merge_with_rulings(common: Schema, left: [Step], right: [Step], rulings: 
     panic("both catch-up lists lead to the same records")
   }
 
-  unused = ruled.sorted(rulings.filter(ruling => not crossed.used.has(ruling)))
+  unused = remaining.unused(rulings, crossed)
   :merged(Plan { schema, left: for_left, right: for_right, unused })
 }
 

@@ -1,4 +1,5 @@
-// Decides which conflicts are left, once the rulings have been carried out in the grid.
+// Decides which conflicts are left once the rulings have been carried out in the grid, and which
+// rulings are faulty or unused.
 
 part excuses
 
@@ -35,69 +36,106 @@ fn decided_twins(ends: Map<Text, End>, used: Set<Ruling>) -> Map<Text, Text?> {
   decided
 }
 
+// Each clash here is between the steps that a conflict would list, and not those that rulings made.
+pub data Leftovers {
+  clashes: List<Clash>,
+
+  // The dropped reads whose two steps have a ruling. An earlier conflict may have kept those steps
+  // from meeting in the grid.
+  ruled_losses: List<(Clash, Ruling)> = [],
+}
+
 // `lost` has the reads of dropped fields, and `repeats` has the ids that would be run twice. Both
-// were found apart from the grid, so this adds what it makes of their rulings to `crossed`.
+// were found apart from the grid.
 pub fn find(
   left: [Step],
   right: [Step],
   book: Rulings,
   lost: [Clash],
   repeats: [Clash],
-  edit crossed: Crossing,
-) -> List<Clash> fails BadRuling {
-  claim if succeeds and book.is_empty() { result == lost + (old crossed).clashes + repeats }
+  crossed: Crossing,
+) -> Leftovers {
+  claim if book.is_empty() { result.clashes == lost + crossed.clashes + repeats }
   claim every loss in lost {
-    if succeeds and is_unruled(left, loss.left, right, loss.right, book) { result.has(loss) }
+    if is_unruled(left, loss.left, right, loss.right, book) { result.clashes.has(loss) }
   }
 
-  clashes = replace(edit crossed.clashes, [])
-  if book.is_empty() { return lost + clashes + repeats }
+  if book.is_empty() {
+    return Leftovers { clashes: lost + crossed.clashes + repeats }
+  }
 
-  (left_authors, right_authors) = (book.authors(left), book.authors(right))
-  var found = List<Clash>(), hidden = Set<Ruling>()
+  (on_left, on_right) = (book.authors(left), book.authors(right))
+  var clashes = List<Clash>(), ruled_losses = List<(Clash, Ruling)>()
   for at, loss in lost {
     invariant every k in 0..at {
-      if is_unruled(left, lost[k].left, right, lost[k].right, book) { found.has(lost[k]) }
+      if is_unruled(left, lost[k].left, right, lost[k].right, book) { clashes.has(lost[k]) }
     }
 
     if is_excused(loss, left, right, book, crossed) { continue }
-    clash = Clash { ..loss, left: left_authors[loss.left], right: right_authors[loss.right] }
-    (a, b) = (left[clash.left], right[clash.right])
-    ruling = book.between(a.id, b.id) else {
-      found.push(clash)
-      continue
-    }
-
-    // An earlier conflict can keep these two from meeting in the grid until it's settled.
-    if not crossed.used.has(ruling) and objection_to(ruling, a, b) is some(objection) {
-      crossed.refusals.push(Refusal(clash.left, clash.right, ruling, objection))
-    }
-
-    hidden.add(ruling)
-  }
-
-  crossed.used.add_all(hidden)
-
-  // The grid only passes over a ruling if its steps share an id.
-  spec kept = found
-  for each in clashes + repeats {
-    invariant every loss in kept { found.has(loss) }
-
-    clash = Clash { ..each, left: left_authors[each.left], right: right_authors[each.right] }
+    clash = renumbered(loss, on_left, on_right)
     if book.between(left[clash.left].id, right[clash.right].id) is some(ruling) {
-      crossed.refusals.push(Refusal(clash.left, clash.right, ruling, :unfit(:same_id)))
+      ruled_losses.push((clash, ruling))
+    } else {
+      clashes.push(clash)
     }
-
-    found.push(clash)
   }
 
-  if found.is_empty() and crossed.refusals.is_empty() {
-    crossed.refusals = taken_ids(left, crossed.right, book) + taken_ids(right, crossed.left, book)
+  others = (crossed.clashes + repeats).map(clash => renumbered(clash, on_left, on_right))
+  Leftovers { clashes: clashes + others, ruled_losses }
+}
+
+fn renumbered(clash: Clash, on_left: [Size], on_right: [Size]) -> Clash {
+  Clash { ..clash, left: on_left[clash.left], right: on_right[clash.right] }
+}
+
+// The rulings whose steps don't conflict, in the grid or apart from it.
+pub fn Leftovers.unused(self, all: [Ruling], crossed: Crossing) -> List<Ruling> {
+  on_losses = Set.of(@ruled_losses.map(((_, ruling)) => ruling))
+  rulings.sorted(all.filter(ruling => not crossed.used.has(ruling) and not on_losses.has(ruling)))
+}
+
+// Of the faulty rulings, the one whose steps come earliest.
+pub fn Leftovers.refusal(
+  self,
+  left: [Step],
+  right: [Step],
+  book: Rulings,
+  crossed: Crossing,
+) -> BadRuling? {
+  if book.is_empty() { return none }
+
+  var refusals = crossed.refusals + @refusals_outside_grid(left, right, book, crossed.used)
+
+  // The catch-up lists only mean something once nothing else is wrong.
+  if @clashes.is_empty() and refusals.is_empty() {
+    refusals = taken_ids(left, crossed.right, book) + taken_ids(right, crossed.left, book)
   }
 
-  nearest = crossed.refusals.min_by(each => (each.distance, "{each.bad}"))
-  if nearest is some(refusal) { fail refusal.bad }
-  found
+  refusals.min_by(each => (each.distance, "{each.bad}"))?.bad
+}
+
+// Weighs the rulings that the grid didn't carry out, though their steps conflict.
+fn Leftovers.refusals_outside_grid(
+  self,
+  left: [Step],
+  right: [Step],
+  book: Rulings,
+  used: Set<Ruling>,
+) -> List<Refusal> {
+  var refusals = List<Refusal>()
+  for (loss, ruling) in @ruled_losses {
+    if used.has(ruling) { continue }
+    objection = objection_to(ruling, left[loss.left], right[loss.right]) else continue
+    refusals.push(Refusal(loss.left, loss.right, ruling, objection))
+  }
+
+  // A clash is only left with a ruling if its steps share an id.
+  for clash in @clashes {
+    ruling = book.between(left[clash.left].id, right[clash.right].id) else continue
+    refusals.push(Refusal(clash.left, clash.right, ruling, :unfit(:same_id)))
+  }
+
+  refusals
 }
 
 // Refuses each ruling that made a step whose id the installation would then have run twice.
