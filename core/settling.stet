@@ -16,73 +16,56 @@ import ./steps { Action, Step }
 // enter the cell's row, if the ruling may need a new name.
 pub data Site { cell: Cell, common: read Schema, left: [Step], right: [Step], above: [Lane] }
 
-// Whether there's something at `path`, once `has_run` has run in this cell. After a conflict, the
-// cell has no one schema, so only what both branches have there counts.
-fn Site.has(self, has_run: [Step], path: Str) -> Bool {
-  if @cell.is_clean {
-    @common.has_after(
-      @left + @above[..@right.size].flat_map(lane => lanes.to_run(lane)) + has_run,
-      path,
-    )
-  } else {
-    @common.has_after(@left, path) and @common.has_after(@right, path)
+// A piece of `second` that conflicts with the piece of `first` that's at `at`.
+data Standoff {
+  ruling: read Ruling,
+  reason: Reason,
+  at: Size,
+  entered: [Piece],  // `second` as it entered the cell, up to and including that piece.
+  site: read Site,
+}
+
+// Whether there's something at `path` where the two pieces meet. After a conflict, the cell has no
+// one schema, so only what both branches have there counts.
+fn Standoff.is_taken(self, first: [Piece], path: Str) -> Bool {
+  Site { cell, common, left, right, above } = @site
+  if not cell.is_clean {
+    return common.has_after(left, path) and common.has_after(right, path)
   }
+
+  has_run = left
+    + above[..right.size].flat_map(lane => lanes.to_run(lane))
+    + lanes.to_run(@entered)
+    + lanes.to_run(first[..@at])
+  common.has_after(has_run, path)
 }
 
 // Returns whether there was a conflict to settle.
 pub fn settle(ruling: Ruling, edit first: Lane, edit second: Lane, site: Site) -> Bool
     fails Objection {
-  cell = site.cell
   entering = copy second
   var is_used = false
   for l in 0..second.size {
-    (k, reason) = next_conflict(edit first, 0, edit second, l, cell) else continue
+    edit piece = second[l]
+    (at, reason) = next_conflict(edit first, 0, edit piece, site.cell) else continue
     if reason is :same_id { fail Objection.unfit(reason) }
 
     is_used = true
+    standoff = Standoff { ruling, reason, at, entered: entering[..=l], site }
     match ruling {
-      :prefer(_, _) => overrule(ruling, edit first, k, edit second[l], cell)
-      :keep_both(_, _, name) => {
-        if not collide(first[k].action(), second[l].action()) { fail Objection.unfit(reason) }
-        if name.is_empty() { fail Objection.empty_name }
-
-        has_run = lanes.to_run(entering[..=l]) + lanes.to_run(first[..k])
-        path = rename(ruling, name, edit first, k, edit second[l], path => site.has(has_run, path))
-
-        // The two can pass each other now, unless the rest of the lane wants the new name too.
-        if next_conflict(edit first, k + 1, edit second, l, cell) is some((later, why)) {
-          is_taken = first[later].action().writes() == path
-          fail if is_taken { Objection.taken_name(path) } else { Objection.unfit(why) }
-        }
-      }
-      :recompute(_, _) => {
-        has_run = lanes.to_run(entering[..=l]) + lanes.to_run(first[..k])
-        recompute(
-          ruling,
-          reason,
-          edit first,
-          k,
-          edit second[l],
-          cell,
-          path => site.has(has_run, path),
-        )
-      }
+      :prefer(_, _) => overrule(ruling, edit first, at, edit piece, site.cell)
+      :keep_both(_, _, name) => keep_both(standoff, name, edit first, edit piece)
+      :recompute(_, _) => recompute(standoff, edit first, edit piece)
     }
   }
 
   is_used
 }
 
-// Takes `second[l]` past the pieces of `first` from `start` on, until one conflicts with it.
-fn next_conflict(
-  edit first: Lane,
-  start: Size,
-  edit second: Lane,
-  l: Size,
-  cell: Cell,
-) -> (Size, Reason)? {
-  for k in start..first.size {
-    if lanes.meet(edit first[k], edit second[l], cell) is some(reason) { return (k, reason) }
+// Takes `piece` past `lane` from `start` on, until something there conflicts with it.
+fn next_conflict(edit lane: Lane, start: Size, edit piece: Piece, cell: Cell) -> (Size, Reason)? {
+  for k in start..lane.size {
+    if lanes.meet(edit lane[k], edit piece, cell) is some(reason) { return (k, reason) }
   }
 
   none
@@ -142,37 +125,30 @@ fn collide(a: Action, b: Action) -> Bool {
 }
 
 // Gives a new name to what `piece` puts in place, both in the piece and, by a move that goes into
-// `lane` at `at`, where it has run. Returns the new path.
-fn rename(
-  ruling: Ruling,
-  name: Str,
-  edit lane: Lane,
-  at: Size,
-  edit piece: Piece,
-  exists: fn(Str) -> Bool,
-) -> Path fails Objection {
-  action = piece.action()
+// `lane`, where it has run.
+fn keep_both(standoff: Standoff, name: Str, edit lane: Lane, edit piece: Piece) fails Objection {
+  (at, action) = (standoff.at, piece.action())
+  if not collide(lane[at].action(), action) { fail Objection.unfit(standoff.reason) }
+  if name.is_empty() { fail Objection.empty_name }
+
   contested = action.writes() else panic("the piece puts something in place")
   path = paths.child(paths.parent(contested), name)
-  if path == contested or action.removes() == path or exists(path) {
+  if path == contested or action.removes() == path or standoff.is_taken(lane, path) {
     fail Objection.taken_name(path)
   }
 
-  lane.insert(at, made(ruling, :renamed, piece, :move(contested, path)))
+  lane.insert(at, made(standoff.ruling, :renamed, piece, :move(contested, path)))
   piece.set_action(action.after_move(contested, path))
-  path
+
+  // The two can pass each other now, unless the rest of the lane wants the new name too.
+  (later, reason) = next_conflict(edit lane, at + 1, edit piece, standoff.site.cell) else return
+  is_wanted = lane[later].action().writes() == path
+  fail if is_wanted { Objection.taken_name(path) } else { Objection.unfit(reason) }
 }
 
-// Takes `piece` past `lane` from `at` on, and has it run again after the lane where it ran before.
-fn recompute(
-  ruling: Ruling,
-  reason: Reason,
-  edit lane: Lane,
-  at: Size,
-  edit piece: Piece,
-  cell: Cell,
-  exists: fn(Str) -> Bool,
-) fails Objection {
+// Takes `piece` past the rest of `lane`, and has it run again after the lane where it ran before.
+fn recompute(standoff: Standoff, edit lane: Lane, edit piece: Piece) fails Objection {
+  (ruling, reason, at, cell) = (standoff.ruling, standoff.reason, standoff.at, standoff.site.cell)
   :add(_, type, source) | :set(_, type, source) = piece.action() else fail Objection.unfit(reason)
   is_add = piece.action() is :add(_, _, _)
 
@@ -234,7 +210,8 @@ fn recompute(
 
   // No function may see the field before it's been added, so it waits at the top of the record.
   spare = paths.child(none, ruling.id_for(:lifted, piece.id))
-  if exists(spare) or lanes.to_run(lane[at..]).any(step => step.action.writes() == spare) {
+  if standoff.is_taken(lane, spare)
+      or lanes.to_run(lane[at..]).any(step => step.action.writes() == spare) {
     fail Objection.taken_name(spare)
   }
 
