@@ -5,6 +5,8 @@
 // that piece needs in order to agree with one that ran `first`. Nothing is added to `second`, so a
 // ruling never meets its own work.
 
+part recomputing
+
 import ./lanes { Cell, End, Lane, Piece }
 import ./pairs { Reason }
 import ./paths { Path }
@@ -144,102 +146,6 @@ fn keep_both(standoff: Standoff, name: Str, edit lane: Lane, edit piece: Piece) 
   (later, reason) = next_conflict(edit lane, at + 1, edit piece, standoff.site.cell) else return
   is_wanted = lane[later].action().writes() == path
   fail if is_wanted { Objection.taken_name(path) } else { Objection.unfit(reason) }
-}
-
-// Takes `piece` past the rest of `lane`, and has it run again after the lane where it ran before.
-fn recompute(standoff: Standoff, edit lane: Lane, edit piece: Piece) fails Objection {
-  (ruling, reason, at, cell) = (standoff.ruling, standoff.reason, standoff.at, standoff.site.cell)
-  :add(_, type, source) | :set(_, type, source) = piece.action() else fail Objection.unfit(reason)
-  is_add = piece.action() is :add(_, _, _)
-
-  var is_stale = false, is_replaced = false, fits = true
-  var lost: Path? = none
-  var old_name: Path? = none  // The path of the piece's field before an author's move.
-
-  // The first piece that would find the added field in a group, and that field's path there.
-  var exposed: (Size, Path)? = none
-  for k in at..lane.size {
-    // A piece that has run too early can't stand in for one of the lane's.
-    if lane[k].id == piece.id { fail Objection.unfit(:same_id) }
-    if not piece.is_like(lane[k]) and lanes.meet(edit lane[k], edit piece, cell) is none {
-      continue
-    }
-
-    // Recomputing can't get past a drop, or make room for two new things at one path.
-    (action, target) = (lane[k].action(), target_of(piece))
-    path = action.writes() else fail Objection.unfit(reason)
-    if action is not :set(_, _, _) and paths.overlap(target, path) { fail Objection.unfit(reason) }
-
-    changed = changed_input(action, piece)
-    if action is :move(from, to) {
-      // The piece can follow a move in a group that it passes, as it's given that group again.
-      if changed is none { fail Objection.unfit(reason) }
-      if not lane[k].is_made { old_name = target }
-      piece.set_action(piece.action().after_move(from, to))
-    } else if is_add and lane[k].passes_holder_of(target) {
-      exposed = exposed else (k, target)
-    } else if lane[k].reads(target) and not is_replaced {
-      lost = target
-    }
-
-    if changed is not none {
-      is_stale = true
-      if source is :field(_) and action is :set(_, new_type, _) { fits = type.includes(new_type) }
-
-      // The piece redoes a step that came before this one, on this one's own branch.
-      if piece.is_made and not lane[k].is_made { lost = changed }
-    }
-
-    if path == target {
-      is_replaced = true
-      lane[k].is_overwritten = true
-    }
-  }
-
-  if not is_stale { fail Objection.unfit(reason) }
-  target = target_of(piece)
-  if is_add and piece.passes_holder_of(target) {
-    exposed = exposed else (lane.size, target)
-  } else if piece.reads(target) and not is_replaced {
-    lost = old_name else target
-  }
-
-  if lost is some(path) { fail Objection.lost(path) }
-  if not fits { fail Objection.wrong_type(target) }
-  (lift_at, field) = exposed else return lane.push(redone(ruling, piece, target))
-
-  // No function may see the field before it's been added, so it waits at the top of the record.
-  spare = paths.child(none, ruling.id_for(:lifted, piece.id))
-  if standoff.is_taken(lane, spare)
-      or lanes.to_run(lane[at..]).any(step => step.action.writes() == spare) {
-    fail Objection.taken_name(spare)
-  }
-
-  lane.insert(lift_at, made(ruling, :lifted, piece, :move(field, spare)))
-  lane.push(redone(ruling, piece, spare))
-  lane.push(made(ruling, :returned, piece, :move(spare, target)))
-}
-
-// A path at which `action` changes what `piece` is given: a field that it sets, or something that
-// it puts in or takes out of a group that's passed.
-fn changed_input(action: Action, piece: Piece) -> Path? {
-  if action is :move(from, _) and piece.passes_holder_of(from) { return from }
-  path = try action.writes()
-  is_given = if action is :set(_, _, _) { piece.reads(path) } else { piece.passes_holder_of(path) }
-  if is_given { path } else { none }
-}
-
-fn target_of(piece: Piece) -> Path {
-  piece.action().writes() else panic("the piece writes a field")
-}
-
-// A step that sets the field at `path` from the source of `subject`.
-fn redone(ruling: Ruling, subject: Piece, path: Str) -> Piece {
-  :add(_, type, source) | :set(_, type, source) = subject.action() else panic("it has a source")
-  Piece {
-    ..made(ruling, :redone, subject, :set(path, type, source)),
-    passes_group: subject.passes_group,
-  }
 }
 
 // A step that neither branch wrote, which does something to the work of `subject`.
