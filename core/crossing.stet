@@ -6,6 +6,7 @@
 
 part proofs/crossing
 
+import ./histories
 import ./lanes { Cell, End, Lane, is_plain, only_step }
 import ./meaning { Past, alike, interchangeable, keeps_id, run, run_all, still_builds }
 import ./pairs { Reason }
@@ -66,7 +67,7 @@ pub fn cross(
   }
 
   groups = count_groups(common, left + right)
-  (left_authors, right_authors) = (book.authors(left), book.authors(right))
+  (left_listed, right_listed) = (histories.listed_as(left, book), histories.listed_as(right, book))
   var rows = lanes.of(common, left, right, book), columns = lanes.of(common, right, left, book)
   passes_group = lanes.pass_a_group(rows) or lanes.pass_a_group(columns)
   var clashes = List<Clash>(), clean_width = right.size, clean_widths = List<Size>()
@@ -92,7 +93,7 @@ pub fn cross(
     }
 
     var row = replace(edit rows[i], [])
-    id = left[left_authors[i]].id
+    id = left[left_listed[i]].id
     is_named = book.names(id)
 
     // Only a new name has to be looked up in what came before, and this copy is slow to make.
@@ -125,7 +126,7 @@ pub fn cross(
       spec old_steps = column_steps
       cell = Cell { left: i, right: j, is_clean: j < clean_width, groups }
       if is_named
-          and book.between(id, right[right_authors[j]].id) is some(ruling)
+          and book.between(id, right[right_listed[j]].id) is some(ruling)
           and ruling.ids().0 != ruling.ids().1 {
         site = Site { cell, common, left: left[..i], right: right[..j], above }
         is_used = (if ruling.ids().0 == id {

@@ -78,10 +78,10 @@ fn has_taken_in(reader: Party, drop: Party, ended_at: Size, book: Rulings) -> Bo
 fn ruled_work(history: [Step], at: Size, book: Rulings) -> List<Step> {
   claim every step in result { history.has(step) and book.bears_on(step.id) }
 
-  authors = book.authors(history)
+  listed_as = histories.listed_as(history, book)
   var found = List<Step>()
   for k in at..history.size {
-    if authors[k] == authors[at] and book.bears_on(history[k].id) { found.push(history[k]) }
+    if listed_as[k] == listed_as[at] and book.bears_on(history[k].id) { found.push(history[k]) }
   }
 
   found

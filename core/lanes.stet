@@ -1,8 +1,8 @@
 // What one cell of the grid does to the steps that pass through it.
 
+import ./histories
 import ./meaning { interchangeable, keeps_id, run, still_builds }
 import ./pairs { Reason }
-import ./paths { Path }
 import ./rulings { Ruling, Rulings }
 import ./schemas { Schema }
 import ./steps { Action, Step }
@@ -64,12 +64,12 @@ pub fn of(common: Schema, steps: [Step], other: [Step], book: Rulings) -> List<L
     every at, step in steps { is_plain(result[at], step) }
   }
 
-  (authors, passers) = (book.authors(steps), common.group_passers(steps))
-  overwriters: Map<Text, Text> = if book.is_empty() { Map() } else { find_overwriters(steps) }
+  (listed_as, passers) = (histories.listed_as(steps, book), common.group_passers(steps))
+  overwriters: Map<Text, Text> = if book.is_empty() { Map() } else { histories.overwriters(steps) }
   other_ids = Set.of(other.map(step => step.id))
   var lanes = List<Lane>(), start = 0
   for at, step in steps {
-    if authors[at] != authors[start] { start = at }
+    if listed_as[at] != listed_as[start] { start = at }
     has_stand_in =
       overwriters.get(step.id) is some(id) and other_ids.has(id) and not other_ids.has(step.id)
     lanes.push([])
@@ -83,28 +83,6 @@ pub fn of(common: Schema, steps: [Step], other: [Step], book: Rulings) -> List<L
   }
 
   lanes
-}
-
-// For the id of each set in a history that a ruling went on to overwrite, that of the step that
-// did. This doesn't go by lanes, since those are split if the step that stood was already done.
-fn find_overwriters(history: [Step]) -> Map<Text, Text> {
-  var found = Map<Text, Text>()
-  for work in history.chunks_by(step => rulings.owner_of(step.id)) {
-    var setters = Map<Path, Text>()
-    for step in work {
-      match step.action {
-        :set(path, _, _) => {
-          if setters.get(path) is some(id) { found[id] = step.id }
-          setters[path] = step.id
-        }
-        :move(from, to) => paths.move_keys(edit setters, from, to)
-        :drop(root) => _ = paths.drop_keys(edit setters, root)
-        :add(_, _, _) | :add_group(_) => {}
-      }
-    }
-  }
-
-  found
 }
 
 // A step that stood in for a set was overwritten in its place. If a ruling prefers it to that set,

@@ -4,6 +4,7 @@
 part excuses
 
 import ./crossing { Clash, Crossing, Refusal }
+import ./histories
 import ./lanes { End }
 import ./losses { Twins }
 import ./meaning { has_id }
@@ -64,7 +65,7 @@ pub fn find(
     return Leftovers { clashes: lost + crossed.clashes + repeats }
   }
 
-  (on_left, on_right) = (book.authors(left), book.authors(right))
+  (on_left, on_right) = (histories.listed_as(left, book), histories.listed_as(right, book))
   var clashes = List<Clash>(), ruled_losses = List<(Clash, Ruling)>()
   for at, loss in lost {
     invariant every k in 0..at {

@@ -8,9 +8,9 @@
 part routes, proofs/records
 
 import json { Tree }
+import ./histories
 import ./meaning { Content, argument, content, has_no_repeats }
 import ./paths { Path, Place, is_text, joined, lookup, moved, within }
-import ./rulings
 import ./schemas { BadStep, Schema, entry_for }
 import ./steps { Action, Source, Step }
 import ./types { Type }
@@ -110,7 +110,7 @@ pub fn Converter.new(schema: Schema, steps: [Step]) -> Converter fails BadStep {
 
   outputs =
     final.paths().map(path => Output { path, names: paths.names(path), slot: slots[path].slot() })
-  skipped = find_skipped(rulings.recomputed_ids(steps), inputs.size, writes, outputs)
+  skipped = find_skipped(histories.recomputed_ids(steps), inputs.size, writes, outputs)
   Converter { schema, inputs, writes, outputs, skipped, contents: proof_only(contents) }
 }
 

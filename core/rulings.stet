@@ -3,7 +3,6 @@
 import json { Json }
 import ./pairs { Reason }
 import ./paths { Path }
-import ./steps { Step }
 
 // Each names a conflict's two steps by id, whichever branch each is on.
 pub type Ruling =
@@ -41,30 +40,15 @@ internal fn Ruling.id_for(self, task: Task, subject: Str) -> Text {
   "{subject}/{task.name}-for/{@ids().0.percent_encode()}"
 }
 
-// The ids of the subject and of the ruling's first step, if this could be from `id_for`.
-fn split_id(id: Str) -> (Str, Text)? {
+// The parts of such an id. `made_for` is the id of the step that stood in the ruling.
+internal data MadeId { subject: Str, task: Task, made_for: Text }
+
+// This is none unless the id could be from `id_for`.
+internal fn MadeId.parse(id: Str) -> MadeId? {
   (front, encoded) = id.cut_last('/')
-  (subject, task) = front.cut_last('/')
-  _ = try Task.from_name(try (try task).strip_suffix("-for"))
-  (subject, try (try encoded).percent_decode())
-}
-
-// The id of the step that a ruling made this one for, or its own if an author wrote it.
-internal fn owner_of(id: Str) -> Text { split_id(id)?.1 else id }
-
-// The ids of the steps that rulings made to redo others, and of those others.
-internal fn recomputed_ids(history: [Step]) -> Set<Text> {
-  var ids = Set<Text>()
-  for step in history {
-    var id: Str = step.id
-    while split_id(id) is some((subject, _))
-        and id[subject.size..].starts_with("/{Task.redone.name}") {
-      ids.extend([id, subject])
-      id = subject
-    }
-  }
-
-  ids
+  (subject, label) = front.cut_last('/')
+  task = try Task.from_name(try (try label).strip_suffix("-for"))
+  MadeId { subject, task, made_for: try (try encoded).percent_decode() }
 }
 
 // Puts rulings in the order of their ids, whatever order they came in.
@@ -120,28 +104,16 @@ pub fn Rulings.between(self, id: Str, other_id: Str) -> read Ruling? {
 pub fn Rulings.that_made(self, id: Str) -> read Ruling? {
   claim if @is_empty() { result is none }
 
-  (subject, a) = try split_id(id)
-  ruling = @between(a, subject) else try @between(a, (try split_id(subject)).1)
-  if ruling.ids().0 == a { ruling } else { none }
+  MadeId { subject, made_for, .. } = try MadeId.parse(id)
+
+  // The ruling names the subject, or else the step that an earlier ruling made the subject for.
+  ruling =
+    @between(made_for, subject) else try @between(made_for, (try MadeId.parse(subject)).made_for)
+  if ruling.ids().0 == made_for { ruling } else { none }
 }
 
 // Whether a ruling names this id, or makes a step with it.
 pub fn Rulings.bears_on(self, id: Str) -> Bool { @names(id) or @that_made(id) is not none }
-
-// For each step of a history, the position of the step that it stands for in a conflict. One that
-// a ruling made stands for that ruling's first step, or for its second if the first isn't there.
-pub fn Rulings.authors(self, history: [Step]) -> List<Size> {
-  claim result.size == history.size
-  claim every at, step in history {
-    if @that_made(step.id) is none { result[at] == at }
-  }
-
-  positions = steps.positions(history)
-  List.filled_by(history.size, at => {
-    (a, b) = (@that_made(history[at].id) else return at).ids()
-    positions.get(a) else positions.get(b) else at
-  })
-}
 
 Ruling is Shown {
   fn text(self) -> Text {
