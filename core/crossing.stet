@@ -13,6 +13,7 @@ import ./pairs { Reason }
 import ./rulings { BadRuling, Objection, Ruling, Rulings }
 import ./schemas { Schema }
 import ./settling { Site }
+import ./stand_ins
 import ./steps { Step }
 
 // Two steps that conflict, by their positions in the two branches.
@@ -68,7 +69,13 @@ pub fn cross(
 
   groups = count_groups(common, left + right)
   (left_listed, right_listed) = (histories.listed_as(left, book), histories.listed_as(right, book))
-  var rows = lanes.of(common, left, right, book), columns = lanes.of(common, right, left, book)
+  var rows = lanes.of(common, left, book), columns = lanes.of(common, right, book)
+  (left_replaced, right_replaced): (Set<Text>, Set<Text>) = if book.is_empty() {
+    (Set(), Set())
+  } else {
+    (stand_ins.admit(edit rows, left, right), stand_ins.admit(edit columns, right, left))
+  }
+
   passes_group = lanes.pass_a_group(rows) or lanes.pass_a_group(columns)
   var clashes = List<Clash>(), clean_width = right.size, clean_widths = List<Size>()
   var used = Set<Ruling>(), refusals = List<Refusal>()
@@ -174,8 +181,8 @@ pub fn cross(
   }
 
   if not book.is_empty() {
-    lanes.restore_stand_ins(edit rows, book, edit used)
-    lanes.restore_stand_ins(edit columns, book, edit used)
+    used.extend(stand_ins.restore(edit rows, left_replaced, book))
+    used.extend(stand_ins.restore(edit columns, right_replaced, book))
   }
 
   (adjusted_left, adjusted_right) = (lanes.flatten(rows), lanes.flatten(columns))

@@ -3,7 +3,7 @@
 import ./histories
 import ./meaning { interchangeable, keeps_id, run, still_builds }
 import ./pairs { Reason }
-import ./rulings { Ruling, Rulings }
+import ./rulings { Rulings }
 import ./schemas { Schema }
 import ./steps { Action, Step }
 
@@ -15,10 +15,6 @@ pub data Piece {
   is_overwritten: Bool = false,  // It sets a field that a later piece of its lane recomputes.
   passes_group: Bool = false,    // One of its arguments was a group where it was written.
   end: End? = none,
-
-  // The other history has the step that overwrites this set, and not the set. Earlier versions
-  // saved such histories, by letting a like step stand in for it. So those two still count as one.
-  has_stand_in: Bool = false,
 }
 
 // Where a piece left the grid, and the id of any piece that did the same work. After a conflict,
@@ -58,7 +54,7 @@ pub data Cell {
 
 // A lane for each step of a history. The steps that rulings made for an earlier catch-up share one
 // with the step that they came with, and the lanes after it are left empty.
-pub fn of(common: Schema, steps: [Step], other: [Step], book: Rulings) -> List<Lane> {
+pub fn of(common: Schema, steps: [Step], book: Rulings) -> List<Lane> {
   claim result.size == steps.size
   claim if book.is_empty() {
     every at, step in steps { is_plain(result[at], step) }
@@ -66,40 +62,19 @@ pub fn of(common: Schema, steps: [Step], other: [Step], book: Rulings) -> List<L
 
   (listed_as, passers) = (histories.listed_as(steps, book), common.group_passers(steps))
   overwriters: Map<Text, Text> = if book.is_empty() { Map() } else { histories.overwriters(steps) }
-  other_ids = Set.of(other.map(step => step.id))
   var lanes = List<Lane>(), start = 0
   for at, step in steps {
     if listed_as[at] != listed_as[start] { start = at }
-    has_stand_in =
-      overwriters.get(step.id) is some(id) and other_ids.has(id) and not other_ids.has(step.id)
     lanes.push([])
     lanes[start].push(Piece {
       ..Piece(step),
       is_made: book.that_made(step.id) is not none,
-      is_overwritten: overwriters.has(step.id) and not has_stand_in,
-      has_stand_in,
+      is_overwritten: overwriters.has(step.id),
       passes_group: passers.has(step.id),
     })
   }
 
   lanes
-}
-
-// A step that stood in for a set was overwritten in its place. If a ruling prefers it to that set,
-// its work has to be put back there, under a new id.
-pub fn restore_stand_ins(edit lanes: [Lane], book: Rulings, edit used: Set<Ruling>) {
-  var preferring = Map<Text, Ruling>()
-  for edit lane in lanes {
-    for edit piece in lane {
-      if piece.has_stand_in and piece.end?.twin is some(twin) {
-        ruling = Ruling.prefer(twin, over: piece.id)
-        if book.between(twin, piece.id) == ruling { preferring[twin] = ruling }
-      } else if piece.step is some(step) and preferring.get(piece.id) is some(ruling) {
-        piece.step = Step { ..step, id: ruling.id_for(:undone, ruling.ids().1) }
-        used.add(ruling)
-      }
-    }
-  }
 }
 
 pub fn flatten(lanes: [Lane]) -> List<Step?> {
