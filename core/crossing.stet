@@ -6,14 +6,12 @@
 
 part proofs/crossing
 
-import ./histories
 import ./lanes { Cell, End, Lane, is_plain, only_step }
 import ./meaning { Past, alike, interchangeable, keeps_id, run, run_all, still_builds }
 import ./pairs { Reason }
-import ./rulings { BadRuling, Objection, Ruling, Rulings }
+import ./refereeing { Referee }
+import ./rulings { Refusal, Ruling, Rulings }
 import ./schemas { Schema }
-import ./settling { Site }
-import ./stand_ins
 import ./steps { Step }
 
 // Two steps that conflict, by their positions in the two branches.
@@ -38,18 +36,6 @@ pub data Crossing {
   refusals: List<Refusal>,
 }
 
-// `distance` is the sum of the two steps' positions. Only a nearer refusal can lead to this one.
-pub data Refusal { distance: Int, bad: BadRuling }
-
-pub fn Refusal.new(
-  left: Size,
-  right: Size,
-  take ruling: Ruling,
-  take objection: Objection,
-) -> Refusal {
-  Refusal { distance: left + right, bad: BadRuling { ruling, objection } }
-}
-
 pub fn cross(
   common: Schema,
   left: [Step],
@@ -68,17 +54,9 @@ pub fn cross(
   }
 
   groups = count_groups(common, left + right)
-  (left_listed, right_listed) = (histories.listed_as(left, book), histories.listed_as(right, book))
   var rows = lanes.of(common, left, book), columns = lanes.of(common, right, book)
-  (left_replaced, right_replaced): (Set<Text>, Set<Text>) = if book.is_empty() {
-    (Set(), Set())
-  } else {
-    (stand_ins.admit(edit rows, left, right), stand_ins.admit(edit columns, right, left))
-  }
-
-  passes_group = lanes.pass_a_group(rows) or lanes.pass_a_group(columns)
+  var referee = Referee.start(common, left, right, book, edit rows, edit columns)
   var clashes = List<Clash>(), clean_width = right.size, clean_widths = List<Size>()
-  var used = Set<Ruling>(), refusals = List<Refusal>()
 
   // Without rulings, each lane holds one step, and the proof follows those.
   spec var row_steps = List<Step?>()
@@ -100,16 +78,7 @@ pub fn cross(
     }
 
     var row = replace(edit rows[i], [])
-    id = left[left_listed[i]].id
-    is_named = book.names(id)
-
-    // Only a new name has to be looked up in what came before, and this copy is slow to make.
-    // Recomputing needs one if it lifts a field out of a group that's passed.
-    has_new_name = book.any_on(
-      id,
-      ruling => ruling is :keep_both(_, _, _) or (passes_group and ruling is :recompute(_, _)),
-    )
-    above: List<Lane> = if has_new_name { copy columns } else { [] }
+    referee.start_row(i, columns)
     spec steps_above = column_steps
     spec was_clean = clashes.is_empty()
     for j in 0..columns.size {
@@ -132,21 +101,10 @@ pub fn cross(
       spec old_row = only_step(row)
       spec old_steps = column_steps
       cell = Cell { left: i, right: j, is_clean: j < clean_width, groups }
-      if is_named
-          and book.between(id, right[right_listed[j]].id) is some(ruling)
-          and ruling.ids().0 != ruling.ids().1 {
-        site = Site { cell, common, left: left[..i], right: right[..j], above }
-        is_used = (if ruling.ids().0 == id {
-          settling.settle(ruling, edit row, edit columns[j], site)
-        } else {
-          settling.settle(ruling, edit columns[j], edit row, site)
-        }) catch objection {
-          refusals.push(Refusal(i, j, ruling, objection))
+      if referee.ruling_for(cell) is some(ruling) {
+        if not referee.carry_out(ruling, edit row, edit columns[j], cell) {
           clean_width = min(clean_width, j)
-          true
         }
-
-        if is_used { used.add(ruling) }
       } else if lanes.cross(edit row, edit columns[j], cell) is some(reason) {
         clashes.push(Clash { left: i, right: j, reason })
         clean_width = min(clean_width, j)
@@ -180,10 +138,7 @@ pub fn cross(
     clean_widths.push(clean_width)
   }
 
-  if not book.is_empty() {
-    used.extend(stand_ins.restore(edit rows, left_replaced, book))
-    used.extend(stand_ins.restore(edit columns, right_replaced, book))
-  }
+  if not book.is_empty() { referee.finish(edit rows, edit columns) }
 
   (adjusted_left, adjusted_right) = (lanes.flatten(rows), lanes.flatten(columns))
   prove if book.is_empty() {
@@ -197,8 +152,8 @@ pub fn cross(
     right_ends: if book.is_empty() { Map() } else { lanes.ends(columns) },
     clean_widths,
     clashes,
-    used,
-    refusals,
+    used: referee.used,
+    refusals: referee.refusals,
   }
 }
 

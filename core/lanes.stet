@@ -89,7 +89,7 @@ pub fn flatten(lanes: [Lane]) -> List<Step?> {
 
 pub fn to_run(lane: [Piece]) -> List<Step> { lane.filter_map(piece => piece.step) }
 
-pub fn pass_a_group(lanes: [Lane]) -> Bool {
+pub fn any_passes_group(lanes: [Lane]) -> Bool {
   lanes.any(lane => lane.any(piece => piece.passes_group))
 }
 
@@ -164,11 +164,11 @@ pub inline fn meet(
   if (one.is_overwritten or other.is_overwritten) and one.is_like(other) { return :both_write }
 
   // After a conflict, a field of one branch may have the path of a group of the other.
-  passes_group = one.passes_group or other.passes_group
+  either_passes_group = one.passes_group or other.passes_group
   match pairs.adjust(
     edit one.step,
     edit other.step,
-    passes_group or (cell.is_clean and not has_clashed),
+    either_passes_group or (cell.is_clean and not has_clashed),
   ) {
     :conflict(reason) => if not follow_ruling(edit one, edit other, cell)
         and not follow_ruling(edit other, edit one, cell) {
@@ -177,7 +177,7 @@ pub inline fn meet(
     :left_leads => if cell.is_tangled(other.step) { other.step = none }
     :right_leads => if cell.is_tangled(one.step) { one.step = none }
     // What clashed may have changed the group for just one of them.
-    :same => if cell.is_clean and not (has_clashed and passes_group) {
+    :same => if cell.is_clean and not (has_clashed and either_passes_group) {
       end_as_one(edit one, edit other, cell)
     }
     :independent | :left_covers | :right_covers => {}

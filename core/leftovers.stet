@@ -3,12 +3,12 @@
 
 part excuses
 
-import ./crossing { Clash, Crossing, Refusal }
+import ./crossing { Clash, Crossing }
 import ./histories
 import ./lanes { End }
 import ./losses { Twins }
 import ./meaning { has_id }
-import ./rulings { BadRuling, Objection, Ruling, Rulings }
+import ./rulings { BadRuling, Objection, Refusal, Ruling, Rulings }
 import ./schemas { Schema }
 import ./steps { Step }
 

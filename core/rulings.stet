@@ -24,6 +24,18 @@ pub type Objection =
 
 pub data BadRuling { ruling: Ruling, objection: Objection }
 
+// `distance` is the sum of the two steps' positions. Only a nearer refusal can lead to this one.
+pub data Refusal { distance: Int, bad: BadRuling }
+
+pub fn Refusal.new(
+  left: Size,
+  right: Size,
+  take ruling: Ruling,
+  take objection: Objection,
+) -> Refusal {
+  Refusal { distance: left + right, bad: BadRuling { ruling, objection } }
+}
+
 // The step that the ruling leaves as it is, and the one that gives way.
 internal fn Ruling.ids(self) -> (Str, Str) {
   match self {
@@ -90,6 +102,9 @@ pub fn empty() -> Rulings { Rulings {} }
 pub fn Rulings.is_empty(self) -> Bool { @by_ids.is_empty() }
 
 pub fn Rulings.names(self, id: Str) -> Bool { @by_ids.has(id) }
+
+// The rulings that name this id, by the other id that each names.
+pub fn Rulings.on(self, id: Str) -> read Map<Text, Ruling>? { @by_ids.get(id) }
 
 // Whether any ruling that names this id passes the test.
 pub fn Rulings.any_on(self, id: Str, passes: fn(Ruling) -> Bool) -> Bool {
