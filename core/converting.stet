@@ -34,7 +34,7 @@ pub fn Converter.convert(
 
   var converted = json.from_members([])
   for output in @outputs {
-    value = if output.slot is some(slot) {
+    value = if output.node is :field(slot) {
       replace(edit slots[slot], :null)
     } else {
       json.from_members([])
@@ -138,21 +138,23 @@ fn Argument.value(self, slots: [Tree]) -> Tree fails BadRecord {
 
   match self {
     :field(slot) => slots[slot]
-    :group(members) => object_of(members.map(each => Item {
+    :group(members) => object_of(members.map(each => Member {
       path: each.path,
-      value: each.slot.map(slot => slots[slot]),
+      node: if each.node is :field(slot) { Node.field(slots[slot]) } else { :group },
     }))
   }
 }
 
-// A member of one record's group. An inner group has no value.
-type Item { path: Path, value: Tree? }
-
-// Lays out fields as a converted record does.
-fn object_of(take items: List<Item>) -> Tree fails BadRecord {
+// Lays out a group's members as a converted record does.
+fn object_of(take members: List<Member<Tree>>) -> Tree fails BadRecord {
   var object = json.from_members([])
-  for Item { path, value } in take items {
-    put_member(edit object, paths.names(path), value else json.from_members([]))
+  for Member { path, node } in take members {
+    value = match take node {
+      :field(tree) => tree
+      :group => json.from_members([])
+    }
+
+    put_member(edit object, paths.names(path), value)
   }
 
   object

@@ -29,16 +29,16 @@ pub type Converter {
 type Input { path: Path, names: List<Text>, type: Type }
 type Write { step_id: Text, type: Type, formula: Formula }
 type Formula = constant(Tree) | slot(Size) | call(Text, List<Argument>)
-type Argument = field(Size) | group(List<Member>)
+type Argument = field(Size) | group(List<Member<Size>>)
 
-// A field inside a group that's passed, or a group if it has no slot. Its path starts from there.
-type Member { path: Path, slot: Size? }
+// What a path names. A field has its slot, or its value once there's a record.
+type Node<T> = group | field(T)
 
-// What a path names, part of the way through the steps.
-type Named = group | field(Size)
+// Something inside a group that's passed, by its path from there.
+type Member<T> { path: Path, node: Node<T> }
 
-// A field of the converted record, or a group if it has no slot.
-type Output { path: Path, names: List<Text>, slot: Size? }
+// Something in the converted record.
+type Output { path: Path, names: List<Text>, node: Node<Size> }
 
 // Prepares to run these steps on records that have this schema.
 pub fn Converter.new(schema: Schema, steps: [Step]) -> Converter fails BadStep {
@@ -48,7 +48,7 @@ pub fn Converter.new(schema: Schema, steps: [Step]) -> Converter fails BadStep {
 
   final = schema.after(steps)
 
-  var inputs = List<Input>(), writes = List<Write>(), slots = Map<Path, Named>()
+  var inputs = List<Input>(), writes = List<Write>(), slots = Map<Path, Node<Size>>()
   all_paths = schema.paths()
   for at, path in all_paths {
     invariant every key, named in slots {
@@ -100,8 +100,7 @@ pub fn Converter.new(schema: Schema, steps: [Step]) -> Converter fails BadStep {
     proof stays_placed(schema, steps, at, old_slots, old_contents, slots, contents)
   }
 
-  outputs =
-    final.paths().map(path => Output { path, names: paths.names(path), slot: slots[path].slot() })
+  outputs = final.paths().map(path => Output { path, names: paths.names(path), node: slots[path] })
   skipped = find_skipped(histories.recomputed_ids(steps), inputs.size, writes, outputs)
   Converter { schema, inputs, writes, outputs, skipped, contents: proof_only(contents) }
 }
@@ -121,28 +120,27 @@ fn Argument.slots(self) -> List<Size> {
 
   match self {
     :field(slot) => [slot]
-    :group(members) => members.filter_map(each => each.slot)
+    :group(members) => members.filter_map(each => slot_of(each.node))
   }
 }
 
-fn Named.slot(self) -> Size? {
-  if self is :field(slot) { slot } else { none }
+fn slot_of(node: Node<Size>) -> Size? {
+  if node is :field(slot) { slot } else { none }
 }
 
-fn formula_for(source: Source, slots: Map<Path, Named>) -> Formula {
+fn formula_for(source: Source, slots: Map<Path, Node<Size>>) -> Formula {
   claim is_formula(result, source, slots)
 
   match source {
     :constant(value) => :constant(value)
-    :field(path) => :slot(slots[path].slot() else panic("only a field is copied"))
+    :field(path) => :slot(slot_of(slots[path]) else panic("only a field is copied"))
     :call(name, arguments) => :call(name, arguments.map(path => argument_for(path, slots)))
   }
 }
 
-fn argument_for(root: Str, slots: Map<Path, Named>) -> Argument {
+fn argument_for(root: Str, slots: Map<Path, Node<Size>>) -> Argument {
   claim is_argument(result, root, slots)
 
   if slots[root] is :field(slot) { return :field(slot) }
-  :group(paths.keys_inside(slots, root)
-    .map(path => Member { path, slot: slots["{root}.{path}"].slot() }))
+  :group(paths.keys_inside(slots, root).map(path => Member { path, node: slots["{root}.{path}"] }))
 }

@@ -84,7 +84,7 @@ test "steps that don't fit the schema are refused before any record is read" {
 test "a record too deep for JSON is refused" {
   converter = Converter {
     ..Converter(Schema([]), []),
-    outputs: [Output { path: "a", names: List.filled(10_001, "a"), slot: none }],
+    outputs: [Output { path: "a", names: List.filled(10_001, "a"), node: :group }],
   }
 
   expect converter.convert(json.from_members([])) fails BadRecord.too_deep

@@ -25,11 +25,7 @@ pub fn routes_agree(start: Schema, one: [Step], other: [Step]) -> Bool {
     invariant every k in 0..at { is_same_output(a, b, k) }
 
     if output.path != b.outputs[at].path { return false }
-    match (output.slot, b.outputs[at].slot) {
-      (some(i), some(j)) => if not equal.has((i, j)) { return false }
-      (none, none) => {}
-      else => return false
-    }
+    if not are_alike(output.node, b.outputs[at].node, equal) { return false }
   }
 
   true
@@ -38,8 +34,10 @@ pub fn routes_agree(start: Schema, one: [Step], other: [Step]) -> Bool {
 // The slots of the two converters' outputs, side by side, and of all that those come from.
 fn pairs_to_compare(a: Converter, b: Converter) -> List<(Size, Size)> {
   var found = Set<(Size, Size)>()
-  var pending =
-    zip(a.outputs.filter_map(each => each.slot), b.outputs.filter_map(each => each.slot))
+  var pending = zip(
+    a.outputs.filter_map(each => slot_of(each.node)),
+    b.outputs.filter_map(each => slot_of(each.node)),
+  )
   while pending.pop() is some((i, j)) {
     if found.has((i, j)) { continue }
     found.add((i, j))
@@ -81,15 +79,17 @@ fn Argument.is_like(self, other: Argument, equal: Set<(Size, Size)>) -> Bool {
   match (self, other) {
     (:field(i), :field(j)) => equal.has((i, j))
     (:group(members), :group(others)) => members.size == others.size
-      and every k, member in members { member.is_like(others[k], equal) }
+      and every k, member in members {
+        member.path == others[k].path and are_alike(member.node, others[k].node, equal)
+      }
     else => false
   }
 }
 
-fn Member.is_like(self, other: Member, equal: Set<(Size, Size)>) -> Bool {
-  @path == other.path and match (@slot, other.slot) {
-    (some(i), some(j)) => equal.has((i, j))
-    (none, none) => true
+fn are_alike(one: Node<Size>, other: Node<Size>, equal: Set<(Size, Size)>) -> Bool {
+  match (one, other) {
+    (:field(i), :field(j)) => equal.has((i, j))
+    (:group, :group) => true
     else => false
   }
 }
@@ -115,6 +115,6 @@ spec fn is_same_output(a: Converter, b: Converter, at: Int) -> Bool {
   a.outputs.get(at) is some(one)
     and b.outputs.get(at) is some(other)
     and one.path == other.path
-    and (one.slot is none
-      or (one.slot is some(i) and other.slot is some(j) and is_same_slot(a, i, b, j)))
+    and (one.node is :group
+      or (one.node is :field(i) and other.node is :field(j) and is_same_slot(a, i, b, j)))
 }

@@ -21,10 +21,10 @@ fn find_skipped(
 
   if recomputed.is_empty() { return Set() }
 
-  var needed = Set.of(outputs.filter_map(output => output.slot))
+  var needed = Set.of(outputs.filter_map(output => slot_of(output.node)))
   for at, write in reverse writes {
     invariant every output in outputs {
-      if output.slot is some(slot) { needed.has(slot) }
+      if output.node is :field(slot) { needed.has(slot) }
     }
 
     invariant every k in at..writes.size {

@@ -4,7 +4,7 @@ part of records
 
 // Whether just the fields and groups are named, and each field has the one with its content.
 spec fn is_placed(
-  slots: Map<Path, Named>,
+  slots: Map<Path, Node<Size>>,
   contents: [Content],
   start: Schema,
   steps: [Step],
@@ -14,15 +14,15 @@ spec fn is_placed(
   }
 }
 
-spec fn holds(named: Named?, contents: [Content], start: Schema, held: Content) -> Bool {
+spec fn holds(node: Node<Size>?, contents: [Content], start: Schema, held: Content) -> Bool {
   match entry_for(start, held) {
-    some(:field(_)) => named is some(:field(at)) and at < contents.size and contents[at] == held
-    some(:group) => named is some(:group)
-    none => named is none
+    some(:field(_)) => node is some(:field(at)) and at < contents.size and contents[at] == held
+    some(:group) => node is some(:group)
+    none => node is none
   }
 }
 
-spec fn is_formula(formula: Formula, source: Source, slots: Map<Path, Named>) -> Bool {
+spec fn is_formula(formula: Formula, source: Source, slots: Map<Path, Node<Size>>) -> Bool {
   match (formula, source) {
     (:constant(value), :constant(given)) => value == given
     (:slot(slot), :field(path)) => lookup(slots, path) is some(:field(at)) and at == slot
@@ -33,7 +33,7 @@ spec fn is_formula(formula: Formula, source: Source, slots: Map<Path, Named>) ->
   }
 }
 
-spec fn is_argument(given: Argument, root: [u8], slots: Map<Path, Named>) -> Bool {
+spec fn is_argument(given: Argument, root: [u8], slots: Map<Path, Node<Size>>) -> Bool {
   match given {
     :field(slot) => lookup(slots, root) is some(:field(at)) and at == slot
     :group(members) => lookup(slots, root) is some(:group)
@@ -42,9 +42,7 @@ spec fn is_argument(given: Argument, root: [u8], slots: Map<Path, Named>) -> Boo
         (any each in members { each.path == place.path })
           == (lookup(slots, joined(root, place.path)) is not none)
       })
-      and every each in members {
-        lookup(slots, joined(root, each.path)) is some(named) and each.slot == named.slot()
-      }
+      and every each in members { lookup(slots, joined(root, each.path)) == each.node }
   }
 }
 
@@ -52,7 +50,7 @@ proof fn wrote(
   start: Schema,
   steps: [Step],
   at: Size,
-  slots: Map<Path, Named>,
+  slots: Map<Path, Node<Size>>,
   contents: [Content],
   write: Write,
 ) {
@@ -73,7 +71,7 @@ proof fn wrote(
 proof fn passes(
   start: Schema,
   steps: [Step],
-  slots: Map<Path, Named>,
+  slots: Map<Path, Node<Size>>,
   contents: [Content],
   root: [u8],
   given: Argument,
@@ -99,11 +97,11 @@ proof fn one_more_write(
 }
 
 spec fn slot_after(
-  before: Map<Path, Named>,
+  before: Map<Path, Node<Size>>,
   action: Action,
   next: Int,
   path: [u8],
-  slot: Named?,
+  slot: Node<Size>?,
 ) -> Bool {
   match action {
     :add(target, _, _) | :set(target, _, _) => if path == target {
@@ -135,9 +133,9 @@ proof fn stays_placed(
   start: Schema,
   steps: [Step],
   at: Size,
-  before: Map<Path, Named>,
+  before: Map<Path, Node<Size>>,
   contents: [Content],
-  after: Map<Path, Named>,
+  after: Map<Path, Node<Size>>,
   new_contents: [Content],
 ) {
   require at < steps.size,
@@ -170,12 +168,12 @@ spec fn Write.gives(
 spec fn Argument.given(self, slots: [Tree]) -> Tree? {
   match self {
     :field(slot) => slots.get(slot)
-    :group(members) => laid_out(members.map(each => each.item(slots)))
+    :group(members) => laid_out(members.map(each => filled(each, slots)))
   }
 }
 
-spec fn Member.item(self, slots: [Tree]) -> Item {
-  Item { path: @path, value: if @slot is some(slot) { slots.get(slot) } else { none } }
+spec fn filled(member: Member<Size>, slots: [Tree]) -> Member<Tree> {
+  item(member.path, if member.node is :field(slot) { slots.get(slot) } else { none })
 }
 
 proof fn gives_value(

@@ -21,7 +21,7 @@ pub spec fn Converter.follows(self, start: Schema, steps: [Step]) -> Bool {
   })
     and every output in @outputs {
       spec held = content(start, steps, output.path)
-      if output.slot is some(slot) {
+      if output.node is :field(slot) {
         @contents.get(slot) == held
       } else {
         entry_for(start, held) is some(:group)
@@ -57,7 +57,7 @@ spec fn Argument.makes(self, held: Content, earlier: [Content]) -> Bool {
       and parts.size == members.size
       and every k, member in members {
         parts[k].path == member.path
-          and if member.slot is some(slot) {
+          and if member.node is :field(slot) {
             slot < earlier.size and parts[k].held == earlier[slot]
           } else {
             parts[k].held is :group
@@ -68,7 +68,7 @@ spec fn Argument.makes(self, held: Content, earlier: [Content]) -> Bool {
 
 // Whether no output has one of these slots, and only their own writes read them.
 spec fn are_unused(slots: Set<Size>, first: Int, writes: [Write], outputs: [Output]) -> Bool {
-  (every output in outputs { not (output.slot is some(slot) and slots.has(slot)) })
+  (every output in outputs { not (output.node is :field(slot) and slots.has(slot)) })
     and every at, write in writes {
       slots.has(first + at) or every slot in slots { not write.reads(slot) }
     }
@@ -85,7 +85,7 @@ spec fn Write.reads(self, slot: Int) -> Bool {
 spec fn Argument.reads(self, slot: Int) -> Bool {
   match self {
     :field(source) => source == slot
-    :group(members) => any member in members { member.slot is some(source) and source == slot }
+    :group(members) => any member in members { member.node is :field(source) and source == slot }
   }
 }
 
@@ -129,11 +129,12 @@ spec fn value_of(
   }
 }
 
-// No record has a path that isn't a Text.
-spec fn item(path: [u8], value: Tree?) -> Item {
-  if is_text(path) { Item { path, value } } else { Item { path: "", value } }
+// An inner group has no value. No record has a path that isn't a Text.
+spec fn item(path: [u8], value: Tree?) -> Member<Tree> {
+  spec node: Node<Tree> = if value is some(tree) { :field(tree) } else { :group }
+  if is_text(path) { Member { path, node } } else { Member { path: "", node } }
 }
 
-spec fn laid_out(items: [Item]) -> Tree? {
+spec fn laid_out(items: [Member<Tree>]) -> Tree? {
   if object_of(items) returns object { object } else { none }
 }
