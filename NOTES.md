@@ -52,6 +52,6 @@ They hold whatever the rulings are.
 - A later merge lists an overruled id again. It lists a step that a ruling made for the other installation as already done.
 
 ### Recomputing
-- A step isn't recomputed after a drop, even a ruling's own. If both branches add `address.n` and Ann's is preferred, a later step of Bo's that passes `address` conflicts with hers as a drop, and can't be recomputed.
+- A ruling's own drop stops a recompute, as an author's does. If both branches add `address.n` and Ann's is preferred, a later step of Bo's that passes `address` conflicts with hers as a drop, and can't be recomputed.
 - A step isn't recomputed from a value that a later step of its own branch wrote, or from a group that such a step changed. That's refused as needing lost data.
 - If a step can't be recomputed after a move because it has overwritten what was moved, the refusal has the path from before the move.

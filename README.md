@@ -1,8 +1,16 @@
 # catchup
 
-Two developers each add migrations to the same record schema, and installations may have run either set. Give this package the common schema and both lists of steps. It returns a catch-up list for each branch, with the steps adjusted to follow the other's renames and moves, or else the pairs of steps that conflict. Give it a ruling for each conflict, and it returns the catch-up lists after all.
+This Stet package merges two branches of migrations for JSON records.
 
-Add it to a program with `stet add PATH/TO/catchup you/catchup`, and then:
+Suppose that two developers each add migration steps to the same record schema, and that some installations have run one developer's steps and some the other's. Give this package the common schema and both lists of steps. It returns a *catch-up list* for each branch, which has the other branch's steps, adjusted to follow renames and moves. Both lists lead to the same schema and the same records. If the branches can't be combined, it returns the pairs of steps that conflict instead, and you settle each with a *ruling*.
+
+Read [Limits](#limits) before you use it on real data. The last section says [what's proved and what's tested](#whats-proved-and-whats-tested).
+
+## Merging two branches
+
+Make a program with `stet new shop tool empty`, and in its folder, add this package with `stet add PATH/TO/catchup you/catchup`. Each example on this page is a whole program. Save it as src/main.stet, and run it with `stet run`.
+
+In this one, Ann renames `address` to `home`, while Bo puts the city in capitals:
 
 ```stet
 import json
@@ -39,7 +47,7 @@ That prints:
     bo-1 (set home.city: text = upper(home.city))
     {"home":{"city":"OSLO"},"name":"Ada"}
 
-demo/main.stet is a longer example, with both installations and a conflict.
+For a longer example, with both installations and a conflict, run `stet run demo/main.stet` in this package's folder.
 
 ## Schemas and steps
 
@@ -57,7 +65,7 @@ A source is `:constant(value)`, `:field(path)` or `:call(name, paths)`, which ca
 
 Each step has an id. Keep it when you copy a step to the other branch, and give different steps different ids.
 
-`schema.after(steps)` checks one list and returns the schema that it leads to, and `Converter(schema, steps)` runs it on records.
+`schema.after(steps)` checks one list and returns the schema that it leads to, and `Converter(schema, steps)` runs it on records. A merge fails with a `BadBranch` if either list can't run on the common schema by itself.
 
 ### Passing a group
 
@@ -89,23 +97,17 @@ Here `format` is given `{"city":"Oslo","zip":null}`, and that prints:
 
     {"address":{"city":"Oslo","zip":null},"label":"Oslo, no zip"}
 
-The field that the step writes may be inside the group. A group can't be copied to a field with `:field`.
-
-The argument follows the group if the other branch renames or moves it. But **the step reads everything in the group, and the names too,** so it conflicts with any change that the other branch makes inside it, even a rename or a new field. Pass the fields one by one where a function needs just a few.
+The step reads everything in the group, at any depth, and the names too. The field that it writes may be inside the group. If the other branch renames or moves the group itself, the argument follows it.
 
 ## Catching up
 
 A catch-up list is for an installation that has run all of the list that you passed. It has the `steps` to run, and the ids of the other branch's steps that are `already_done` under another id, as when both branches dropped the same field. Record both as applied. To merge again later, pass each branch's whole history, including its catch-up steps. An id that was `already_done` is then listed there again.
 
-Take care when both branches do the same thing, since these two cases merge with no conflict:
-- **A field that both branches added or renamed alike can be dropped by either.** If Ann adds `backup = price` to keep it, and Bo adds the same as a scratch field and then drops it, Ann's installations lose `backup`.
-- **A change that both made in the same several steps is made once.** If both add `tmp = double(price)`, drop `price` and rename `tmp` to `price`, the price is doubled once, even if the steps have different ids.
-
 ## Conflicts
 
 A conflict has both steps, as their authors wrote them, and a reason.
 
-| Reason | The two steps |
+| Reason | What the two steps do |
 |-|-|
 | `:dropped` | One drops something that the other reads, writes, moves or adds to. |
 | `:stale_read` | One changes a field that the other reads, or adds, renames or moves something in a group that the other passes. |
@@ -114,9 +116,7 @@ A conflict has both steps, as their authors wrote them, and a reason.
 | `:cycle` | Each moves a group into the other's. |
 | `:same_id` | They have one id, but don't do the same thing at the same point. |
 
-Settle the first conflict first. Later ones may follow from it, and it can hide others. It can't hide the drop of a field that's read.
-
-Each step is compared with each of the other branch's. Two branches of 2,000 steps merge in about a quarter of a second, and two of 20,000 in about 25 seconds. If most of their pairs conflict, the list of conflicts is as large: a million take about 400 MB. A step that passes a group costs as much as one that passes each of its fields: 2,000 that each pass 500 fields merge in about a second, with 100 MB.
+Settle the first conflict first, since later ones may follow from it. No conflict can hide the drop of a field that's read.
 
 ## Settling conflicts
 
@@ -156,33 +156,29 @@ A ruling names the two steps by id, whichever branch each is on. The rulings can
 | Ruling | What it does |
 |-|-|
 | `:prefer(a, over: b)` | A's work stands, and B is overruled. What B added goes, and what it moved ends up as A alone would have left it. A drop can't be overruled, and a set only if A drops its field or replaces it without reading it. Two sets that do the same thing count as one step instead. |
-| `:keep_both(a, b, name: name)` | For two steps that put different things at one path. B's takes the new name, in the same group. |
-| `:recompute(b, after: a)` | For when A sets a field that B's source reads, or sets, adds or renames something in a group that B passes, or moves something into, out of or within that group. Every installation ends up as if it had run A and then B. |
+| `:keep_both(a, b, name: name)` | Where A and B put different things at one path, B's takes the new name, in the same group. |
+| `:recompute(b, after: a)` | Every installation ends up as if it had run A and then B. Use it when A sets a field that B's source reads, or sets, adds or renames something in a group that B passes, or moves something into, out of or within that group. |
 
 Later steps follow whatever a ruling moves. One that clashes with a ruling's work, as by reading a field that it removed or recomputed, conflicts with the other branch's step in that ruling. So settling a conflict can bring up new ones, and each needs a ruling of its own.
-
-A step can't be recomputed after a drop. A field that B added to a passed group is moved out while it's recomputed, to the top of the record, under the id of the step that moves it. That name has to be free.
 
 A step that's recomputed after several others is in the list once for each. A Converter skips the recomputed values that the converted record doesn't depend on, so a function needs no answer for a mix of old and new arguments. It knows those steps by their ids, so this works for a saved list too.
 
 A catch-up list may then hold steps that neither branch wrote, with ids like the one above, which are the same on every merge. Don't give your own steps such ids. The list also has the other branch's `overruled` ids, which are recorded as applied, like those that are `already_done`. Pass the same rulings to every later merge, and **don't change one once an installation has caught up by it.** A ruling whose steps don't conflict, or aren't there, changes nothing and is listed in the plan's `unused`.
 
-The merge fails with a `BadRuling`, which has the ruling and one of these objections:
+If a ruling can't be carried out, the merge fails with a `BadRuling`, which has the ruling and one of these objections:
 
-| Objection | The ruling |
+| Objection | What it means |
 |-|-|
-| `:unfit(reason)` | Isn't one for the conflict that its steps have. |
-| `:wrong_type(path)` | Would recompute a copy into a field that can't hold the new type. |
-| `:lost(path)` | Needs data that some installations have dropped or overwritten. |
-| `:empty_name`, `:taken_name(path)` | Has a new name that's empty or taken. |
-| `:repeated_pair` | Names the same two steps as another. |
-| `:taken_id(id)` | Needs an id for a step of its own, which another step has. |
+| `:unfit(reason)` | The ruling isn't one for the conflict that its steps have. |
+| `:wrong_type(path)` | It would recompute a copy into a field that can't hold the new type. |
+| `:lost(path)` | It needs data that some installations have dropped or overwritten. |
+| `:empty_name`, `:taken_name(path)` | Its new name is empty or taken. |
+| `:repeated_pair` | It names the same two steps as another ruling. |
+| `:taken_id(id)` | It needs an id for a step of its own, which another step has. |
 
-Two branches of 2,000 steps, with a ruling for each of 2,000 conflicts, merge in about half a second.
+## Merging three or more branches
 
-### Keep one main history
-
-Each merge sees only two histories. So **with rulings, installations that meet three or more branches in different orders can silently end up with different schemas or records, or fail to merge.** To keep them together, for any number of branches:
+Each merge sees only two histories. To keep installations together, for any number of branches, keep one main history:
 1. Have one main history take in the branches, one after another.
 2. Let an installation catch up only with that history, and only once it has taken in that installation's branch.
 
@@ -211,28 +207,63 @@ fn main() {
 }
 ```
 
-That prints `paid, stage` for all three. Had Cy's installation caught up with Bo and then with Ann, it would have `status` instead, and no ruling could merge its history with the main one.
+That prints:
 
-Catching up may take one more ruling, which changes nothing in the main history. If a ruling did the work of one of the installation's renames or moves, and the main history has since dropped that field, the two conflict as `:dropped` until you prefer the drop.
+    paid, stage
+    paid, stage
+    paid, stage
 
-If a step has to be recomputed after steps of several branches, take those branches in before the step's own. Otherwise they conflict with each other over the recomputing.
+Had Cy's installation caught up with Bo and then with Ann, it would have `status` instead, and no ruling could merge its history with the main one.
 
-### Conflicts that no ruling can settle
+## Limits
 
-Here too, a step that passes a group reads each field in it.
+### Data can change or go with no conflict
 
-- Two steps that share an id.
-- A drop, and a set that reads the dropped field to change another, as with `drop fax` and `name = join(name, fax)`.
-- Two different sets of one field that both read it, as with `price = double(price)` and `price = add_tax(price)`.
-- Two sets that each read the other's field.
-- A set, and a set of another field that reads both fields, as with `tax = 0` and `total = add(tax, total)`.
-- A set that changes a field's type, and a set that copies that field to one whose type can't hold it.
+- **Recomputing overwrites whatever the application has stored in that field since.** If Bo's step set `price = double(cost)` and a user then edited a price, recomputing loses the edit, so save such values before you catch up.
+- **If a step that was preferred or recomputed is overruled in turn, an overruled move or set can still take effect,** though it's listed as overruled. Where your rulings form such a chain, read both catch-up lists before you run them.
+- **With rulings, installations that meet three or more branches in different orders can silently end up with different schemas or records, or fail to merge.** A step that was recorded as applied can also come back in a later list, so keep one main history, as shown above.
+- **A field that both branches added or renamed alike can be dropped by either.** If Ann adds `backup = price` to keep it, and Bo adds the same as a scratch field and then drops it, Ann's installations lose `backup`, so give a scratch field a name of its own.
+- **A change that both branches made in the same several steps is made once.** If both add `tmp = double(price)`, drop `price` and rename `tmp` to `price`, the price is doubled once, even if the steps have different ids.
+
+### A merge can stop, or give a misleading reason
+
+- **After an unsettled conflict, later ones can be hidden or have an untrue reason, and a good ruling can be refused.** Leave that ruling out to see the earlier conflict, settle that, and then put the ruling back.
+- **A step that passes a group conflicts with any change that the other branch makes inside it,** even a rename or a new field. Pass the fields one by one where a function needs just a few.
+- **A step can't be recomputed after a drop.** Overrule it instead, unless its conflict is one of those below that can't be settled.
+- **Recomputing may need a free name at the top of the record.** A field that the step added to a passed group waits there while it's recomputed, under a name such as `b1/lifted-for/a1`, so don't give your own fields such names.
+- **Branches can conflict with each other over recomputing a step of a third.** If a step has to be recomputed after steps of several branches, have the main history take those in before the step's own branch.
+- **Catching up with the main history can take one more ruling.** If a ruling did the work of one of the installation's renames or moves, and the main history has since dropped that field, the two conflict as `:dropped` until you prefer the drop, which changes nothing in the main history.
+- **An installation that ran only part of its branch can be shown a conflict between two of that branch's steps, or be refused until it finishes the branch.** Have it finish before it catches up, or if it's too late for that, try preferring the step that it has run.
+- **A history that an earlier version of this package saved can meet a new conflict between two sets.** Rule on it as on any other, though in rare cases no ruling settles it.
+
+### A conversion can fail
+
+- **One route can fail on a record that the other converts.** If Bo adds a field that's recomputed after a step of Ann's, and then drops it, Ann's installations still call its function on their new values and Bo's don't, so have a function answer for those values too.
+- **A group can't be copied to a field with `:field`.** Pass it to a function that returns it instead.
+
+### Some conflicts can't be settled by any ruling
+
+Installations that ran these steps can't catch up with each other, so merge two branches before you ship both. Here too, a step that passes a group reads each field in it.
+
+- Two different steps share an id.
+- One step drops a field that a set reads to change another, as with `drop fax` and `name = join(name, fax)`.
+- Two different sets of one field both read it, as with `price = double(price)` and `price = add_tax(price)`.
+- Two sets each read the other's field.
+- One step sets a field, and a set of another field reads both fields, as with `tax = 0` and `total = add(tax, total)`.
+- One set changes a field's type, and another copies that field to one whose type can't hold it.
 
 A ruling's own work can lead to these too, where another ruling on the first conflict might not. That happens when a later step sets another field from one that an overruled step added, or drops or overwrites a field that's needed to recompute a step.
 
+### Long branches are slow
+
+- Each step is compared with each of the other branch's. Two branches of 2,000 steps merge in about a quarter of a second, and two of 20,000 in about 25 seconds.
+- With a ruling for each of 2,000 conflicts, two branches of 2,000 steps merge in about half a second.
+- If most pairs of steps conflict, the list of conflicts is as large, and a million take about 400 MB.
+- A step that passes a group costs as much as one that passes each of its fields. So 2,000 that each pass 500 fields merge in about a second, with 100 MB.
+
 ## What's proved and what's tested
 
-core/meaning.stet defines what each action does to a record, and the proofs rest on that definition. They cover the calls that return. Each is about one merge, so none says that installations which catch up at different times, or with different partners, end up alike.
+`stet prove` checks the proofs, and `stet test --scripts` runs the tests. core/meaning.stet defines what each action does to a record, and the proofs rest on that definition. They cover the calls that return. Each is about one merge, so none says that installations which catch up at different times, or with different partners, end up alike.
 
 Whenever `merge` returns catch-up lists, it's proved that:
 - Both installations end up with the same fields, each computed in the same way from the original record.
@@ -273,7 +304,7 @@ These are only tested, without rulings, by examples and on random branches again
 - Merging again with whole histories gives the answer for the new work, whether one side has caught up or both have.
 - Three installations that catch up with each other in any order run no id twice, and agree once they've applied the same steps.
 
-With rulings, the rules below are only tested, and **REVIEWS.md lists known bugs.** In those, an overruled step still writes its field, a good ruling is refused, or a settled conflict comes back.
+With rulings, the rules below are only tested, and **some of the [limits](#limits) are known exceptions to them.**
 - A ruling that fits is carried out as it says, and one that doesn't is refused. Refusing every ruling would pass the proofs.
 - No step takes effect twice, and only a step that a ruling overrules is undone. The model leaves out branches with steps that count as one, and rulings against a step that stands in another, which have examples.
 - Swapping the branches swaps the answer, and neither the order of the rulings nor an unused one changes it.
