@@ -51,8 +51,8 @@ pub fn Converter.new(schema: Schema, steps: [Step]) -> Converter fails BadStep {
   var inputs = List<Input>(), writes = List<Write>(), slots = Map<Path, Node<Size>>()
   all_paths = schema.paths()
   for at, path in all_paths {
-    invariant every key, named in slots {
-      match named {
+    invariant every key, node in slots {
+      match node {
         :field(slot) =>
           slot < inputs.size and inputs[slot].path == key and schema.at(key) is some(:field(_))
         :group => schema.at(key) is some(:group)
